@@ -1,0 +1,50 @@
+// A farm's folder: a folder for each row, and this program's own records.
+import io
+import json
+import ./corrections { Book }
+import ./problem { Problem }
+
+const records = ".uncross"
+const book_file = ".uncross/corrections.json"
+
+// Other runs wait for as long as this is held.
+pub type Farm { folder: io.Folder, lock: io.Lock, pub readonly rows: List<Text> }
+
+pub fn Farm.open(path: Path) -> Farm {
+  folder = io.Folder.open_to_edit(path)
+  lock = folder.lock()
+  rows = folder.list().filter(entry => is_row(entry)).map(entry => entry.name)
+  if rows.is_empty() {
+    fail Problem { message: "{folder.name} has no folders for rows" }
+  }
+
+  Farm { folder, lock, rows }
+}
+
+fn is_row(entry: io.Entry) -> Bool {
+  entry.stat.kind is :folder and not entry.name.starts_with(".") and entry.name != "lost+found"
+}
+
+pub fn Farm.book(self) -> Book {
+  saved = @folder.read(book_file) catch io.Error { reason: :missing, .. } { return Book {} }
+  json.decode_saved<Book>(saved) catch e { fail Problem { message: "{book_file} is damaged: {e}" } }
+}
+
+// Every change to the corrections goes through here, so a book with a clash is never saved.
+pub fn Farm.change_book<E>(self, change: fn(edit Book) fails E) {
+  var book = @book()
+  change(edit book)
+  _ = book.wiring() catch e { fail Problem { message: "refused: {e}" } }
+  @save_book(book)
+}
+
+fn Farm.save_book(self, book: Book) {
+  @folder.make_folders(records)
+  @folder.save(book_file, json.pretty(json.encode(book)) + "\n")
+}
+
+pub fn Farm.check_row(self, row: Str) {
+  if not @rows.has(row) {
+    fail Problem { message: "the farm has no row named \"{row}\"" }
+  }
+}

@@ -1,0 +1,74 @@
+// The command line.
+import cli
+import time
+import ./corrections { Pair }
+
+// Moves a solar farm's readings to the rows that they really came from.
+pub data Options {
+  farm: cli.File,  // the folder that has a folder for each row
+  command: Command,
+}
+
+pub Options is cli.Cli { farm as "FARM", command as "COMMAND" }
+
+pub type Command =
+  | correct(Correct)    // enter a correction
+  | amend(Amend)        // change parts of a correction
+  | withdraw(Withdraw)  // take corrections back
+  | list                // print the corrections
+
+pub data Correct {
+  pairs: List<Rewiring>,  // A=B says that the readings logged under A came from row B
+  from: When,             // when the wiring went wrong: a date in UTC, or a time with an offset
+  until: When?,           // when it was put right, if it has been
+  note: Text?,            // a remark to keep with the correction
+} where not pairs.is_empty(), "a correction needs at least one SENSOR=ROW"
+
+Correct is cli.Cli {
+  pairs as "SENSOR=ROW", from as "--from WHEN", until as "--until WHEN"
+}
+
+pub data Amend {
+  number: Int,
+  pairs: List<Rewiring>,  // if there are any, they replace all of the correction's pairs
+  from: When?,            // a new start
+  until: When?,           // a new end
+  no_end: Bool,           // remove the end
+  note: Text?,            // a new remark
+} where not no_end or until is none, "--until can't go with --no-end"
+
+Amend is cli.Cli {
+  number as "NUMBER"
+  pairs as "SENSOR=ROW"
+  from as "--from WHEN"
+  until as "--until WHEN"
+}
+
+pub data Withdraw {
+  numbers: List<Int>,
+  all: Bool,  // withdraw every correction
+} where all == numbers.is_empty(), "give either the corrections' numbers or --all"
+
+Withdraw is cli.Cli { numbers as "NUMBER" }
+
+pub data When { moment: Moment }
+
+When is Shown, FromText {
+  fn text(self) -> Text { "{@moment}" }
+
+  fn read(text: Str) -> When? {
+    if time.Date.parse(text) is some(date) { return When { moment: date.start_of_day() } }
+    When { moment: try time.parse(text) }
+  }
+}
+
+pub data Rewiring { pair: Pair }
+
+Rewiring is Shown, FromText {
+  fn text(self) -> Text { "{@pair.sensor}={@pair.row}" }
+
+  fn read(text: Str) -> Rewiring? {
+    (sensor, row) = text.cut('=')
+    Rewiring { pair: Pair { sensor, row: try row } }
+  }
+}

@@ -1,0 +1,6 @@
+// Why a command, or a part of one, couldn't be done, in words for the technician.
+pub data Problem { message: Text }
+
+pub Problem is Shown {
+  fn text(self) -> Text { @message }
+}
