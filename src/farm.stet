@@ -1,7 +1,9 @@
 // A farm's folder: a folder for each row, and this program's own records.
 import io
 import json
+import time { YearMonth }
 import ./corrections { Book }
+import ./monthly
 import ./problem { Problem }
 
 const records = ".uncross"
@@ -46,5 +48,22 @@ fn Farm.save_book(self, book: Book) {
 pub fn Farm.check_row(self, row: Str) {
   if not @rows.has(row) {
     fail Problem { message: "the farm has no row named \"{row}\"" }
+  }
+}
+
+// Returns the months for which any row has a file, in order.
+pub fn Farm.months(self) -> List<YearMonth> {
+  var months = Set<YearMonth>()
+  for row in @rows {
+    months.extend(@folder.list_names(row).filter_map(name => monthly.month_of(name)))
+  }
+
+  months.keys().sorted_by(month => month.first_day())
+}
+
+// Returns none if the row has no file for the month.
+pub fn Farm.read(self, row: Str, month: YearMonth) -> List<u8>? {
+  @folder.read(monthly.file_name(row, month)) catch io.Error { reason: :missing, .. } {
+    return none
   }
 }

@@ -4,11 +4,14 @@
 import cli
 import io
 import system
-import time
+import time { YearMonth }
 import unicode
 import ./corrections { Book, Pair }
 import ./farm { Farm }
+import ./monthly
 import ./options { Amend, Correct, Options, Rewiring, Withdraw }
+import ./problem { Problem }
+import ./totals { Totals }
 import ./wiring { Span }
 
 fn main() -> u8 {
@@ -25,6 +28,7 @@ fn run(given: Options) {
     :correct(request) => correct(site, request)
     :amend(request) => amend(site, request)
     :withdraw(request) => withdraw(site, request)
+    :totals(period) => print_totals(site, period.month)
     :list => Console.print(listing(site.book()))
   }
 }
@@ -62,6 +66,27 @@ fn withdraw(site: Farm, request: Withdraw) {
   site.change_book((edit book) => book.withdraw(numbers))
   count = numbers.size.with_noun("correction", "corrections")
   Console.print("Withdrew {count}. Run apply to move the readings.")
+}
+
+fn print_totals(site: Farm, only: YearMonth?) {
+  links = site.book().wiring().links
+  var sums = Totals.new()
+  for month in site.months() {
+    if only is some(wanted) and month != wanted { continue }
+    for row in site.rows {
+      contents = site.read(row, month) else continue
+      sheet = monthly.parse(contents, month) catch damage {
+        name = monthly.file_name(row, month)
+        fail Problem { message: "{name}, line {damage.line_number}: {damage.flaw.message}" }
+      }
+
+      for line in sheet.lines {
+        sums.add(row, wiring.owner(links, row, line.time), line.energy)
+      }
+    }
+  }
+
+  Console.print(sums.table(site.rows))
 }
 
 fn known_pairs(site: Farm, rewirings: [Rewiring]) -> List<Pair> {

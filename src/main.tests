@@ -126,3 +126,27 @@ test "a correction's times are kept exactly, however fine or far off" with scena
     expect uncross("list").contains("2026-04-15T00:00:00.000001Z  9999-12-31T00:00:00Z")
   })
 }
+
+const rotated_totals = """
+  row     logged Wh  corrected Wh    change
+  A         311.500       403.000   +91.500
+  B         622.000       411.500  -210.500
+  C         603.000       722.000  +119.000
+  (farm)   1536.500      1536.500     0.000
+
+  """
+
+test "totals give each reading to its true row" with scenarios {
+  with_farm(() => {
+    _ = uncross(rotate)
+    expect uncross("totals").starts_with(rotated_totals)
+    expect uncross("totals --month 2026-05").contains("C           0.000       220.000  +220.000")
+  })
+}
+
+test "totals aren't given if a file is damaged" with scenarios {
+  with_farm(() => {
+    write_file("farm/B/2026-05.csv", may_b + "noon,3\n")
+    expect_refusal("totals", "B/2026-05.csv, line 3: expected a time such as 2026-04-15T09:30:00Z")
+  })
+}

@@ -15,6 +15,7 @@ pub type Command =
   | correct(Correct)    // enter a correction
   | amend(Amend)        // change parts of a correction
   | withdraw(Withdraw)  // take corrections back
+  | totals(Period)      // print each row's energy, as logged and as corrected
   | list                // print the corrections
 
 pub data Correct {
@@ -50,6 +51,12 @@ pub data Withdraw {
 } where all == numbers.is_empty(), "give either the corrections' numbers or --all"
 
 Withdraw is cli.Cli { numbers as "NUMBER" }
+
+pub data Period {
+  month: time.YearMonth?,  // count only this month's files
+}
+
+Period is cli.Cli { month as "--month YYYY-MM" }
 
 pub data When { moment: Moment }
 
