@@ -10,6 +10,8 @@ pub fn Span.covers(self, time: Moment) -> Bool {
   @from <= time and not (@until is some(end) and end <= time)
 }
 
+pub fn Span.overlaps(self, other: Span) -> Bool { @covers(other.from) or other.covers(@from) }
+
 // Says that during `span`, the sensor was measuring `row`.
 pub data Link { sensor: Text, row: Text, span: Span }
 
@@ -66,6 +68,22 @@ pub fn owner(links: [Link], sensor: Str, time: Moment) -> Str {
   }
 
   sensor
+}
+
+// Leaves out the links that don't matter to these sensors in this span, to keep `owner` quick.
+pub fn narrowed(links: [Link], sensors: Set<Text>, span: Span) -> List<Link> {
+  claim every sensor: Text, time: Moment {
+    if sensors.has(sensor) and span.covers(time) {
+      true_row(result, sensor, time) == true_row(links, sensor, time)
+    }
+  }
+
+  var kept = List<Link>()
+  for link in links {
+    if link.span.overlaps(span) and sensors.has(link.sensor) { kept.push(link) }
+  }
+
+  kept
 }
 
 // Returns the only times at which the wiring can change, in order.
