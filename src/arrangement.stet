@@ -77,6 +77,17 @@ pub fn Arrangement.trace(self, row: Str, month: YearMonth, contents: [u8]?) -> R
   }
 }
 
+// Returns the sensors whose readings the row's file may hold.
+pub fn Arrangement.sensors_in(self, row: Str) -> Set<Text> {
+  var sensors = Set<Text>()
+  sensors.add(row)
+  if @records.get(row) is some(record) {
+    for stretch in record.stretches { sensors.add(stretch.sensor) }
+  }
+
+  sensors
+}
+
 // Whether the file still begins with the recorded readings. The last of them mustn't have grown, as
 // it would if text were added to a file that has no line break at its end.
 fn Record.describes(self, contents: [u8], sheet: Sheet) -> Bool {

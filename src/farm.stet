@@ -2,6 +2,7 @@
 import io
 import json
 import time { YearMonth }
+import ./arrangement { Arrangement }
 import ./corrections { Book }
 import ./monthly
 import ./problem { Problem }
@@ -65,5 +66,13 @@ pub fn Farm.months(self) -> List<YearMonth> {
 pub fn Farm.read(self, row: Str, month: YearMonth) -> List<u8>? {
   @folder.read(monthly.file_name(row, month)) catch io.Error { reason: :missing, .. } {
     return none
+  }
+}
+
+pub fn Farm.arrangement(self, month: YearMonth) -> Arrangement {
+  name = "{records}/{month}.json"
+  saved = @folder.read(name) catch io.Error { reason: :missing, .. } { return Arrangement {} }
+  json.decode_saved<Arrangement>(saved) catch e {
+    fail Problem { message: "{name} is damaged: {e}" }
   }
 }

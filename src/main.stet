@@ -2,25 +2,20 @@
 //
 // Moves a solar farm's readings to the rows that they really came from.
 import cli
-import io
-import system
-import time { YearMonth }
+import time
 import unicode
+import ./corrector
 import ./corrections { Book, Pair }
 import ./farm { Farm }
-import ./monthly
 import ./options { Amend, Correct, Options, Rewiring, Withdraw }
-import ./problem { Problem }
-import ./totals { Totals }
+import ./problem
 import ./wiring { Span }
 
 fn main() -> u8 {
   given = cli.read<Options>("uncross") catch e { return cli.report(e) }
-  run(given) catch e { return complain("{e}") }
+  run(given) catch e { return problem.report("{e}") }
   0
 }
-
-fn complain(message: Str) -> u8 { io.report(1, "uncross: {system.unquoted_line(message)}") }
 
 fn run(given: Options) {
   site = Farm.open(given.farm.path())
@@ -28,7 +23,8 @@ fn run(given: Options) {
     :correct(request) => correct(site, request)
     :amend(request) => amend(site, request)
     :withdraw(request) => withdraw(site, request)
-    :totals(period) => print_totals(site, period.month)
+    :plan => corrector.preview(site)
+    :totals(period) => corrector.print_totals(site, period.month)
     :list => Console.print(listing(site.book()))
   }
 }
@@ -66,27 +62,6 @@ fn withdraw(site: Farm, request: Withdraw) {
   site.change_book((edit book) => book.withdraw(numbers))
   count = numbers.size.with_noun("correction", "corrections")
   Console.print("Withdrew {count}. Run apply to move the readings.")
-}
-
-fn print_totals(site: Farm, only: YearMonth?) {
-  links = site.book().wiring().links
-  var sums = Totals.new()
-  for month in site.months() {
-    if only is some(wanted) and month != wanted { continue }
-    for row in site.rows {
-      contents = site.read(row, month) else continue
-      sheet = monthly.parse(contents, month) catch damage {
-        name = monthly.file_name(row, month)
-        fail Problem { message: "{name}, line {damage.line_number}: {damage.flaw.message}" }
-      }
-
-      for line in sheet.lines {
-        sums.add(row, wiring.owner(links, row, line.time), line.energy)
-      }
-    }
-  }
-
-  Console.print(sums.table(site.rows))
 }
 
 fn known_pairs(site: Farm, rewirings: [Rewiring]) -> List<Pair> {

@@ -139,7 +139,8 @@ const rotated_totals = """
 test "totals give each reading to its true row" with scenarios {
   with_farm(() => {
     _ = uncross(rotate)
-    expect uncross("totals").starts_with(rotated_totals)
+    expect uncross("totals")
+      == rotated_totals + "Run apply to move 5 readings that these totals already count as moved.\n"
     expect uncross("totals --month 2026-05").contains("C           0.000       220.000  +220.000")
   })
 }
@@ -148,5 +149,42 @@ test "totals aren't given if a file is damaged" with scenarios {
   with_farm(() => {
     write_file("farm/B/2026-05.csv", may_b + "noon,3\n")
     expect_refusal("totals", "B/2026-05.csv, line 3: expected a time such as 2026-04-15T09:30:00Z")
+  })
+}
+
+const rotated_moves = """
+  A/2026-04.csv -> B/2026-04.csv: 1 reading, 2026-04-20T12:00:00Z to 2026-04-20T12:00:00Z
+  B/2026-04.csv -> C/2026-04.csv: 1 reading, 2026-04-20T12:00:00Z to 2026-04-20T12:00:00Z
+  C/2026-04.csv -> A/2026-04.csv: 1 reading, 2026-04-20T12:00:00Z to 2026-04-20T12:00:00Z
+  A/2026-05.csv -> B/2026-05.csv: 1 reading, 2026-05-10T12:00:00Z to 2026-05-10T12:00:00Z
+  B/2026-05.csv -> C/2026-05.csv: 1 reading, 2026-05-10T12:00:00Z to 2026-05-10T12:00:00Z
+
+  """
+
+fn expect_originals() {
+  for (path, contents) in originals { expect read_file(path) == contents }
+  expect read_file("farm/C/2026-05.csv") is none
+}
+
+test "plan prints the moves, and makes none" with scenarios {
+  with_farm(() => {
+    expect uncross("plan") == "Would move 0 readings.\n"
+    _ = uncross(rotate)
+    expect uncross("plan") == rotated_moves + "Would move 5 readings.\n"
+    expect_originals()
+  })
+}
+
+test "a damaged file holds up only the files connected to it" with scenarios {
+  with_farm(() => {
+    _ = uncross(rotate)
+    write_file("farm/C/2026-04.csv", "")
+    result = run_command("farm plan")
+    expect result.exit_code == 1 and result.stdout.ends_with("Would move 2 readings.\n")
+    expect result.stderr == """
+      uncross: skipped 2026-04 for A, B, C: C/2026-04.csv, line 1: expected the header time,wh
+      uncross: 1 group of files was skipped
+
+      """
   })
 }

@@ -15,6 +15,7 @@ pub type Command =
   | correct(Correct)    // enter a correction
   | amend(Amend)        // change parts of a correction
   | withdraw(Withdraw)  // take corrections back
+  | plan                // print what apply would move
   | totals(Period)      // print each row's energy, as logged and as corrected
   | list                // print the corrections
 

@@ -15,9 +15,10 @@ pub fn Totals.add(edit self, sensor: Str, row: Str, energy: WattHours) {
   @corrected.get_or_insert(row, 0) += energy.units
 }
 
+// Lists `rows`, and any other row that has been counted.
 pub fn Totals.table(self, rows: [Text]) -> Text {
   var lines: List<List<Text>> = [["row", "logged Wh", "corrected Wh", "change"]]
-  for row in rows {
+  for row in Set.of(rows + @logged.keys() + @corrected.keys()) {
     lines.push(cells(row, @logged.get(row) else 0, @corrected.get(row) else 0))
   }
 

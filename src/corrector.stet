@@ -1,0 +1,103 @@
+// The commands that go through the monthly files.
+import printf
+import time { Timestamp, YearMonth }
+import ./exchange { Exchange }
+import ./farm { Farm }
+import ./monthly
+import ./problem { Problem }
+import ./totals { Totals }
+import ./wiring { Link }
+
+data Progress { moved: Int = 0, skipped: Int = 0 }
+
+pub fn preview(site: Farm) {
+  progress = each_exchange(site, _ => true)
+  Console.print("Would move {count_of(progress.moved)}.")
+  progress.check()
+}
+
+// Plans each group's exchange in turn, and passes it to `carry_out`, which returns whether it was
+// made. Groups share no files, so one that has a problem doesn't hold up the others.
+fn each_exchange<E>(site: Farm, carry_out: fn(Exchange) -> Bool fails E) -> Progress {
+  links = site.book().wiring().links
+  var progress = Progress {}
+  for month in site.months() {
+    for rows in exchange.connected_rows(month, site.arrangement(month), links) {
+      planned = plan(site, month, rows, links) catch e {
+        report_skipped(month, rows, "{e}")
+        progress.skipped += 1
+        continue
+      }
+
+      if planned.moves.is_empty() { continue }
+      if not carry_out(planned) {
+        progress.skipped += 1
+        continue
+      }
+
+      print_moves(planned)
+      progress.moved += planned.moves.sum(move => move.count)
+    }
+  }
+
+  progress
+}
+
+fn plan(site: Farm, month: YearMonth, rows: [Text], links: [Link]) -> Exchange {
+  var group = Map<Text, List<u8>?>()
+  for row in rows { group[row] = site.read(row, month) }
+  exchange.plan(month, group, site.arrangement(month), links)
+}
+
+fn report_skipped(month: YearMonth, rows: [Text], reason: Str) {
+  _ = problem.report("skipped {month} for {rows.join(", ")}: {reason}")
+}
+
+fn Progress.check(self) {
+  if @skipped > 0 {
+    groups = @skipped.with_noun("group of files was", "groups of files were")
+    fail Problem { message: "{groups} skipped" }
+  }
+}
+
+fn print_moves(planned: Exchange) {
+  for move in planned.moves {
+    from = monthly.file_name(move.from, planned.month)
+    to = monthly.file_name(move.to, planned.month)
+    times = "{Timestamp.of(move.first)} to {Timestamp.of(move.last)}"
+    Console.print(printf.replace_control_chars("{from} -> {to}: {count_of(move.count)}, {times}"))
+  }
+}
+
+fn count_of(readings: Int) -> Text { readings.with_noun("reading", "readings") }
+
+// The totals follow the corrections, whether or not the readings have been moved yet.
+pub fn print_totals(site: Farm, only: YearMonth?) {
+  all_links = site.book().wiring().links
+  var sums = Totals.new(), misplaced = 0
+  for month in site.months() {
+    if only is some(wanted) and month != wanted { continue }
+    applied = site.arrangement(month)
+
+    // A row that has a record counts even if its folder has gone, so that the loss is noticed.
+    var rows = Set.of(site.rows)
+    rows.extend(applied.records.keys())
+    for row in rows {
+      contents = site.read(row, month)
+      file = applied.trace(row, month, contents) else continue
+      links = wiring.narrowed(all_links, applied.sensors_in(row), monthly.span_of(month))
+      for reading in file.readings {
+        owner = wiring.owner(links, reading.sensor, reading.line.time)
+        sums.add(reading.sensor, owner, reading.line.energy)
+        if owner != row { misplaced += 1 }
+      }
+    }
+  }
+
+  Console.print(sums.table(site.rows))
+  if misplaced > 0 {
+    Console.print(
+      "Run apply to move {count_of(misplaced)} that these totals already count as moved."
+    )
+  }
+}
