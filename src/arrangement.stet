@@ -97,14 +97,13 @@ fn Record.describes(self, contents: [u8], sheet: Sheet) -> Bool {
     and sheet.header.size + sheet.lines[..count].sum(line => line.text.size) <= @seal.size
 }
 
-// Records that the file has been written, and returns its contents. Returns none if it was only
-// made to take readings, and is no longer needed.
-pub fn Arrangement.store(edit self, file: RowFile) -> List<u8>? {
+// Records what the file now holds, and returns its contents.
+pub fn Arrangement.store(edit self, file: RowFile) -> List<u8> {
   contents = file.contents()
   stretches = stretches_of(file.readings)
   if file.readings.size == file.logged and stretches.all(stretch => stretch.sensor == file.row) {
     _ = @records.swap_remove(file.row)
-    return if file.is_created and file.logged == 0 { none } else { contents }
+    return contents
   }
 
   seal = Seal.of(contents)
@@ -112,7 +111,10 @@ pub fn Arrangement.store(edit self, file: RowFile) -> List<u8>? {
   contents
 }
 
-fn RowFile.contents(self) -> List<u8> {
+// Whether the file was only made to take readings, and is no longer needed.
+pub fn RowFile.is_spare(self) -> Bool { @is_created and @logged == 0 and @readings.is_empty() }
+
+pub fn RowFile.contents(self) -> List<u8> {
   claim result == @header + @readings.flat_map(reading => reading.line.text) + @trailer
 
   var contents = copy @header

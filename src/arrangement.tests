@@ -12,8 +12,8 @@ fn after_a_move() -> (Arrangement, List<u8>, List<u8>) {
   a = traced(fresh, "A", a_text)
   b = traced(fresh, "B", b_text)
   var applied = Arrangement {}
-  new_a = applied.store(RowFile { ..a, readings: a.readings + b.readings }) else panic("it's kept")
-  new_b = applied.store(RowFile { ..b, readings: [] }) else panic("it's kept")
+  new_a = applied.store(RowFile { ..a, readings: a.readings + b.readings })
+  new_b = applied.store(RowFile { ..b, readings: [] })
   (applied, new_a, new_b)
 }
 

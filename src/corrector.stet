@@ -11,27 +11,33 @@ import ./wiring { Link }
 data Progress { moved: Int = 0, skipped: Int = 0 }
 
 pub fn preview(site: Farm) {
-  progress = each_exchange(site, _ => true)
+  progress = each_exchange(site, _ => none)
   Console.print("Would move {count_of(progress.moved)}.")
   progress.check()
 }
 
-// Plans each group's exchange in turn, and passes it to `carry_out`, which returns whether it was
-// made. Groups share no files, so one that has a problem doesn't hold up the others.
-fn each_exchange<E>(site: Farm, carry_out: fn(Exchange) -> Bool fails E) -> Progress {
+pub fn apply(site: Farm) {
+  progress = each_exchange(site, planned => site.carry_out(planned))
+  Console.print("Moved {count_of(progress.moved)}.")
+  progress.check()
+  print_totals(site, none)
+}
+
+// Plans each group's exchange in turn, and passes it to `carry_out`, which returns why it wasn't
+// made, if it wasn't. Groups share no files, so one that has a problem doesn't hold up the others.
+fn each_exchange<E>(site: Farm, carry_out: fn(Exchange) -> Problem? fails E) -> Progress {
   links = site.book().wiring().links
   var progress = Progress {}
   for month in site.months() {
     for rows in exchange.connected_rows(month, site.arrangement(month), links) {
       planned = plan(site, month, rows, links) catch e {
-        report_skipped(month, rows, "{e}")
-        progress.skipped += 1
+        progress.skip(month, rows, "{e}")
         continue
       }
 
       if planned.moves.is_empty() { continue }
-      if not carry_out(planned) {
-        progress.skipped += 1
+      if carry_out(planned) is some(obstacle) {
+        progress.skip(month, rows, obstacle.message)
         continue
       }
 
@@ -49,8 +55,9 @@ fn plan(site: Farm, month: YearMonth, rows: [Text], links: [Link]) -> Exchange {
   exchange.plan(month, group, site.arrangement(month), links)
 }
 
-fn report_skipped(month: YearMonth, rows: [Text], reason: Str) {
+fn Progress.skip(edit self, month: YearMonth, rows: [Text], reason: Str) {
   _ = problem.report("skipped {month} for {rows.join(", ")}: {reason}")
+  @skipped += 1
 }
 
 fn Progress.check(self) {

@@ -11,8 +11,14 @@ import ./wiring { Link }
 // `count` readings, with times from `first` to `last`, go from one row's file to another's.
 pub data Move { from: Text, to: Text, count: Int, first: Moment, last: Moment }
 
-// `before` is none for a file that has to be made, and `after` for one that has to be removed.
-pub data Rewrite { row: Text, before: Seal?, after: List<u8>? }
+// A file's new contents. A file that has to be made counts as one with just its header before.
+pub data Rewrite {
+  row: Text,
+  before: Seal,
+  after: List<u8>,
+  is_spare: Bool,    // the file is to be removed, unless its logger has started to use it
+  modeled_on: Text,  // the row whose file's owner and permissions it gets
+}
 
 // All that has to change together. `applied` is the month's arrangement afterwards.
 pub data Exchange {
@@ -56,10 +62,12 @@ pub fn plan(
   }
 
   moves = moves_among(files, links)
+  var models = Map<Text, Text>()
   for move in moves {
     source = files.get(move.from) else panic("readings move out of a file that exists")
     target = files.get(move.to) else {
       files[move.to] = new_file(move.to, source)
+      models[move.to] = move.from
       continue
     }
 
@@ -74,13 +82,17 @@ pub fn plan(
   for row in Set.of(moves.flat_map(move => [move.from, move.to])).keys().sorted() {
     file = files.get(row) else panic("both ends of a move have a file")
     pile = if piles.get(row) is some(owned) { readings.in_file_order(row, owned) } else { [] }
-    contents = after.store(RowFile { ..file, readings: pile })
-    before = group.get(row) else panic("a reading's owner is connected to the row that holds it")
+    refilled = RowFile { ..file, readings: pile }
+    rewrite = Rewrite {
+      row,
+      before: Seal.of(file.contents()),
+      after: after.store(refilled),
+      is_spare: refilled.is_spare(),
+      modeled_on: models.get(row) else row,
+    }
 
     // Equal readings, such as a night's zeros, can trade places without a byte changing.
-    if contents != before {
-      rewrites.push(Rewrite { row, before: before.map(bytes => Seal.of(bytes)), after: contents })
-    }
+    if rewrite.after != file.contents() { rewrites.push(rewrite) }
   }
 
   Exchange { month, moves, rewrites, applied: after }

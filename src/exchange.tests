@@ -27,10 +27,11 @@ test "rows are connected by the month's corrections, and by what's already appli
 test "a missing file is made in its source's style, and removed again" {
   there = plan(april, group_of(one_reading, none), Arrangement {}, crossed("A", "B", 1))
   expect there.moves == [Move { from: "A", to: "B", count: 1, first: day(9), last: day(9) }]
-  expect there.rewrites.map(rewrite => rewrite.after?.utf8_lossy()) == ["time,wh\r\n", one_reading]
+  expect there.rewrites.map(rewrite => rewrite.after.utf8_lossy()) == ["time,wh\r\n", one_reading]
 
   back = plan(april, group_of("time,wh\r\n", one_reading), there.applied, [])
-  expect back.rewrites.map(rewrite => rewrite.after?.utf8_lossy()) == [one_reading, none]
+  expect back.rewrites[0].after == one_reading.bytes
+  expect back.rewrites.map(rewrite => rewrite.is_spare) == [false, true]
   expect back.applied == Arrangement {}
 }
 

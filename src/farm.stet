@@ -1,21 +1,22 @@
 // A farm's folder: a folder for each row, and this program's own records.
 import io
-import json
 import time { YearMonth }
 import ./arrangement { Arrangement }
 import ./corrections { Book }
+import ./exchange { Exchange }
+import ./journal
 import ./monthly
 import ./problem { Problem }
-
-const records = ".uncross"
-const book_file = ".uncross/corrections.json"
+import ./records
 
 // Other runs wait for as long as this is held.
 pub type Farm { folder: io.Folder, lock: io.Lock, pub readonly rows: List<Text> }
 
+// First finishes or discards any exchange that was interrupted, so no command sees half of one.
 pub fn Farm.open(path: Path) -> Farm {
   folder = io.Folder.open_to_edit(path)
   lock = folder.lock()
+  journal.recover(folder) catch e { fail unfinished("{e}") }
   rows = folder.list().filter(entry => is_row(entry)).map(entry => entry.name)
   if rows.is_empty() {
     fail Problem { message: "{folder.name} has no folders for rows" }
@@ -28,10 +29,7 @@ fn is_row(entry: io.Entry) -> Bool {
   entry.stat.kind is :folder and not entry.name.starts_with(".") and entry.name != "lost+found"
 }
 
-pub fn Farm.book(self) -> Book {
-  saved = @folder.read(book_file) catch io.Error { reason: :missing, .. } { return Book {} }
-  json.decode_saved<Book>(saved) catch e { fail Problem { message: "{book_file} is damaged: {e}" } }
-}
+pub fn Farm.book(self) -> Book { records.load<Book>(@folder, records.book) else Book {} }
 
 // Every change to the corrections goes through here, so a book with a clash is never saved.
 pub fn Farm.change_book<E>(self, change: fn(edit Book) fails E) {
@@ -41,10 +39,7 @@ pub fn Farm.change_book<E>(self, change: fn(edit Book) fails E) {
   @save_book(book)
 }
 
-fn Farm.save_book(self, book: Book) {
-  @folder.make_folders(records)
-  @folder.save(book_file, json.pretty(json.encode(book)) + "\n")
-}
+fn Farm.save_book(self, book: Book) { records.save(@folder, records.book, book) }
 
 pub fn Farm.check_row(self, row: Str) {
   if not @rows.has(row) {
@@ -70,9 +65,21 @@ pub fn Farm.read(self, row: Str, month: YearMonth) -> List<u8>? {
 }
 
 pub fn Farm.arrangement(self, month: YearMonth) -> Arrangement {
-  name = "{records}/{month}.json"
-  saved = @folder.read(name) catch io.Error { reason: :missing, .. } { return Arrangement {} }
-  json.decode_saved<Arrangement>(saved) catch e {
-    fail Problem { message: "{name} is damaged: {e}" }
+  records.load<Arrangement>(@folder, records.arrangement(month)) else Arrangement {}
+}
+
+// Makes the exchange, or returns why it was left with nothing changed. If this fails, the exchange
+// is finished or discarded when the farm is next opened.
+pub fn Farm.carry_out(self, planned: Exchange) -> Problem? {
+  prepared = journal.prepare(@folder, planned) catch e {
+    journal.recover(@folder)
+    return Problem { message: "{e}" }
   }
+
+  journal.commit(@folder, prepared) catch e { fail unfinished("{e}") }
+  none
+}
+
+fn unfinished(reason: Str) -> Problem {
+  Problem { message: "an exchange is unfinished, and the next command will try again: {reason}" }
 }

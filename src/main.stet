@@ -24,6 +24,7 @@ fn run(given: Options) {
     :amend(request) => amend(site, request)
     :withdraw(request) => withdraw(site, request)
     :plan => corrector.preview(site)
+    :apply => corrector.apply(site)
     :totals(period) => corrector.print_totals(site, period.month)
     :list => Console.print(listing(site.book()))
   }

@@ -188,3 +188,90 @@ test "a damaged file holds up only the files connected to it" with scenarios {
       """
   })
 }
+
+fn expect_rotated() {
+  expect read_file("farm/A/2026-04.csv")
+    == "time,wh\n2026-04-10T12:00:00Z,100\n2026-04-20T12:00:00Z,303\n"
+  expect read_file("farm/B/2026-04.csv")
+    == "time,wh\n2026-04-10T12:00:00Z,200\n2026-04-20T12:00:00Z,101.5\n"
+  expect read_file("farm/C/2026-04.csv")
+    == "time,wh\n2026-04-10T12:00:00Z,300\n2026-04-20T12:00:00Z,202\n"
+  expect read_file("farm/A/2026-05.csv") == "time,wh\n"
+  expect read_file("farm/B/2026-05.csv") == may_a
+  expect read_file("farm/C/2026-05.csv") == may_b
+}
+
+test "apply moves the readings once, and withdrawing restores the files" with scenarios {
+  with_farm(() => {
+    _ = uncross(rotate)
+    expect uncross("apply") == rotated_moves + "Moved 5 readings.\n" + rotated_totals
+    expect_rotated()
+    expect uncross("apply") == "Moved 0 readings.\n" + rotated_totals
+
+    _ = uncross("withdraw --all")
+    _ = uncross("apply")
+    expect_originals()
+    expect read_file("farm/.uncross/2026-04.json") is none
+  })
+}
+
+test "an amendment moves only the difference" with scenarios {
+  with_farm(() => {
+    _ = uncross(rotate)
+    _ = uncross("apply")
+    _ = uncross("correct --from 2026-05-01 A=C B=B")
+    expect uncross("apply").starts_with("""
+      B/2026-05.csv -> C/2026-05.csv: 1 reading, 2026-05-10T12:00:00Z to 2026-05-10T12:00:00Z
+      C/2026-05.csv -> B/2026-05.csv: 1 reading, 2026-05-10T12:00:00Z to 2026-05-10T12:00:00Z
+      Moved 2 readings.
+      """)
+  })
+}
+
+// Each of these is a single exchange. May's makes a file, and its withdrawal removes one.
+table Change | span: Str                              | is_withdrawn: Bool {
+  april      | "--from 2026-04-15 --until 2026-04-25" | false
+  may        | "--from 2026-05-05"                    | false
+  may_undone | "--from 2026-05-05"                    | true
+}
+
+fn Change.enter(self) {
+  _ = uncross("correct {@span} A=B B=C C=A")
+  if @is_withdrawn {
+    _ = uncross("apply")
+    _ = uncross("withdraw --all")
+  }
+}
+
+test "connected files change together, whatever fails" with scenarios {
+  set_time_limit(300s)
+  with_farm(() => {
+    each(Change.all).enter()
+    check_all_or_nothing("farm apply", reads: ["farm plan", "farm totals"])
+  })
+}
+
+test "after faults in applying and in undoing, the originals still come back" with scenarios {
+  set_time_limit(300s)
+  with_farm(() => {
+    _ = uncross(rotate)
+    _ = simulate(() => {
+      _ = run_command("farm apply")
+      _ = run_command("farm withdraw --all")
+      run_command("farm apply")
+    })
+
+    _ = uncross("withdraw --all")
+    _ = uncross("apply")
+    expect_originals()
+  })
+}
+
+test "other commands can run during an apply" with scenarios {
+  set_time_limit(300s)
+  with_farm(() => {
+    Change.may.enter()
+    other = each("farm apply", "farm totals", "farm withdraw --all")
+    check_concurrent("farm apply", other, reads: ["farm plan", "farm list"])
+  })
+}

@@ -16,6 +16,7 @@ pub type Command =
   | amend(Amend)        // change parts of a correction
   | withdraw(Withdraw)  // take corrections back
   | plan                // print what apply would move
+  | apply               // move the readings, and print the totals
   | totals(Period)      // print each row's energy, as logged and as corrected
   | list                // print the corrections
 
