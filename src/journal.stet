@@ -26,6 +26,7 @@ pub fn prepare(top: io.Folder, planned: Exchange) -> Prepared {
   journal = Journal { month: planned.month, replacements, applied: planned.applied }
   records.save(top, records.draft, journal)
   for at, rewrite in planned.rewrites { replacements[at].stage(top, rewrite) }
+  for staged in replacements { staged.check(top) }
   Prepared { journal }
 }
 

@@ -1,6 +1,11 @@
 // These tests run the real main on a simulated machine.
+import file_details
+import io
+import sim
+import system
 import server/scenarios {
-  CommandResult, check_all_or_nothing, check_concurrent, read_file, run_command, write_file,
+  kill, main_host, remove_file, CommandResult, check_all_or_nothing, check_concurrent, read_file,
+  run_command, write_file,
 }
 
 const april_a = "time,wh\n2026-04-10T12:00:00Z,100\n2026-04-20T12:00:00Z,101.5\n"
@@ -273,5 +278,139 @@ test "other commands can run during an apply" with scenarios {
     Change.may.enter()
     other = each("farm apply", "farm totals", "farm withdraw --all")
     check_concurrent("farm apply", other, reads: ["farm plan", "farm list"])
+  })
+}
+
+// Acts as a logger does, which opens its file for each reading, and makes it if it's missing.
+fn log(name: Str, line: Str) {
+  main_host().run_function(() => {
+    path = system.any_path("farm/{name}")
+    header = if (io.exists(path) catch e { panic("{e}") }) { "" } else { "time,wh\n" }
+    file_details.append(path, header + line, 0o644) catch e { panic("{e}") }
+  })
+}
+
+test "readings logged after an apply are moved by the next, however late" with scenarios {
+  with_farm(() => {
+    _ = uncross(rotate)
+    _ = uncross("apply")
+    log("A/2026-04.csv", "2026-04-18T12:00:00Z,7\n")
+    log("C/2026-05.csv", "2026-05-10T12:00:00Z,330\n")
+    expect uncross("apply").contains("Moved 2 readings.")
+    expect read_file("farm/A/2026-05.csv") == "time,wh\n2026-05-10T12:00:00Z,330\n"
+
+    _ = uncross("withdraw --all")
+    _ = uncross("apply")
+    expect read_file("farm/A/2026-04.csv") == april_a + "2026-04-18T12:00:00Z,7\n"
+    expect read_file("farm/C/2026-05.csv") == "time,wh\n2026-05-10T12:00:00Z,330\n"
+  })
+}
+
+const most_operations = 400
+
+// Runs apply, and does something else just before one of its file operations. Each is tried.
+// Returns apply's exit code, or none if it had ended by then.
+fn apply_interrupted_by(interrupt: concurrent fn()) -> Int? {
+  operation = each(1..=most_operations)
+  (result, done) = sim.pause_at_file_operation(
+    operation,
+    1m,
+    () => run_command("farm apply"),
+    _ => {
+      interrupt()
+      true
+    },
+  )
+
+  if done is none { return none }
+  expect operation < most_operations  // So no operation was left out.
+  result.exit_code
+}
+
+const late_line = "2026-05-11T12:00:00Z,5\n"
+
+test "a reading that's logged during an exchange, or after a kill, is kept" with scenarios {
+  set_time_limit(600s)
+  with_farm(() => {
+    each(Change.may, Change.may_undone).enter()
+    is_killed = each(false, true)
+    exit_code = apply_interrupted_by(() => {
+      if is_killed { kill() }
+      for row in ["A", "C"] { log("{row}/2026-05.csv", late_line) }
+    }) else return
+
+    expect exit_code == if is_killed { 137 } else { 0 }
+    _ = uncross("withdraw --all")
+    _ = uncross("apply")
+    expect read_file("farm/A/2026-05.csv") == may_a + late_line
+    expect read_file("farm/B/2026-05.csv") == may_b
+    expect read_file("farm/C/2026-05.csv") == "time,wh\n" + late_line
+  })
+}
+
+test "an edit made after a kill is never overwritten" with scenarios {
+  set_time_limit(600s)
+  with_farm(() => {
+    Change.may.enter()
+    _ = apply_interrupted_by(() => kill()) else return
+    was = read_file("farm/B/2026-05.csv") else panic("it's always there")
+    if was != may_b { return }
+    write_file("farm/B/2026-05.csv", may_b.replace("220", "999"))
+    result = run_command("farm totals")
+    expect read_file("farm/B/2026-05.csv") == may_b.replace("220", "999")
+
+    // If the exchange wasn't committed, the edited file simply counts as the original.
+    if result.exit_code == 0 { return }
+    expect result.stderr.contains("B/2026-05.csv was edited meanwhile")
+    if each(true, false) {
+      write_file("farm/B/2026-05.csv", was)
+    } else {
+      remove_file("farm/B/2026-05.csv")
+    }
+
+    _ = uncross("withdraw --all")
+    _ = uncross("apply")
+    expect_originals()
+  })
+}
+
+fn kill_apply_once_committed() {
+  for operation in 20..most_operations by 20 {
+    _ = sim.pause_at_file_operation(operation, 1m, () => run_command("farm apply"), _ => kill())
+    if read_file("farm/.uncross/exchange.json") is not none { return }
+    _ = uncross("list")  // This discards the draft.
+  }
+
+  panic("no kill came between the commit and the end")
+}
+
+test "what's logged after a kill survives faults in the recovery" with scenarios {
+  set_time_limit(600s)
+  with_farm(() => {
+    Change.may.enter()
+    kill_apply_once_committed()
+    expect read_file("farm/B/2026-05.csv") == may_b
+    log("B/2026-05.csv", late_line)
+    main_host().run_function(() => io.sync("farm/B/2026-05.csv") catch e { panic("{e}") })
+
+    _ = simulate(() => run_command("farm totals"))
+    _ = uncross("withdraw --all")
+    _ = uncross("apply")
+    expect read_file("farm/B/2026-05.csv") == may_b + late_line
+  })
+}
+
+test "a file that a logger holds open is left alone, with its group" with scenarios {
+  with_farm(() => {
+    _ = uncross(rotate)
+    held = io.open_to_write("farm/B/2026-05.csv") catch e { panic("{e}") }
+    result = run_command("farm apply")
+    expect result.exit_code == 1 and result.stdout.ends_with("Moved 3 readings.\n")
+    expect result.stderr.contains("another program has B/2026-05.csv open for writing")
+    expect read_file("farm/A/2026-05.csv") == may_a
+
+    held.close() catch e { panic("{e}") }
+    _ = uncross("apply")
+    expect_rotated()
   })
 }
