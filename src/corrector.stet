@@ -16,8 +16,11 @@ pub fn preview(site: Farm) {
   progress.check()
 }
 
-pub fn apply(site: Farm) {
-  progress = each_exchange(site, planned => site.carry_out(planned))
+pub fn apply(site: Farm, assume_closed: Bool) {
+  progress = each_exchange(site, planned => {
+    site.carry_out(planned, assume_closed or monthly.is_over(planned.month, Clock.now()))
+  })
+
   Console.print("Moved {count_of(progress.moved)}.")
   progress.check()
   print_totals(site, none)

@@ -70,8 +70,8 @@ pub fn Farm.arrangement(self, month: YearMonth) -> Arrangement {
 
 // Makes the exchange, or returns why it was left with nothing changed. If this fails, the exchange
 // is finished or discarded when the farm is next opened.
-pub fn Farm.carry_out(self, planned: Exchange) -> Problem? {
-  prepared = journal.prepare(@folder, planned) catch e {
+pub fn Farm.carry_out(self, planned: Exchange, assume_closed: Bool) -> Problem? {
+  prepared = journal.prepare(@folder, planned, assume_closed) catch e {
     journal.recover(@folder)
     return Problem { message: "{e}" }
   }

@@ -21,12 +21,12 @@ Journal is Json { is_saved = true }
 pub unique type Prepared { journal: Journal }
 
 // Changes no monthly file. After a failure, `recover` clears up.
-pub fn prepare(top: io.Folder, planned: Exchange) -> Prepared {
+pub fn prepare(top: io.Folder, planned: Exchange, assume_closed: Bool) -> Prepared {
   replacements = planned.rewrites.map(rewrite => Replacement.of(planned.month, rewrite))
   journal = Journal { month: planned.month, replacements, applied: planned.applied }
   records.save(top, records.draft, journal)
   for at, rewrite in planned.rewrites { replacements[at].stage(top, rewrite) }
-  for staged in replacements { staged.check(top) }
+  for staged in replacements { staged.check(top, assume_closed) }
   Prepared { journal }
 }
 

@@ -24,7 +24,7 @@ fn run(given: Options) {
     :amend(request) => amend(site, request)
     :withdraw(request) => withdraw(site, request)
     :plan => corrector.preview(site)
-    :apply => corrector.apply(site)
+    :apply(request) => corrector.apply(site, request.assume_closed)
     :totals(period) => corrector.print_totals(site, period.month)
     :list => Console.print(listing(site.book()))
   }

@@ -3,6 +3,7 @@ import file_details
 import io
 import sim
 import system
+import time
 import server/scenarios {
   kill, main_host, remove_file, CommandResult, check_all_or_nothing, check_concurrent, read_file,
   run_command, write_file,
@@ -412,5 +413,19 @@ test "a file that a logger holds open is left alone, with its group" with scenar
     held.close() catch e { panic("{e}") }
     _ = uncross("apply")
     expect_rotated()
+  })
+}
+
+test "another user's file for this month needs a promise that it's closed" with scenarios {
+  with_farm(() => {
+    now = Clock.now()
+    current = "farm/A/{time.date(now).year_month()}.csv"
+    write_file(current, "time,wh\n{now},1\n")
+    main_host().edit_disk(disk => disk.user = 1000)
+    _ = uncross(rotate)
+    expect run_command("farm apply").stderr.contains("stop the loggers, and pass --assume-closed")
+    expect_rotated()
+    expect uncross("apply --assume-closed").contains("Moved 1 reading.")
+    expect read_file(current) == "time,wh\n"
   })
 }

@@ -36,6 +36,11 @@ pub fn span_of(month: YearMonth) -> Span {
   }
 }
 
+// Whether every logger has gone on to a later month's file.
+pub fn is_over(month: YearMonth, now: Moment) -> Bool {
+  span_of(month).until is some(end) and end <= now
+}
+
 pub fn parse(contents: [u8], month: YearMonth) -> Sheet {
   // Every byte of the file is kept.
   claim if succeeds {

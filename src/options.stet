@@ -16,7 +16,7 @@ pub type Command =
   | amend(Amend)        // change parts of a correction
   | withdraw(Withdraw)  // take corrections back
   | plan                // print what apply would move
-  | apply               // move the readings, and print the totals
+  | apply(Apply)        // move the readings, and print the totals
   | totals(Period)      // print each row's energy, as logged and as corrected
   | list                // print the corrections
 
@@ -53,6 +53,12 @@ pub data Withdraw {
 } where all == numbers.is_empty(), "give either the corrections' numbers or --all"
 
 Withdraw is cli.Cli { numbers as "NUMBER" }
+
+pub data Apply {
+  assume_closed: Bool,  // where Linux can't tell, trust that no logger has this month's files open
+}
+
+Apply is cli.Cli
 
 pub data Period {
   month: time.YearMonth?,  // count only this month's files

@@ -43,8 +43,15 @@ pub fn Replacement.stage(self, top: io.Folder, rewrite: Rewrite) {
   @link_backup(top)
 }
 
-// Fails if the old version couldn't be replaced now.
-pub fn Replacement.check(self, top: io.Folder) {
+// Fails if the old version couldn't be replaced now. Linux only tells a file's owner and root
+// whether it's open, and only on a local disk. Otherwise it counts as closed only if
+// `assume_closed`.
+pub fn Replacement.check(self, top: io.Folder, assume_closed: Bool) {
+  if not assume_closed and top.is_open_for_writing(@target()) is none {
+    advice = "stop the loggers, and pass --assume-closed"
+    fail Problem { message: "can't tell whether {@target()} is open for writing; {advice}" }
+  }
+
   wait_until_closed(top, @target(), patience_before_commit)
   if read_if_there(top, @target()) is some(current) and @before.added_in(current) is none {
     fail Problem { message: "{@target()} was edited just now" }
