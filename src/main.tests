@@ -8,6 +8,7 @@ import server/scenarios {
   kill, main_host, remove_file, CommandResult, check_all_or_nothing, check_concurrent, read_file,
   run_command, write_file,
 }
+import ./model { Fix, Logged, Model, Row, Slot }
 
 const april_a = "time,wh\n2026-04-10T12:00:00Z,100\n2026-04-20T12:00:00Z,101.5\n"
 const april_b = "time,wh\n2026-04-10T12:00:00Z,200\n2026-04-20T12:00:00Z,202\n"
@@ -428,4 +429,97 @@ test "another user's file for this month needs a promise that it's closed" with 
     expect uncross("apply --assume-closed").contains("Moved 1 reading.")
     expect read_file(current) == "time,wh\n"
   })
+}
+
+type Step = correct(Fix) | amend(u8, Slot) | withdraw(u8) | log(Row, Slot) | apply
+type Steps = List<Step> where it.size <= 14
+
+// Row c has no file for May, and its logger writes none.
+fn has_file(row: Row, month: Str) -> Bool { row != :c or month == "2026-04" }
+
+const months: List<Text> = ["2026-04", "2026-05"]
+
+fn log_in_both(edit expected: Model, row: Row, slot: Slot) {
+  if not has_file(row, slot.month) { return }
+  reading = Logged { sensor: row, slot, wh: expected.readings.size + 1, held_by: row }
+  log("{row.name}/{slot.month}.csv", reading.as_written())
+  expected.readings.push(reading)
+}
+
+fn change_in_both(edit expected: Model, command: Str, fixes: [Fix]) -> Bool {
+  is_allowed = model.are_allowed(fixes)
+  expect run_command("farm {command}").exit_code == if is_allowed { 0 } else { 1 }
+  if is_allowed { expected.fixes = fixes }
+  is_allowed
+}
+
+fn apply_in_both(edit expected: Model) {
+  printed = uncross("apply")
+  expect printed.contains("Moved {expected.apply()} reading")
+  for row in Row.all {
+    line = printed.lines().first_where(line => line.starts_with("{row.name} ")) else ""
+    expect line.words().map(word => "{word}").first_items(3) == expected.totals(row)
+    for month in months {
+      contents = read_file("farm/{row.name}/{month}.csv") else ""
+      held = contents.words().filter(word => word != "time,wh").map(word => "{word}")
+      expect held.sorted() == expected.lines_in(row, month)
+    }
+  }
+}
+
+fn follow(steps: [Step]) {
+  var expected = Model {}, entered = 0
+  for row in Row.all {
+    for month in months {
+      if has_file(row, month) {
+        write_file("farm/{row.name}/{month}.csv", expected.original(row, month))
+      }
+    }
+
+    for slot in Slot.all { log_in_both(edit expected, row, slot) }
+  }
+
+  for step in steps {
+    var fixes = copy expected.fixes
+    match step {
+      :correct(fix) => if fix.names_a_sensor() {
+        fixes.push(Fix { ..fix, number: entered + 1 })
+        if change_in_both(edit expected, "correct {fix.arguments()}", fixes) { entered += 1 }
+      }
+      :amend(pick, from) => if not fixes.is_empty() {
+        at = Int(pick) % fixes.size
+        fixes[at].from = from
+        _ = change_in_both(edit expected, "amend {fixes[at].number} --from {from.date}", fixes)
+      }
+      :withdraw(pick) => if not fixes.is_empty() {
+        gone = fixes.remove(Int(pick) % fixes.size)
+        _ = change_in_both(edit expected, "withdraw {gone.number}", fixes)
+      }
+      :log(row, slot) => log_in_both(edit expected, row, slot)
+      :apply => apply_in_both(edit expected)
+    }
+  }
+
+  apply_in_both(edit expected)
+  _ = change_in_both(edit expected, "withdraw --all", [])
+  apply_in_both(edit expected)
+  for row in Row.all {
+    for month in months {
+      original = if has_file(row, month) { expected.original(row, month) } else { none }
+      expect read_file("farm/{row.name}/{month}.csv") == original
+    }
+  }
+}
+
+test "any history matches the model, and can be undone to the byte" (
+  first: (Slot, Slot?),
+  steps: Steps,
+) with scenarios {
+  set_time_limit(120s)
+
+  // Drawn steps seldom have an applied correction for the rest to build on, so each begins with
+  // one.
+  rotation = Fix { from: first.0, until: first.1, shape: :rotate }
+  opening: List<Step> = [:correct(rotation), :apply]
+  scenarios.run(main, autostart: false, () => follow(opening + steps))
 }
