@@ -34,15 +34,17 @@ pub fn Book.withdraw(edit self, numbers: [Int]) {
 
 // Composes the corrections, or fails if they don't make sense together.
 pub fn Book.wiring(self) -> Wiring {
-  var links = List<Link>()
-  for correction in @corrections {
-    correction.check()
-    for pair in correction.pairs {
-      links.push(Link { sensor: pair.sensor, row: pair.row, span: correction.span })
-    }
+  claim if succeeds {
+    result.links == @corrections.flat_map(correction => correction.links())
   }
 
+  for correction in @corrections { correction.check() }
+  links = @corrections.flat_map(correction => correction.links())
   Wiring.of(links) catch clash { fail describe(clash) }
+}
+
+fn Correction.links(self) -> List<Link> {
+  @pairs.map(pair => Link { sensor: pair.sensor, row: pair.row, span: @span })
 }
 
 fn Correction.check(self) {

@@ -11,6 +11,8 @@ import ./wiring { Link }
 data Progress { moved: Int = 0, skipped: Int = 0 }
 
 pub fn preview(site: Farm) {
+  claim never uses files except [files.read]
+
   progress = each_exchange(site, _ => none)
   Console.print("Would move {count_of(progress.moved)}.")
   progress.check()

@@ -33,6 +33,8 @@ pub fn Farm.book(self) -> Book { records.load<Book>(@folder, records.book) else 
 
 // Every change to the corrections goes through here, so a book with a clash is never saved.
 pub fn Farm.change_book<E>(self, change: fn(edit Book) fails E) {
+  claim before Farm.save_book(_, saved) { Book.wiring(saved) returned _ }
+
   var book = @book()
   change(edit book)
   _ = book.wiring() catch e { fail Problem { message: "refused: {e}" } }
