@@ -88,13 +88,10 @@ pub fn Arrangement.sensors_in(self, row: Str) -> Set<Text> {
   sensors
 }
 
-// Whether the file still begins with the recorded readings. The last of them mustn't have grown, as
-// it would if text were added to a file that has no line break at its end.
+// Whether the file still begins with the recorded readings.
 fn Record.describes(self, contents: [u8], sheet: Sheet) -> Bool {
-  count = @stretches.sum(stretch => stretch.count)
   @seal.added_in(contents) is not none
-    and count <= sheet.lines.size
-    and sheet.header.size + sheet.lines[..count].sum(line => line.text.size) <= @seal.size
+    and @stretches.sum(stretch => stretch.count) <= sheet.lines.size
 }
 
 // Records what the file now holds, and returns its contents.

@@ -350,6 +350,25 @@ test "a reading that's logged during an exchange, or after a kill, is kept" with
   })
 }
 
+test "the rest of a half-written line never joins another reading" with scenarios {
+  with_farm(() => {
+    Change.may.enter()
+    write_file("farm/A/2026-05.csv", may_a.trim_suffix("0\n"))
+
+    // The logger finishes its line, and closes the file, after apply has read it.
+    held = io.open_to_write("farm/A/2026-05.csv") catch e { panic("{e}") }
+    process = scenarios.start_command("farm apply")
+    scenarios.wait(100ms)
+    expect read_file("farm/.uncross/draft.json") is not none
+    log("A/2026-05.csv", "0\n")
+    held.close() catch e { panic("{e}") }
+
+    expect process.wait_for_exit(1m) == 1
+    expect process.stderr().contains("A/2026-05.csv changed while it was being read")
+    expect_originals()
+  })
+}
+
 test "an edit made after a kill is never overwritten" with scenarios {
   set_time_limit(600s)
   with_farm(() => {

@@ -54,7 +54,7 @@ pub fn Replacement.check(self, top: io.Folder, assume_closed: Bool) {
 
   wait_until_closed(top, @target(), patience_before_commit)
   if read_if_there(top, @target()) is some(current) and @before.added_in(current) is none {
-    fail Problem { message: "{@target()} was edited just now" }
+    fail Problem { message: "{@target()} changed while it was being read; try again" }
   }
 }
 

@@ -8,12 +8,21 @@ pub fn Seal.of(contents: [u8]) -> Seal {
   Seal { size: contents.size, sha256: codec.hex(sha256.sha256(contents)) }
 }
 
-// Returns what has been added after the sealed bytes, or none if those have changed.
+// Returns what has been added after the sealed bytes, or none if those have changed. Text that
+// carries on their last line counts as a change, since it would alter that line's reading.
 pub fn Seal.added_in(self, contents: [u8]) -> [u8]? {
   if contents.size < @size or Seal.of(contents[..@size]) != self { return none }
-  contents[@size..]
+  added = contents[@size..]
+  if not added.is_empty() and not is_between_lines(contents, @size) { return none }
+  added
 }
 
-expect Seal.of("ab").added_in("abc") == "c".bytes
+fn is_between_lines(contents: [u8], at: Int) -> Bool {
+  contents.get(at - 1) is some('\r' | '\n') or contents.get(at) is some('\r' | '\n')
+}
+
+expect Seal.of("ab\n").added_in("ab\nc") == "c".bytes
+expect Seal.of("ab").added_in("ab\nc") == "\nc".bytes
+expect Seal.of("ab").added_in("abc") is none
 expect Seal.of("ab").added_in("a") is none
-expect Seal.of("ab").added_in("xbc") is none
+expect Seal.of("ab").added_in("xb") is none
