@@ -55,13 +55,20 @@ pub fn plan(
   applied: Arrangement,
   all_links: [Link],
 ) -> Exchange {
-  links = wiring.narrowed(all_links, Set.of(group.keys()), monthly.span_of(month))
+  span = monthly.span_of(month)
+  links = wiring.narrowed(all_links, Set.of(group.keys()), span)
   var files = Map<Text, RowFile>()
   for row, contents in group {
     if applied.trace(row, month, contents) is some(file) { files[row] = file }
   }
 
-  moves = moves_among(files, links)
+  var moves = List<Move>()
+  for row, file in files {
+    moves.append(moves_from(file, wiring.narrowed(links, applied.sensors_in(row), span)))
+  }
+
+  if moves.is_empty() { return Exchange { month, moves, rewrites: [], applied } }
+
   var models = Map<Text, Text>()
   for move in moves {
     source = files.get(move.from) else panic("readings move out of a file that exists")
@@ -78,10 +85,11 @@ pub fn plan(
   for _, file in files { held.extend(file.readings) }
   piles = readings.by_owner(held, links)
 
-  var after = copy applied, rewrites = List<Rewrite>()
+  var after = copy applied, rewrites = List<Rewrite>(), gained = 0
   for row in Set.of(moves.flat_map(move => [move.from, move.to])).keys().sorted() {
     file = files.get(row) else panic("both ends of a move have a file")
     pile = if piles.get(row) is some(owned) { readings.in_file_order(row, owned) } else { [] }
+    gained += pile.size - file.readings.size
     refilled = RowFile { ..file, readings: pile }
     rewrite = Rewrite {
       row,
@@ -95,28 +103,27 @@ pub fn plan(
     if rewrite.after != file.contents() { rewrites.push(rewrite) }
   }
 
+  if gained != 0 {
+    panic("the rewritten files hold as many readings as they did")
+  }
+
   Exchange { month, moves, rewrites, applied: after }
 }
 
-fn moves_among(files: Map<Text, RowFile>, links: [Link]) -> List<Move> {
-  var moves = List<Move>()
-  for from, file in files {
-    var leaving = Map<Text, Move>()
-    for reading in file.readings {
-      at = reading.line.time
-      to = wiring.owner(links, reading.sensor, at)
-      if to == from { continue }
-      edit move =
-        leaving.get_or_insert_by(to, () => Move { from, to, count: 0, first: at, last: at })
-      move.count += 1
-      move.first = min(move.first, at)
-      move.last = max(move.last, at)
-    }
-
-    moves.append(leaving.values())
+fn moves_from(file: RowFile, links: [Link]) -> List<Move> {
+  var leaving = Map<Text, Move>()
+  for reading in file.readings {
+    at = reading.line.time
+    to = wiring.owner(links, reading.sensor, at)
+    if to == file.row { continue }
+    edit move =
+      leaving.get_or_insert_by(to, () => Move { from: file.row, to, count: 0, first: at, last: at })
+    move.count += 1
+    move.first = min(move.first, at)
+    move.last = max(move.last, at)
   }
 
-  moves
+  leaving.values()
 }
 
 // Returns an empty file for a row that has none, in the style of one that it takes readings from.
