@@ -16,3 +16,26 @@
 4. Withdrawing all corrections restores the original files exactly.
 5. Only the readings that are in the wrong row move, and no other file is rewritten.
 6. Connected files change together or not at all, even if the program is killed halfway.
+
+## Other rules
+- Entering, amending and withdrawing change only the corrections. Readings move at the next `apply`.
+- An amended correction keeps its number and its place in the order. Numbers are never reused.
+- A sensor that no correction names is on its own row, so `A=B` alone clashes with sensor B.
+- A row is any folder in the farm but `lost+found` and those that start with a dot. Symbolic links
+  aren't followed. A row with `=` in its name can't be corrected.
+- A reading is owned by its time alone, and is never split. It stays in the month it was logged in.
+- A file may hold times up to a day outside its month, for loggers on local time, and no further.
+- A time that a sensor logs twice is two readings. Both move, and both count.
+- A file that holds another sensor's readings is written in order of time.
+- A missing file is made when readings have to go there, with the header, owner and permissions of
+  the file they come from. It's removed when they leave, unless its logger has added to it.
+- Readings don't move between files whose headers differ.
+- "Exactly" covers a file's bytes, owner and permissions. Its modification time is new, so that
+  backups notice, and any other hard link keeps the old contents.
+- Files are connected within a month, by a correction in force then or by holding each other's
+  readings. Each group is committed separately, so a kill can leave some groups done and not others.
+- Totals follow the corrections even before `apply`, and say if readings have yet to move. None are
+  printed if a file that they'd count is damaged, or after an `apply` that skipped a group.
+- If a file is edited while an exchange is unfinished, every command stops until the edit is undone
+  or the file is moved elsewhere.
+- Runs on the same farm wait for each other.
