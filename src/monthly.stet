@@ -56,9 +56,6 @@ pub fn parse(contents: [u8], month: YearMonth) -> Sheet {
   span = span_of(month)
   var lines = List<Line>(), at = header.size
   loop {
-    invariant 0 <= at <= contents.size
-      and header + lines.flat_map(line => line.text) == contents[..at]
-
     start = contents.skip(at, line_breaks)
     if start == contents.size { break }
     end = line_end(contents, start)

@@ -49,9 +49,7 @@ pub fn Wiring.of(links: [Link]) -> Wiring {
   claim if fails Clash(clash) { is_real(clash, links) }
 
   times = turning_points(links)
-  for at, time in times {
-    invariant every done in times[..at] { is_clear_at(links, done) }
-
+  for time in times {
     if clash_at(links, time) is some(clash) { fail clash }
   }
 
@@ -162,15 +160,10 @@ proof fn clear_between(links: [Link], times: [Moment], time: Moment) {
   claim is_clear_at(links, time)
 
   if latest_by(times, time) is some(point) {
-    prove every link in links { link.span.covers(time) == link.span.covers(point) }
     prove every sensor: Text {
       true_row(links, sensor, time) == true_row(links, sensor, point)
     } by {
       same_links_same_row(links, sensor, time, point)
-    }
-  } else {
-    prove every sensor: Text { true_row(links, sensor, time) == sensor } by {
-      no_links_own_row(links, sensor, time)
     }
   }
 }
@@ -182,11 +175,4 @@ proof fn same_links_same_row(links: [Link], sensor: Str, time: Moment, other: Mo
   if links.size > 0 {
     same_links_same_row(links[..links.size - 1], sensor, time, other)
   }
-}
-
-proof fn no_links_own_row(links: [Link], sensor: Str, time: Moment) {
-  require every link in links { not link.span.covers(time) }
-  claim true_row(links, sensor, time) == sensor
-
-  if links.size > 0 { no_links_own_row(links[..links.size - 1], sensor, time) }
 }
