@@ -350,6 +350,28 @@ test "a reading that's logged during an exchange, or after a kill, is kept" with
   })
 }
 
+test "a busy logger's readings stay in the order they were logged" with scenarios {
+  set_time_limit(600s)
+  with_farm(() => {
+    each(Change.may, Change.may_undone).enter()
+    pause = each(300us, 1ms, 2ms, 3ms, 5ms, 8ms)
+    process = scenarios.start_command("farm apply")
+    var logged = ""
+    for n in 0..60 {
+      scenarios.wait(pause)
+      line = "2026-05-11T12:00:00Z,{n}\n"
+      for row in ["A", "C"] { log("{row}/2026-05.csv", line) }
+      logged.add(line)
+    }
+
+    expect (process.wait_for_exit(1m), process.stderr()) == (0, "")
+    _ = uncross("withdraw --all")
+    _ = uncross("apply")
+    expect read_file("farm/A/2026-05.csv") == may_a + logged
+    expect read_file("farm/C/2026-05.csv") == "time,wh\n" + logged
+  })
+}
+
 test "the rest of a half-written line never joins another reading" with scenarios {
   with_farm(() => {
     Change.may.enter()
@@ -396,7 +418,7 @@ test "an edit made after a kill is never overwritten" with scenarios {
 }
 
 fn kill_apply_once_committed() {
-  for operation in 20..most_operations by 20 {
+  for operation in 10..most_operations by 10 {
     _ = sim.pause_at_file_operation(operation, 1m, () => run_command("farm apply"), _ => kill())
     if read_file("farm/.uncross/exchange.json") is not none { return }
     _ = uncross("list")  // This discards the draft.
@@ -418,6 +440,30 @@ test "what's logged after a kill survives faults in the recovery" with scenarios
     _ = uncross("withdraw --all")
     _ = uncross("apply")
     expect read_file("farm/B/2026-05.csv") == may_b + late_line
+  })
+}
+
+test "a reading that reached the old version goes before later ones" with scenarios {
+  set_time_limit(600s)
+  with_farm(() => {
+    Change.may.enter()
+    kill_apply_once_committed()
+
+    // Make A's rename, as apply would have, just as its logger writes to the old version.
+    main_host().run_function(() => {
+      io.rename("farm/A/.2026-05.uncross-new", "farm/A/2026-05.csv") catch e { panic("{e}") }
+    })
+
+    next_line = "2026-05-12T12:00:00Z,6\n"
+    for (name, line) in [("A/.2026-05.uncross-old0", late_line), ("A/2026-05.csv", next_line)] {
+      log(name, line)
+    }
+
+    main_host().run_function(() => io.sync_tree("farm") catch e { panic("{e}") })
+    _ = simulate(() => run_command("farm totals"))
+    _ = uncross("withdraw --all")
+    _ = uncross("apply")
+    expect read_file("farm/A/2026-05.csv") == may_a + late_line + next_line
   })
 }
 

@@ -2,7 +2,8 @@
 //
 // The loggers don't take the farm's lock, so one may add to the old version at any moment. What it
 // adds is copied to the new version before the rename. A hard link keeps the old version within
-// reach until after the rename, for anything that arrives in between.
+// reach until after the rename. If anything did arrive in between, the file is replaced once more
+// in the same way, so that the late lines come before any that the logger has added since.
 import file_details
 import io
 import tasks
@@ -34,13 +35,13 @@ fn Replacement.target(self) -> Text { monthly.file_name(@row, @month) }
 // shows up before the exchange is committed.
 fn Replacement.staged(self) -> Text { "{@row}/.{@month}.uncross-new" }
 
-fn Replacement.backup(self) -> Text { "{@row}/.{@month}.uncross-old" }
-
-fn Replacement.retired(self) -> Text { "{@row}/.{@month}.uncross-spare" }
+// Names a link to a version of the target. Number 0 is from before the exchange, and begins with
+// `before`. Any later ones begin with `after`.
+fn Replacement.backup(self, number: Int) -> Text { "{@row}/.{@month}.uncross-old{number}" }
 
 pub fn Replacement.stage(self, top: io.Folder, rewrite: Rewrite) {
   top.stage(monthly.file_name(rewrite.modeled_on, @month), rewrite.after, at: @staged())
-  @link_backup(top)
+  @link_backup(top, 0)
 }
 
 // Fails if the old version couldn't be replaced now. Linux only tells a file's owner and root
@@ -61,7 +62,7 @@ pub fn Replacement.check(self, top: io.Folder, assume_closed: Bool) {
 pub fn Replacement.discard(self, top: io.Folder) {
   if not top.exists(@row) { return }
   top.remove(@staged())
-  top.remove(@backup())
+  top.remove(@backup(0))
 }
 
 pub fn Replacement.install(self, top: io.Folder) {
@@ -69,26 +70,45 @@ pub fn Replacement.install(self, top: io.Folder) {
 
   // An earlier run may have been killed between a rename and its sync.
   top.sync(@row)
-  @rescue(top, @backup(), @before)
-  if @is_spare { @retire(top) }
+  @catch_up(top)
+  if @is_spare and @is_unused(top) {
+    @back_up_again(top)
+    top.remove(@target())
+    @catch_up(top)
+  }
+
+  for number in reverse 0..=@last_backup(top) { top.remove(@backup(number)) }
   top.sync(@row)
 }
 
-// Makes the backup a second name for the target, or removes it if there's no target.
-fn Replacement.link_backup(self, top: io.Folder) {
-  target = top.stat(@target())
-  if top.stat(@backup()) is some(backup) {
-    if target is some(current) and current.is_same_file(backup) { return }
-    top.remove(@backup())
+// Makes a backup a second name for the target, or removes it if there's no target.
+fn Replacement.link_backup(self, top: io.Folder, number: Int) {
+  if @is_target(top, @backup(number)) { return }
+  if top.exists(@backup(number)) { top.remove(@backup(number)) }
+  if top.exists(@target()) {
+    file_details.make_hard_link_in(top, @target(), @backup(number))
   }
+}
 
-  if target is not none { file_details.make_hard_link_in(top, @target(), @backup()) }
+fn Replacement.is_target(self, top: io.Folder, name: Str) -> Bool {
+  top.stat(name) is some(file) and top.stat(@target()) is some(target) and file.is_same_file(target)
+}
+
+fn Replacement.last_backup(self, top: io.Folder) -> Int {
+  var number = 0
+  while top.exists(@backup(number + 1)) { number += 1 }
+  number
+}
+
+fn Replacement.back_up_again(self, top: io.Folder) {
+  last = @last_backup(top)
+  if not @is_target(top, @backup(last)) { @link_backup(top, last + 1) }
 }
 
 fn Replacement.put_in_place(self, top: io.Folder) {
   wait_until_closed(top, @target(), patience_after_commit)
-  @link_backup(top)
-  current = read_if_there(top, @backup()) else {
+  @link_backup(top, 0)
+  current = read_if_there(top, @backup(0)) else {
     // If the logger has made the file in the meantime, start again with that.
     top.rename_new(@staged(), @target()) catch io.Error { reason: :exists, .. } {
       @put_in_place(top)
@@ -111,54 +131,78 @@ fn Replacement.carry_over(self, top: io.Folder, added: [u8]) {
   file.close()
 }
 
-// Removes a spare file, unless its logger has started to use it. It's renamed first, so that a
-// reading that arrives at that moment can be rescued.
-fn Replacement.retire(self, top: io.Folder) {
-  if not top.exists(@retired())
-      and read_if_there(top, @target()) is some(current)
-      and Seal.of(current) == @after
-      and top.is_open_for_writing(@target()) != true {
-    top.rename(@target(), @retired())
-  }
-
-  @rescue(top, @retired(), @after)
+// Whether the logger has left a spare file alone.
+fn Replacement.is_unused(self, top: io.Folder) -> Bool {
+  read_if_there(top, @target()) is some(current)
+    and Seal.of(current) == @after
+    and top.is_open_for_writing(@target()) != true
 }
 
-// Removes a former version of the target. If anything has been added to that since `sealed`, and
-// the target doesn't have it, it's added to the target first.
-fn Replacement.rescue(self, top: io.Folder, former: Str, sealed: Seal) {
-  wait_until_closed(top, former, patience_after_commit)
-  contents = read_if_there(top, former) else return
-  added = sealed.added_in(contents) else fail edited(former)
-  if not added.is_empty() {
-    // A spare file that turns out to be in use just goes back.
-    if former == @retired() and not top.exists(@target()) {
-      return top.rename_new(former, @target())
+// Replaces the target until it has all that was added to its earlier versions, in order.
+fn Replacement.catch_up(self, top: io.Folder) {
+  deadline = Clock.monotonic() + patience_after_commit
+  while @is_behind(top) {
+    if Clock.monotonic() >= deadline { fail Problem { message: "{@target()} keeps changing" } }
+    @back_up_again(top)
+    newest = @backup(max(@last_backup(top), 1))
+    base = read_if_there(top, newest) else fail Problem {
+      message: "{@target()} is missing, and {@backup(0)} has readings for it; put it back",
     }
 
-    current = top.read(@target())
-    late = missing_lines(added, @after.added_in(current) else current)
-    file_details.append_in(top, @target(), lines_to_follow(current, late))
-    top.sync(@target())
+    if @after.added_in(base) is none { fail edited(newest) }
+    contents = concat([base[..@after.size], @added_to_backups(top)])
+    if @is_target(top, newest) {
+      top.save(@target(), contents)
+    } else {
+      // A spare file has turned out to be in use. If its logger has made it again, go round again.
+      top.save_new(@target(), contents) catch io.Error { reason: :exists, .. } { continue }
+      _ = file_details.copy_permissions(top.open(newest), top.open(@target()))
+    }
+  }
+}
+
+fn Replacement.is_behind(self, top: io.Folder) -> Bool {
+  wanted = @added_to_backups(top)
+  if wanted.is_empty() { return false }
+  current = read_if_there(top, @target()) else return true
+  not (@after.added_in(current) else fail edited(@target())).starts_with(wanted)
+}
+
+fn Replacement.added_to_backups(self, top: io.Folder) -> List<u8> {
+  var added = List<u8>()
+  for number in 0..=@last_backup(top) {
+    name = @backup(number)
+    wait_until_closed(top, name, patience_after_commit)
+    contents = read_if_there(top, name) else continue
+    sealed = if number == 0 { @before } else { @after }
+    added = joined(added, sealed.added_in(contents) else fail edited(name))
   }
 
-  top.remove(former)
+  added
 }
 
-fn missing_lines(wanted: [u8], present: [u8]) -> List<[u8]> {
-  var known = Set<List<u8>>()
-  for line in present.split('\n') { known.add(line) }
-  wanted.split('\n').filter(line => not line.trim().is_empty() and not known.has(line))
+// Joins what was added to two versions in turn. The later one begins with any lines of the earlier
+// one's that were copied to it.
+fn joined(earlier: [u8], later: [u8]) -> List<u8> {
+  var copied = 0
+  for at in 0..min(earlier.size, later.size) {
+    if earlier[at] != later[at] { break }
+    if ends_line(earlier, at + 1) and ends_line(later, at + 1) { copied = at + 1 }
+  }
+
+  concat([earlier, later[copied..]])
 }
 
-// Keeps to the file's habit of having a line break at its end, or not.
-fn lines_to_follow(contents: [u8], lines: [[u8]]) -> List<u8> {
-  lines.flat_map(line => if contents.ends_with("\n") {
-    concat([line, "\n"])
-  } else {
-    concat(["\n", line])
-  })
+// A logger writes its line breaks either after its lines or before them.
+fn ends_line(added: [u8], at: Int) -> Bool {
+  if added.ends_with("\n") { return added[at - 1] == '\n' }
+  at == added.size or (added[at] is '\r' | '\n' and added[at - 1] is not '\r' | '\n')
 }
+
+expect joined("", "1\n") == "1\n".bytes
+expect joined("10\n11\n", "10\n12\n") == "10\n11\n12\n".bytes
+expect joined("\r\n10\r\n11", "\r\n10\r\n112") == "\r\n10\r\n11\r\n112".bytes
+expect joined("\n10\n11", "\n10") == "\n10\n11".bytes
 
 fn edited(name: Str) -> Problem {
   Problem { message: "{name} was edited meanwhile; undo that edit, or move the file elsewhere" }
