@@ -2,7 +2,7 @@
 import json { Json }
 import time
 import ./problem { Problem }
-import ./wiring { Clash, Link, Span, Wiring }
+import ./wiring { Clash, Link, Span, Wiring, is_during, true_row }
 
 // The sensor that reports under the name `sensor` was really measuring `row`.
 pub data Pair { sensor: Text, row: Text }
@@ -32,29 +32,93 @@ pub fn Book.withdraw(edit self, numbers: [Int]) {
   @corrections.retain(correction => not numbers.has(correction.number))
 }
 
+// The row that the technicians have put a sensor on: that of the last correction which names the
+// sensor and is in force at the time, or else the sensor's own.
+pub spec fn stated_row(corrections: [Correction], sensor: Str, time: Moment) -> Str {
+  last = corrections.last() else return sensor
+  earlier = stated_row(corrections[..corrections.size - 1], sensor, time)
+  if is_during(time, last.span) { paired_row(last.pairs, sensor) else earlier } else { earlier }
+}
+
+spec fn paired_row(pairs: [Pair], sensor: Str) -> Str? {
+  last = pairs.last() else return none
+  if last.sensor == sensor { return last.row }
+  paired_row(pairs[..pairs.size - 1], sensor)
+}
+
+spec fn is_well_formed(correction: Correction) -> Bool {
+  is_during(correction.span.from, correction.span) and every at, pair in correction.pairs {
+    every earlier in correction.pairs[..at] { earlier.sensor != pair.sensor }
+  }
+}
+
+spec fn never_share_a_row(corrections: [Correction]) -> Bool {
+  every first: Text, second: Text, time: Moment {
+    first == second or stated_row(corrections, first, time) != stated_row(corrections, second, time)
+  }
+}
+
 // Composes the corrections, or fails if they don't make sense together.
 pub fn Book.wiring(self) -> Wiring {
   claim if succeeds {
-    result.links == @corrections.flat_map(correction => correction.links())
+    every sensor: Text, time: Moment {
+      true_row(result.links, sensor, time) == stated_row(@corrections, sensor, time)
+    }
   }
 
+  // Corrections that give two sensors the same row are refused, and no sound ones are.
+  claim succeeds
+    == (never_share_a_row(@corrections)
+      and every correction in @corrections { is_well_formed(correction) })
+
   for correction in @corrections { correction.check() }
-  links = @corrections.flat_map(correction => correction.links())
-  Wiring.of(links) catch clash { fail describe(clash) }
+  Wiring.of(links_of(@corrections)) catch clash { fail describe(clash) }
 }
 
-fn Correction.links(self) -> List<Link> {
-  @pairs.map(pair => Link { sensor: pair.sensor, row: pair.row, span: @span })
+fn links_of(corrections: [Correction]) -> List<Link> {
+  claim every sensor: Text, time: Moment {
+    true_row(result, sensor, time) == stated_row(corrections, sensor, time)
+  }
+
+  var links = List<Link>()
+  for at, correction in corrections {
+    invariant every sensor: Text, time: Moment {
+      true_row(links, sensor, time) == stated_row(corrections[..at], sensor, time)
+    }
+
+    spec before = links
+    for done, pair in correction.pairs {
+      invariant every sensor: Text, time: Moment {
+        true_row(links, sensor, time)
+          == if is_during(time, correction.span) {
+            paired_row(correction.pairs[..done], sensor) else true_row(before, sensor, time)
+          } else {
+            true_row(before, sensor, time)
+          }
+      }
+
+      links.push(Link { sensor: pair.sensor, row: pair.row, span: correction.span })
+    }
+  }
+
+  links
 }
 
 fn Correction.check(self) {
+  claim succeeds == is_well_formed(self)
+
   if @span.until is some(end) and end <= @span.from {
     fail Problem { message: "a correction has to end after it starts" }
   }
 
   var sensors = Set<Text>()
-  for pair in @pairs {
+  for at, pair in @pairs {
+    invariant every sensor: Text {
+      sensors.has(sensor) == @pairs[..at].any(done => done.sensor == sensor)
+    }
+
     if sensors.has(pair.sensor) {
+      prove @pairs[at] == pair
       fail Problem { message: "sensor {pair.sensor} is named twice" }
     }
 

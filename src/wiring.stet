@@ -6,7 +6,17 @@
 // The times from `from` up to, but not including, `until`. Without `until`, it never ends.
 pub data Span { from: Moment, until: Moment? = none }
 
+// The claims use this and never `covers`, so that a slip in the code can't change them too.
+pub spec fn is_during(time: Moment, span: Span) -> Bool {
+  match span.until {
+    some(end) => span.from <= time < end
+    none => span.from <= time
+  }
+}
+
 pub fn Span.covers(self, time: Moment) -> Bool {
+  claim result == is_during(time, self)
+
   @from <= time and not (@until is some(end) and end <= time)
 }
 
@@ -21,7 +31,7 @@ pub data Clash { first: Text, second: Text, row: Text, time: Moment }
 // The last link that covers this sensor at this time decides.
 pub spec fn true_row(links: [Link], sensor: Str, time: Moment) -> Str {
   last = links.last() else return sensor
-  if last.sensor == sensor and last.span.covers(time) { return last.row }
+  if last.sensor == sensor and is_during(time, last.span) { return last.row }
   true_row(links[..links.size - 1], sensor, time)
 }
 
@@ -71,7 +81,7 @@ pub fn owner(links: [Link], sensor: Str, time: Moment) -> Str {
 // Leaves out the links that don't matter to these sensors in this span, to keep `owner` quick.
 pub fn narrowed(links: [Link], sensors: Set<Text>, span: Span) -> List<Link> {
   claim every sensor: Text, time: Moment {
-    if sensors.has(sensor) and span.covers(time) {
+    if sensors.has(sensor) and is_during(time, span) {
       true_row(result, sensor, time) == true_row(links, sensor, time)
     }
   }
@@ -169,7 +179,7 @@ proof fn clear_between(links: [Link], times: [Moment], time: Moment) {
 }
 
 proof fn same_links_same_row(links: [Link], sensor: Str, time: Moment, other: Moment) {
-  require every link in links { link.span.covers(time) == link.span.covers(other) }
+  require every link in links { is_during(time, link.span) == is_during(other, link.span) }
   claim true_row(links, sensor, time) == true_row(links, sensor, other)
 
   if links.size > 0 {
