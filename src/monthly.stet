@@ -1,6 +1,8 @@
 // The format of a monthly file: a header, and then a line for each reading.
+part proofs/monthly
+
 import time { YearMonth }
-import ./wiring { Span }
+import ./wiring { Span, is_during }
 
 const line_breaks = ascii_set("\r\n")
 const byte_order_mark = "\u{feff}"
@@ -41,24 +43,98 @@ pub fn is_over(month: YearMonth, now: Moment) -> Bool {
   span_of(month).until is some(end) and end <= now
 }
 
+pub spec fn is_break(byte: u8) -> Bool { byte == '\r' or byte == '\n' }
+
+pub spec fn are_breaks(bytes: [u8]) -> Bool {
+  every byte in bytes { is_break(byte) }
+}
+
+spec fn has_no_break(bytes: [u8]) -> Bool {
+  every byte in bytes { not is_break(byte) }
+}
+
+pub spec fn is_header(header: [u8]) -> Bool { has_no_break(header) and names_columns(header) }
+
+// A line is some line breaks, and then the cells that give its time and its energy.
+pub spec fn is_line(line: Line, span: Span) -> Bool {
+  start = line.text.find_where(byte => not is_break(byte)) else return false
+  start > 0
+    and has_no_break(line.text[start..])
+    and is_during(line.time, span)
+    and (parse_cells(line.text[start..], span) returns cells and cells == (line.time, line.energy))
+}
+
+// Whether `contents` is just this header, these lines and these final line breaks.
+pub spec fn is_made_of(
+  contents: [u8],
+  header: [u8],
+  lines: [Line],
+  trailer: [u8],
+  span: Span,
+) -> Bool {
+  contents == header + lines.flat_map(line => line.text) + trailer
+    and is_header(header)
+    and are_breaks(trailer)
+    and every line in lines { is_line(line, span) }
+}
+
 pub fn parse(contents: [u8], month: YearMonth) -> Sheet {
   // Every byte of the file is kept.
   claim if succeeds {
-    result.header + result.lines.flat_map(line => line.text) + result.trailer == contents
+    is_made_of(contents, result.header, result.lines, result.trailer, span_of(month))
   }
 
-  header = contents[..line_end(contents, 0)]
-  names = columns(header)
-  if names != "time,wh".bytes and not names.starts_with("time,wh,") {
-    fail Damage { line_number: 1, flaw: :bad_header }
+  // A file that's put together from any files' parts reads back as those parts.
+  claim every sheet: Sheet {
+    if is_made_of(contents, sheet.header, sheet.lines, sheet.trailer, span_of(month)) {
+      succeeds and result == sheet
+    }
   }
 
   span = span_of(month)
+  header = contents[..line_end(contents, 0)]
+  prove every sheet: Sheet {
+    if is_made_of(contents, sheet.header, sheet.lines, sheet.trailer, span) {
+      sheet.header == header
+    }
+  } by {
+    header_ends_at_break(contents, sheet, span, header.size)
+  }
+
+  if not names_columns(header) { fail Damage { line_number: 1, flaw: :bad_header } }
+
   var lines = List<Line>(), at = header.size
   loop {
+    invariant at <= contents.size and contents[..at] == header + lines.flat_map(line => line.text)
+    invariant at == contents.size or is_break(contents[at])
+    invariant every line in lines { is_line(line, span) }
+    invariant every sheet: Sheet {
+      if is_made_of(contents, sheet.header, sheet.lines, sheet.trailer, span) {
+        lines.is_prefix_of(sheet.lines)
+      }
+    }
+
     start = contents.skip(at, line_breaks)
+    prove every sheet: Sheet {
+      if is_made_of(contents, sheet.header, sheet.lines, sheet.trailer, span) {
+        (start == contents.size) == (lines.size == sheet.lines.size)
+      }
+    } by {
+      ends_after_last_line(contents, sheet, span, lines.size, at, start)
+    }
+
     if start == contents.size { break }
     end = line_end(contents, start)
+    prove every sheet: Sheet {
+      if is_made_of(contents, sheet.header, sheet.lines, sheet.trailer, span) {
+        sheet.lines[lines.size].text == contents[at..end]
+      }
+    } by {
+      next_line_is_found(contents, sheet, span, lines.size, at, start, end)
+    }
+
+    prove contents[at..end].find_where(byte => not is_break(byte)) == start - at
+    prove contents[at..end][start - at..] == contents[start..end]
     (moment, energy) = parse_cells(contents[start..end], span) catch flaw {
       fail Damage { line_number: contents[..start].count(byte => byte == '\n') + 1, flaw }
     }
@@ -71,6 +147,11 @@ pub fn parse(contents: [u8], month: YearMonth) -> Sheet {
 }
 
 pub fn columns(header: [u8]) -> [u8] { header.strip_prefix(byte_order_mark) else header }
+
+fn names_columns(header: [u8]) -> Bool {
+  names = columns(header)
+  names == "time,wh".bytes or names.starts_with("time,wh,")
+}
 
 fn line_end(contents: [u8], start: Int) -> Int {
   start + (contents[start..].find_in(line_breaks) else contents.size - start)
