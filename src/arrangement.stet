@@ -4,7 +4,7 @@
 // added to a file afterwards is from the file's own sensor, however late it comes.
 import json { Json }
 import time { YearMonth }
-import ./monthly { Sheet }
+import ./monthly { Sheet, is_made_of }
 import ./problem { Problem }
 import ./readings { Reading }
 import ./seal { Seal }
@@ -32,11 +32,75 @@ pub data RowFile {
   readings: List<Reading>,
   trailer: [u8],
   logged: Size,
-  is_created: Bool,
+  is_created: Bool,  // it's only there to take other rows' readings, and its logger hasn't used it
+}
+
+// Where a reading was first logged.
+spec data Origin { sensor: Text, position: Int }
+
+spec fn origin_of(reading: Reading) -> Origin {
+  Origin { sensor: reading.sensor, position: reading.position }
+}
+
+spec fn run_of(sensor: Str, first: Int, count: Int) -> [Origin] {
+  range_list(first, first + count).map(position => Origin { sensor, position })
+}
+
+spec fn origins_in(stretches: [Stretch]) -> [Origin] {
+  claim result.size == stretches.sum(stretch => stretch.count)
+
+  last = stretches.last() else return []
+  origins_in(stretches[..stretches.size - 1]) + run_of(last.sensor, last.first, last.count)
+}
+
+// Whether the file's readings are first those of these stretches, and then any that its own sensor
+// has added since it had logged `logged`.
+spec fn follows(file: RowFile, stretches: [Stretch], logged: Int) -> Bool {
+  logged <= file.logged
+    and file.readings.map(reading => origin_of(reading))
+      == origins_in(stretches) + run_of(file.row, logged, file.logged - logged)
+}
+
+// Whether `contents` is this file, given the record that its row has, if any.
+pub spec fn is_stored_as(file: RowFile, contents: [u8], record: Record?, month: YearMonth) -> Bool {
+  lines = file.readings.map(reading => reading.line)
+  is_made_of(contents, file.header, lines, file.trailer, monthly.span_of(month))
+    and if record is some(known) {
+      known.seal.added_in(contents) is not none
+        and follows(file, known.stretches, known.logged)
+        and file.is_created == (known.is_created and file.logged == 0)
+    } else {
+      follows(file, [], 0) and not file.is_created
+    }
+}
+
+// Whether all of the file's parts could have come from this month's files.
+pub spec fn is_sound(file: RowFile, month: YearMonth) -> Bool {
+  monthly.is_header(file.header)
+    and monthly.are_breaks(file.trailer)
+    and (not file.is_created or file.logged == 0)
+    and every reading in file.readings { monthly.is_line(reading.line, monthly.span_of(month)) }
 }
 
 // Returns none if the row has no file, and shouldn't have one.
 pub fn Arrangement.trace(self, row: Str, month: YearMonth, contents: [u8]?) -> RowFile? {
+  claim if contents is none { succeeds == not @records.has(row) }
+  claim if succeeds { (result is none) == (contents is none) }
+  claim if succeeds and result is some(file) and contents is some(bytes) {
+    file.row == row
+      and is_sound(file, month)
+      and is_stored_as(file, bytes, @records.get(row), month)
+  }
+
+  // Nothing that's properly stored is refused, or mistaken for another file.
+  claim every file: RowFile {
+    if file.row == row
+        and contents is some(bytes)
+        and is_stored_as(file, bytes, @records.get(row), month) {
+      succeeds and result == file
+    }
+  }
+
   name = monthly.file_name(row, month)
   record = @records.get(row)
   bytes = contents else {
@@ -52,28 +116,59 @@ pub fn Arrangement.trace(self, row: Str, month: YearMonth, contents: [u8]?) -> R
     fail Problem { message: "{name} was corrected, and has been edited since; undo that edit" }
   }
 
-  var traced = List<Reading>(), logged = record?.logged else 0
   if @records.get(row) is some(known) {
-    for stretch in known.stretches {
-      for position in stretch.first..stretch.first + stretch.count {
-        traced.push(Reading { sensor: stretch.sensor, position, line: sheet.lines[traced.size] })
-      }
+    return labeled(row, sheet, known.stretches, known.logged, known.is_created)
+  }
+
+  labeled(row, sheet, [], 0, false)
+}
+
+fn labeled(
+  row: Str,
+  sheet: Sheet,
+  stretches: [Stretch],
+  had_logged: Size,
+  was_created: Bool,
+) -> RowFile {
+  proved require stretches.sum(stretch => stretch.count) <= sheet.lines.size
+  claim result.row == row and result.header == sheet.header and result.trailer == sheet.trailer
+  claim result.readings.map(reading => reading.line) == sheet.lines
+  claim follows(result, stretches, had_logged)
+  claim result.is_created == (was_created and result.logged == 0)
+
+  var traced = List<Reading>(), logged = had_logged
+  for at, stretch in stretches {
+    invariant traced.map(reading => origin_of(reading)) == origins_in(stretches[..at])
+    invariant traced.map(reading => reading.line).is_prefix_of(sheet.lines)
+
+    for position in stretch.first..stretch.first + stretch.count {
+      invariant traced.map(reading => origin_of(reading))
+        == origins_in(stretches[..at])
+          + run_of(stretch.sensor, stretch.first, position - stretch.first)
+      invariant traced.map(reading => reading.line).is_prefix_of(sheet.lines)
+
+      traced.push(Reading { sensor: stretch.sensor, position, line: sheet.lines[traced.size] })
     }
   }
 
-  for line in sheet.lines[traced.size..] {
+  spec recorded = traced.size
+  for at, line in sheet.lines[traced.size..] {
+    invariant logged == had_logged + at and traced.size == recorded + at
+    invariant traced.map(reading => origin_of(reading))
+      == origins_in(stretches) + run_of(row, had_logged, logged - had_logged)
+    invariant traced.map(reading => reading.line).is_prefix_of(sheet.lines)
+
     traced.push(Reading { sensor: row, position: logged, line })
     logged += 1
   }
 
-  is_created = record?.is_created else false
   RowFile {
     row,
     header: sheet.header,
     readings: traced,
     trailer: sheet.trailer,
     logged,
-    is_created,
+    is_created: was_created and logged == 0,
   }
 }
 
@@ -96,9 +191,29 @@ fn Record.describes(self, contents: [u8], sheet: Sheet) -> Bool {
 
 // Records what the file now holds, and returns its contents.
 pub fn Arrangement.store(edit self, file: RowFile) -> List<u8> {
+  // Read again, the file has the same readings, from the same sensors and in the same order.
+  claim every month: YearMonth {
+    if is_sound(file, month) and not file.is_spare() {
+      is_stored_as(file, result, @records.get(file.row), month)
+    }
+  }
+
+  claim every month: YearMonth {
+    if is_sound(file, month) and not file.is_spare() {
+      if @trace(file.row, month, result) returns traced { traced == file }
+    }
+  }
+
+  claim result == file.contents()
+  claim if file.is_spare() { not @records.has(file.row) }
+  claim every other: Text {
+    other == file.row or @records.get(other) == (old @records).get(other)
+  }
+
   contents = file.contents()
+  proof texts_of_lines(file.readings)
   stretches = stretches_of(file.readings)
-  if file.readings.size == file.logged and stretches.all(stretch => stretch.sensor == file.row) {
+  if file.is_as_logged(stretches) {
     _ = @records.swap_remove(file.row)
     return contents
   }
@@ -106,6 +221,54 @@ pub fn Arrangement.store(edit self, file: RowFile) -> List<u8> {
   seal = Seal.of(contents)
   @records[file.row] = Record { seal, stretches, logged: file.logged, is_created: file.is_created }
   contents
+}
+
+// When a logger adds lines to a file, the file keeps the readings that it had, and the new ones are
+// its own sensor's next. `grown` is the file with those added, and `longer` is its contents.
+pub proof fn added_lines_are_the_loggers(
+  record: Record?,
+  month: YearMonth,
+  file: RowFile,
+  contents: [u8],
+  grown: RowFile,
+  longer: [u8],
+) {
+  require is_stored_as(file, contents, record, month)
+  require contents.is_prefix_of(longer), longer == grown.contents(), is_sound(grown, month)
+  require grown.row == file.row, grown.header == file.header
+  require grown.is_created == (file.is_created and grown.logged == 0)
+  require file.readings.is_prefix_of(grown.readings)
+  require grown.logged - file.logged == grown.readings.size - file.readings.size
+  require every at, added in grown.readings[file.readings.size..] {
+    added.sensor == file.row and added.position == file.logged + at
+  }
+
+  claim is_stored_as(grown, longer, record, month)
+
+  span = monthly.span_of(month)
+  lines = grown.readings.map(reading => reading.line)
+  texts_of_lines(grown.readings)
+  prove is_made_of(longer, grown.header, lines, grown.trailer, span)
+  prove lines[..file.readings.size] == file.readings.map(reading => reading.line)
+  monthly.lines_end_at_breaks(longer, grown.header, lines, grown.trailer, span, file.readings.size)
+  if record is some(known) {
+    prove longer[..known.seal.size] == contents[..known.seal.size]
+    prove known.seal.added_in(longer) is not none
+    prove follows(grown, known.stretches, known.logged)
+  } else {
+    prove follows(grown, [], 0)
+  }
+}
+
+proof fn texts_of_lines(held: [Reading]) {
+  claim held.map(reading => reading.line).flat_map(line => line.text)
+    == held.flat_map(reading => reading.line.text)
+}
+
+// Whether the file has all of its own sensor's readings, in their order, and no others.
+fn RowFile.is_as_logged(self, stretches: [Stretch]) -> Bool {
+  if @logged == 0 { return stretches.is_empty() }
+  stretches == [Stretch { sensor: @row, first: 0, count: @logged }]
 }
 
 // Whether the file was only made to take readings, and is no longer needed.
@@ -121,8 +284,14 @@ pub fn RowFile.contents(self) -> List<u8> {
 }
 
 fn stretches_of(held: [Reading]) -> List<Stretch> {
+  claim origins_in(result) == held.map(reading => origin_of(reading))
+  claim result.is_empty() == held.is_empty()
+
   var stretches = List<Stretch>()
-  for reading in held {
+  for at, reading in held {
+    invariant origins_in(stretches) == held[..at].map(done => origin_of(done))
+    invariant stretches.is_empty() == (at == 0)
+
     if edit stretches.last() is some(last) and last.is_followed_by(reading) {
       last.count += 1
     } else {

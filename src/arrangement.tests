@@ -44,3 +44,10 @@ test "a file with just its own readings needs no record" {
   expect applied.store(traced(Arrangement {}, "A", a_text)) == a_text.bytes
   expect applied.records.keys() == ["B"]
 }
+
+test "a file with just its own readings keeps a record if they're out of order" {
+  own = traced(Arrangement {}, "A", a_text)
+  var applied = Arrangement {}
+  contents = applied.store(RowFile { ..own, readings: own.readings.reversed() })
+  expect origins(traced(applied, "A", contents)) == "A1 A0"
+}

@@ -15,21 +15,29 @@ spec fn is_line_start(contents: [u8], at: Int, start: Int) -> Bool {
     and every skipped in at..start { is_break(contents[skipped]) }
 }
 
-proof fn rest_after(contents: [u8], sheet: Sheet, span: Span, count: Int, at: Int) {
-  require is_made_of(contents, sheet.header, sheet.lines, sheet.trailer, span)
-  require 0 <= count <= sheet.lines.size
-  require at == sheet.header.size + sheet.lines[..count].flat_map(line => line.text).size
+proof fn rest_after(
+  contents: [u8],
+  header: [u8],
+  lines: [Line],
+  trailer: [u8],
+  span: Span,
+  count: Int,
+  at: Int,
+) {
+  require is_made_of(contents, header, lines, trailer, span)
+  require 0 <= count <= lines.size
+  require at == header.size + lines[..count].flat_map(line => line.text).size
   claim at <= contents.size
-  claim contents[at..] == sheet.lines[count..].flat_map(line => line.text) + sheet.trailer
+  claim contents[at..] == lines[count..].flat_map(line => line.text) + trailer
   claim at == contents.size or is_break(contents[at])
-  claim if count < sheet.lines.size { appears_at(contents, sheet.lines[count].text, at) }
+  claim if count < lines.size { appears_at(contents, lines[count].text, at) }
 
-  flat_map_join(sheet.lines[..count], sheet.lines[count..], line => line.text)
-  prove sheet.lines[..count] + sheet.lines[count..] == sheet.lines
-  if count < sheet.lines.size {
-    flat_map_join([sheet.lines[count]], sheet.lines[count + 1..], line => line.text)
-    prove [sheet.lines[count]] + sheet.lines[count + 1..] == sheet.lines[count..]
-    prove is_line(sheet.lines[count], span)
+  flat_map_join(lines[..count], lines[count..], line => line.text)
+  prove lines[..count] + lines[count..] == lines
+  if count < lines.size {
+    flat_map_join([lines[count]], lines[count + 1..], line => line.text)
+    prove [lines[count]] + lines[count + 1..] == lines[count..]
+    prove is_line(lines[count], span)
   }
 }
 
@@ -38,7 +46,7 @@ proof fn header_ends_at_break(contents: [u8], sheet: Sheet, span: Span, end: Int
   require is_line_end(contents, 0, end)
   claim sheet.header == contents[..end]
 
-  rest_after(contents, sheet, span, 0, sheet.header.size)
+  rest_after(contents, sheet.header, sheet.lines, sheet.trailer, span, 0, sheet.header.size)
   prove end == sheet.header.size
 }
 
@@ -56,7 +64,7 @@ proof fn ends_after_last_line(
   require is_line_start(contents, at, start)
   claim (start == contents.size) == (count == sheet.lines.size)
 
-  rest_after(contents, sheet, span, count, at)
+  rest_after(contents, sheet.header, sheet.lines, sheet.trailer, span, count, at)
   if count < sheet.lines.size {
     prove is_line(sheet.lines[count], span)
     if sheet.lines[count].text.find_where(byte => not is_break(byte)) is some(first) {
@@ -81,12 +89,28 @@ proof fn next_line_is_found(
   claim sheet.lines[count].text == contents[at..end]
 
   text = sheet.lines[count].text
-  rest_after(contents, sheet, span, count, at)
-  rest_after(contents, sheet, span, count + 1, at + text.size)
+  rest_after(contents, sheet.header, sheet.lines, sheet.trailer, span, count, at)
+  rest_after(contents, sheet.header, sheet.lines, sheet.trailer, span, count + 1, at + text.size)
   prove is_line(sheet.lines[count], span)
   if text.find_where(byte => not is_break(byte)) is some(first) {
     prove not is_break(contents[at + first])
     prove start == at + first
     prove end == at + text.size
   }
+}
+
+pub proof fn lines_end_at_breaks(
+  contents: [u8],
+  header: [u8],
+  lines: [Line],
+  trailer: [u8],
+  span: Span,
+  count: Int,
+) {
+  require is_made_of(contents, header, lines, trailer, span), 0 <= count <= lines.size
+
+  spec end = header.size + lines[..count].flat_map(line => line.text).size
+  claim end == contents.size or (end < contents.size and is_break(contents[end]))
+
+  rest_after(contents, header, lines, trailer, span, count, end)
 }
