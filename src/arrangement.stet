@@ -92,6 +92,10 @@ pub fn Arrangement.trace(self, row: Str, month: YearMonth, contents: [u8]?) -> R
       and is_stored_as(file, bytes, @records.get(row), month)
   }
 
+  claim if succeeds and result is some(file) and not @records.has(row) {
+    readings.is_as_logged(row, file.readings)
+  }
+
   // Nothing that's properly stored is refused, or mistaken for another file.
   claim every file: RowFile {
     if file.row == row

@@ -5,14 +5,22 @@ import ./wiring { Link, true_row }
 // `sensor` and `position` say where the reading was first logged, and follow it from file to file.
 pub data Reading { sensor: Str, position: Size, line: Line }
 
-spec fn energy_at(readings: [Reading], time: Moment) -> Int {
+pub spec fn true_owner(reading: Reading, links: [Link]) -> Str {
+  true_row(links, reading.sensor, reading.line.time)
+}
+
+pub spec fn energy_at(readings: [Reading], time: Moment) -> Int {
   readings.sum(reading => if reading.line.time == time { reading.line.energy.units } else { 0 })
 }
 
 // Returns the readings of each row that has any.
 pub fn by_owner(readings: [Reading], links: [Link]) -> Map<Text, List<Reading>> {
   claim every row, pile in result {
-    every reading in pile { true_row(links, reading.sensor, reading.line.time) == row }
+    every reading in pile { true_owner(reading, links) == row }
+  }
+
+  claim every row: Text {
+    (result.get(row) else []) == readings.filter(reading => true_owner(reading, links) == row)
   }
 
   // No reading is lost, doubled, altered or made up.
@@ -43,8 +51,31 @@ pub fn by_owner(readings: [Reading], links: [Link]) -> Map<Text, List<Reading>> 
 
 // A file with only its own sensor's readings has them as they were logged, even if a clock was set
 // back meanwhile. Any other file is in order of time.
+pub spec fn is_in_file_order(row: Str, readings: [Reading]) -> Bool {
+  if readings.all(reading => reading.sensor == row) {
+    every at in 1..readings.size { readings[at - 1].position <= readings[at].position }
+  } else {
+    every at in 1..readings.size { readings[at - 1].line.time <= readings[at].line.time }
+  }
+}
+
+// Whether these are the row's own readings from the first on, as its logger wrote them.
+pub spec fn is_as_logged(row: Str, readings: [Reading]) -> Bool {
+  every at, reading in readings { reading.sensor == row and reading.position == at }
+}
+
+// However a sensor's readings were scattered, they go back in the order they were logged.
+pub proof fn logged_order_comes_back(row: Str, logged: [Reading], returned: [Reading]) {
+  require is_as_logged(row, logged)
+  require is_permutation(returned, logged), is_in_file_order(row, returned)
+  claim returned == logged
+
+  permutation_all(returned, logged, reading => reading.sensor == row)
+  permutation_sorted(returned, logged, (first, second) => first.position < second.position)
+}
+
 pub fn in_file_order(row: Str, pile: [Reading]) -> List<Reading> {
-  claim is_permutation(result, pile)
+  claim is_permutation(result, pile) and is_in_file_order(row, result)
 
   if pile.all(reading => reading.sensor == row) {
     return pile.sorted_by(reading => reading.position)
