@@ -48,6 +48,9 @@ spec fn run_of(sensor: Str, first: Int, count: Int) -> [Origin] {
 
 spec fn origins_in(stretches: [Stretch]) -> [Origin] {
   claim result.size == stretches.sum(stretch => stretch.count)
+  claim every origin in result {
+    any stretch in stretches { stretch.sensor == origin.sensor }
+  }
 
   last = stretches.last() else return []
   origins_in(stretches[..stretches.size - 1]) + run_of(last.sensor, last.first, last.count)
@@ -178,10 +181,19 @@ fn labeled(
 
 // Returns the sensors whose readings the row's file may hold.
 pub fn Arrangement.sensors_in(self, row: Str) -> Set<Text> {
+  claim every file: RowFile, contents: List<u8>, month: YearMonth {
+    if file.row == row and is_stored_as(file, contents, @records.get(row), month) {
+      every reading in file.readings { result.has(reading.sensor) }
+    }
+  } by {
+    sensors_are_recorded(file, contents, @records.get(row), month)
+  }
+
   var sensors = Set<Text>()
   sensors.add(row)
   if @records.get(row) is some(record) {
     for stretch in record.stretches { sensors.add(stretch.sensor) }
+    prove sensors.has(row) and every stretch in record.stretches { sensors.has(stretch.sensor) }
   }
 
   sensors
@@ -261,6 +273,15 @@ pub proof fn added_lines_are_the_loggers(
     prove follows(grown, known.stretches, known.logged)
   } else {
     prove follows(grown, [], 0)
+  }
+}
+
+proof fn sensors_are_recorded(file: RowFile, contents: [u8], record: Record?, month: YearMonth) {
+  require is_stored_as(file, contents, record, month)
+  claim every reading in file.readings {
+    reading.sensor == file.row
+      or (record is some(known)
+        and any stretch in known.stretches { stretch.sensor == reading.sensor })
   }
 }
 

@@ -1,10 +1,12 @@
 // Compares the true wiring with the arrangement already applied, and plans what has to move.
+part proofs/exchange
+
 import graph { Graph }
 import time { YearMonth }
-import ./arrangement { Arrangement, RowFile }
+import ./arrangement { Arrangement, RowFile, is_sound, is_stored_as }
 import ./monthly
 import ./problem { Problem }
-import ./readings { Reading }
+import ./readings { Reading, energy_at, is_in_file_order, true_owner }
 import ./seal { Seal }
 import ./wiring { Link }
 
@@ -20,12 +22,18 @@ pub data Rewrite {
   modeled_on: Text,  // the row whose file's owner and permissions it gets
 }
 
-// All that has to change together. `applied` is the month's arrangement afterwards.
+// A group's files, by row.
+pub type Files = Map<Text, RowFile>
+
+// All that has to change together. `applied` is the month's arrangement afterwards. The claims of
+// `plan` say how `before` and `after` match what's on the disk.
 pub data Exchange {
   month: YearMonth,
   moves: List<Move>,
   rewrites: List<Rewrite>,
   applied: Arrangement,
+  before: ProofOnly<Files>,
+  after: ProofOnly<Files>,
 }
 
 // Returns the groups of rows whose files may have to trade readings in this month. Rows are
@@ -47,6 +55,31 @@ fn position_in(sorted_rows: [Text], row: Str) -> Int {
   sorted_rows.partition_point(other => other < row)
 }
 
+spec fn held_by(files: Files, row: Str) -> [Reading] {
+  if files.get(row) is some(file) { file.readings } else { [] }
+}
+
+spec fn all_readings(files: Files) -> [Reading] { files.values().flat_map(file => file.readings) }
+
+spec fn copies_in(files: Files, reading: Reading) -> Int {
+  files.values().sum(file => file.readings.count_of(reading))
+}
+
+// Whether each row has all of its own readings from among those in `before`, and no others.
+spec fn is_sorted_out(after: Files, before: Files, links: [Link]) -> Bool {
+  every row: Text, reading: Reading {
+    held_by(after, row).count_of(reading)
+      == if true_owner(reading, links) == row { copies_in(before, reading) } else { 0 }
+  }
+}
+
+// Whether the row holds a reading of another's, or another holds one of this row's.
+spec fn is_crossed(files: Files, row: Str, links: [Link]) -> Bool {
+  any holder, file in files {
+    any reading in file.readings { (holder == row) != (true_owner(reading, links) == row) }
+  }
+}
+
 // `group` has the contents of each file in a group of connected rows, or none where there's no
 // file.
 pub fn plan(
@@ -55,19 +88,242 @@ pub fn plan(
   applied: Arrangement,
   all_links: [Link],
 ) -> Exchange {
-  span = monthly.span_of(month)
-  links = wiring.narrowed(all_links, Set.of(group.keys()), span)
-  var files = Map<Text, RowFile>()
+  claim if succeeds { is_traced(result.before, month, group, applied) }
+
+  // Every reading ends up in its true row, and none is lost, doubled, altered or made up.
+  claim if succeeds { is_sorted_out(result.after, result.before, all_links) }
+  claim if succeeds {
+    is_permutation(all_readings(result.after), all_readings(result.before))
+  }
+
+  // The farm's total for each interval stays the same.
+  claim if succeeds {
+    every time: Moment {
+      energy_at(all_readings(result.after), time) == energy_at(all_readings(result.before), time)
+    }
+  }
+
+  // A file is only rewritten if it has to give or take a reading.
+  claim if succeeds {
+    every rewrite in result.rewrites { is_crossed(result.before, rewrite.row, all_links) }
+  }
+
+  var files = trace_group(month, group, applied)
+  spec traced = files
+  links = links_for(month, group, applied, all_links)
+  moves = moves_among(month, group, applied, files, links)
+  rows = rows_in(moves)
+  prove every row: Text { rows.has(row) == is_crossed(traced, row, all_links) } by {
+    crossed_rows_have_moves(traced, moves, row, links, all_links)
+  }
+
+  models = add_missing_files(month, edit files, moves)
+  spec completed = files
+  refill(edit files, rows, links)
+  proof sorted_out_by_refilling(traced, completed, files, rows, links, all_links)
+  proof sorting_out_keeps_readings(files, traced, all_links)
+
+  var after = copy applied, rewrites = List<Rewrite>()
+  for row in rows {
+    invariant every rewrite in rewrites { rows.has(rewrite.row) }
+
+    file = files.get(row) else panic("both ends of a move have a file")
+    was = group.get(row) else panic("readings only move among connected rows")
+    rewrite = Rewrite {
+      row,
+      before: if was is some(contents) {
+        Seal.of(contents)
+      } else {
+        Seal.of(concat([file.header, file.trailer]))
+      },
+      after: after.store(file),
+      is_spare: file.is_spare(),
+      modeled_on: models.get(row) else row,
+    }
+
+    // Equal readings, such as a night's zeros, can trade places without a byte changing.
+    if rewrite.is_spare or was != rewrite.after { rewrites.push(rewrite) }
+  }
+
+  Exchange {
+    month,
+    moves,
+    rewrites,
+    applied: after,
+    before: proof_only(traced),
+    after: proof_only(files),
+  }
+}
+
+// Whether `files` is what the group's contents and their records stand for.
+spec fn is_traced(
+  files: Files,
+  month: YearMonth,
+  group: Map<Text, List<u8>?>,
+  applied: Arrangement,
+) -> Bool {
+  (every row, contents in group {
+    files.has(row) or (contents is none and not applied.records.has(row))
+  })
+    and every row, file in files {
+      file.row == row
+        and is_sound(file, month)
+        and group.get(row) is some(some(contents))
+        and is_stored_as(file, contents, applied.records.get(row), month)
+    }
+}
+
+fn trace_group(month: YearMonth, group: Map<Text, List<u8>?>, applied: Arrangement) -> Files {
+  claim if succeeds { is_traced(result, month, group, applied) }
+
+  var files = Files()
   for row, contents in group {
     if applied.trace(row, month, contents) is some(file) { files[row] = file }
   }
 
-  var moves = List<Move>()
-  for row, file in files {
-    moves.append(moves_from(file, wiring.narrowed(links, applied.sensors_in(row), span)))
+  files
+}
+
+// Whether both lists of links give each of these readings to the same row.
+spec fn agree_on(files: Files, links: [Link], other: [Link]) -> Bool {
+  every _, file in files {
+    every reading in file.readings { true_owner(reading, links) == true_owner(reading, other) }
+  }
+}
+
+// Returns the links that matter to the group's readings.
+fn links_for(
+  month: YearMonth,
+  group: Map<Text, List<u8>?>,
+  applied: Arrangement,
+  links: [Link],
+) -> List<Link> {
+  claim every files: Files {
+    if is_traced(files, month, group, applied) { agree_on(files, result, links) }
   }
 
-  if moves.is_empty() { return Exchange { month, moves, rewrites: [], applied } }
+  var sensors = Set<Text>()
+  for row, _ in group {
+    invariant every files: Files {
+      if is_traced(files, month, group, applied) {
+        every done, file in files {
+          _rest.has(done) or every reading in file.readings { sensors.has(reading.sensor) }
+        }
+      }
+    }
+
+    sensors.add_all(applied.sensors_in(row))
+  }
+
+  wiring.narrowed(links, sensors, monthly.span_of(month))
+}
+
+// Whether the moves go just where some reading has to go.
+spec fn are_needed_moves(moves: [Move], files: Files, links: [Link]) -> Bool {
+  (every move in moves {
+    move.from != move.to
+      and any reading in held_by(files, move.from) { true_owner(reading, links) == move.to }
+  })
+    and every row, file in files {
+      every reading in file.readings {
+        true_owner(reading, links) == row
+          or any move in moves { move.from == row and move.to == true_owner(reading, links) }
+      }
+    }
+}
+
+fn moves_among(
+  month: YearMonth,
+  group: Map<Text, List<u8>?>,
+  applied: Arrangement,
+  files: Files,
+  links: [Link],
+) -> List<Move> {
+  proved require is_traced(files, month, group, applied)
+  claim are_needed_moves(result, files, links)
+
+  var moves = List<Move>()
+  for row, file in files {
+    invariant every move in moves {
+      move.from != move.to
+        and any reading in held_by(files, move.from) { true_owner(reading, links) == move.to }
+    }
+
+    invariant every done, seen in files {
+      _rest.has(done) or every reading in seen.readings {
+        true_owner(reading, links) == done
+          or any move in moves { move.from == done and move.to == true_owner(reading, links) }
+      }
+    }
+
+    near = wiring.narrowed(links, applied.sensors_in(row), monthly.span_of(month))
+    prove every reading in file.readings { true_owner(reading, near) == true_owner(reading, links) }
+    moves.append(moves_from(file, near))
+  }
+
+  moves
+}
+
+fn moves_from(file: RowFile, links: [Link]) -> List<Move> {
+  claim every move in result {
+    move.from == file.row
+      and move.to != file.row
+      and 0 < move.count == file.readings.count(reading => true_owner(reading, links) == move.to)
+  }
+
+  claim every reading in file.readings {
+    true_owner(reading, links) == file.row
+      or any move in result { move.to == true_owner(reading, links) }
+  }
+
+  var leaving = Map<Text, Move>()
+  for done, reading in file.readings {
+    invariant every to, move in leaving {
+      move.from == file.row
+        and move.to == to
+        and to != file.row
+        and 0 < move.count == file.readings[..done].count(seen => true_owner(seen, links) == to)
+    }
+
+    invariant every seen in file.readings[..done] {
+      true_owner(seen, links) == file.row or leaving.has(true_owner(seen, links))
+    }
+
+    at = reading.line.time
+    to = wiring.owner(links, reading.sensor, at)
+    if to == file.row { continue }
+    edit move =
+      leaving.get_or_insert_by(to, () => Move { from: file.row, to, count: 0, first: at, last: at })
+    move.count += 1
+    move.first = min(move.first, at)
+    move.last = max(move.last, at)
+  }
+
+  leaving.values()
+}
+
+// Returns the rows at either end of a move, in order.
+fn rows_in(moves: [Move]) -> List<Text> {
+  claim every row: Text {
+    result.has(row) == any move in moves { move.from == row or move.to == row }
+  }
+
+  var rows = Set<Text>()
+  for move in moves {
+    rows.add(move.from)
+    rows.add(move.to)
+  }
+
+  rows.keys().sorted()
+}
+
+// Adds an empty file for each row that has to take readings and has none. Returns the row that each
+// is modeled on.
+fn add_missing_files(month: YearMonth, edit files: Files, moves: [Move]) -> Map<Text, Text> {
+  from moves
+
+  claim every row: Text { held_by(files, row) == held_by(old files, row) }
+  claim every reading: Reading { copies_in(files, reading) == copies_in(old files, reading) }
 
   var models = Map<Text, Text>()
   for move in moves {
@@ -81,49 +337,64 @@ pub fn plan(
     check_columns(month, source, target)
   }
 
-  var held = List<Reading>()
-  for _, file in files { held.extend(file.readings) }
-  piles = readings.by_owner(held, links)
-
-  var after = copy applied, rewrites = List<Rewrite>(), gained = 0
-  for row in Set.of(moves.flat_map(move => [move.from, move.to])).keys().sorted() {
-    file = files.get(row) else panic("both ends of a move have a file")
-    pile = if piles.get(row) is some(owned) { readings.in_file_order(row, owned) } else { [] }
-    gained += pile.size - file.readings.size
-    refilled = RowFile { ..file, readings: pile }
-    rewrite = Rewrite {
-      row,
-      before: Seal.of(file.contents()),
-      after: after.store(refilled),
-      is_spare: refilled.is_spare(),
-      modeled_on: models.get(row) else row,
-    }
-
-    // Equal readings, such as a night's zeros, can trade places without a byte changing.
-    if rewrite.after != file.contents() { rewrites.push(rewrite) }
-  }
-
-  if gained != 0 {
-    panic("the rewritten files hold as many readings as they did")
-  }
-
-  Exchange { month, moves, rewrites, applied: after }
+  models
 }
 
-fn moves_from(file: RowFile, links: [Link]) -> List<Move> {
-  var leaving = Map<Text, Move>()
-  for reading in file.readings {
-    at = reading.line.time
-    to = wiring.owner(links, reading.sensor, at)
-    if to == file.row { continue }
-    edit move =
-      leaving.get_or_insert_by(to, () => Move { from: file.row, to, count: 0, first: at, last: at })
-    move.count += 1
-    move.first = min(move.first, at)
-    move.last = max(move.last, at)
+// Gives each of these rows the readings that it owns, in place of those that it holds.
+fn refill(edit files: Files, rows: [Text], links: [Link]) {
+  from links
+
+  claim every row in rows {
+    every reading: Reading {
+      held_by(files, row).count_of(reading)
+        == if true_owner(reading, links) == row { copies_in(old files, reading) } else { 0 }
+    }
   }
 
-  leaving.values()
+  claim every row: Text { rows.has(row) or files.get(row) == (old files).get(row) }
+
+  if rows.is_empty() { return }
+  var piles = Map<Text, List<Reading>>()
+  spec var held = List<Reading>()
+  for _, file in files {
+    invariant every row: Text, reading: Reading {
+      (piles.get(row) else []).count_of(reading)
+        == if true_owner(reading, links) == row { held.count_of(reading) } else { 0 }
+    }
+
+    spec earlier = piles
+    spec held += file.readings
+    parts = readings.by_owner(file.readings, links)
+    for row, part in parts {
+      invariant every other: Text {
+        (piles.get(other) else [])
+          == (earlier.get(other) else [])
+            + if _rest.has(other) { [] } else { parts.get(other) else [] }
+      }
+
+      piles.get_or_insert(row, []).extend(part)
+    }
+  }
+
+  prove every reading: Reading { held.count_of(reading) == copies_in(files, reading) }
+  for at, row in rows {
+    invariant every done in rows[..at] {
+      every reading: Reading {
+        held_by(files, done).count_of(reading)
+          == if true_owner(reading, links) == done { copies_in(old files, reading) } else { 0 }
+      }
+    }
+
+    invariant every other: Text {
+      rows.has(other) or files.get(other) == (old files).get(other)
+    }
+
+    edit file = files.get(row) else panic("both ends of a move have a file")
+
+    // Keeping the list, and not making another, saves memory.
+    file.readings.clear()
+    file.readings.extend(readings.in_file_order(row, piles.get(row) else []))
+  }
 }
 
 // Returns an empty file for a row that has none, in the style of one that it takes readings from.

@@ -75,6 +75,7 @@ pub proof fn logged_order_comes_back(row: Str, logged: [Reading], returned: [Rea
 }
 
 pub fn in_file_order(row: Str, pile: [Reading]) -> List<Reading> {
+  from pile
   claim is_permutation(result, pile) and is_in_file_order(row, result)
 
   if pile.all(reading => reading.sensor == row) {

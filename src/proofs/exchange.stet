@@ -1,0 +1,94 @@
+// Why refilling just the rows at the ends of the moves puts every reading in its true row.
+part of exchange
+
+proof fn crossed_rows_have_moves(
+  files: Files,
+  moves: [Move],
+  row: Str,
+  links: [Link],
+  all_links: [Link],
+) {
+  require are_needed_moves(moves, files, links), agree_on(files, links, all_links)
+  claim is_crossed(files, row, all_links)
+    == any move in moves { move.from == row or move.to == row }
+}
+
+// A reading that only one row may hold has as many copies in all as it has there.
+proof fn copies_in_one_row(files: Files, row: Str, reading: Reading) {
+  require every other, file in files { other == row or file.readings.count_of(reading) == 0 }
+  claim copies_in(files, reading) == held_by(files, row).count_of(reading)
+}
+
+proof fn copies_are_counted(files: Files, reading: Reading) {
+  claim all_readings(files).count_of(reading) == copies_in(files, reading)
+
+  copies_add_up(files.values(), reading)
+}
+
+proof fn copies_add_up(files: [RowFile], reading: Reading) {
+  claim files.flat_map(file => file.readings).count_of(reading)
+    == files.sum(file => file.readings.count_of(reading))
+
+  if files.last() is some(last) {
+    copies_add_up(files[..files.size - 1], reading)
+    count_of_concat(files[..files.size - 1].flat_map(file => file.readings), last.readings, reading)
+  }
+}
+
+proof fn sorted_out_by_refilling(
+  before: Files,
+  completed: Files,
+  after: Files,
+  rows: [Text],
+  links: [Link],
+  all_links: [Link],
+) {
+  require agree_on(before, links, all_links)
+  require every row: Text { rows.has(row) == is_crossed(before, row, all_links) }
+  require every row: Text { rows.has(row) or held_by(after, row) == held_by(before, row) }
+  require every reading: Reading { copies_in(completed, reading) == copies_in(before, reading) }
+  require every row in rows {
+    every reading: Reading {
+      held_by(after, row).count_of(reading)
+        == if true_owner(reading, links) == row { copies_in(completed, reading) } else { 0 }
+    }
+  }
+
+  claim is_sorted_out(after, before, all_links)
+
+  prove every row: Text, reading: Reading {
+    held_by(after, row).count_of(reading)
+      == if true_owner(reading, all_links) == row { copies_in(before, reading) } else { 0 }
+  } by {
+    if rows.has(row) {
+      if true_owner(reading, links) != true_owner(reading, all_links) {
+        copies_in_one_row(before, row, reading)
+        prove copies_in(before, reading) == 0
+      }
+    } else if true_owner(reading, all_links) == row {
+      copies_in_one_row(before, row, reading)
+    }
+  }
+}
+
+proof fn sorting_out_keeps_readings(after: Files, before: Files, links: [Link]) {
+  require is_sorted_out(after, before, links)
+  claim every reading: Reading { copies_in(after, reading) == copies_in(before, reading) }
+  claim is_permutation(all_readings(after), all_readings(before))
+  claim every time: Moment {
+    energy_at(all_readings(after), time) == energy_at(all_readings(before), time)
+  }
+
+  prove every reading: Reading { copies_in(after, reading) == copies_in(before, reading) } by {
+    copies_in_one_row(after, true_owner(reading, links), reading)
+  }
+
+  prove every reading: Reading {
+    all_readings(after).count_of(reading) == all_readings(before).count_of(reading)
+  } by {
+    copies_are_counted(after, reading)
+    copies_are_counted(before, reading)
+  }
+
+  prove is_permutation(all_readings(after), all_readings(before))
+}
