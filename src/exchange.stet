@@ -3,7 +3,7 @@ part proofs/exchange
 
 import graph { Graph }
 import time { YearMonth }
-import ./arrangement { Arrangement, RowFile, is_sound, is_stored_as }
+import ./arrangement { Arrangement, Record, RowFile, is_sound, is_stored_as }
 import ./monthly
 import ./problem { Problem }
 import ./readings { Reading, energy_at, is_in_file_order, true_owner }
@@ -80,6 +80,79 @@ spec fn is_crossed(files: Files, row: Str, links: [Link]) -> Bool {
   }
 }
 
+// Whether the rewrite replaces just what was read, with contents that stand for `file`. It only
+// removes an empty file that was made to take readings.
+spec fn writes(
+  rewrite: Rewrite,
+  file: RowFile,
+  month: YearMonth,
+  was: List<u8>?,
+  record: Record?,
+) -> Bool {
+  (if was is some(contents) { rewrite.before == Seal.of(contents) })
+    and rewrite.is_spare == (file.is_created and file.logged == 0 and file.readings.is_empty())
+    and if rewrite.is_spare {
+      record is none
+    } else {
+      is_stored_as(file, rewrite.after, record, month)
+    }
+}
+
+// Whether the files in `after` are what the disk holds, once the rewrites are made and the records
+// are saved.
+spec fn is_written(planned: Exchange, group: Map<Text, List<u8>?>) -> Bool {
+  are_written(
+    planned.rewrites,
+    planned.after.keys(),
+    planned.after,
+    planned.month,
+    group,
+    planned.applied,
+  )
+}
+
+spec fn are_written(
+  rewrites: [Rewrite],
+  rows: [Text],
+  files: Files,
+  month: YearMonth,
+  group: Map<Text, List<u8>?>,
+  applied: Arrangement,
+) -> Bool {
+  (every rewrite in rewrites {
+    files.get(rewrite.row) is some(file)
+      and group.get(rewrite.row) is some(was)
+      and writes(rewrite, file, month, was, applied.records.get(rewrite.row))
+  })
+    and every row in rows {
+      (any rewrite in rewrites { rewrite.row == row })
+        or (files.get(row) is some(file)
+          and group.get(row) is some(some(contents))
+          and is_stored_as(file, contents, applied.records.get(row), month))
+    }
+}
+
+// Whether each file is as it was, or has other readings in their proper order. Any new one is
+// marked as made.
+spec fn is_refilled(after: Files, before: Files) -> Bool {
+  (every row, _ in before { after.has(row) }) and every row, file in after {
+    (before.get(row) == file or is_in_file_order(row, file.readings))
+      and if before.get(row) is some(was) {
+        differ_only_in_readings(file, was)
+      } else {
+        file.is_created
+      }
+  }
+}
+
+spec fn differ_only_in_readings(file: RowFile, other: RowFile) -> Bool {
+  file == RowFile { ..other, readings: file.readings }
+}
+
+spec fn are_sound(files: Files, month: YearMonth) -> Bool {
+  every row, file in files { file.row == row and is_sound(file, month) }
+}
+
 // `group` has the contents of each file in a group of connected rows, or none where there's no
 // file.
 pub fn plan(
@@ -88,7 +161,20 @@ pub fn plan(
   applied: Arrangement,
   all_links: [Link],
 ) -> Exchange {
+  // `before` is what the files hold now, and `after` is what they hold once they're rewritten.
   claim if succeeds { is_traced(result.before, month, group, applied) }
+  claim if succeeds { result.month == month and is_written(result, group) }
+
+  // Any other row keeps its record, and so do the month's other groups.
+  claim if succeeds {
+    every row: Text {
+      (group.has(row) and result.after.has(row))
+        or result.applied.records.get(row) == applied.records.get(row)
+    }
+  }
+
+  // Only a file's readings change, and they're then in order.
+  claim if succeeds { is_refilled(result.after, result.before) }
 
   // Every reading ends up in its true row, and none is lost, doubled, altered or made up.
   claim if succeeds { is_sorted_out(result.after, result.before, all_links) }
@@ -123,28 +209,10 @@ pub fn plan(
   proof sorted_out_by_refilling(traced, completed, files, rows, links, all_links)
   proof sorting_out_keeps_readings(files, traced, all_links)
 
-  var after = copy applied, rewrites = List<Rewrite>()
-  for row in rows {
-    invariant every rewrite in rewrites { rows.has(rewrite.row) }
+  proof refilled_files_are_sound(files, completed, traced, month, all_links)
 
-    file = files.get(row) else panic("both ends of a move have a file")
-    was = group.get(row) else panic("readings only move among connected rows")
-    rewrite = Rewrite {
-      row,
-      before: if was is some(contents) {
-        Seal.of(contents)
-      } else {
-        Seal.of(concat([file.header, file.trailer]))
-      },
-      after: after.store(file),
-      is_spare: file.is_spare(),
-      modeled_on: models.get(row) else row,
-    }
-
-    // Equal readings, such as a night's zeros, can trade places without a byte changing.
-    if rewrite.is_spare or was != rewrite.after { rewrites.push(rewrite) }
-  }
-
+  var after = copy applied
+  rewrites = write(month, group, edit after, files, rows, models)
   Exchange {
     month,
     moves,
@@ -322,6 +390,14 @@ fn rows_in(moves: [Move]) -> List<Text> {
 fn add_missing_files(month: YearMonth, edit files: Files, moves: [Move]) -> Map<Text, Text> {
   from moves
 
+  proved require are_sound(files, month)
+  claim are_sound(files, month)
+  claim every row, file in old files { files.get(row) == file }
+  claim every row, file in files {
+    (old files).has(row)
+      or (file.is_created and file.readings.is_empty() and any move in moves { move.to == row })
+  }
+
   claim every row: Text { held_by(files, row) == held_by(old files, row) }
   claim every reading: Reading { copies_in(files, reading) == copies_in(old files, reading) }
 
@@ -340,6 +416,12 @@ fn add_missing_files(month: YearMonth, edit files: Files, moves: [Move]) -> Map<
   models
 }
 
+spec fn have_same_frames(files: Files, others: Files) -> Bool {
+  (every row, _ in others { files.has(row) }) and every row, file in files {
+    others.get(row) is some(other) and differ_only_in_readings(file, other)
+  }
+}
+
 // Gives each of these rows the readings that it owns, in place of those that it holds.
 fn refill(edit files: Files, rows: [Text], links: [Link]) {
   from links
@@ -352,6 +434,8 @@ fn refill(edit files: Files, rows: [Text], links: [Link]) {
   }
 
   claim every row: Text { rows.has(row) or files.get(row) == (old files).get(row) }
+  claim every row in rows { is_in_file_order(row, held_by(files, row)) }
+  claim have_same_frames(files, old files)
 
   if rows.is_empty() { return }
   var piles = Map<Text, List<Reading>>()
@@ -378,6 +462,8 @@ fn refill(edit files: Files, rows: [Text], links: [Link]) {
 
   prove every reading: Reading { held.count_of(reading) == copies_in(files, reading) }
   for at, row in rows {
+    invariant have_same_frames(files, old files)
+    invariant every done in rows[..at] { is_in_file_order(done, held_by(files, done)) }
     invariant every done in rows[..at] {
       every reading: Reading {
         held_by(files, done).count_of(reading)
@@ -395,6 +481,55 @@ fn refill(edit files: Files, rows: [Text], links: [Link]) {
     file.readings.clear()
     file.readings.extend(readings.in_file_order(row, piles.get(row) else []))
   }
+}
+
+// Records what these rows' files now hold, and returns those whose contents have to change.
+fn write(
+  month: YearMonth,
+  group: Map<Text, List<u8>?>,
+  edit applied: Arrangement,
+  files: Files,
+  rows: [Text],
+  models: Map<Text, Text>,
+) -> List<Rewrite> {
+  proved require are_sound(files, month)
+  claim every row: Text {
+    rows.has(row) or applied.records.get(row) == (old applied).records.get(row)
+  }
+
+  claim every row in rows { group.has(row) }
+  claim every rewrite in result { rows.has(rewrite.row) }
+  claim are_written(result, rows, files, month, group, applied)
+
+  var rewrites = List<Rewrite>()
+  for at, row in rows {
+    invariant every other: Text {
+      rows.has(other) or applied.records.get(other) == (old applied).records.get(other)
+    }
+
+    invariant every done in rows[..at] { group.has(done) }
+    invariant every rewrite in rewrites { rows.has(rewrite.row) }
+    invariant are_written(rewrites, rows[..at], files, month, group, applied)
+
+    file = files.get(row) else panic("both ends of a move have a file")
+    was = group.get(row) else panic("readings only move among connected rows")
+    rewrite = Rewrite {
+      row,
+      before: if was is some(contents) {
+        Seal.of(contents)
+      } else {
+        Seal.of(concat([file.header, file.trailer]))
+      },
+      after: applied.store(file),
+      is_spare: file.is_spare(),
+      modeled_on: models.get(row) else row,
+    }
+
+    // Equal readings, such as a night's zeros, can trade places without a byte changing.
+    if rewrite.is_spare or was != rewrite.after { rewrites.push(rewrite) }
+  }
+
+  rewrites
 }
 
 // Returns an empty file for a row that has none, in the style of one that it takes readings from.

@@ -92,3 +92,23 @@ proof fn sorting_out_keeps_readings(after: Files, before: Files, links: [Link]) 
 
   prove is_permutation(all_readings(after), all_readings(before))
 }
+
+proof fn refilled_files_are_sound(
+  after: Files,
+  completed: Files,
+  before: Files,
+  month: YearMonth,
+  links: [Link],
+) {
+  require are_sound(before, month), are_sound(completed, month)
+  require have_same_frames(after, completed), is_sorted_out(after, before, links)
+  claim are_sound(after, month)
+
+  prove every row, file in after {
+    every reading in file.readings { monthly.is_line(reading.line, monthly.span_of(month)) }
+  } by {
+    prove held_by(after, row).count_of(reading) > 0
+    prove copies_in(before, reading) > 0
+    prove any _, source in before { source.readings.count_of(reading) > 0 }
+  }
+}
