@@ -95,10 +95,6 @@ pub fn Arrangement.trace(self, row: Str, month: YearMonth, contents: [u8]?) -> R
       and is_stored_as(file, bytes, @records.get(row), month)
   }
 
-  claim if succeeds and result is some(file) and not @records.has(row) {
-    readings.is_as_logged(row, file.readings)
-  }
-
   // Nothing that's properly stored is refused, or mistaken for another file.
   claim every file: RowFile {
     if file.row == row
@@ -274,6 +270,12 @@ pub proof fn added_lines_are_the_loggers(
   } else {
     prove follows(grown, [], 0)
   }
+}
+
+// A file with no record has its own sensor's readings, numbered from the first.
+pub proof fn unrecorded_is_as_logged(file: RowFile, contents: [u8], month: YearMonth) {
+  require is_stored_as(file, contents, none, month)
+  claim readings.is_as_logged(file.row, file.readings)
 }
 
 proof fn sensors_are_recorded(file: RowFile, contents: [u8], record: Record?, month: YearMonth) {

@@ -153,6 +153,29 @@ spec fn are_sound(files: Files, month: YearMonth) -> Bool {
   every row, file in files { file.row == row and is_sound(file, month) }
 }
 
+// Whether these files have all that `original` was made of, and no more readings of its sensor.
+spec fn can_restore(files: Files, original: RowFile) -> Bool {
+  files.get(original.row) is some(file)
+    and differ_only_in_readings(file, original)
+    and is_in_file_order(original.row, file.readings)
+    and every reading: Reading {
+      if reading.sensor == original.row {
+        copies_in(files, reading) == original.readings.count_of(reading)
+      }
+    }
+}
+
+// Whether the row's file has these contents after the exchange.
+spec fn leaves(planned: Exchange, group: Map<Text, List<u8>?>, row: Str, contents: [u8]) -> Bool {
+  if planned.rewrites.any(rewrite => rewrite.row == row) {
+    every rewrite in planned.rewrites {
+      if rewrite.row == row { rewrite.after == contents and not rewrite.is_spare }
+    }
+  } else {
+    group.get(row) is some(some(unchanged)) and unchanged == contents
+  }
+}
+
 // `group` has the contents of each file in a group of connected rows, or none where there's no
 // file.
 pub fn plan(
@@ -192,6 +215,35 @@ pub fn plan(
   // A file is only rewritten if it has to give or take a reading.
   claim if succeeds {
     every rewrite in result.rewrites { is_crossed(result.before, rewrite.row, all_links) }
+  }
+
+  // Files that were never corrected can be restored, and no exchange changes that.
+  claim every original: RowFile {
+    if succeeds
+        and group.all((row, _) => not applied.records.has(row))
+        and result.before.get(original.row) == original {
+      can_restore(result.before, original)
+    }
+  } by {
+    fresh_files_can_be_restored(result.before, month, group, applied, original)
+  }
+
+  claim every original: RowFile {
+    if succeeds and can_restore(result.before, original) { can_restore(result.after, original) }
+  } by {
+    still_can_be_restored(result.after, result.before, all_links, original)
+  }
+
+  // Once all corrections are withdrawn, each file gets its original bytes back.
+  claim every original: RowFile, contents: List<u8> {
+    if succeeds
+        and all_links.is_empty()
+        and is_stored_as(original, contents, none, month)
+        and can_restore(result.before, original) {
+      leaves(result, group, original.row, contents)
+    }
+  } by {
+    is_restored(result, group, all_links, original, contents)
   }
 
   var files = trace_group(month, group, applied)

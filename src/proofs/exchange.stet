@@ -112,3 +112,61 @@ proof fn refilled_files_are_sound(
     prove any _, source in before { source.readings.count_of(reading) > 0 }
   }
 }
+
+proof fn fresh_files_can_be_restored(
+  files: Files,
+  month: YearMonth,
+  group: Map<Text, List<u8>?>,
+  applied: Arrangement,
+  original: RowFile,
+) {
+  require is_traced(files, month, group, applied), files.get(original.row) == original
+  require every row, _ in group { not applied.records.has(row) }
+  claim can_restore(files, original)
+
+  prove every row, file in files { readings.is_as_logged(row, file.readings) } by {
+    if group.get(row) is some(some(contents)) {
+      arrangement.unrecorded_is_as_logged(file, contents, month)
+    }
+  }
+
+  prove every reading: Reading {
+    if reading.sensor == original.row {
+      copies_in(files, reading) == original.readings.count_of(reading)
+    }
+  } by {
+    copies_in_one_row(files, original.row, reading)
+  }
+}
+
+proof fn still_can_be_restored(after: Files, before: Files, links: [Link], original: RowFile) {
+  require is_sorted_out(after, before, links), is_refilled(after, before)
+  require can_restore(before, original)
+  claim can_restore(after, original)
+
+  sorting_out_keeps_readings(after, before, links)
+}
+
+proof fn is_restored(
+  planned: Exchange,
+  group: Map<Text, List<u8>?>,
+  links: [Link],
+  original: RowFile,
+  contents: [u8],
+) {
+  require links.is_empty(), is_sorted_out(planned.after, planned.before, links)
+  require is_refilled(planned.after, planned.before), is_written(planned, group)
+  require is_stored_as(original, contents, none, planned.month),
+    can_restore(planned.before, original)
+  claim leaves(planned, group, original.row, contents)
+
+  still_can_be_restored(planned.after, planned.before, links, original)
+  arrangement.unrecorded_is_as_logged(original, contents, planned.month)
+  returned = held_by(planned.after, original.row)
+  prove every reading: Reading {
+    returned.count_of(reading) == original.readings.count_of(reading)
+  }
+
+  readings.logged_order_comes_back(original.row, original.readings, returned)
+  prove planned.after.get(original.row) == original
+}
