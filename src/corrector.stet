@@ -85,8 +85,8 @@ fn count_of(readings: Int) -> Text { readings.with_noun("reading", "readings") }
 
 // The totals follow the corrections, whether or not the readings have been moved yet.
 pub fn print_totals(site: Farm, only: YearMonth?) {
-  all_links = site.book().wiring().links
-  var sums = Totals.new(), misplaced = 0
+  links = site.book().wiring().links
+  var sums = Totals.new()
   for month in site.months() {
     if only is some(wanted) and month != wanted { continue }
     applied = site.arrangement(month)
@@ -95,21 +95,14 @@ pub fn print_totals(site: Farm, only: YearMonth?) {
     var rows = Set.of(site.rows)
     rows.extend(applied.records.keys())
     for row in rows {
-      contents = site.read(row, month)
-      file = applied.trace(row, month, contents) else continue
-      links = wiring.narrowed(all_links, applied.sensors_in(row), monthly.span_of(month))
-      for reading in file.readings {
-        owner = wiring.owner(links, reading.sensor, reading.line.time)
-        sums.add(reading.sensor, owner, reading.line.energy)
-        if owner != row { misplaced += 1 }
-      }
+      sums.add_file(row, month, site.read(row, month), applied, links)
     }
   }
 
   Console.print(sums.table(site.rows))
-  if misplaced > 0 {
+  if sums.misplaced > 0 {
     Console.print(
-      "Run apply to move {count_of(misplaced)} that these totals already count as moved."
+      "Run apply to move {count_of(sums.misplaced)} that these totals already count as moved."
     )
   }
 }

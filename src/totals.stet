@@ -1,16 +1,86 @@
 // Each row's energy, as it was logged and as it's corrected.
+import time { YearMonth }
 import unicode
+import ./arrangement { Arrangement, RowFile, is_stored_as }
 import ./monthly { WattHours }
+import ./readings { Reading, true_owner }
+import ./wiring { Link }
 
 // The sums are in thousandths of a watt-hour.
-pub type Totals { logged: Map<Text, i128>, corrected: Map<Text, i128> }
+pub type Totals {
+  logged: Map<Text, i128>,
+  corrected: Map<Text, i128>,
+  pub readonly misplaced: Int,  // how many of the readings aren't in their true row's file yet
+}
   // The corrections don't change the farm's total.
   claim @logged.values().sum() == @corrected.values().sum()
 
-pub fn Totals.new() -> Totals { Totals { logged: Map(), corrected: Map() } }
+pub fn Totals.new() -> Totals {
+  claim result.logged.is_empty() and result.corrected.is_empty() and result.misplaced == 0
+
+  Totals { logged: Map(), corrected: Map(), misplaced: 0 }
+}
+
+// Whether `after` is `before` with each of the holder's readings counted once, as logged under its
+// sensor and as corrected under its true row.
+spec fn has_counted(
+  after: Totals,
+  before: Totals,
+  holder: Str,
+  held: [Reading],
+  links: [Link],
+) -> Bool {
+  after.misplaced == before.misplaced + held.count(reading => true_owner(reading, links) != holder)
+    and every row: Text {
+      (after.logged.get(row) else 0)
+          == (before.logged.get(row) else 0)
+            + held.sum(reading => if reading.sensor == row { reading.line.energy.units } else { 0 })
+        and (after.corrected.get(row) else 0)
+          == (before.corrected.get(row) else 0)
+            + held.sum(reading => if true_owner(reading, links) == row {
+              reading.line.energy.units
+            } else {
+              0
+            })
+    }
+}
+
+// Counts the row's file for the month, if it has one.
+pub fn Totals.add_file(
+  edit self,
+  row: Str,
+  month: YearMonth,
+  contents: [u8]?,
+  applied: Arrangement,
+  all_links: [Link],
+) {
+  claim every file: RowFile {
+    if file.row == row
+        and contents is some(bytes)
+        and is_stored_as(file, bytes, applied.records.get(row), month) {
+      succeeds and has_counted(self, old self, row, file.readings, all_links)
+    }
+  }
+
+  claim if fails or contents is none { identical(self, old self) }
+
+  file = applied.trace(row, month, contents) else return
+  links = wiring.narrowed(all_links, applied.sensors_in(row), monthly.span_of(month))
+  prove every reading in file.readings {
+    true_owner(reading, links) == true_owner(reading, all_links)
+  }
+
+  for at, reading in file.readings {
+    invariant has_counted(self, old self, row, file.readings[..at], all_links)
+
+    owner = wiring.owner(links, reading.sensor, reading.line.time)
+    @add(reading.sensor, owner, reading.line.energy)
+    if owner != row { @misplaced += 1 }
+  }
+}
 
 // Counts a reading that was logged under `sensor`, and belongs to `row`.
-pub fn Totals.add(edit self, sensor: Str, row: Str, energy: WattHours) {
+fn Totals.add(edit self, sensor: Str, row: Str, energy: WattHours) {
   @logged.get_or_insert(sensor, 0) += energy.units
   @corrected.get_or_insert(row, 0) += energy.units
 }
