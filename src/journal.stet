@@ -39,6 +39,11 @@ pub fn commit(top: io.Folder, take prepared: Prepared) {
 }
 
 pub fn recover(top: io.Folder) {
+  // A draft is never installed.
+  claim before Replacement.install(_, _) {
+    last records.load<Journal>(_, name) returned some(_) and name == records.journal
+  }
+
   if not top.exists(records.draft) and not top.exists(records.journal) { return }
 
   // The last run may have been killed before its decision was durable.
