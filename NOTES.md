@@ -29,6 +29,8 @@
 - A file that holds another sensor's readings is written in order of time.
 - A missing file is made when readings have to go there, with the header, owner and permissions of
   the file they come from. It's removed when they leave, unless its logger has added to it.
+- If a file's owner or permissions change while its exchange is unfinished, or its logger makes it
+  first, it keeps those that it has then.
 - Readings don't move between files whose headers differ.
 - "Exactly" covers a file's bytes, owner and permissions. Its modification time is new, so that
   backups notice, and any other hard link keeps the old contents.

@@ -496,6 +496,108 @@ test "another user's file for this month needs a promise that it's closed" with 
   })
 }
 
+data Access { user: Int, group: Int, mode: Int }
+
+const access_a = Access { user: 1001, group: 2001, mode: 0o640 }
+const access_b = Access { user: 1002, group: 2002, mode: 0o664 }
+const access_c = Access { user: 1003, group: 2003, mode: 0o600 }
+
+fn set_access(name: Str, access: Access) {
+  main_host().run_function(() => {
+    path = system.any_path("farm/{name}")
+    {
+      file_details.chown(path, access.user, access.group)
+      file_details.chmod(path, access.mode)
+      io.sync(path)
+    } catch e {
+      panic("{e}")
+    }
+  })
+}
+
+fn access_of(name: Str) -> Access? {
+  found = try main_host().run_function(() => {
+    file_details.metadata(system.any_path("farm/{name}"), false) catch e { panic("{e}") }
+  })
+
+  Access { user: found.user, group: found.group, mode: found.mode }
+}
+
+fn give_may_to_its_loggers() {
+  set_access("A/2026-05.csv", access_a)
+  set_access("B/2026-05.csv", access_b)
+}
+
+fn access_in_may() -> List<Access?> { ["A", "B", "C"].map(row => access_of("{row}/2026-05.csv")) }
+
+test "files keep their owners and permissions, and a made file gets its source's" with scenarios {
+  with_farm(() => {
+    give_may_to_its_loggers()
+    Change.may.enter()
+    _ = uncross("apply")
+    expect access_in_may() == [access_a, access_b, access_b]
+
+    _ = uncross("withdraw --all")
+    _ = uncross("apply")
+    expect access_in_may() == [access_a, access_b, none]
+  })
+}
+
+test "owners and permissions survive any fault" with scenarios {
+  set_time_limit(300s)
+  with_farm(() => {
+    give_may_to_its_loggers()
+    Change.may.enter()
+    _ = simulate(() => run_command("farm apply"))
+    _ = uncross("apply")
+    expect access_in_may() == [access_a, access_b, access_b]
+  })
+}
+
+test "an owner that's set after a kill is kept" with scenarios {
+  set_time_limit(600s)
+  with_farm(() => {
+    give_may_to_its_loggers()
+    each(Change.may, Change.may_undone).enter()
+    _ = apply_interrupted_by(() => kill()) else return
+
+    // B's file changes hands, and C's logger starts a file of its own if it has none.
+    set_access("B/2026-05.csv", access_c)
+    log("C/2026-05.csv", late_line)
+    set_access("C/2026-05.csv", access_c)
+    _ = uncross("withdraw --all")
+    _ = uncross("apply")
+    expect access_in_may() == [access_a, access_c, access_c]
+  })
+}
+
+test "a made file that's removed just as its logger starts comes back with its owner"
+    with scenarios {
+  set_time_limit(600s)
+  with_farm(() => {
+    give_may_to_its_loggers()
+    Change.may_undone.enter()
+    kill_apply_once_committed()
+
+    // Empty C's file and remove it, as apply would have, just as its logger writes to it.
+    main_host().run_function(() => {
+      io.rename("farm/C/.2026-05.uncross-new", "farm/C/.2026-05.uncross-old1") catch e {
+        panic("{e}")
+      }
+
+      io.remove("farm/C/2026-05.csv") catch e { panic("{e}") }
+    })
+
+    log("C/.2026-05.uncross-old1", late_line)
+    main_host().run_function(() => io.sync_tree("farm") catch e { panic("{e}") })
+
+    _ = simulate(() => run_command("farm list"))
+    _ = uncross("list")
+    expect read_file("farm/C/2026-05.csv") == "time,wh\n" + late_line
+    expect access_in_may() == [access_a, access_b, access_b]
+  })
+}
+
 type Step = correct(Fix) | amend(u8, Slot) | withdraw(u8) | log(Row, Slot) | apply
 type Steps = List<Step> where it.size <= 14
 

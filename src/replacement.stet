@@ -35,6 +35,8 @@ fn Replacement.target(self) -> Text { monthly.file_name(@row, @month) }
 // shows up before the exchange is committed.
 fn Replacement.staged(self) -> Text { "{@row}/.{@month}.uncross-new" }
 
+fn Replacement.returning(self) -> Text { "{@row}/.{@month}.uncross-back" }
+
 // Names a link to a version of the target. Number 0 is from before the exchange, and begins with
 // `before`. Any later ones begin with `after`.
 fn Replacement.backup(self, number: Int) -> Text { "{@row}/.{@month}.uncross-old{number}" }
@@ -77,6 +79,7 @@ pub fn Replacement.install(self, top: io.Folder) {
     @catch_up(top)
   }
 
+  if @is_spare { top.remove(@returning()) }
   for number in reverse 0..=@last_backup(top) { top.remove(@backup(number)) }
   top.sync(@row)
 }
@@ -119,7 +122,19 @@ fn Replacement.put_in_place(self, top: io.Folder) {
 
   added = @before.added_in(current) else fail edited(@target())
   if top.stat(@staged())?.size != @after.size or not added.is_empty() { @carry_over(top, added) }
+  @take_over_permissions(top)
   top.rename(@staged(), @target())
+}
+
+// The old version may have changed hands since the new one was staged, or been made by its logger.
+fn Replacement.take_over_permissions(self, top: io.Folder) {
+  if access_to(top, @backup(0)) == access_to(top, @staged()) { return }
+  _ = file_details.copy_permissions(top.open(@backup(0)), top.open(@staged()))
+  top.sync(@staged())
+}
+
+fn access_to(top: io.Folder, name: Str) -> (Int, Int, Int)? {
+  file_details.metadata_in(top, name).map(file => (file.user, file.group, file.mode))
 }
 
 // Starts from the staged size, in case an earlier run got part of the way.
@@ -154,11 +169,17 @@ fn Replacement.catch_up(self, top: io.Folder) {
     if @is_target(top, newest) {
       top.save(@target(), contents)
     } else {
-      // A spare file has turned out to be in use. If its logger has made it again, go round again.
-      top.save_new(@target(), contents) catch io.Error { reason: :exists, .. } { continue }
-      _ = file_details.copy_permissions(top.open(newest), top.open(@target()))
+      @bring_back(top, newest, contents)
     }
   }
+}
+
+// Puts back a spare file that has turned out to be in use, unless its logger has made it again. It
+// has the owner and permissions of `model` from the start, since a kill could come at any point.
+fn Replacement.bring_back(self, top: io.Folder, model: Str, contents: [u8]) {
+  top.remove(@returning())
+  top.stage(model, contents, at: @returning())
+  top.rename_new(@returning(), @target()) catch io.Error { reason: :exists, .. } {}
 }
 
 fn Replacement.is_behind(self, top: io.Folder) -> Bool {

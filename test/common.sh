@@ -21,5 +21,12 @@ shifted() {
   for row in $(seq "$1"); do echo "r$row=r$((row % $1 + 1))"; done
 }
 
-# expect_same FOLDER: the farm's files are those in FOLDER, with nothing left over beside them.
-expect_same() { diff -r -q -x .uncross "$1" farm; }
+# access FOLDER: prints each monthly file's owner, group and permissions.
+access() { (cd "$1" && stat -c '%n %u %g %a' */*.csv); }
+
+# expect_same FOLDER: the farm's files are those in FOLDER, with the same owners and permissions,
+# and with nothing left over beside them.
+expect_same() {
+  diff -r -q -x .uncross "$1" farm
+  [ "$(access "$1")" = "$(access farm)" ]
+}

@@ -5,6 +5,10 @@ set -eu
 
 make_farm 4 2 60
 chmod 640 farm/r1/2025-02.csv
+# Only root can give files away. Anyone else checks the owners that the files already have.
+if [ "$(id -u)" = 0 ]; then
+  for row in 1 2 3; do chown "100$row:200$row" "farm/r$row/2025-02.csv"; done
+fi
 cp -a farm original
 "$PROGRAM" farm correct --from 2025-02-10 $(shifted 3)
 
@@ -15,12 +19,13 @@ exec 3>&-
 grep -F 'r2/2025-02.csv open for writing' err
 expect_same original
 
-# Files with nothing to move aren't rewritten, and the others keep their permissions.
+# Files with nothing to move aren't rewritten, and the others keep their owners and permissions.
 untouched() { stat -c '%i %y' farm/*/2025-01.csv farm/r4/2025-02.csv; }
 before=$(untouched)
 "$PROGRAM" farm apply | grep -Fx 'Moved 1,368 readings.'
 [ "$(untouched)" = "$before" ]
 [ "$(stat -c %a farm/r1/2025-02.csv)" = 640 ]
+[ "$(access farm)" = "$(access original)" ]
 [ "$(tail -n 1 farm/r2/2025-02.csv)" = "$(tail -n 1 original/r1/2025-02.csv)" ]
 
 # A logger writes all the while, as the readings go back and forth.
