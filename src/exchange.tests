@@ -47,3 +47,49 @@ test "readings don't move under different columns" {
     message: "A/2026-04.csv and B/2026-04.csv have different columns",
   }
 }
+
+type Name = a | b | c | d | e | f
+
+// A tie is a link that's in force in April, or a stretch that's recorded. A link for June isn't
+// one.
+type Tie = linked(Name, Name) | held(Name, Name) | linked_in_june(Name, Name)
+
+test "rows are in the same group just when ties join them" (ties: List<Tie>) {
+  var links = List<Link>(), applied = Arrangement {}, joined = List<(Name, Name)>()
+  for tie in ties {
+    match tie {
+      :linked(sensor, row) => {
+        links.push(Link { sensor: sensor.name, row: row.name, span: Span { from: day(30) } })
+        joined.push((sensor, row))
+      }
+      :held(sensor, row) => {
+        empty = Record { seal: Seal.of(""), stretches: [], logged: 0, is_created: false }
+        edit record = applied.records.get_or_insert(row.name, empty)
+        record.stretches.push(arrangement.Stretch { sensor: sensor.name, first: 0, count: 1 })
+        joined.push((sensor, row))
+      }
+      :linked_in_june(sensor, row) => links.extend(crossed(sensor.name, row.name, 70))
+    }
+  }
+
+  var labels = Name.all.map(name => Int(name))
+  for (sensor, row) in joined {
+    (from, to) = (labels[Int(sensor)], labels[Int(row)])
+    labels = labels.map(label => if label == from { to } else { label })
+  }
+
+  tied = Name.all.filter(name => joined.any(((sensor, row)) => name == sensor or name == row))
+  expected = tied.group_by(name => labels[Int(name)]).values()
+  expect connected_rows(april, applied, links)
+    == expected.map(group => group.map(name => "{name.name}"))
+}
+
+test "a correction reaches the day on either side of a month" {
+  late = "time,wh\n2026-05-01T23:59:59Z,1\n"
+  early = "time,wh\n2026-03-31T00:00:00Z,1\n"
+  (contents, span) =
+    each((late, Span { from: day(32) - 1s }), (early, Span { from: day(-9), until: day(0) + 1s }))
+  links = crossed("A", "B", 1).map(link => Link { ..link, span })
+  expect connected_rows(april, Arrangement {}, links) == [["A", "B"]]
+  expect plan(april, group_of(contents, none), Arrangement {}, links).moves.size == 1
+}
