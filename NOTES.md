@@ -39,7 +39,8 @@
 - Totals follow the corrections even before `apply`, and say if readings have yet to move. None are
   printed if a file that they'd count is damaged, or after an `apply` that skipped a group.
 - If a file is edited while an exchange is unfinished, every command stops until the edit is undone
-  or the file is moved elsewhere.
+  or the file is moved elsewhere. A logger may make a missing file meanwhile, but if that has another
+  header than the one being made, it counts as an edit.
 - A logger that keeps a file open, or writes faster than the file can be saved, for 5 s after an
   exchange is committed leaves it unfinished. The next command tries again.
 - Runs on the same farm wait for each other.

@@ -230,7 +230,9 @@ pub fn Arrangement.store(edit self, file: RowFile) -> List<u8> {
     return contents
   }
 
-  seal = Seal.of(contents)
+  // A made file's last line break is left to its logger, which may yet make the file in its own
+  // way.
+  seal = Seal.of(contents[..contents.size - if file.is_created { file.trailer.size } else { 0 }])
   @records[file.row] = Record { seal, stretches, logged: file.logged, is_created: file.is_created }
   contents
 }

@@ -18,6 +18,7 @@ pub data Rewrite {
   row: Text,
   before: Seal,
   after: List<u8>,
+  ending: Size,      // how many of its last bytes are only used if no logger makes the file first
   is_spare: Bool,    // the file is to be removed, unless its logger has started to use it
   modeled_on: Text,  // the row whose file's owner and permissions it gets
 }
@@ -89,7 +90,7 @@ spec fn writes(
   was: List<u8>?,
   record: Record?,
 ) -> Bool {
-  (if was is some(contents) { rewrite.before == Seal.of(contents) })
+  (if was is some(contents) { rewrite.before == Seal.of(contents) and rewrite.ending == 0 })
     and rewrite.is_spare == (file.is_created and file.logged == 0 and file.readings.is_empty())
     and if rewrite.is_spare {
       record is none
@@ -567,12 +568,9 @@ fn write(
     was = group.get(row) else panic("readings only move among connected rows")
     rewrite = Rewrite {
       row,
-      before: if was is some(contents) {
-        Seal.of(contents)
-      } else {
-        Seal.of(concat([file.header, file.trailer]))
-      },
+      before: if was is some(contents) { Seal.of(contents) } else { Seal.of(file.header) },
       after: applied.store(file),
+      ending: if was is none { file.trailer.size } else { 0 },
       is_spare: file.is_spare(),
       modeled_on: models.get(row) else row,
     }

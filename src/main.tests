@@ -350,6 +350,23 @@ test "a reading that's logged during an exchange, or after a kill, is kept" with
   })
 }
 
+test "a logger can start a missing file after a kill, with line breaks of its own" with scenarios {
+  set_time_limit(600s)
+  with_farm(() => {
+    Change.may.enter()
+    own = each("time,wh\r\n2026-05-11T12:00:00Z,5\r\n", "time,wh\r\n2026-05-11T12:00:00Z,5")
+    _ = apply_interrupted_by(() => kill()) else return
+    if access_of("C/2026-05.csv") is not none { return }
+    write_file("farm/C/2026-05.csv", own)
+
+    _ = uncross("apply")
+    _ = uncross("withdraw --all")
+    _ = uncross("apply")
+    expect read_file("farm/B/2026-05.csv") == may_b
+    expect read_file("farm/C/2026-05.csv") == own
+  })
+}
+
 test "a busy logger's readings stay in the order they were logged" with scenarios {
   set_time_limit(600s)
   with_farm(() => {

@@ -24,7 +24,7 @@ pub fn Replacement.of(month: YearMonth, rewrite: Rewrite) -> Replacement {
     row: rewrite.row,
     month,
     before: rewrite.before,
-    after: Seal.of(rewrite.after),
+    after: Seal.of(rewrite.after[..rewrite.after.size - rewrite.ending]),
     is_spare: rewrite.is_spare,
   }
 }
@@ -137,7 +137,8 @@ fn access_to(top: io.Folder, name: Str) -> (Int, Int, Int)? {
   file_details.metadata_in(top, name).map(file => (file.user, file.group, file.mode))
 }
 
-// Starts from the staged size, in case an earlier run got part of the way.
+// Starts from the sealed size, in case an earlier run got part of the way, or the staged file has
+// an ending that its logger's own replaces.
 fn Replacement.carry_over(self, top: io.Folder, added: [u8]) {
   file = top.open_to_write(@staged(), create: false)
   file.resize(@after.size)
