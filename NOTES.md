@@ -43,4 +43,5 @@
   header than the one being made, it counts as an edit.
 - A logger that keeps a file open, or writes faster than the file can be saved, for 5 s after an
   exchange is committed leaves it unfinished. The next command tries again.
+- A kill can leave a hidden file whose name ends in `.saving~`. It's never read.
 - Runs on the same farm wait for each other.

@@ -256,6 +256,11 @@ pub fn plan(
     crossed_rows_have_moves(traced, moves, row, links, all_links)
   }
 
+  // This can only happen if the month's record has changed since the rows were grouped.
+  if rows.first_where(row => not group.has(row)) is some(row) {
+    fail Problem { message: "readings would go to {row}, which isn't connected to these rows" }
+  }
+
   models = add_missing_files(month, edit files, moves)
   spec completed = files
   refill(edit files, rows, links)

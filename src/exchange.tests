@@ -1,3 +1,4 @@
+import ./arrangement { Stretch }
 import ./wiring { Span }
 
 const april = YearMonth { year: 2026, month: 4 }
@@ -48,6 +49,21 @@ test "readings don't move under different columns" {
   }
 }
 
+test "a reading never goes to a row whose file wasn't read" {
+  stray = Stretch { sensor: "B€", first: 0, count: 1 }
+  var applied = Arrangement {}
+  applied.records["A"] = Record {
+    seal: Seal.of(one_reading),
+    stretches: [stray],
+    logged: 0,
+    is_created: false,
+  }
+
+  expect plan(april, group_of(one_reading, none), applied, []) fails Problem {
+    message: "readings would go to B€, which isn't connected to these rows",
+  }
+}
+
 type Name = a | b | c | d | e | f
 
 // A tie is a link that's in force in April, or a stretch that's recorded. A link for June isn't
@@ -65,7 +81,7 @@ test "rows are in the same group just when ties join them" (ties: List<Tie>) {
       :held(sensor, row) => {
         empty = Record { seal: Seal.of(""), stretches: [], logged: 0, is_created: false }
         edit record = applied.records.get_or_insert(row.name, empty)
-        record.stretches.push(arrangement.Stretch { sensor: sensor.name, first: 0, count: 1 })
+        record.stretches.push(Stretch { sensor: sensor.name, first: 0, count: 1 })
         joined.push((sensor, row))
       }
       :linked_in_june(sensor, row) => links.extend(crossed(sensor.name, row.name, 70))

@@ -8,7 +8,7 @@ import server/scenarios {
   kill, main_host, remove_file, CommandResult, check_all_or_nothing, check_concurrent, read_file,
   run_command, write_file,
 }
-import ./model { Fix, Logged, Model, Row, Slot }
+import ./model { Amendment, Fix, Logged, Model, Row, Slot }
 
 const april_a = "time,wh\n2026-04-10T12:00:00Z,100\n2026-04-20T12:00:00Z,101.5\n"
 const april_b = "time,wh\n2026-04-10T12:00:00Z,200\n2026-04-20T12:00:00Z,202\n"
@@ -112,6 +112,19 @@ test "a damaged book isn't taken for an empty one" with scenarios {
     write_file("farm/.uncross/corrections.json", "[")
     expect run_command("farm {rotate}").stderr.contains("corrections.json is damaged")
     expect read_file("farm/.uncross/corrections.json") == "["
+  })
+}
+
+test "a clash that's edited into the book by hand moves nothing" with scenarios {
+  with_farm(() => {
+    _ = uncross(rotate)
+    book = read_file("farm/.uncross/corrections.json") else panic("it was just saved")
+    write_file("farm/.uncross/corrections.json", book.replace(`"row": "A"`, `"row": "B"`))
+    expect_refusal(
+      each("apply", "plan", "totals"),
+      "sensors A and C would both have row B at 2026-04-15T00:00:00Z",
+    )
+    expect_originals()
   })
 }
 
@@ -499,6 +512,85 @@ test "a file that a logger holds open is left alone, with its group" with scenar
   })
 }
 
+test "a logger that opens a file after the commit holds the exchange up until it's done"
+    with scenarios {
+  with_farm(() => {
+    Change.may.enter()
+    kill_apply_once_committed()
+    held = io.open_to_write("farm/B/2026-05.csv") catch e { panic("{e}") }
+    expect_refusal(
+      "totals",
+      "an exchange is unfinished, and the next command will try again: another program has B/2026-05.csv open for writing",
+    )
+
+    held.add(late_line) catch e { panic("{e}") }
+    held.close() catch e { panic("{e}") }
+    _ = uncross("withdraw --all")
+    _ = uncross("apply")
+    expect read_file("farm/A/2026-05.csv") == may_a
+    expect read_file("farm/B/2026-05.csv") == may_b + late_line
+  })
+}
+
+test "a file that's made with other columns during an exchange is never merged" with scenarios {
+  with_farm(() => {
+    Change.may.enter()
+    kill_apply_once_committed()
+    other = "time,wh,volts\n2026-05-11T12:00:00Z,5,600\n"
+    write_file("farm/C/2026-05.csv", other)
+    expect run_command("farm apply").stderr.contains("C/2026-05.csv was edited meanwhile")
+    expect read_file("farm/C/2026-05.csv") == other
+
+    remove_file("farm/C/2026-05.csv")
+    _ = uncross("withdraw --all")
+    _ = uncross("apply")
+    expect_originals()
+  })
+}
+
+test "a row whose folder has gone holds up its group, and its readings are missed" with scenarios {
+  with_farm(() => {
+    Change.may.enter()
+    is_applied = each(false, true)
+    if is_applied {
+      _ = uncross("apply")
+      _ = uncross("withdraw --all")
+    }
+
+    before = ["A", "B"].map(row => read_file("farm/{row}/2026-05.csv"))
+    main_host().run_function(() => io.rename("farm/C", "away") catch e { panic("{e}") })
+    expect run_command("farm apply").stderr.starts_with("uncross: skipped 2026-05 for A, B, C:")
+    expect ["A", "B"].map(row => read_file("farm/{row}/2026-05.csv")) == before
+    if is_applied {
+      expect_refusal("totals", "C/2026-05.csv was corrected, and is now missing; put it back")
+    }
+
+    main_host().run_function(() => io.rename("away", "farm/C") catch e { panic("{e}") })
+    _ = uncross("withdraw --all")
+    _ = uncross("apply")
+    expect_originals()
+  })
+}
+
+test "a link isn't followed, and only plain folders are rows" with scenarios {
+  with_farm(() => {
+    for folder in ["lost+found", ".old"] { write_file("farm/{folder}/2026-05.csv", may_a) }
+    main_host().run_function(() => {
+      file_details.make_symlink("A", "farm/D") catch e { panic("{e}") }
+    })
+
+    _ = uncross(rotate)
+    expect uncross("totals").starts_with(rotated_totals)
+
+    main_host().run_function(() => {
+      file_details.make_symlink("../A/2026-05.csv", "farm/C/2026-05.csv") catch e { panic("{e}") }
+    })
+
+    expect run_command("farm apply").stderr.starts_with("uncross: skipped 2026-05 for A, B, C:")
+    expect read_file("farm/A/2026-05.csv") == may_a and read_file("farm/B/2026-05.csv") == may_b
+  })
+}
+
 test "another user's file for this month needs a promise that it's closed" with scenarios {
   with_farm(() => {
     now = Clock.now()
@@ -732,18 +824,44 @@ test "a made file that's removed just as its logger starts comes back with its o
   })
 }
 
-type Step = correct(Fix) | amend(u8, Slot) | withdraw(u8) | log(Row, Slot) | apply
+type Step =
+  | correct(Fix)
+  | amend(u8, Amendment)
+  | withdraw(u8)
+  | log(Row, Slot)
+  | log_all(Slot)
+  | apply
+  | kill(Slot?)  // an apply is killed, and the loggers may write before the next command
+
 type Steps = List<Step> where it.size <= 14
 
-// Row c has no file for May, and its logger writes none.
-fn has_file(row: Row, month: Str) -> Bool { row != :c or month == "2026-04" }
+// The other files are made later, by an exchange or by their loggers.
+fn starts_with_file(row: Row, month: Str) -> Bool { (row, month) is not (:c, "2026-05") | (:e, _) }
 
 const months: List<Text> = ["2026-04", "2026-05"]
 
+fn monthly_file(row: Row, month: Str) -> Text? { read_file("farm/{row.name}/{month}.csv") }
+
+fn lines_on_disk(row: Row, month: Str) -> List<Text> {
+  contents = monthly_file(row, month) else ""
+  contents.words().filter(word => word != "time,wh").map(word => "{word}").sorted()
+}
+
+// A logger makes its file if it's missing, and otherwise carries on from whatever is there.
 fn log_in_both(edit expected: Model, row: Row, slot: Slot) {
-  if not has_file(row, slot.month) { return }
+  name = "{row.name}/{slot.month}.csv"
+  if not expected.openings.has((row, "{slot.month}")) {
+    expected.openings[(row, "{slot.month}")] = match monthly_file(row, slot.month) {
+      some(made) => if made.ends_with("\r\n") { "time,wh\r\n" } else { "time,wh\n" }
+      none => {
+        write_file("farm/{name}", "time,wh{row.after}")
+        "time,wh{row.after}"
+      }
+    }
+  }
+
   reading = Logged { sensor: row, slot, wh: expected.readings.size + 1, held_by: row }
-  log("{row.name}/{slot.month}.csv", reading.as_written())
+  log(name, reading.as_written())
   expected.readings.push(reading)
 }
 
@@ -760,67 +878,111 @@ fn apply_in_both(edit expected: Model) {
   for row in Row.all {
     line = printed.lines().first_where(line => line.starts_with("{row.name} ")) else ""
     expect line.words().map(word => "{word}").first_items(3) == expected.totals(row)
+  }
+
+  expect_same_readings(expected)
+}
+
+fn expect_same_readings(expected: Model) {
+  for row in Row.all {
     for month in months {
-      contents = read_file("farm/{row.name}/{month}.csv") else ""
-      held = contents.words().filter(word => word != "time,wh").map(word => "{word}")
-      expect held.sorted() == expected.lines_in(row, month)
+      expect lines_on_disk(row, month) == expected.lines_in(row, month)
     }
   }
+}
+
+// Only the disk can say how far a killed apply got. But two moves that share a file must both have
+// been made or neither, and every other reading must be where it was.
+fn kill_in_both(edit expected: Model, logged_after: Slot?) {
+  due = expected.readings.filter(reading => expected.owner_of(reading) != reading.held_by)
+  operation = 1 + Sim.below(2 * most_operations)
+  _ = sim.pause_at_file_operation(operation, 1m, () => run_command("farm apply"), _ => kill())
+  if logged_after is some(slot) {
+    for row in Row.all { log_in_both(edit expected, row, slot) }
+  }
+
+  _ = uncross("list")
+  var outcomes = Map<(Row, Text), Bool>()
+  for reading in due {
+    month = reading.slot.month
+    owner = expected.owner_of(reading)
+    has_moved = lines_on_disk(owner, month).has(reading.line())
+    for row in [reading.held_by, owner] {
+      expect outcomes.get_or_insert((row, "{month}"), has_moved) == has_moved
+    }
+
+    if has_moved { expected.readings[reading.wh - 1].held_by = owner }
+  }
+
+  expect_same_readings(expected)
 }
 
 fn follow(steps: [Step]) {
   var expected = Model {}, entered = 0
   for row in Row.all {
-    for month in months {
-      if has_file(row, month) {
-        write_file("farm/{row.name}/{month}.csv", expected.original(row, month))
-      }
+    write_file("farm/{row.name}/notes.txt", "")
+    for slot in Slot.all {
+      if starts_with_file(row, slot.month) { log_in_both(edit expected, row, slot) }
     }
-
-    for slot in Slot.all { log_in_both(edit expected, row, slot) }
   }
 
   for step in steps {
     var fixes = copy expected.fixes
     match step {
-      :correct(fix) => if fix.names_a_sensor() {
+      :correct(fix) => if fix.shape.names_a_sensor() {
         fixes.push(Fix { ..fix, number: entered + 1 })
         if change_in_both(edit expected, "correct {fix.arguments()}", fixes) { entered += 1 }
       }
-      :amend(pick, from) => if not fixes.is_empty() {
+      :amend(pick, change) => if not fixes.is_empty() {
         at = Int(pick) % fixes.size
-        fixes[at].from = from
-        _ = change_in_both(edit expected, "amend {fixes[at].number} --from {from.date}", fixes)
+        fixes[at].amend(change)
+        _ = change_in_both(edit expected, "amend {fixes[at].number}{change.arguments()}", fixes)
       }
       :withdraw(pick) => if not fixes.is_empty() {
         gone = fixes.remove(Int(pick) % fixes.size)
         _ = change_in_both(edit expected, "withdraw {gone.number}", fixes)
       }
       :log(row, slot) => log_in_both(edit expected, row, slot)
+      :log_all(slot) => for row in Row.all { log_in_both(edit expected, row, slot) }
       :apply => apply_in_both(edit expected)
+      :kill(logged_after) => kill_in_both(edit expected, logged_after)
     }
   }
 
   apply_in_both(edit expected)
   _ = change_in_both(edit expected, "withdraw --all", [])
+  kill_in_both(edit expected, none)
   apply_in_both(edit expected)
   for row in Row.all {
     for month in months {
-      original = if has_file(row, month) { expected.original(row, month) } else { none }
-      expect read_file("farm/{row.name}/{month}.csv") == original
+      expect monthly_file(row, month) == expected.original(row, month)
     }
   }
+
+  expect_nothing_left_over()
+}
+
+// A kill during a record's save can leave that save's temporary file, which is never read.
+fn expect_nothing_left_over() {
+  entries = main_host().run_function(() => io.walk("farm", _ => true) catch e { panic("{e}") })
+  hidden =
+    entries.map(entry => entry.name).filter(name => name.contains("/.") or name.starts_with("."))
+  kept = hidden.filter(name => not (name.starts_with(".uncross/") and name.ends_with(".saving~")))
+  expect kept.sorted() == [".uncross", ".uncross/corrections.json"]
 }
 
 test "any history matches the model, and can be undone to the byte" (
   first: (Slot, Slot?),
+  is_split: Bool,
+  first_run: Slot??,
   steps: Steps,
 ) with scenarios {
   set_time_limit(120s)
 
   // Drawn steps seldom have an applied correction for the rest to build on, so each begins with
   // one.
-  rotation = Fix { from: first.0, until: first.1, shape: :rotate }
-  opening: List<Step> = [:correct(rotation), :apply]
+  crossing = Fix { from: first.0, until: first.1, shape: if is_split { :split } else { :rotate } }
+  var opening: List<Step> = [:correct(crossing), :apply]
+  if first_run is some(logged_after) { opening.insert(1, :kill(logged_after)) }
   scenarios.run(main, autostart: false, () => follow(opening + steps))
 }

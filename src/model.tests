@@ -1,10 +1,13 @@
 // A slow and obvious farm, written from the spec. It calls nothing of the program's.
 
-// Each logger has its own habits. c's never ends a file with a line break.
+// Each logger has its own habits. c's and d's never end a file with a line break. Five rows are
+// enough for two separate groups, one of them a rotation.
 pub table Row | before: Str | after: Str {
   a           | ""          | "\n"
   b           | ""          | "\r\n"
   c           | "\n"        | ""
+  d           | "\r\n"      | ""
+  e           | ""          | "\n"
 }
 
 // With so few times, corrections often overlap or tie, and a logger often repeats a time.
@@ -15,29 +18,51 @@ pub table Slot | date: Str    | month: Str {
   fourth       | "2026-05-20" | "2026-05"
 }
 
-pub type Shape = swap(Row, Row) | rotate | pairs(Row?, Row?, Row?)
+// `split` rotates a, b and c, and swaps d and e.
+pub type Shape = swap(Row, Row) | rotate | split | pairs(Row?, Row?, Row?, Row?, Row?)
+
+fn Shape.row_of(self, sensor: Row) -> Row? {
+  match self {
+    :swap(one, other) => if sensor == one { other } else if sensor == other { one } else { none }
+    :rotate => Row.all[(Int(sensor) + 1) % Row.all.size]
+    :split => [Row.b, :c, :a, :e, :d][Int(sensor)]
+    :pairs(of_a, of_b, of_c, of_d, of_e) => [of_a, of_b, of_c, of_d, of_e][Int(sensor)]
+  }
+}
+
+fn Shape.arguments(self) -> Text {
+  Row.all.filter_map(sensor => @row_of(sensor).map(row => "{sensor.name}={row.name}")).join(" ")
+}
+
+pub fn Shape.names_a_sensor(self) -> Bool { Row.all.any(sensor => @row_of(sensor) is not none) }
 
 pub data Fix { number: Int = 0, from: Slot, until: Slot?, shape: Shape }
 
-fn Fix.row_of(self, sensor: Row) -> Row? {
-  match @shape {
-    :swap(one, other) => if sensor == one { other } else if sensor == other { one } else { none }
-    :rotate => Row.all[(Int(sensor) + 1) % 3]
-    :pairs(of_a, of_b, of_c) => [of_a, of_b, of_c][Int(sensor)]
-  }
+pub fn Fix.arguments(self) -> Text {
+  until = if @until is some(end) { " --until {end.date}" } else { "" }
+  "--from {@from.date}{until} {@shape.arguments()}"
 }
 
-pub fn Fix.arguments(self) -> Text {
-  var words = "--from {@from.date}"
-  if @until is some(end) { words.add(" --until {end.date}") }
-  for sensor in Row.all {
-    if @row_of(sensor) is some(row) { words.add(" {sensor.name}={row.name}") }
-  }
+// What's none is left as it is.
+pub data Amendment { from: Slot?, end: End?, shape: Shape? }
 
+pub type End = until(Slot) | no_end
+
+pub fn Amendment.arguments(self) -> Text {
+  var words = ""
+  if @from is some(start) { words.add(" --from {start.date}") }
+  if @end is some(:until(end)) { words.add(" --until {end.date}") }
+  if @end is some(:no_end) { words.add(" --no-end") }
+  if @shape is some(shape) { words.add(" {shape.arguments()}") }
   words
 }
 
-pub fn Fix.names_a_sensor(self) -> Bool { Row.all.any(sensor => @row_of(sensor) is not none) }
+pub fn Fix.amend(edit self, change: Amendment) {
+  if change.from is some(start) { @from = start }
+  if change.end is some(:until(end)) { @until = end }
+  if change.end is some(:no_end) { @until = none }
+  if change.shape is some(shape) and shape.names_a_sensor() { @shape = shape }
+}
 
 fn Fix.end(self) -> Int {
   if @until is some(end) { Int(end) } else { 99 }
@@ -46,7 +71,7 @@ fn Fix.end(self) -> Int {
 fn true_owner(fixes: [Fix], sensor: Row, slot: Slot) -> Row {
   var row = sensor
   for fix in fixes {
-    if Int(fix.from) <= Int(slot) < fix.end() { row = fix.row_of(sensor) else row }
+    if Int(fix.from) <= Int(slot) < fix.end() { row = fix.shape.row_of(sensor) else row }
   }
 
   row
@@ -54,7 +79,9 @@ fn true_owner(fixes: [Fix], sensor: Row, slot: Slot) -> Row {
 
 pub fn are_allowed(fixes: [Fix]) -> Bool {
   fixes.all(fix => Int(fix.from) < fix.end())
-    and Slot.all.all(slot => Set.of(Row.all.map(row => true_owner(fixes, row, slot))).size == 3)
+    and Slot.all.all(
+      slot => Set.of(Row.all.map(row => true_owner(fixes, row, slot))).size == Row.all.size
+    )
 }
 
 pub data Logged { sensor: Row, slot: Slot, wh: Int, held_by: Row }
@@ -63,7 +90,16 @@ pub fn Logged.line(self) -> Text { "{@slot.date}T00:00:00Z,{@wh}" }
 
 pub fn Logged.as_written(self) -> Text { "{@sensor.before}{@line()}{@sensor.after}" }
 
-pub data Model { fixes: List<Fix> = [], readings: List<Logged> = [] }
+// `openings` has what each row's file for a month held before its logger's first reading.
+pub data Model {
+  fixes: List<Fix> = [],
+  readings: List<Logged> = [],
+  openings: Map<(Row, Text), Text> = Map(),
+}
+
+pub fn Model.owner_of(self, reading: Logged) -> Row {
+  true_owner(@fixes, reading.sensor, reading.slot)
+}
 
 // Returns how many readings had to move.
 pub fn Model.apply(edit self) -> Int {
@@ -81,9 +117,11 @@ pub fn Model.lines_in(self, row: Row, month: Str) -> List<Text> {
   @readings.filter(it => it.held_by == row and it.slot.month == month).map(it => it.line()).sorted()
 }
 
-pub fn Model.original(self, row: Row, month: Str) -> Text {
+// Returns none if the row's logger has written nothing in that month.
+pub fn Model.original(self, row: Row, month: Str) -> Text? {
+  opening = try @openings.get((row, "{month}"))
   own = @readings.filter(it => it.sensor == row and it.slot.month == month)
-  "time,wh{row.after}" + own.map(it => it.as_written()).join("")
+  opening + own.map(it => it.as_written()).join("")
 }
 
 // Returns the row's name, and its energy as logged and as corrected.
