@@ -159,9 +159,6 @@ fn labeled(
   spec recorded = traced.size
   for at, line in sheet.lines[traced.size..] {
     invariant logged == had_logged + at and traced.size == recorded + at
-    invariant traced.map(reading => origin_of(reading))
-      == origins_in(stretches) + run_of(row, had_logged, logged - had_logged)
-    invariant traced.map(reading => reading.line).is_prefix_of(sheet.lines)
 
     traced.push(Reading { sensor: row, position: logged, line })
     logged += 1
@@ -264,13 +261,9 @@ pub proof fn added_lines_are_the_loggers(
   span = monthly.span_of(month)
   lines = grown.readings.map(reading => reading.line)
   texts_of_lines(grown.readings)
-  prove is_made_of(longer, grown.header, lines, grown.trailer, span)
-  prove lines[..file.readings.size] == file.readings.map(reading => reading.line)
   monthly.lines_end_at_breaks(longer, grown.header, lines, grown.trailer, span, file.readings.size)
   if record is some(known) {
-    prove longer[..known.seal.size] == contents[..known.seal.size]
     prove known.seal.added_in(longer) is not none
-    prove follows(grown, known.stretches, known.logged)
   } else {
     prove follows(grown, [], 0)
   }
@@ -301,7 +294,6 @@ fn stretches_of(held: [Reading]) -> List<Stretch> {
   var stretches = List<Stretch>()
   for at, reading in held {
     invariant origins_in(stretches) == held[..at].map(done => origin_of(done))
-    invariant stretches.is_empty() == (at == 0)
 
     if edit stretches.last() is some(last) and last.is_followed_by(reading) {
       last.count += 1

@@ -81,11 +81,7 @@ fn links_of(corrections: [Correction]) -> List<Link> {
   }
 
   var links = List<Link>()
-  for at, correction in corrections {
-    invariant every sensor: Text, time: Moment {
-      true_row(links, sensor, time) == stated_row(corrections[..at], sensor, time)
-    }
-
+  for correction in corrections {
     spec before = links
     for done, pair in correction.pairs {
       invariant every sensor: Text, time: Moment {
@@ -118,7 +114,6 @@ fn Correction.check(self) {
     }
 
     if sensors.has(pair.sensor) {
-      prove @pairs[at] == pair
       fail Problem { message: "sensor {pair.sensor} is named twice" }
     }
 

@@ -6,6 +6,19 @@ fn trace_group(month: YearMonth, group: Map<Text, List<u8>?>, applied: Arrangeme
 
   var files = Files()
   for row, contents in group {
+    // Each row that's done has its file, unless it has neither contents nor a record.
+    invariant every done, found in group {
+      _rest.has(done) or files.has(done) or (found is none and not applied.records.has(done))
+    }
+
+    // Each of those files is the one that its contents stand for.
+    invariant every done, file in files {
+      file.row == done
+        and is_sound(file, month)
+        and group.get(done) is some(some(found))
+        and is_stored_as(file, found, applied.records.get(done), month)
+    }
+
     if applied.trace(row, month, contents) is some(file) { files[row] = file }
   }
 

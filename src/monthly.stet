@@ -134,7 +134,6 @@ pub fn parse(contents: [u8], month: YearMonth) -> Sheet {
     }
 
     prove contents[at..end].find_where(byte => not is_break(byte)) == start - at
-    prove contents[at..end][start - at..] == contents[start..end]
     (moment, energy) = parse_cells(contents[start..end], span) catch flaw {
       fail Damage { line_number: contents[..start].count(byte => byte == '\n') + 1, flaw }
     }

@@ -70,7 +70,6 @@ pub proof fn logged_order_comes_back(row: Str, logged: [Reading], returned: [Rea
   require is_permutation(returned, logged), is_in_file_order(row, returned)
   claim returned == logged
 
-  permutation_all(returned, logged, reading => reading.sensor == row)
   permutation_sorted(returned, logged, (first, second) => first.position < second.position)
 }
 

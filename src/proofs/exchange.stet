@@ -29,10 +29,7 @@ proof fn copies_add_up(files: [RowFile], reading: Reading) {
   claim files.flat_map(file => file.readings).count_of(reading)
     == files.sum(file => file.readings.count_of(reading))
 
-  if files.last() is some(last) {
-    copies_add_up(files[..files.size - 1], reading)
-    count_of_concat(files[..files.size - 1].flat_map(file => file.readings), last.readings, reading)
-  }
+  if files.last() is some(last) { copies_add_up(files[..files.size - 1], reading) }
 }
 
 proof fn sorted_out_by_refilling(
@@ -56,18 +53,13 @@ proof fn sorted_out_by_refilling(
 
   claim is_sorted_out(after, before, all_links)
 
+  // A row that wasn't refilled wasn't crossed, so it already had every copy of its own readings.
   prove every row: Text, reading: Reading {
-    held_by(after, row).count_of(reading)
-      == if true_owner(reading, all_links) == row { copies_in(before, reading) } else { 0 }
-  } by {
-    if rows.has(row) {
-      if true_owner(reading, links) != true_owner(reading, all_links) {
-        copies_in_one_row(before, row, reading)
-        prove copies_in(before, reading) == 0
-      }
-    } else if true_owner(reading, all_links) == row {
-      copies_in_one_row(before, row, reading)
+    if not rows.has(row) and true_owner(reading, all_links) == row {
+      held_by(before, row).count_of(reading) == copies_in(before, reading)
     }
+  } by {
+    copies_in_one_row(before, row, reading)
   }
 }
 
@@ -108,8 +100,6 @@ proof fn refilled_files_are_sound(
     every reading in file.readings { monthly.is_line(reading.line, monthly.span_of(month)) }
   } by {
     prove held_by(after, row).count_of(reading) > 0
-    prove copies_in(before, reading) > 0
-    prove any _, source in before { source.readings.count_of(reading) > 0 }
   }
 }
 
@@ -124,19 +114,7 @@ proof fn fresh_files_can_be_restored(
   require every row, _ in group { not applied.records.has(row) }
   claim can_restore(files, original)
 
-  prove every row, file in files { readings.is_as_logged(row, file.readings) } by {
-    if group.get(row) is some(some(contents)) {
-      arrangement.unrecorded_is_as_logged(file, contents, month)
-    }
-  }
-
-  prove every reading: Reading {
-    if reading.sensor == original.row {
-      copies_in(files, reading) == original.readings.count_of(reading)
-    }
-  } by {
-    copies_in_one_row(files, original.row, reading)
-  }
+  prove every row, file in files { readings.is_as_logged(row, file.readings) }
 }
 
 proof fn still_can_be_restored(after: Files, before: Files, links: [Link], original: RowFile) {

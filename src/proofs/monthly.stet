@@ -31,14 +31,6 @@ proof fn rest_after(
   claim contents[at..] == lines[count..].flat_map(line => line.text) + trailer
   claim at == contents.size or is_break(contents[at])
   claim if count < lines.size { appears_at(contents, lines[count].text, at) }
-
-  flat_map_join(lines[..count], lines[count..], line => line.text)
-  prove lines[..count] + lines[count..] == lines
-  if count < lines.size {
-    flat_map_join([lines[count]], lines[count + 1..], line => line.text)
-    prove [lines[count]] + lines[count + 1..] == lines[count..]
-    prove is_line(lines[count], span)
-  }
 }
 
 proof fn header_ends_at_break(contents: [u8], sheet: Sheet, span: Span, end: Int) {
@@ -47,7 +39,6 @@ proof fn header_ends_at_break(contents: [u8], sheet: Sheet, span: Span, end: Int
   claim sheet.header == contents[..end]
 
   rest_after(contents, sheet.header, sheet.lines, sheet.trailer, span, 0, sheet.header.size)
-  prove end == sheet.header.size
 }
 
 proof fn ends_after_last_line(
@@ -63,14 +54,6 @@ proof fn ends_after_last_line(
   require at == sheet.header.size + sheet.lines[..count].flat_map(line => line.text).size
   require is_line_start(contents, at, start)
   claim (start == contents.size) == (count == sheet.lines.size)
-
-  rest_after(contents, sheet.header, sheet.lines, sheet.trailer, span, count, at)
-  if count < sheet.lines.size {
-    prove is_line(sheet.lines[count], span)
-    if sheet.lines[count].text.find_where(byte => not is_break(byte)) is some(first) {
-      prove not is_break(contents[at + first])
-    }
-  }
 }
 
 proof fn next_line_is_found(
@@ -89,14 +72,8 @@ proof fn next_line_is_found(
   claim sheet.lines[count].text == contents[at..end]
 
   text = sheet.lines[count].text
-  rest_after(contents, sheet.header, sheet.lines, sheet.trailer, span, count, at)
   rest_after(contents, sheet.header, sheet.lines, sheet.trailer, span, count + 1, at + text.size)
   prove is_line(sheet.lines[count], span)
-  if text.find_where(byte => not is_break(byte)) is some(first) {
-    prove not is_break(contents[at + first])
-    prove start == at + first
-    prove end == at + text.size
-  }
 }
 
 pub proof fn lines_end_at_breaks(
