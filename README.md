@@ -65,25 +65,53 @@ After a kill or a power cut, the next command finishes or discards the interrupt
 ## What's proved, and what's tested
 
 Proved, for all inputs:
-- Corrections that are accepted never give two sensors the same row, at any time. When they're
-  refused for a clash, the clash is real. The function that changes the corrections saves only
-  accepted ones.
-- Sorting a group's readings among rows gives each one to its true row, loses and doubles none, and
-  keeps the total for each interval. With no corrections, each goes to the row that logged it.
-- Splitting a file into lines keeps every byte, and a new file is exactly its header, its readings'
-  lines and its final line breaks.
-- The logged and corrected totals add up to the same farm total.
-- An exchange's `commit` installs no file until its journal has been renamed into place.
+- **Corrections.** A sensor's row at any time is that of the last correction which names it and is
+  in force, from `--from` up to but not including `--until`. Corrections are refused exactly when
+  they'd give two sensors the same row, or one ends too soon or names a sensor twice. A clash that's
+  reported is real, and the one function that changes the corrections saves only accepted ones.
+- **Files.** Splitting a file into lines keeps every byte. A file that's stored with its record
+  reads back as the same readings, from the same sensors and in the same order. Whole lines that are
+  added after that read as its own sensor's next ones.
+- **The plan for a group of files,** from the bytes that it's given to the bytes and records that
+  it asks to have written:
+  - Every reading ends up in its true row's file. None is lost, doubled or altered, so the total for
+    each interval stays the same.
+  - A file is only rewritten if it has to give or take a reading, and only removed if this program
+    made it and it has no readings. The month's other groups keep their records.
+  - A rewritten file is in order of time, or as logged if it has only its own sensor's readings.
+  - Files that were never corrected have all that it takes to restore them, and every plan keeps
+    that. From such files, a plan with no corrections gives each original's bytes back exactly.
+- **Totals.** Counting a file adds each reading once to its sensor's logged energy, and once to its
+  true row's corrected energy. The two add up to the same farm total.
+- **The journal.** An exchange installs no file until its journal has been renamed into place, and
+  recovery installs files only after it has read a journal, never a draft. No other code does.
 
-Checked on every exchange: the rewritten files hold as many readings as they did.
+Where those proofs stop:
+- They're about one plan for one group. That rows are grouped rightly, and that the plans and the
+  loggers' additions of a whole history chain together, is only tested.
+- A plan may be refused, as for a damaged file. That a sound one is accepted is only tested, and no
+  proof rules out a panic.
+- They take a line's time and energy as they're read, and trust the records in `.uncross/`. Reading
+  times and energies is only tested.
+- They end at the plan and the sums. Putting a plan on the disk, going through every month and row,
+  the command line and what's printed are only tested.
+
+Checked on every run: the saved corrections have no clash, a corrected file still begins with the
+bytes that were written, and no reading goes to a row outside its group.
 
 Only tested:
-- Reading times and energies, where a correction starts and ends, tracing readings to their sensors,
-  choosing the files to rewrite, and each row's totals. Generated histories are compared with a
-  plain model, which also checks that only misplaced readings move and that withdrawing everything
-  restores the files byte for byte.
-- Recovery, with simulated kills, power cuts and failing disks, and with real kills.
+- Whole histories. Generated ones have five rows, every kind of amendment, loggers that write to
+  files the program made, and kills. They're compared with a plain model, and then undone to the
+  byte, which includes removing the files that were made.
+- That connected files change together. It's tried with simulated kills, power cuts and failing
+  disks, for one group and for two in a month, and with real kills.
+- Owners and permissions, on a real disk and through simulated faults. Running as a user other than
+  root is only simulated.
 - Two commands at once, and a logger that writes before each of an exchange's file operations.
 
+Loggers take no lock, which leaves two narrow gaps. One that stalls while opening a file, for the
+whole of that file's replacement, writes to the discarded version. And if one writes the very same
+line just before and just after the replacement, the two may be taken for one.
+
 One month of one connected group is held in memory. In a trial with 200 rows in a single group and a
-reading every minute, moving 13.5 million readings took 24 s and 1.7 GB.
+reading every minute, moving 13.5 million readings took 6 s and 1.3 GB.
