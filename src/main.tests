@@ -512,6 +512,24 @@ test "a file that a logger holds open is left alone, with its group" with scenar
   })
 }
 
+// At night the rows log equal readings, which can trade places without a byte changing.
+const night = "time,wh\n2026-05-10T02:00:00Z,0.0"
+
+test "an open file is left alone even if it would only trade equal readings" with scenarios {
+  with_farm(() => {
+    for row in ["A", "B"] { write_file("farm/{row}/2026-05.csv", night) }
+    _ = uncross("correct --from 2026-05-05 A=B B=A")
+    held = io.open_to_write("farm/A/2026-05.csv") catch e { panic("{e}") }
+    expect run_command("farm apply").stderr.contains("has A/2026-05.csv open for writing")
+
+    // The logger was in the middle of its line.
+    held.add("25\n") catch e { panic("{e}") }
+    held.close() catch e { panic("{e}") }
+    _ = uncross("apply")
+    expect read_file("farm/B/2026-05.csv") == night + "25"
+  })
+}
+
 test "a logger that opens a file after the commit holds the exchange up until it's done"
     with scenarios {
   with_farm(() => {
