@@ -76,6 +76,14 @@ pub fn plan(
     }
   }
 
+  // No record changes unless its file is among those that the journal checks before it commits.
+  claim if succeeds {
+    every row: Text {
+      result.applied.records.get(row) == applied.records.get(row)
+        or any rewrite in result.rewrites { rewrite.row == row }
+    }
+  }
+
   // Only a file's readings change, and they're then in order.
   claim if succeeds { is_refilled(result.after, result.before) }
 
