@@ -13,7 +13,8 @@ import ./wiring { Link }
 // `count` readings, with times from `first` to `last`, go from one row's file to another's.
 pub data Move { from: Text, to: Text, count: Int, first: Moment, last: Moment }
 
-// A file's new contents. A file that has to be made counts as one with just its header before.
+// The new contents of a file that gives or takes readings, even if they equal the old. A file that
+// has to be made counts as one with just its header before.
 pub data Rewrite {
   row: Text,
   before: Seal,

@@ -36,9 +36,10 @@ test "a missing file is made in its source's style, and removed again" {
   expect back.applied == Arrangement {}
 }
 
-test "equal readings trade places without a rewrite" {
+test "equal readings trade places without a byte changing" {
   exchange = plan(april, group_of(one_reading, one_reading), Arrangement {}, crossed("A", "B", 1))
-  expect exchange.moves.size == 2 and exchange.rewrites.is_empty()
+  expect exchange.moves.size == 2
+  expect exchange.rewrites.map(rewrite => rewrite.after.utf8_lossy()) == [one_reading, one_reading]
 }
 
 test "readings don't move under different columns" {

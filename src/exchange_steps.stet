@@ -256,7 +256,7 @@ fn refill(edit files: Files, rows: [Text], links: [Link]) {
   }
 }
 
-// Records what these rows' files now hold, and returns those whose contents have to change.
+// Records what these rows' files now hold, and returns their new contents.
 fn write(
   month: YearMonth,
   group: Map<Text, List<u8>?>,
@@ -272,6 +272,10 @@ fn write(
 
   claim every row in rows { group.has(row) }
   claim every rewrite in result { rows.has(rewrite.row) }
+  claim every row in rows {
+    any rewrite in result { rewrite.row == row }
+  }
+
   claim are_written(result, rows, files, month, group, applied)
 
   var rewrites = List<Rewrite>()
@@ -282,21 +286,22 @@ fn write(
 
     invariant every done in rows[..at] { group.has(done) }
     invariant every rewrite in rewrites { rows.has(rewrite.row) }
+    invariant every done in rows[..at] {
+      any rewrite in rewrites { rewrite.row == done }
+    }
+
     invariant are_written(rewrites, rows[..at], files, month, group, applied)
 
     file = files.get(row) else panic("both ends of a move have a file")
     was = group.get(row) else panic("readings only move among connected rows")
-    rewrite = Rewrite {
+    rewrites.push(Rewrite {
       row,
       before: if was is some(contents) { Seal.of(contents) } else { Seal.of(file.header) },
       after: applied.store(file),
       ending: if was is none { file.trailer.size } else { 0 },
       is_spare: file.is_spare(),
       modeled_on: models.get(row) else row,
-    }
-
-    // Equal readings, such as a night's zeros, can trade places without a byte changing.
-    if rewrite.is_spare or was != rewrite.after { rewrites.push(rewrite) }
+    })
   }
 
   rewrites

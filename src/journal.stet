@@ -23,10 +23,13 @@ pub unique type Prepared { journal: Journal }
 // Changes no monthly file. After a failure, `recover` clears up.
 pub fn prepare(top: io.Folder, planned: Exchange, assume_closed: Bool) -> Prepared {
   replacements = planned.rewrites.map(rewrite => Replacement.of(planned.month, rewrite))
-  journal = Journal { month: planned.month, replacements, applied: planned.applied }
+  needed = replacements.filter(replacement => replacement.is_needed())
+  journal = Journal { month: planned.month, replacements: needed, applied: planned.applied }
   records.save(top, records.draft, journal)
   for at, rewrite in planned.rewrites { replacements[at].stage(top, rewrite) }
-  for staged in replacements { staged.check(top, assume_closed) }
+
+  // A file that keeps its bytes still gets a new record, so it's checked like the others.
+  for replacement in replacements { replacement.check(top, assume_closed) }
   Prepared { journal }
 }
 

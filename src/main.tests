@@ -515,6 +515,17 @@ test "a file that a logger holds open is left alone, with its group" with scenar
 // At night the rows log equal readings, which can trade places without a byte changing.
 const night = "time,wh\n2026-05-10T02:00:00Z,0.0"
 
+test "files that only trade equal readings aren't replaced" with scenarios {
+  with_farm(() => {
+    for row in ["A", "B"] { write_file("farm/{row}/2026-05.csv", night) }
+    _ = uncross("correct --from 2026-05-05 A=B B=A")
+    before = main_host().run_function(() => io.list("farm/A") catch e { panic("{e}") })
+    expect uncross("apply").contains("Moved 2 readings.")
+    expect main_host().run_function(() => io.list("farm/A") catch e { panic("{e}") }) == before
+    expect uncross("apply").starts_with("Moved 0 readings.")
+  })
+}
+
 test "an open file is left alone even if it would only trade equal readings" with scenarios {
   with_farm(() => {
     for row in ["A", "B"] { write_file("farm/{row}/2026-05.csv", night) }

@@ -29,6 +29,9 @@ pub fn Replacement.of(month: YearMonth, rewrite: Rewrite) -> Replacement {
   }
 }
 
+// Equal readings, such as a night's zeros, can trade places without a byte changing.
+pub fn Replacement.is_needed(self) -> Bool { @is_spare or @before != @after }
+
 fn Replacement.target(self) -> Text { monthly.file_name(@row, @month) }
 
 // The new version waits in the row's own folder, so that a lack of room or of permission there
@@ -42,6 +45,7 @@ fn Replacement.returning(self) -> Text { "{@row}/.{@month}.uncross-back" }
 fn Replacement.backup(self, number: Int) -> Text { "{@row}/.{@month}.uncross-old{number}" }
 
 pub fn Replacement.stage(self, top: io.Folder, rewrite: Rewrite) {
+  if not @is_needed() { return }
   top.stage(monthly.file_name(rewrite.modeled_on, @month), rewrite.after, at: @staged())
   @link_backup(top, 0)
 }
