@@ -6,7 +6,7 @@ import system
 import time
 import server/scenarios {
   kill, main_host, remove_file, CommandResult, check_all_or_nothing, check_concurrent, read_file,
-  run_command, write_file,
+  power_loss, run_command, write_file,
 }
 import ./model { Amendment, Fix, Logged, Model, Row, Slot }
 
@@ -467,6 +467,19 @@ test "what's logged after a kill survives faults in the recovery" with scenarios
     main_host().run_function(() => io.sync("farm/B/2026-05.csv") catch e { panic("{e}") })
 
     _ = simulate(() => run_command("farm totals"))
+    _ = uncross("withdraw --all")
+    _ = uncross("apply")
+    expect read_file("farm/B/2026-05.csv") == may_b + late_line
+  })
+}
+
+test "a power cut after the commit keeps the readings that a logger hadn't synced" with scenarios {
+  with_farm(() => {
+    Change.may.enter()
+    log("B/2026-05.csv", late_line)
+    kill_apply_once_committed()
+    power_loss()
+
     _ = uncross("withdraw --all")
     _ = uncross("apply")
     expect read_file("farm/B/2026-05.csv") == may_b + late_line
