@@ -486,6 +486,25 @@ test "a power cut after the commit keeps the readings that a logger hadn't synce
   })
 }
 
+test "a committed exchange relies on nothing that a power cut can take" with scenarios {
+  set_time_limit(600s)
+  with_farm(() => {
+    // The rows trade all they have, which rewrites their files, or only equal readings. C's logger
+    // makes its file, and neither logger syncs.
+    _ = uncross("correct --from {each("2026-05-05", "2026-05-11")} A=C C=A")
+    for row in ["A", "C"] { log("{row}/2026-05.csv", late_line) }
+    if apply_interrupted_by(() => power_loss()) is none { power_loss() }
+
+    // Until the commit, it's up to the disk what's left of the loggers' lines.
+    _ = uncross("list")
+    if read_file("farm/.uncross/2026-05.json") is none { return }
+    _ = uncross("withdraw --all")
+    _ = uncross("apply")
+    expect read_file("farm/A/2026-05.csv") == may_a + late_line
+    expect read_file("farm/C/2026-05.csv") == "time,wh\n" + late_line
+  })
+}
+
 test "a reading that reached the old version goes before later ones" with scenarios {
   set_time_limit(600s)
   with_farm(() => {
