@@ -50,8 +50,8 @@ pub fn Replacement.stage(self, top: io.Folder, rewrite: Rewrite) {
   @link_backup(top, 0)
 }
 
-// Fails if the old version couldn't be replaced now. Linux only tells a file's owner and root
-// whether it's open, and only on a local disk. Otherwise it counts as closed only if
+// Makes the old version durable, or fails if it couldn't be replaced now. Linux only tells a file's
+// owner and root whether it's open, and only on a local disk. Otherwise it counts as closed only if
 // `assume_closed`.
 pub fn Replacement.check(self, top: io.Folder, assume_closed: Bool) {
   if not assume_closed and top.is_open_for_writing(@target()) is none {
@@ -63,6 +63,10 @@ pub fn Replacement.check(self, top: io.Folder, assume_closed: Bool) {
   if read_if_there(top, @target()) is some(current) and @before.added_in(current) is none {
     fail Problem { message: "{@target()} changed while it was being read; try again" }
   }
+
+  // Loggers seldom sync. If a power cut took sealed lines away, that would look like an edit.
+  top.sync(@target())
+  top.sync(@row)
 }
 
 pub fn Replacement.discard(self, top: io.Folder) {
