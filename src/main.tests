@@ -457,6 +457,17 @@ fn kill_apply_once_committed() {
   panic("no kill came between the commit and the end")
 }
 
+test "an exchange isn't finished without a new version that's been removed" with scenarios {
+  with_farm(() => {
+    Change.may.enter()
+    kill_apply_once_committed()
+    remove_file("farm/B/.2026-05.uncross-new")
+    result = run_command("farm list")
+    expect read_file("farm/A/2026-05.csv") == may_a
+    expect result.exit_code == 1
+  })
+}
+
 test "what's logged after a kill survives faults in the recovery" with scenarios {
   set_time_limit(600s)
   with_farm(() => {
