@@ -468,6 +468,50 @@ test "an exchange isn't finished without a new version that's been removed" with
   })
 }
 
+type Harm = removed | removed_with_old_version | cut_short | altered
+
+fn Harm.inflict(self, row: Str, staged: Str) {
+  path = "farm/{row}/.2026-05.uncross-new"
+  match self {
+    :removed => remove_file(path)
+    :removed_with_old_version => {
+      remove_file(path)
+      remove_file("farm/{row}/.2026-05.uncross-old0")
+    }
+    :cut_short => write_file(path, staged[..staged.size - 2])
+    :altered => write_file(path, staged.replace("wh", "WH"))
+  }
+}
+
+fn files_in_may() -> List<Text?> {
+  ["A", "B", "C"].map(row => read_file("farm/{row}/2026-05.csv"))
+}
+
+test "whatever happens to a waiting version, no file changes until it's put back" with scenarios {
+  set_time_limit(600s)
+  with_farm(() => {
+    each(Change.may, Change.may_undone).enter()
+    _ = apply_interrupted_by(() => kill()) else return
+    if read_file("farm/.uncross/exchange.json") is none { return }
+    left = files_in_may()
+    for row in ["A", "B", "C"] {
+      name = "{row}/.2026-05.uncross-new"
+      staged = read_file("farm/{name}") else continue
+      for harm in Harm.all {
+        harm.inflict(row, staged)
+        result = run_command("farm list")
+        expect files_in_may() == left
+        expect result.exit_code == 1 and result.stderr.contains(name)
+        write_file("farm/{name}", staged)
+      }
+    }
+
+    _ = uncross("withdraw --all")
+    _ = uncross("apply")
+    expect_originals()
+  })
+}
+
 test "what's logged after a kill survives faults in the recovery" with scenarios {
   set_time_limit(600s)
   with_farm(() => {
