@@ -38,9 +38,11 @@
   readings. Each group is committed separately, so a kill can leave some groups done and not others.
 - Totals follow the corrections even before `apply`, and say if readings have yet to move. None are
   printed if a file that they'd count is damaged, or after an `apply` that skipped a group.
-- If a file is edited while an exchange is unfinished, every command stops until the edit is undone
+- If a file is edited while it's waiting to be replaced, every command stops until the edit is undone
   or the file is moved elsewhere. A logger may make a missing file meanwhile, but if that has another
   header than the one being made, it counts as an edit.
+- If an unfinished exchange's new version of a file is removed or damaged, every command stops, and
+  no file changes, until it's put back.
 - A logger that keeps a file open, or writes faster than the file can be saved, for 5 s after an
   exchange is committed leaves it unfinished. The next command tries again.
 - A kill can leave a hidden file whose name ends in `.saving~`. It's never read.

@@ -60,7 +60,8 @@ you, and Linux can't tell whether a logger has one open, so the current month th
 `apply --assume-closed`, as it does on a network disk.
 
 After a kill or a power cut, the next command finishes or discards the interrupted exchange, and
-`apply` does the rest. Until then, another program may see that exchange half made.
+`apply` does the rest. Until then, another program may see that exchange half made. Leave the hidden
+`.YYYY-MM.uncross-*` files in the rows' folders alone, since they may have a reading's only copy.
 
 ## What's proved, and what's tested
 

@@ -60,6 +60,8 @@ pub fn recover(top: io.Folder) {
 
 // Each step can be repeated.
 fn Journal.finish(self, top: io.Folder) {
+  // An old version is only given up once the readings that leave it are known to be elsewhere.
+  for replacement in @replacements { replacement.check_new_version(top) }
   for replacement in @replacements { replacement.install(top) }
   name = records.arrangement(@month)
   if @applied.records.is_empty() { top.remove(name) } else { records.save(top, name, @applied) }

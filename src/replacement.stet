@@ -75,6 +75,26 @@ pub fn Replacement.discard(self, top: io.Folder) {
   top.remove(@backup(0))
 }
 
+// Fails unless the new version is waiting unharmed, or has already replaced the old one.
+pub fn Replacement.check_new_version(self, top: io.Folder) {
+  is_whole = match read_if_there(top, @staged()) {
+    some(contents) => Seal.of(contents.first_items(@after.size)) == @after
+    none => not @is_old_version(read_if_there(top, @target()))
+  }
+
+  if not is_whole {
+    places = "neither {@staged()} nor {@target()}"
+    fail Problem { message: "{places} has the corrected readings; put back the one that had them" }
+  }
+}
+
+// One version may be the start of the other, and then the longer one that fits decides.
+fn Replacement.is_old_version(self, current: [u8]?) -> Bool {
+  contents = current else return not @is_spare
+  @before.added_in(contents) is not none
+    and (@before.size > @after.size or @after.added_in(contents) is none)
+}
+
 pub fn Replacement.install(self, top: io.Folder) {
   if top.exists(@staged()) { @put_in_place(top) }
 
