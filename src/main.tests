@@ -571,7 +571,7 @@ test "a reading that reached the old version goes before later ones" with scenar
       io.rename("farm/A/.2026-05.uncross-new", "farm/A/2026-05.csv") catch e { panic("{e}") }
     })
 
-    next_line = "2026-05-12T12:00:00Z,6\n"
+    next_line = each("2026-05-12T12:00:00Z,6\n", late_line)
     for (name, line) in [("A/.2026-05.uncross-old0", late_line), ("A/2026-05.csv", next_line)] {
       log(name, line)
     }
