@@ -402,6 +402,50 @@ test "a busy logger's readings stay in the order they were logged" with scenario
   })
 }
 
+// After a pause of `tenths` of a millisecond, the loggers write one of two lines, the first of
+// which is the start of the second. The apply may then be killed and started again.
+data Entry { tenths: u8, is_long: Bool, is_killed: Rarely }
+
+type Rarely = Int where 0 <= it <= 7
+type Entries = List<Entry> where it.size <= 12
+
+test "loggers that repeat their lines during an exchange lose none and gain none" (
+  is_undoing: Bool,
+  breaks_come_first: Bool,
+  entries: Entries,
+) with scenarios {
+  set_time_limit(120s)
+  with_farm(() => {
+    start_a = if breaks_come_first { may_a.trim_end() } else { may_a }
+    write_file("farm/A/2026-05.csv", start_a)
+    (if is_undoing { Change.may_undone } else { Change.may }).enter()
+    kill_apply_once_committed()
+
+    var process = scenarios.start_command("farm apply")
+    var logged_a = "{start_a}", logged_c = "time,wh\n"
+    for entry in entries + entries + entries {
+      scenarios.wait(100us * Int(entry.tenths))
+      line = "2026-05-11T12:00:00Z,{if entry.is_long { 12 } else { 1 }}"
+      for_a = if breaks_come_first { "\n{line}" } else { "{line}\n" }
+      log("A/2026-05.csv", for_a)
+      log("C/2026-05.csv", "{line}\n")
+      logged_a.add(for_a)
+      logged_c.add("{line}\n")
+      if entry.is_killed == 7 {
+        kill()
+        process = scenarios.start_command("farm apply")
+      }
+    }
+
+    expect (process.wait_for_exit(1m), process.stderr()) == (0, "")
+    _ = uncross("withdraw --all")
+    _ = uncross("apply")
+    expect read_file("farm/A/2026-05.csv") == logged_a
+    expect (read_file("farm/C/2026-05.csv") else "time,wh\n") == logged_c
+    expect_nothing_left_over()
+  })
+}
+
 test "the rest of a half-written line never joins another reading" with scenarios {
   with_farm(() => {
     Change.may.enter()
