@@ -108,11 +108,11 @@ Only tested:
   disks, for one group and for two in a month, and with real kills.
 - Owners and permissions, on a real disk and through simulated faults. Running as a user other than
   root is only simulated.
-- Two commands at once, and a logger that writes before each of an exchange's file operations.
+- Two commands at once, and loggers that write before each of an exchange's file operations, repeat
+  their lines, or never sync.
 
-Loggers take no lock, which leaves two narrow gaps. One that stalls while opening a file, for the
-whole of that file's replacement, writes to the discarded version. And if one writes the very same
-line just before and just after the replacement, the two may be taken for one.
+Loggers take no lock, which leaves a narrow gap. One that stalls while opening a file, for the whole
+of that file's replacement, writes to the discarded version.
 
 One month of one connected group is held in memory. In a trial with 200 rows in a single group and a
 reading every minute, moving 13.5 million readings took 6 s and 1.3 GB.

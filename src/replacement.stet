@@ -4,6 +4,9 @@
 // adds is copied to the new version before the rename. A hard link keeps the old version within
 // reach until after the rename. If anything did arrive in between, the file is replaced once more
 // in the same way, so that the late lines come before any that the logger has added since.
+//
+// A logger may repeat a line, so a version's contents can't tell which lines were copied to it.
+// Those are noted beside it before its rename.
 import file_details
 import io
 import tasks
@@ -38,11 +41,15 @@ fn Replacement.target(self) -> Text { monthly.file_name(@row, @month) }
 // shows up before the exchange is committed.
 fn Replacement.staged(self) -> Text { "{@row}/.{@month}.uncross-new" }
 
-fn Replacement.returning(self) -> Text { "{@row}/.{@month}.uncross-back" }
+// Where each later version waits.
+fn Replacement.next(self) -> Text { "{@row}/.{@month}.uncross-next" }
 
 // Names a link to a version of the target. Number 0 is from before the exchange, and begins with
 // `before`. Any later ones begin with `after`.
 fn Replacement.backup(self, number: Int) -> Text { "{@row}/.{@month}.uncross-old{number}" }
+
+// Names a note of the lines that were copied to a version from earlier ones, if there were any.
+fn Replacement.note(self, number: Int) -> Text { "{@row}/.{@month}.uncross-copied{number}" }
 
 pub fn Replacement.stage(self, top: io.Folder, rewrite: Rewrite) {
   if not @is_needed() { return }
@@ -100,22 +107,31 @@ pub fn Replacement.install(self, top: io.Folder) {
 
   // An earlier run may have been killed between a rename and its sync.
   top.sync(@row)
-  @catch_up(top)
-  if @is_spare and @is_unused(top) {
-    @back_up_again(top)
-    top.remove(@target())
+
+  // The first backup is removed first, so a later run never catches up from just some of them.
+  if top.exists(@backup(0)) {
     @catch_up(top)
+    if @is_spare and @is_unused(top) {
+      @back_up_again(top)
+      top.remove(@target())
+      @catch_up(top)
+    }
+
+    top.remove(@backup(0))
   }
 
-  if @is_spare { top.remove(@returning()) }
-  for number in reverse 0..=@last_backup(top) { top.remove(@backup(number)) }
+  for number in reverse 1..=@last_backup(top) + 1 {
+    remove_if_there(top, @note(number))
+    remove_if_there(top, @backup(number))
+  }
+
   top.sync(@row)
 }
 
 // Makes a backup a second name for the target, or removes it if there's no target.
 fn Replacement.link_backup(self, top: io.Folder, number: Int) {
   if @is_target(top, @backup(number)) { return }
-  if top.exists(@backup(number)) { top.remove(@backup(number)) }
+  remove_if_there(top, @backup(number))
   if top.exists(@target()) {
     file_details.make_hard_link_in(top, @target(), @backup(number))
   }
@@ -139,7 +155,9 @@ fn Replacement.back_up_again(self, top: io.Folder) {
 fn Replacement.put_in_place(self, top: io.Folder) {
   wait_until_closed(top, @target(), patience_after_commit)
   @link_backup(top, 0)
-  current = read_if_there(top, @backup(0)) else {
+  added = @logged_to(top, 0) else {
+    if @is_spare { return top.remove(@staged()) }
+
     // If the logger has made the file in the meantime, start again with that.
     top.rename_new(@staged(), @target()) catch io.Error { reason: :exists, .. } {
       @put_in_place(top)
@@ -148,8 +166,7 @@ fn Replacement.put_in_place(self, top: io.Folder) {
     return
   }
 
-  added = @before.added_in(current) else fail edited(@target())
-  if top.stat(@staged())?.size != @after.size or not added.is_empty() { @carry_over(top, added) }
+  if top.stat(@staged())?.size != @after.size or not added.is_empty() { @carry_over(top, 1, added) }
   @take_over_permissions(top)
   top.rename(@staged(), @target())
 }
@@ -165,14 +182,19 @@ fn access_to(top: io.Folder, name: Str) -> (Int, Int, Int)? {
   file_details.metadata_in(top, name).map(file => (file.user, file.group, file.mode))
 }
 
-// Starts from the sealed size, in case an earlier run got part of the way, or the staged file has
-// an ending that its logger's own replaces.
-fn Replacement.carry_over(self, top: io.Folder, added: [u8]) {
-  file = top.open_to_write(@staged(), create: false)
+// Adds these lines to the waiting version with this number. Starts from the sealed size, in case an
+// earlier run got part of the way, or the file has an ending that its logger's own replaces.
+fn Replacement.carry_over(self, top: io.Folder, number: Int, added: [u8]) {
+  waiting = if number == 1 { @staged() } else { @next() }
+  remove_if_there(top, @note(number))
+  file = top.open_to_write(waiting, create: false, durable: false)
   file.resize(@after.size)
   file.write_at(@after.size, added)
-  file.sync()
   file.close()
+  top.stage(waiting, added, at: @note(number), durable: false)
+
+  // These are synced together, since anything that's logged meanwhile costs another round.
+  top.sync_all([waiting, @note(number), @row])
 }
 
 // Whether the logger has left a spare file alone.
@@ -182,77 +204,79 @@ fn Replacement.is_unused(self, top: io.Folder) -> Bool {
     and top.is_open_for_writing(@target()) != true
 }
 
-// Replaces the target until it has all that was added to its earlier versions, in order.
+// Replaces the target until it has all that was logged to its earlier versions, in order.
 fn Replacement.catch_up(self, top: io.Folder) {
   deadline = Clock.monotonic() + patience_after_commit
-  while @is_behind(top) {
+  loop {
+    // A version that never got its rename takes its note with it.
+    if top.exists(@next()) {
+      top.remove(@note(@last_backup(top) + 1))
+      top.remove(@next())
+    }
+
+    if not @is_behind(top) { return }
     if Clock.monotonic() >= deadline { fail Problem { message: "{@target()} keeps changing" } }
-    @back_up_again(top)
-    newest = @backup(max(@last_backup(top), 1))
-    base = read_if_there(top, newest) else fail Problem {
-      message: "{@target()} is missing, and {@backup(0)} has readings for it; put it back",
-    }
-
-    if @after.added_in(base) is none { fail edited(newest) }
-    contents = concat([base[..@after.size], @added_to_backups(top)])
-    if @is_target(top, newest) {
-      top.save(@target(), contents)
-    } else {
-      @bring_back(top, newest, contents)
-    }
+    @replace_again(top)
   }
-}
-
-// Puts back a spare file that has turned out to be in use, unless its logger has made it again. It
-// has the owner and permissions of `model` from the start, since a kill could come at any point.
-fn Replacement.bring_back(self, top: io.Folder, model: Str, contents: [u8]) {
-  top.remove(@returning())
-  top.stage(model, contents, at: @returning())
-  top.rename_new(@returning(), @target()) catch io.Error { reason: :exists, .. } {}
 }
 
 fn Replacement.is_behind(self, top: io.Folder) -> Bool {
-  wanted = @added_to_backups(top)
+  last = @last_backup(top)
+  number = if @is_target(top, @backup(last)) { last } else { last + 1 }
+  wanted = @logged_before(top, number)
   if wanted.is_empty() { return false }
   current = read_if_there(top, @target()) else return true
-  not (@after.added_in(current) else fail edited(@target())).starts_with(wanted)
+  if @after.added_in(current) is none { fail edited(@target()) }
+  wanted.size > @copied_to(top, number).size
 }
 
-fn Replacement.added_to_backups(self, top: io.Folder) -> List<u8> {
-  var added = List<u8>()
-  for number in 0..=@last_backup(top) {
-    name = @backup(number)
-    wait_until_closed(top, name, patience_after_commit)
-    contents = read_if_there(top, name) else continue
-    sealed = if number == 0 { @before } else { @after }
-    added = joined(added, sealed.added_in(contents) else fail edited(name))
+// This also brings back a spare file that has turned out to be in use, unless its logger has made
+// it again.
+fn Replacement.replace_again(self, top: io.Folder) {
+  @back_up_again(top)
+  number = @last_backup(top) + 1
+  newest = @backup(max(number - 1, 1))
+  base = read_if_there(top, newest) else fail Problem {
+    message: "{@target()} is missing, and {@backup(0)} has readings for it; put it back",
   }
 
-  added
+  if @after.added_in(base) is none { fail edited(newest) }
+  top.stage(newest, base[..@after.size], at: @next())
+  @carry_over(top, number, @logged_before(top, number))
+  if @is_target(top, newest) {
+    top.rename(@next(), @target())
+  } else {
+    top.rename_new(@next(), @target()) catch io.Error { reason: :exists, .. } {}
+  }
 }
 
-// Joins what was added to two versions in turn. The later one begins with any lines of the earlier
-// one's that were copied to it.
-fn joined(earlier: [u8], later: [u8]) -> List<u8> {
-  var copied = 0
-  for at in 0..min(earlier.size, later.size) {
-    if earlier[at] != later[at] { break }
-    if ends_line(earlier, at + 1) and ends_line(later, at + 1) { copied = at + 1 }
+// Returns all that was logged to the versions before this one.
+fn Replacement.logged_before(self, top: io.Folder, version: Int) -> List<u8> {
+  var logged = List<u8>()
+  for number in 0..version {
+    wait_until_closed(top, @backup(number), patience_after_commit)
+    if @logged_to(top, number) is some(lines) { logged.append(lines) }
   }
 
-  concat([earlier, later[copied..]])
+  logged
 }
 
-// A logger writes its line breaks either after its lines or before them.
-fn ends_line(added: [u8], at: Int) -> Bool {
-  if added.ends_with("\n") { return added[at - 1] == '\n' }
-  at == added.size or (added[at] is '\r' | '\n' and added[at - 1] is not '\r' | '\n')
+// Returns what the logger itself added to a version, or none if that has no backup.
+fn Replacement.logged_to(self, top: io.Folder, number: Int) -> List<u8>? {
+  contents = try read_if_there(top, @backup(number))
+  name = if @is_target(top, @backup(number)) { @target() } else { @backup(number) }
+  sealed = if number == 0 { @before } else { @after }
+  added = sealed.added_in(contents) else fail edited(name)
+  logged = added.strip_prefix(@copied_to(top, number)) else fail edited(name)
+
+  // A power cut mustn't take these from the backup once they've been copied.
+  if not logged.is_empty() { top.sync(@backup(number)) }
+  copy logged
 }
 
-expect joined("", "1\n") == "1\n".bytes
-expect joined("10\n11\n", "10\n12\n") == "10\n11\n12\n".bytes
-expect joined("\r\n10\r\n11", "\r\n10\r\n112") == "\r\n10\r\n11\r\n112".bytes
-expect joined("\n10\n11", "\n10") == "\n10\n11".bytes
+fn Replacement.copied_to(self, top: io.Folder, number: Int) -> List<u8> {
+  read_if_there(top, @note(number)) else []
+}
 
 fn edited(name: Str) -> Problem {
   Problem { message: "{name} was edited meanwhile; undo that edit, or move the file elsewhere" }
@@ -260,6 +284,11 @@ fn edited(name: Str) -> Problem {
 
 fn read_if_there(top: io.Folder, name: Str) -> List<u8>? {
   top.read(name) catch io.Error { reason: :missing, .. } { return none }
+}
+
+// This saves the sync that `remove` makes even for a missing file.
+fn remove_if_there(top: io.Folder, name: Str) {
+  if top.exists(name) { top.remove(name) }
 }
 
 // A writer that kept the old version open would go on adding to a file that nobody can see.
