@@ -363,6 +363,23 @@ test "a reading that's logged during an exchange, or after a kill, is kept" with
   })
 }
 
+// On a disk such as NFS, a file that mustn't replace another is linked, and then loses its first
+// name.
+test "a made file that a kill left with both its names has its readings once" with scenarios {
+  with_farm(() => {
+    Change.may.enter()
+    kill_apply_once_committed()
+    main_host().run_function(() => {
+      file_details.make_hard_link("farm/C/.2026-05.uncross-new", "farm/C/2026-05.csv") catch e {
+        panic("{e}")
+      }
+    })
+
+    expect uncross("apply") == "Moved 0 readings.\n" + uncross("totals")
+    expect read_file("farm/C/2026-05.csv") == may_b
+  })
+}
+
 test "a logger can start a missing file after a kill, with line breaks of its own" with scenarios {
   set_time_limit(600s)
   with_farm(() => {
