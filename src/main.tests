@@ -380,6 +380,18 @@ test "a made file that a kill left with both its names has its readings once" wi
   })
 }
 
+test "connected files change together on a disk that links in place of renaming" with scenarios {
+  set_time_limit(300s)
+  with_farm(() => {
+    main_host().edit_disk(disk => disk.supports_new_renames = false)
+    Change.may.enter()
+    _ = simulate(() => run_command("farm apply"))
+    _ = uncross("withdraw --all")
+    _ = uncross("apply")
+    expect_originals()
+  })
+}
+
 test "a logger can start a missing file after a kill, with line breaks of its own" with scenarios {
   set_time_limit(600s)
   with_farm(() => {
@@ -978,6 +990,8 @@ test "a made file that's removed just as its logger starts comes back with its o
     with scenarios {
   set_time_limit(600s)
   with_farm(() => {
+    renames_in_one_step = each(true, false)
+    main_host().edit_disk(disk => disk.supports_new_renames = renames_in_one_step)
     give_may_to_its_loggers()
     Change.may_undone.enter()
     kill_apply_once_committed()
