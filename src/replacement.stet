@@ -103,6 +103,11 @@ fn Replacement.is_old_version(self, current: [u8]?) -> Bool {
 }
 
 pub fn Replacement.install(self, top: io.Folder) {
+  // On a disk such as NFS, `rename_new` makes a link first, and a kill can leave both names.
+  for waiting in [@staged(), @next()] {
+    if @is_target(top, waiting) { top.remove(waiting) }
+  }
+
   if top.exists(@staged()) { @put_in_place(top) }
 
   // An earlier run may have been killed between a rename and its sync.
