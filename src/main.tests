@@ -235,6 +235,21 @@ test "apply moves the readings once, and withdrawing restores the files" with sc
   })
 }
 
+const april_record = "farm/.uncross/2026-04.json"
+
+test "a record that names the wrong sensor moves nothing" with scenarios {
+  with_farm(() => {
+    _ = uncross(rotate)
+    _ = uncross("apply")
+    _ = uncross("withdraw --all")
+    record = read_file(april_record) else panic("it was just saved")
+    write_file(april_record, record.replace(`"sensor": "C"`, `"sensor": "B"`))
+    result = run_command("farm apply")
+    expect_rotated()
+    expect result.exit_code == 1 and result.stderr.contains("2026-04.json is damaged")
+  })
+}
+
 test "an amendment moves only the difference" with scenarios {
   with_farm(() => {
     _ = uncross(rotate)
