@@ -250,6 +250,31 @@ test "a record that names the wrong sensor moves nothing" with scenarios {
   })
 }
 
+test "no wrong name or digit in a month's record gives a wrong answer" with scenarios {
+  set_time_limit(300s)
+  with_farm(() => {
+    _ = uncross(rotate)
+    _ = uncross("apply")
+    _ = uncross("withdraw --all")
+
+    record = read_file(april_record) else panic("it was just saved")
+    places = List.filled_by(record.size, at => at)
+    at = each(places.filter(place => record[place] is 'A'..='C' | '0'..='9'))
+    choices = if record[at].is_digit() { "0129" } else { "ABCD" }
+    var damaged = copy record.bytes
+    damaged[at] = choices[each(0..4)]
+    write_file(april_record, damaged)
+
+    if run_command("farm apply").exit_code != 0 {
+      expect damaged != record.bytes
+      write_file(april_record, record)
+      _ = uncross("apply")
+    }
+
+    expect_originals()
+  })
+}
+
 test "an amendment moves only the difference" with scenarios {
   with_farm(() => {
     _ = uncross(rotate)
