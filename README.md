@@ -97,8 +97,9 @@ Where those proofs stop:
 - They end at the plan and the sums. Putting a plan on the disk, going through every month and row,
   the command line and what's printed are only tested.
 
-Checked on every run: the saved corrections have no clash, a corrected file still begins with the
-bytes that were written, and no reading goes to a row outside its group.
+Checked on every run: the saved corrections have no clash, a month's record has each of its readings
+just once, a corrected file still begins with the bytes that were written, and no reading goes to a
+row outside its group.
 
 Only tested:
 - Whole histories. Generated ones have five rows, every kind of amendment, loggers that write to

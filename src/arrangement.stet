@@ -174,6 +174,30 @@ fn labeled(
   }
 }
 
+// Whether the records place each reading that their sensors had logged just once, and no others.
+// Each fact is recorded at both ends, so damage to one of them shows.
+pub fn Arrangement.is_consistent(self) -> Bool {
+  var placed = Map<Text, List<(Size, Size)>>()
+  for _, record in @records {
+    for stretch in record.stretches {
+      if not @records.has(stretch.sensor) { return false }
+      placed.get_or_insert(stretch.sensor, []).push((stretch.first, stretch.count))
+    }
+  }
+
+  for sensor, record in @records {
+    var next = 0
+    for (first, count) in (placed.get(sensor) else []).sorted() {
+      if first != next { return false }
+      next += count
+    }
+
+    if next != record.logged { return false }
+  }
+
+  true
+}
+
 // Returns the sensors whose readings the row's file may hold.
 pub fn Arrangement.sensors_in(self, row: Str) -> Set<Text> {
   claim every file: RowFile, contents: List<u8>, month: YearMonth {

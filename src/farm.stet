@@ -67,7 +67,13 @@ pub fn Farm.read(self, row: Str, month: YearMonth) -> List<u8>? {
 }
 
 pub fn Farm.arrangement(self, month: YearMonth) -> Arrangement {
-  records.load<Arrangement>(@folder, records.arrangement(month)) else Arrangement {}
+  name = records.arrangement(month)
+  applied = records.load<Arrangement>(@folder, name) else Arrangement {}
+  if not applied.is_consistent() {
+    fail Problem { message: "{name} is damaged: it doesn't have each reading just once" }
+  }
+
+  applied
 }
 
 // Makes the exchange, or returns why it was left with nothing changed. If this fails, the exchange
