@@ -65,6 +65,28 @@ test "a reading never goes to a row whose file wasn't read" {
   }
 }
 
+fn logged_in_order(count: Int, is_newest_first: Bool) -> Text {
+  var lines = List.filled_by(count, n => "{day(1) + 1h * n},{n}\n")
+  if is_newest_first { lines.reverse() }
+  "time,wh\n" + lines.join("")
+}
+
+test "a record grows with the corrections, and not with the readings" (
+  a: (u8, Bool),
+  b: (u8, Bool),
+  hours: (u8, u8),
+) {
+  (a_text, b_text) = (logged_in_order(a.0, a.1), logged_in_order(b.0, b.1))
+  from = day(1) + 1h * Int(hours.0)
+  span = Span { from, until: from + 1h * (Int(hours.1) + 1) }
+  links = crossed("A", "B", 1).map(link => Link { ..link, span })
+  applied = plan(april, group_of(a_text, b_text), Arrangement {}, links).applied
+
+  // A file has its readings from before the correction, from during it and from after it.
+  expect applied.records.all((_, record) => record.stretches.size <= 3)
+  expect applied.is_consistent()
+}
+
 type Name = a | b | c | d | e | f
 
 // A tie is a link that's in force in April, or a stretch that's recorded. A link for June isn't
