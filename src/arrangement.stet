@@ -11,8 +11,9 @@ import ./problem { Problem }
 import ./readings { Reading }
 import ./seal { Seal }
 
-// `count` lines in a row, which were the sensor's readings from position `first` on.
-pub data Stretch { sensor: Text, first: Size, count: Size }
+// `count` lines in a row, which were the sensor's readings from position `first` on. They're
+// reversed where they were logged newest first, and have been put in order of time.
+pub data Stretch { sensor: Text, first: Size, count: Size, is_reversed: Bool = false }
 
 // Describes a file as it was last written.
 pub data Record {
@@ -48,6 +49,11 @@ spec fn run_of(sensor: Str, first: Int, count: Int) -> [Origin] {
   range_list(first, first + count).map(position => Origin { sensor, position })
 }
 
+spec fn origins_of(stretch: Stretch) -> [Origin] {
+  run = run_of(stretch.sensor, stretch.first, stretch.count)
+  if stretch.is_reversed { run.reversed() } else { run }
+}
+
 spec fn origins_in(stretches: [Stretch]) -> [Origin] {
   claim result.size == stretches.sum(stretch => stretch.count)
   claim every origin in result {
@@ -55,7 +61,7 @@ spec fn origins_in(stretches: [Stretch]) -> [Origin] {
   }
 
   last = stretches.last() else return []
-  origins_in(stretches[..stretches.size - 1]) + run_of(last.sensor, last.first, last.count)
+  origins_in(stretches[..stretches.size - 1]) + origins_of(last)
 }
 
 // Whether the file's readings are first those of these stretches, and then any that its own sensor
@@ -146,12 +152,12 @@ fn labeled(
     invariant traced.map(reading => origin_of(reading)) == origins_in(stretches[..at])
     invariant traced.map(reading => reading.line).is_prefix_of(sheet.lines)
 
-    for position in stretch.first..stretch.first + stretch.count {
+    for done in 0..stretch.count {
       invariant traced.map(reading => origin_of(reading))
-        == origins_in(stretches[..at])
-          + run_of(stretch.sensor, stretch.first, position - stretch.first)
+        == origins_in(stretches[..at]) + origins_of(stretch)[..done]
       invariant traced.map(reading => reading.line).is_prefix_of(sheet.lines)
 
+      position = stretch.first + if stretch.is_reversed { stretch.count - 1 - done } else { done }
       traced.push(Reading { sensor: stretch.sensor, position, line: sheet.lines[traced.size] })
     }
   }
@@ -320,6 +326,8 @@ fn stretches_of(held: [Reading]) -> List<Stretch> {
     invariant origins_in(stretches) == held[..at].map(done => origin_of(done))
 
     if edit stretches.last() is some(last) and last.is_followed_by(reading) {
+      last.is_reversed = reading.position < last.first
+      last.first = min(last.first, reading.position)
       last.count += 1
     } else {
       stretches.push(Stretch { sensor: reading.sensor, first: reading.position, count: 1 })
@@ -330,5 +338,7 @@ fn stretches_of(held: [Reading]) -> List<Stretch> {
 }
 
 fn Stretch.is_followed_by(self, reading: Reading) -> Bool {
-  @sensor == reading.sensor and @first + @count == reading.position
+  goes_on = not @is_reversed and reading.position == @first + @count
+  goes_back = (@is_reversed or @count == 1) and reading.position == @first - 1
+  @sensor == reading.sensor and (goes_on or goes_back)
 }

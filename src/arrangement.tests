@@ -38,6 +38,13 @@ test "a corrected file that's edited, restored or removed is refused" {
   expect applied.trace("C", april, none) is none
 }
 
+test "a stretch that was saved without a direction runs forward" {
+  expect json.decode_saved<Arrangement>(
+    `{"records":{"A":{"seal":{"size":0,"sha256":""},"logged":2,"is_created":false,"stretches":[{"sensor":"A","first":0,"count":2}]}}}`
+  ).records.values()[0].stretches
+    == [Stretch { sensor: "A", first: 0, count: 2, is_reversed: false }]
+}
+
 test "a file with just its own readings needs no record" {
   (before, _, _) = after_a_move()
   var applied = copy before
