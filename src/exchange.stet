@@ -85,6 +85,9 @@ pub fn plan(
     }
   }
 
+  // A plan with no moves is passed over, so it mustn't have anything to write.
+  claim if succeeds and result.moves.is_empty() { result.rewrites.is_empty() }
+
   // Only a file's readings change, and they're then in order.
   claim if succeeds { is_refilled(result.after, result.before) }
 
