@@ -8,6 +8,21 @@
   month, with a time and an energy on each line. README.md has the format.
 - **May someone edit a reading in a corrected file?** Taken as no, since the original could no longer
   be restored. Adding readings at the end is fine.
+- **Should a line with more cells than its header be refused?** Taken as no, since further cells are
+  the logger's business. So a decimal comma isn't noticed: `101,5` counts as 101 Wh. Refusing would
+  catch that, and would stop loggers that add columns without naming them.
+- **Is a reading that turns up again a new one?** Taken as yes. So if a file has only given readings
+  away, and its original is copied back over it, they count twice with no warning. The alternative is
+  to refuse an added line that equals one the sensor has already logged.
+- **What if a month's record is deleted or emptied?** Its files count as originals, so they're
+  corrected a second time and can't be restored. Only a backup guards against that. The alternative
+  is a second list of the corrected months, at the cost of a second record to keep in step.
+- **May a corrected month be archived?** Taken as yes, if all of its files go. It then drops out of
+  the totals with no warning, and a withdrawal doesn't reach it until the files are back. A row whose
+  folder is a symbolic link is left out in silence too. The alternative is to refuse both.
+- **What if a logger starts a missing file with another header, even just by a byte-order mark, while
+  an exchange is making that file?** Every command stops until the logger's file is moved elsewhere.
+  The alternative is to keep the logger's header where the columns are the same.
 
 ## Rules that must always hold
 1. Every reading belongs to exactly one row: none is lost, doubled or altered.
@@ -33,16 +48,16 @@
   first, it keeps those that it has then.
 - Readings don't move between files whose headers differ.
 - "Exactly" covers a file's bytes, owner and permissions. Its modification time is new, so that
-  backups notice, and any other hard link keeps the old contents.
+  backups notice, any other hard link keeps the old contents, and set-ID bits are dropped.
 - Files are connected within a month, by a correction in force then or by holding each other's
   readings. Each group is committed separately, so a kill can leave some groups done and not others.
 - Totals follow the corrections even before `apply`, and say if readings have yet to move. None are
   printed if a file that they'd count is damaged, or after an `apply` that skipped a group.
 - If a file is edited while it's waiting to be replaced, every command stops until the edit is undone
-  or the file is moved elsewhere. A logger may make a missing file meanwhile, but if that has another
-  header than the one being made, it counts as an edit.
+  or the file is moved elsewhere. A logger may make a missing file meanwhile, with the same header.
 - If an unfinished exchange's new version of a file is removed or damaged, every command stops, and
   no file changes, until it's put back.
+- `plan` and `apply` stop at a month whose record is damaged, and leave the later months.
 - A logger that keeps a file open, or writes faster than the file can be saved, for 5 s after an
   exchange is committed leaves it unfinished. The next command tries again.
 - A kill can leave a hidden file whose name ends in `.saving~`. It's never read.

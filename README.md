@@ -52,6 +52,7 @@ move with their readings. Gaps, missing months, CR LF and lines that are out of 
 
 `FARM/.uncross/` records the corrections and whose readings each file holds. **Back it up and
 restore it together with the readings.** Don't edit a corrected file: withdraw, apply, and then edit.
+Only a line that was logged since the last `apply` can be mended or removed in place.
 
 Loggers can go on adding to the files, and the next `apply` moves their new readings. A file that's
 held open for writing, damaged, or edited since it was corrected is skipped, along with the files
@@ -93,9 +94,10 @@ Where those proofs stop:
 - A plan may be refused, as for a damaged file. That a sound one is accepted is only tested, and no
   proof rules out a panic.
 - They take a line's time and energy as they're read, and trust the records in `.uncross/`. Reading
-  times and energies is only tested.
-- They end at the plan and the sums. Putting a plan on the disk, going through every month and row,
-  the command line and what's printed are only tested.
+  times and energies, and noticing a damaged record, are only tested. A deleted one isn't noticed.
+- They start at the corrections, and end at the plan and the sums. That a command enters, amends or
+  withdraws what you asked is only tested. So are putting a plan on the disk, going through every
+  month and row, and what's printed.
 
 Checked on every run: the saved corrections have no clash, a month's record has each of its readings
 just once, a corrected file still begins with the bytes that were written, and no reading goes to a
@@ -106,7 +108,7 @@ Only tested:
   files the program made, and kills. They're compared with a plain model, and then undone to the
   byte, which includes removing the files that were made.
 - That connected files change together. It's tried with simulated kills, power cuts and failing
-  disks, for one group and for two in a month, and with real kills.
+  disks, for one group and for two in a month, and with real kills. Network disks are only simulated.
 - Owners and permissions, on a real disk and through simulated faults. Running as a user other than
   root is only simulated.
 - Two commands at once, and loggers that write before each of an exchange's file operations, repeat
@@ -116,4 +118,6 @@ Loggers take no lock, which leaves a narrow gap. One that stalls while opening a
 of that file's replacement, writes to the discarded version.
 
 One month of one connected group is held in memory. In a trial with 200 rows in a single group and a
-reading every minute, moving 13.5 million readings took 6 s and 1.3 GB.
+reading every minute, moving 13.5 million readings took 6 s and 1.3 GB. Files may run oldest or
+newest first. If their lines are in no order at all, the time grows with the square of the number of
+groups: 50 pairs of rows with a month of five-minute readings took 13 s.
