@@ -149,23 +149,18 @@ fn labeled(
 
   var traced = List<Reading>(), logged = had_logged
   for at, stretch in stretches {
-    invariant traced.map(reading => origin_of(reading)) == origins_in(stretches[..at])
     invariant traced.map(reading => reading.line).is_prefix_of(sheet.lines)
 
     for done in 0..stretch.count {
       invariant traced.map(reading => origin_of(reading))
         == origins_in(stretches[..at]) + origins_of(stretch)[..done]
-      invariant traced.map(reading => reading.line).is_prefix_of(sheet.lines)
 
       position = stretch.first + if stretch.is_reversed { stretch.count - 1 - done } else { done }
       traced.push(Reading { sensor: stretch.sensor, position, line: sheet.lines[traced.size] })
     }
   }
 
-  spec recorded = traced.size
-  for at, line in sheet.lines[traced.size..] {
-    invariant logged == had_logged + at and traced.size == recorded + at
-
+  for line in sheet.lines[traced.size..] {
     traced.push(Reading { sensor: row, position: logged, line })
     logged += 1
   }

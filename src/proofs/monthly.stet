@@ -73,7 +73,6 @@ proof fn next_line_is_found(
 
   text = sheet.lines[count].text
   rest_after(contents, sheet.header, sheet.lines, sheet.trailer, span, count + 1, at + text.size)
-  prove is_line(sheet.lines[count], span)
 }
 
 pub proof fn lines_end_at_breaks(
