@@ -1,16 +1,6 @@
 # Notes
 
 ## Open questions about the spec
-- **How do overlapping corrections compose?** Taken as: a correction states which row a sensor was
-  really on, and where two name the same sensor at the same time, the one entered later wins. It is
-  not a further swap on top of the earlier one, so entering a correction twice does no harm.
-- **What do the files look like?** The spec doesn't say. Taken as one CSV file for each row and
-  month, with a time and an energy on each line. README.md has the format.
-- **May someone edit a reading in a corrected file?** Taken as no, since the original could no longer
-  be restored. Adding readings at the end is fine.
-- **Should a line with more cells than its header be refused?** Taken as no, since further cells are
-  the logger's business. So a decimal comma isn't noticed: `101,5` counts as 101 Wh. Refusing would
-  catch that, and would stop loggers that add columns without naming them.
 - **Is a reading that turns up again a new one?** Taken as yes. So if a file has only given readings
   away, and its original is copied back over it, they count twice with no warning. The alternative is
   to refuse an added line that equals one the sensor has already logged.
@@ -20,9 +10,6 @@
 - **May a corrected month be archived?** Taken as yes, if all of its files go. It then drops out of
   the totals with no warning, and a withdrawal doesn't reach it until the files are back. A row whose
   folder is a symbolic link is left out in silence too. The alternative is to refuse both.
-- **What if a logger starts a missing file with another header, even just by a byte-order mark, while
-  an exchange is making that file?** Every command stops until the logger's file is moved elsewhere.
-  The alternative is to keep the logger's header where the columns are the same.
 
 ## Rules that must always hold
 1. Every reading belongs to exactly one row: none is lost, doubled or altered.
@@ -33,6 +20,8 @@
 6. Connected files change together or not at all, even if the program is killed halfway.
 
 ## Other rules
+- A correction states which row a sensor was really on. It isn't a further swap on top of an earlier
+  one, so entering it twice does no harm.
 - Entering, amending and withdrawing change only the corrections. Readings move at the next `apply`.
 - An amended correction keeps its number and its place in the order. Numbers are never reused.
 - A sensor that no correction names is on its own row, so `A=B` alone clashes with sensor B.
@@ -46,6 +35,7 @@
   the file they come from. It's removed when they leave, unless its logger has added to it.
 - If a file's owner or permissions change while its exchange is unfinished, or its logger makes it
   first, it keeps those that it has then.
+- A line may have more cells than its header. Further cells are the logger's business.
 - Readings don't move between files whose headers differ.
 - "Exactly" covers a file's bytes, owner and permissions. Its modification time is new, so that
   backups notice, any other hard link keeps the old contents, and set-ID bits are dropped.
@@ -54,7 +44,9 @@
 - Totals follow the corrections even before `apply`, and say if readings have yet to move. None are
   printed if a file that they'd count is damaged, or after an `apply` that skipped a group.
 - If a file is edited while it's waiting to be replaced, every command stops until the edit is undone
-  or the file is moved elsewhere. A logger may make a missing file meanwhile, with the same header.
+  or the file is moved elsewhere.
+- A logger may start a missing file while an exchange is making it. If its header differs, even just
+  by a byte-order mark, every command stops until the logger's file is moved elsewhere.
 - If an unfinished exchange's new version of a file is removed or damaged, every command stops, and
   no file changes, until it's put back.
 - `plan` and `apply` stop at a month whose record is damaged, and leave the later months.

@@ -49,6 +49,7 @@ in the command line.
 Each row has a folder, with a `YYYY-MM.csv` for each month. Its header is `time,wh`, and each line
 has an RFC 3339 time and the watt-hours, to at most three places, without quotes. Further columns
 move with their readings. Gaps, missing months, CR LF and lines that are out of order are all fine.
+**Use a decimal point.** A comma starts a further cell, so `101,5` counts as 101 Wh, with no warning.
 
 `FARM/.uncross/` records the corrections and whose readings each file holds. **Back it up and
 restore it together with the readings.** Don't edit a corrected file: withdraw, apply, and then edit.
@@ -63,6 +64,8 @@ you, and Linux can't tell whether a logger has one open, so the current month th
 After a kill or a power cut, the next command finishes or discards the interrupted exchange, and
 `apply` does the rest. Until then, another program may see that exchange half made. Leave the hidden
 `.YYYY-MM.uncross-*` files in the rows' folders alone, since they may have a reading's only copy.
+A farm with an unfinished exchange must be copied with its hard links, as `cp -a` and `rsync -aH` do,
+or a line that was logged during the exchange could be doubled.
 
 ## What's proved, and what's tested
 
