@@ -275,6 +275,31 @@ test "no wrong name or digit in a month's record gives a wrong answer" with scen
   })
 }
 
+test "a month whose record is lost isn't corrected again" with scenarios {
+  with_farm(() => {
+    _ = uncross(rotate)
+    _ = uncross("apply")
+    record = read_file(april_record) else panic("it was just saved")
+    match each(none, some(`{"records":{}}`), some("\{}")) {
+      some(emptied) => write_file(april_record, emptied)
+      none => remove_file(april_record)
+    }
+
+    for command in ["apply", "plan", "totals"] {
+      result = run_command("farm {command}")
+      expect_rotated()
+      expect (result.exit_code, result.stdout) == (1, "")
+      expect result.stderr.contains(".uncross/2026-04.json")
+    }
+
+    _ = uncross("totals --month 2026-05")
+    write_file(april_record, record)
+    _ = uncross("withdraw --all")
+    _ = uncross("apply")
+    expect_originals()
+  })
+}
+
 test "an amendment moves only the difference" with scenarios {
   with_farm(() => {
     _ = uncross(rotate)
