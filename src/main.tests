@@ -1173,7 +1173,7 @@ fn kill_in_both(edit expected: Model, logged_after: Slot?) {
   expect_same_readings(expected)
 }
 
-fn follow(steps: [Step]) {
+fn follow(steps: [Step]) -> Model {
   var expected = Model {}, entered = 0
   for row in Row.all {
     write_file("farm/{row.name}/notes.txt", "")
@@ -1205,6 +1205,10 @@ fn follow(steps: [Step]) {
     }
   }
 
+  expected
+}
+
+fn apply_and_undo(edit expected: Model) {
   apply_in_both(edit expected)
   _ = change_in_both(edit expected, "withdraw --all", [])
   kill_in_both(edit expected, none)
@@ -1227,18 +1231,79 @@ fn expect_nothing_left_over() {
   expect kept.sorted() == [".uncross", ".uncross/corrections.json"]
 }
 
-test "any history matches the model, and can be undone to the byte" (
-  first: (Slot, Slot?),
-  is_split: Bool,
-  first_run: Slot??,
-  steps: Steps,
-) with scenarios {
-  set_time_limit(120s)
+data History { first: (Slot, Slot?), is_split: Bool, first_run: Slot??, steps: Steps }
 
+// Whatever the scene does after the history, it has to leave a farm that can be undone to the byte.
+fn History.play(self, scene: fn(edit Model)) {
   // Drawn steps seldom have an applied correction for the rest to build on, so each begins with
   // one.
-  crossing = Fix { from: first.0, until: first.1, shape: if is_split { :split } else { :rotate } }
+  crossing = Fix {
+    from: @first.0,
+    until: @first.1,
+    shape: if @is_split { :split } else { :rotate },
+  }
+
   var opening: List<Step> = [:correct(crossing), :apply]
-  if first_run is some(logged_after) { opening.insert(1, :kill(logged_after)) }
-  scenarios.run(main, autostart: false, () => follow(opening + steps))
+  if @first_run is some(logged_after) { opening.insert(1, :kill(logged_after)) }
+  scenarios.run(main, autostart: false, () => {
+    var expected = follow(opening + @steps)
+    scene(edit expected)
+    apply_and_undo(edit expected)
+  })
+}
+
+test "any history matches the model, and can be undone to the byte" (history: History)
+    with scenarios {
+  set_time_limit(120s)
+  history.play((edit _expected) => {})
+}
+
+// Returns the names of the files that the program keeps for itself, whatever they are.
+fn own_files() -> List<Text> {
+  entries = main_host().run_function(() => io.walk("farm", _ => true) catch e { panic("{e}") })
+  entries.map(entry => entry.name).filter(name => name.starts_with(".uncross/"))
+}
+
+// Deletes or empties a file, and returns what it held.
+fn lose(name: Str, is_emptied: Bool) -> Text {
+  was = read_file("farm/{name}") else panic("only a file that's there is lost")
+  if is_emptied { write_file("farm/{name}", "\{}") } else { remove_file("farm/{name}") }
+  was
+}
+
+fn is_refusal_for(result: CommandResult, name: Str) -> Bool {
+  result.exit_code == 1 and result.stderr.contains(name) and not result.stdout.contains("(farm)")
+}
+
+test "after any history, losing one of the program's files is refused or does no harm" (
+  history: History,
+  is_emptied: Bool,
+  pick: u8,
+) with scenarios {
+  set_time_limit(120s)
+  history.play((edit expected) => {
+    names = own_files().filter(name => name != ".uncross/corrections.json")
+    if names.is_empty() { return }
+    for command in ["totals", "plan"] {
+      right = CommandResult { stdout: uncross(command) }
+      for name in names {
+        was = lose(name, is_emptied)
+        result = run_command("farm {command}")
+        expect result == right or is_refusal_for(result, name)
+        write_file("farm/{name}", was)
+      }
+    }
+
+    lost = names[Int(pick) % names.size]
+    contents = lose(lost, is_emptied)
+    outcome = run_command("farm apply")
+    if outcome.exit_code != 0 {
+      expect is_refusal_for(outcome, lost)
+      write_file("farm/{lost}", contents)
+      _ = uncross("apply")
+    }
+
+    _ = expected.apply()
+    expect_same_readings(expected)
+  })
 }
