@@ -4,9 +4,6 @@
 - **Is a reading that turns up again a new one?** Taken as yes. So if a file has only given readings
   away, and its original is copied back over it, they count twice with no warning. The alternative is
   to refuse an added line that equals one the sensor has already logged.
-- **What if a month's record is deleted or emptied?** Its files count as originals, so they're
-  corrected a second time and can't be restored. Only a backup guards against that. The alternative
-  is a second list of the corrected months, at the cost of a second record to keep in step.
 - **May a corrected month be archived?** Taken as yes, if all of its files go. It then drops out of
   the totals with no warning, and a withdrawal doesn't reach it until the files are back. A row whose
   folder is a symbolic link is left out in silence too. The alternative is to refuse both.
@@ -18,6 +15,8 @@
 4. Withdrawing all corrections restores the original files exactly.
 5. Only the readings that are in the wrong row move, and no other file is rewritten.
 6. Connected files change together or not at all, even if the program is killed halfway.
+7. Losing any one file in `.uncross/`, with no exchange unfinished, never gets a reading moved wrongly
+   or a wrong total printed. A kill never makes a file seem lost.
 
 ## Other rules
 - A correction states which row a sensor was really on. It isn't a further swap on top of an earlier
@@ -49,7 +48,7 @@
   by a byte-order mark, every command stops until the logger's file is moved elsewhere.
 - If an unfinished exchange's new version of a file is removed or damaged, every command stops, and
   no file changes, until it's put back.
-- `plan` and `apply` stop at a month whose record is damaged, and leave the later months.
+- `plan` and `apply` stop at a month whose record is damaged or lost, and leave the later months.
 - A logger that keeps a file open, or writes faster than the file can be saved, for 5 s after an
   exchange is committed leaves it unfinished. The next command tries again.
 - A kill can leave a hidden file whose name ends in `.saving~`. It's never read.

@@ -67,6 +67,22 @@ After a kill or a power cut, the next command finishes or discards the interrupt
 A farm with an unfinished exchange must be copied with its hard links, as `cp -a` and `rsync -aH` do,
 or a line that was logged during the exchange could be doubled.
 
+## Restoring and archiving
+
+If a corrected month's record, such as `.uncross/2026-04.json`, is missing or emptied, `plan`, `apply`
+and `totals` name it, exit with 1 and change nothing in that month, until it's put back. An empty
+file beside it, `corrected-2026-04`, marks the month as corrected. If you've restored all of a month's
+originals yourself, remove both.
+
+**Run `apply` once after upgrading.** On a farm that an older build corrected, a deleted record is
+only noticed from then on, even if that `apply` moves nothing. It also replaces any mark that's lost.
+Don't go back to the older build, which leaves the marks behind when it restores a month.
+
+These losses still go unnoticed:
+- All of `.uncross/`, or a file together with its mark or before it has one.
+- A record that's replaced by an older copy, or has a whole group cut out of it, so long as the files
+  that it still describes match it.
+
 ## What's proved, and what's tested
 
 Proved, for all inputs:
@@ -97,7 +113,7 @@ Where those proofs stop:
 - A plan may be refused, as for a damaged file. That a sound one is accepted is only tested, and no
   proof rules out a panic.
 - They take a line's time and energy as they're read, and trust the records in `.uncross/`. Reading
-  times and energies, and noticing a damaged record, are only tested. A deleted one isn't noticed.
+  times and energies, and noticing a damaged or lost record, are only tested.
 - They start at the corrections, and end at the plan and the sums. That a command enters, amends or
   withdraws what you asked is only tested. So are putting a plan on the disk, going through every
   month and row, and what's printed.

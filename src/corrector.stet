@@ -19,6 +19,7 @@ pub fn preview(site: Farm) {
 }
 
 pub fn apply(site: Farm, assume_closed: Bool) {
+  site.add_marks()
   progress = each_exchange(site, planned => {
     site.carry_out(planned, assume_closed or monthly.is_over(planned.month, Clock.now()))
   })

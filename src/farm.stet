@@ -68,12 +68,25 @@ pub fn Farm.read(self, row: Str, month: YearMonth) -> List<u8>? {
 
 pub fn Farm.arrangement(self, month: YearMonth) -> Arrangement {
   name = records.arrangement(month)
-  applied = records.load<Arrangement>(@folder, name) else Arrangement {}
+  applied = records.load<Arrangement>(@folder, name) else {
+    if not @folder.exists(records.month_mark(month)) { return Arrangement {} }
+    fail Problem { message: "{month} was corrected, and {name} is now missing; put it back" }
+  }
+
+  // A record is removed once it's empty, and never saved that way.
+  if applied.records.is_empty() { fail Problem { message: "{name} was emptied; put it back" } }
   if not applied.is_consistent() {
     fail Problem { message: "{name} is damaged: it doesn't have each reading just once" }
   }
 
   applied
+}
+
+// Adds any mark that has been lost, or that an older build didn't make.
+pub fn Farm.add_marks(self) {
+  for month in records.corrected_months(@folder) {
+    records.add_mark(@folder, records.month_mark(month))
+  }
 }
 
 // Makes the exchange, or returns why it was left with nothing changed. If this fails, the exchange

@@ -64,6 +64,14 @@ fn Journal.finish(self, top: io.Folder) {
   for replacement in @replacements { replacement.check_new_version(top) }
   for replacement in @replacements { replacement.install(top) }
   name = records.arrangement(@month)
-  if @applied.records.is_empty() { top.remove(name) } else { records.save(top, name, @applied) }
+  mark = records.month_mark(@month)
+  if @applied.records.is_empty() {
+    top.remove(mark)
+    top.remove(name)
+  } else {
+    records.save(top, name, @applied)
+    records.add_mark(top, mark)
+  }
+
   top.remove(records.journal)
 }

@@ -10,13 +10,21 @@ import ./farm { Farm }
 import ./journal
 import ./options { Amend, Correct, Options, Rewiring, Withdraw }
 import ./problem
+import ./records
 import ./replacement { Replacement }
 import ./wiring { Span }
 
 // No command, now or later, has its own way to save the corrections or to replace a monthly file.
 claim never uses Farm.save_book except [Farm.change_book]
 claim never uses Replacement.install except [journal.commit, journal.recover]
-claim never uses files except [files.read, Farm.open, Farm.save_book, Farm.carry_out]
+
+claim never uses files except [
+  files.read,
+  Farm.open,
+  Farm.save_book,
+  Farm.carry_out,
+  records.add_mark,
+]
 
 fn main() -> u8 {
   given = cli.read<Options>("uncross") catch e { return cli.report(e) }

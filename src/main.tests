@@ -103,23 +103,23 @@ test "mistakes in a correction are refused" with scenarios {
       expect run_command("farm {usage}").exit_code == 2
     }
 
-    expect read_file("farm/.uncross/corrections.json") is none
+    expect read_file(book_file) is none
   })
 }
 
 test "a damaged book isn't taken for an empty one" with scenarios {
   with_farm(() => {
-    write_file("farm/.uncross/corrections.json", "[")
+    write_file(book_file, "[")
     expect run_command("farm {rotate}").stderr.contains("corrections.json is damaged")
-    expect read_file("farm/.uncross/corrections.json") == "["
+    expect read_file(book_file) == "["
   })
 }
 
 test "a clash that's edited into the book by hand moves nothing" with scenarios {
   with_farm(() => {
     _ = uncross(rotate)
-    book = read_file("farm/.uncross/corrections.json") else panic("it was just saved")
-    write_file("farm/.uncross/corrections.json", book.replace(`"row": "A"`, `"row": "B"`))
+    book = read_file(book_file) else panic("it was just saved")
+    write_file(book_file, book.replace(`"row": "A"`, `"row": "B"`))
     expect_refusal(
       each("apply", "plan", "totals"),
       "sensors A and C would both have row B at 2026-04-15T00:00:00Z",
@@ -297,6 +297,57 @@ test "a month whose record is lost isn't corrected again" with scenarios {
     _ = uncross("withdraw --all")
     _ = uncross("apply")
     expect_originals()
+  })
+}
+
+// The ticket's farm, where A only gives a reading away.
+const short_b = "time,wh\n2026-04-10T12:00:00Z,200\n"
+const corrected_a = "time,wh\n2026-04-10T12:00:00Z,100\n"
+const corrected_b = short_b + "2026-04-20T12:00:00Z,101.5\n"
+
+// What the build from before the marks left in `.uncross/`, once it had swapped those files.
+const older_record = `{"records": {"A": {"seal": {"size": 33, "sha256": "bc9a4aad5008b1b8c948759308ece92f44b162967e304dcad435d9f63c4ccbe9"}, "stretches": [{"sensor": "A", "first": 0, "count": 1, "is_reversed": false}], "logged": 2, "is_created": false}, "B": {"seal": {"size": 60, "sha256": "d78a8c4e2a4af67f65239b27307ece7951b1075270975deee2644a596258e04a"}, "stretches": [{"sensor": "B", "first": 0, "count": 1, "is_reversed": false}, {"sensor": "A", "first": 1, "count": 1, "is_reversed": false}], "logged": 1, "is_created": false}}}`
+const older_book = `{"corrections": [{"number": 1, "span": {"from": "2026-04-15T00:00:00.000Z"}, "pairs": [{"sensor": "A", "row": "B"}, {"sensor": "B", "row": "A"}], "note": ""}], "last_number": 1}`
+const book_file = "farm/.uncross/corrections.json"
+
+fn with_older_farm(scene: fn()) {
+  scenarios.run(main, autostart: false, () => {
+    write_file("farm/A/2026-04.csv", corrected_a)
+    write_file("farm/B/2026-04.csv", corrected_b)
+    write_file(april_record, older_record)
+    write_file(book_file, older_book)
+    scene()
+  })
+}
+
+fn expect_older_farm_undone() {
+  _ = uncross("withdraw --all")
+  _ = uncross("apply")
+  expect read_file("farm/A/2026-04.csv") == april_a and read_file("farm/B/2026-04.csv") == short_b
+  expect_nothing_left_over()
+}
+
+test "a farm that an older build corrected still restores" with scenarios {
+  with_older_farm(() => {
+    expect uncross("totals").ends_with("(farm)    401.500       401.500     0.000\n")
+    write_file(april_record, `{"records":{}}`)
+    expect_refusal("totals", ".uncross/2026-04.json was emptied; put it back")
+    write_file(april_record, older_record)
+    expect_older_farm_undone()
+  })
+}
+
+test "an older build's records are guarded from the next apply, whatever fails" with scenarios {
+  with_older_farm(() => {
+    _ = simulate(() => run_command("farm apply"))
+    expect uncross("apply").starts_with("Moved 0 readings.")
+    remove_file(april_record)
+    expect_refusal(
+      "apply",
+      "2026-04 was corrected, and .uncross/2026-04.json is now missing; put it back",
+    )
+    write_file(april_record, older_record)
+    expect_older_farm_undone()
   })
 }
 
