@@ -351,6 +351,49 @@ test "an older build's records are guarded from the next apply, whatever fails" 
   })
 }
 
+const commands: List<Text> = [
+  "apply",
+  "plan",
+  "totals",
+  "list",
+  rotate,
+  "amend 1",
+  "withdraw --all",
+]
+
+test "every command stops while the corrections are lost" with scenarios {
+  with_farm(() => {
+    _ = uncross(rotate)
+    for command in ["apply", "withdraw --all"][..each(2, 1, 0)] { _ = uncross(command) }
+    before = files_in_may()
+    book = lose(".uncross/corrections.json", each(false, true))
+    left = read_file(book_file)
+    for command in commands {
+      result = run_command("farm {command}")
+      expect (files_in_may(), read_file(book_file), result.stdout) == (before, left, "")
+      expect is_refusal_for(result, ".uncross/corrections.json")
+    }
+
+    write_file(book_file, book)
+    _ = uncross("withdraw --all")
+    _ = uncross("apply")
+    expect_originals()
+
+    // There's nothing left to lose.
+    remove_file(book_file)
+    expect uncross("list") == "There are no corrections.\n"
+  })
+}
+
+test "an older build's corrections are missed from the start" with scenarios {
+  with_older_farm(() => {
+    remove_file(book_file)
+    expect_refusal(each(commands), ".uncross/corrections.json is missing or emptied; put it back")
+    write_file(book_file, older_book)
+    expect_older_farm_undone()
+  })
+}
+
 test "an amendment moves only the difference" with scenarios {
   with_farm(() => {
     _ = uncross(rotate)
