@@ -1376,7 +1376,7 @@ test "after any history, losing one of the program's files is refused or does no
 ) with scenarios {
   set_time_limit(120s)
   history.play((edit expected) => {
-    names = own_files().filter(name => name != ".uncross/corrections.json")
+    names = own_files()
     if names.is_empty() { return }
     for command in ["totals", "plan"] {
       right = CommandResult { stdout: uncross(command) }
