@@ -1,6 +1,10 @@
 # Notes
 
 ## Open questions about the spec
+- **Should a lost `corrections.json` be refused even if no month is corrected yet?** The ticket asks
+  for that while any month is corrected. But totals follow corrections that haven't been applied, so
+  rule 7 needs it then too. Taken as yes, whenever the book had corrections in it. The alternative is
+  that unapplied corrections drop out of the totals in silence.
 - **Is a reading that turns up again a new one?** Taken as yes. So if a file has only given readings
   away, and its original is copied back over it, they count twice with no warning. The alternative is
   to refuse an added line that equals one the sensor has already logged.

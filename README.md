@@ -74,12 +74,20 @@ and `totals` name it, exit with 1 and change nothing in that month, until it's p
 file beside it, `corrected-2026-04`, marks the month as corrected. If you've restored all of a month's
 originals yourself, remove both.
 
-**Run `apply` once after upgrading.** On a farm that an older build corrected, a deleted record is
-only noticed from then on, even if that `apply` moves nothing. It also replaces any mark that's lost.
+If `.uncross/corrections.json` is missing or emptied while any month is corrected, every command names
+it and exits with 1, until it's put back. So it does if the file had corrections that weren't applied
+yet, which `.uncross/has-corrections` marks. If you have no backup, write `{"last_number": 1}` to the
+file, and enter the corrections again before the next `apply`.
+
+**Run `apply` once after upgrading.** It makes the marks, even if it moves nothing, and replaces any
+that are lost. On a farm that an older build corrected, a deleted record is only noticed from then on.
+An emptied record, or a lost `corrections.json` while a month is corrected, is noticed at once.
 Don't go back to the older build, which leaves the marks behind when it restores a month.
 
 These losses still go unnoticed:
-- All of `.uncross/`, or a file together with its mark or before it has one.
+- All of `.uncross/`, or a file together with its mark or before it has one. A `correct` that's
+  killed can leave the mark to the next `correct`, `amend` or `apply`.
+- A `corrections.json` that's replaced by an older copy. It's taken for what the technicians entered.
 - A record that's replaced by an older copy, or has a whole group cut out of it, so long as the files
   that it still describes match it.
 

@@ -22,7 +22,17 @@ pub fn Farm.open(path: Path) -> Farm {
     fail Problem { message: "{folder.name} has no folders for rows" }
   }
 
-  Farm { folder, lock, rows }
+  site = Farm { folder, lock, rows }
+  if site.needs_book() and site.book() == Book {} {
+    fail Problem { message: "{records.book} is missing or emptied; put it back" }
+  }
+
+  site
+}
+
+// Even a book whose corrections were all withdrawn differs from none, by its last number.
+fn Farm.needs_book(self) -> Bool {
+  @folder.exists(records.book_mark) or not records.corrected_months(@folder).is_empty()
 }
 
 fn is_row(entry: io.Entry) -> Bool {
@@ -41,7 +51,15 @@ pub fn Farm.change_book<E>(self, change: fn(edit Book) fails E) {
   @save_book(book)
 }
 
-fn Farm.save_book(self, book: Book) { records.save(@folder, records.book, book) }
+// Totals follow the corrections before any month is corrected, so the book has a mark of its own.
+fn Farm.save_book(self, book: Book) {
+  records.save(@folder, records.book, book)
+  if book.corrections.is_empty() {
+    @folder.remove(records.book_mark)
+  } else {
+    records.add_mark(@folder, records.book_mark)
+  }
+}
 
 pub fn Farm.check_row(self, row: Str) {
   if not @rows.has(row) {
@@ -84,6 +102,7 @@ pub fn Farm.arrangement(self, month: YearMonth) -> Arrangement {
 
 // Adds any mark that has been lost, or that an older build didn't make.
 pub fn Farm.add_marks(self) {
+  if not @book().corrections.is_empty() { records.add_mark(@folder, records.book_mark) }
   for month in records.corrected_months(@folder) {
     records.add_mark(@folder, records.month_mark(month))
   }

@@ -389,8 +389,15 @@ test "an older build's corrections are missed from the start" with scenarios {
   with_older_farm(() => {
     remove_file(book_file)
     expect_refusal(each(commands), ".uncross/corrections.json is missing or emptied; put it back")
-    write_file(book_file, older_book)
+    write_file(book_file, each(older_book, `{"last_number": 1}`))
     expect_older_farm_undone()
+  })
+}
+
+test "no fault in entering or withdrawing makes the corrections seem lost" with scenarios {
+  with_farm(() => {
+    _ = simulate(() => ["{rotate}", "withdraw --all"].map(command => run_command("farm {command}")))
+    _ = uncross("list")
   })
 }
 

@@ -9,6 +9,7 @@ import ./problem { Problem }
 
 pub const folder = ".uncross"
 pub const book = ".uncross/corrections.json"
+pub const book_mark = ".uncross/has-corrections"
 pub const draft = ".uncross/draft.json"
 pub const journal = ".uncross/exchange.json"
 
@@ -28,8 +29,9 @@ pub fn corrected_months(top: io.Folder) -> List<YearMonth> {
 }
 
 pub fn add_mark(top: io.Folder, mark: Str) {
-  // An earlier run may have been stopped before the mark was durable.
-  if top.exists(mark) { top.sync(folder) } else { top.save(mark, "") }
+  // An earlier run may have been stopped before the mark, or the file that it's for, was durable.
+  top.sync(folder)
+  if not top.exists(mark) { top.save(mark, "") }
 }
 
 // Returns none only if the file is missing.
