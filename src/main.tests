@@ -401,6 +401,73 @@ test "no fault in entering or withdrawing makes the corrections seem lost" with 
   })
 }
 
+const copied_back = "A/2026-04.csv, line 3: the original was copied back; remove the repeated lines, which start there"
+
+fn with_one_reading_moved(scene: fn()) {
+  scenarios.run(main, autostart: false, () => {
+    write_file("farm/A/2026-04.csv", april_a)
+    write_file("farm/B/2026-04.csv", short_b)
+    _ = uncross("correct --from 2026-04-15 A=B B=A")
+    expect uncross("apply") == """
+      A/2026-04.csv -> B/2026-04.csv: 1 reading, 2026-04-20T12:00:00Z to 2026-04-20T12:00:00Z
+      Moved 1 reading.
+      row     logged Wh  corrected Wh    change
+      A         201.500       100.000  -101.500
+      B         200.000       301.500  +101.500
+      (farm)    401.500       401.500     0.000
+
+      """
+    scene()
+  })
+}
+
+test "an original that's copied back is refused until its repeated lines are removed"
+    with scenarios {
+  with_one_reading_moved(() => {
+    new_line = "2026-04-21T12:00:00Z,7\n"
+    write_file("farm/A/2026-04.csv", april_a + each("", new_line))
+    expect_refusal("totals", copied_back)
+    for (command, verb) in [("plan", "Would move"), ("apply", "Moved")] {
+      expect run_command("farm {command}") == CommandResult {
+        exit_code: 1,
+        stdout: "{verb} 0 readings.\n",
+        stderr: "uncross: skipped 2026-04 for A, B: {copied_back}\nuncross: 1 group of files was skipped\n",
+      }
+    }
+
+    write_file("farm/A/2026-04.csv", corrected_a + new_line)
+    expect uncross("apply") == """
+      A/2026-04.csv -> B/2026-04.csv: 1 reading, 2026-04-21T12:00:00Z to 2026-04-21T12:00:00Z
+      Moved 1 reading.
+      row     logged Wh  corrected Wh    change
+      A         208.500       100.000  -108.500
+      B         200.000       308.500  +108.500
+      (farm)    408.500       408.500     0.000
+
+      """
+  })
+}
+
+test "an original is recognized in a farm that an older build corrected" with scenarios {
+  with_older_farm(() => {
+    write_file("farm/A/2026-04.csv", april_a)
+    expect_refusal("totals", copied_back)
+  })
+}
+
+test "any other repeated line is a new reading" with scenarios {
+  with_one_reading_moved(() => {
+    (row, lines, total) = each(
+      ("A", "2026-04-10T12:00:00Z,100\n", "501.500"),
+      ("A", "2026-04-20T12:00:00Z,101.55\n", "503.050"),
+      ("A", "2026-04-21T12:00:00Z,7\n2026-04-20T12:00:00Z,101.5\n", "510.000"),
+      ("B", "2026-04-20T12:00:00Z,101.5\n", "503.000"),
+    )
+    log("{row}/2026-04.csv", lines)
+    expect uncross("apply").contains("(farm)    {total}")
+  })
+}
+
 test "an amendment moves only the difference" with scenarios {
   with_farm(() => {
     _ = uncross(rotate)
