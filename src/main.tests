@@ -1475,3 +1475,85 @@ test "after any history, losing one of the program's files is refused or does no
     expect_same_readings(expected)
   })
 }
+
+test "after any history, an original that's copied over its corrected file is refused" (
+  history: History,
+) with scenarios {
+  set_time_limit(120s)
+  history.play((edit expected) => {
+    for row in Row.all {
+      for month in months {
+        original = expected.original(row, month) else continue
+        current = monthly_file(row, month) else panic("its logger has written to it")
+        if current == original { continue }
+        name = "{row.name}/{month}.csv"
+        write_file("farm/{name}", original)
+        for command in ["totals", "plan"] {
+          expect is_refusal_for(run_command("farm {command}"), name)
+        }
+
+        write_file("farm/{name}", current)
+      }
+    }
+  })
+}
+
+// With just six different lines, rows often have equal ones, and loggers often repeat theirs.
+table Day | date: Str {
+  early   | "2026-04-05"
+  middle  | "2026-04-15"
+  late    | "2026-04-25"
+}
+
+data Tick { day: Day, is_zero: Bool }
+
+type Ticks = List<Tick> where it.size <= 4
+
+// Each line follows its line break.
+fn lines_of(ticks: [Tick], line_break: Str) -> List<Text> {
+  ticks.map(tick => "{line_break}{tick.day.date}T00:00:00Z,{if tick.is_zero { 0 } else { 1 }}")
+}
+
+test "a grown file is refused just when it's its original through the first added reading" (
+  logged: (Ticks, Ticks, Ticks),
+  from: Day,
+  swapped_from: Day?,
+  has_cr: Bool,
+  has_last_break: Bool,
+) with scenarios {
+  set_time_limit(120s)
+  line_break = if has_cr { "\r\n" } else { "\n" }
+  ending = if has_last_break { line_break } else { "" }
+  rows = [("A", logged.0), ("B", logged.1), ("C", logged.2)]
+  scenarios.run(main, autostart: false, () => {
+    for (row, ticks) in rows {
+      write_file("farm/{row}/2026-04.csv", "time,wh{lines_of(ticks, line_break).join("")}{ending}")
+    }
+
+    _ = uncross("correct --from {from.date} A=B B=C C=A")
+    if swapped_from is some(day) { _ = uncross("correct --from {day.date} A=C B=B") }
+    _ = uncross("apply")
+
+    choices = Day.all.flat_map(day => [Tick { day, is_zero: true }, Tick { day, is_zero: false }])
+    for (row, ticks) in rows {
+      name = "{row}/2026-04.csv"
+      corrected = read_file("farm/{name}") else panic("it was written above")
+      count = corrected.count("Z,")
+      original_start = "time,wh" + lines_of(ticks.first_items(count + 1), line_break).join("")
+      for line in lines_of(choices, line_break) {
+        grown = corrected.trim_end() + line
+        write_file("farm/{name}", grown + ending)
+        for command in ["totals", "plan"] {
+          result = run_command("farm {command}")
+          if grown == original_start {
+            expect is_refusal_for(result, "{name}, line {count + 2}:")
+          } else {
+            expect result.exit_code == 0
+          }
+        }
+      }
+
+      write_file("farm/{name}", corrected)
+    }
+  })
+}
