@@ -5,9 +5,6 @@
   for that while any month is corrected. But totals follow corrections that haven't been applied, so
   rule 7 needs it then too. Taken as yes, whenever the book had corrections in it. The alternative is
   that unapplied corrections drop out of the totals in silence.
-- **Is a reading that turns up again a new one?** Taken as yes. So if a file has only given readings
-  away, and its original is copied back over it, they count twice with no warning. The alternative is
-  to refuse an added line that equals one the sensor has already logged.
 - **May a corrected month be archived?** Taken as yes, if all of its files go. It then drops out of
   the totals with no warning, and a withdrawal doesn't reach it until the files are back. A row whose
   folder is a symbolic link is left out in silence too. The alternative is to refuse both.
@@ -21,6 +18,7 @@
 6. Connected files change together or not at all, even if the program is killed halfway.
 7. Losing any one file in `.uncross/`, with no exchange unfinished, never gets a reading moved wrongly
    or a wrong total printed. A kill never makes a file seem lost.
+8. Copying an original back over its corrected file never counts a reading twice.
 
 ## Other rules
 - A correction states which row a sensor was really on. It isn't a further swap on top of an earlier

@@ -79,6 +79,14 @@ it and exits with 1, until it's put back. So it does if the file had corrections
 yet, which `.uncross/has-corrections` marks. If you have no backup, write `{"last_number": 1}` to the
 file, and enter the corrections again before the next `apply`.
 
+Don't copy an original back over its corrected file: withdraw and apply instead. Most copies count as
+edits. If a corrected file has grown since its last exchange, and from its first byte through its
+first added reading it's the same as its original, it's taken for a copy too. `plan` and `apply` skip
+its group, `totals` prints none, and each exits with 1 and gives the first added line's number.
+Remove **all** the repeated lines to go on, since any other repeated line is a new reading. The limit
+is that a logger which repeats just that reading, as its first line after the exchange, is taken for
+a copy.
+
 **Run `apply` once after upgrading.** It makes the marks, even if it moves nothing, and replaces any
 that are lost. On a farm that an older build corrected, a deleted record is only noticed from then on.
 An emptied record, or a lost `corrections.json` while a month is corrected, is noticed at once.

@@ -1,6 +1,7 @@
 // The commands that go through the monthly files.
 import printf
 import time { Timestamp, YearMonth }
+import ./copies
 import ./exchange { Exchange }
 import ./farm { Farm }
 import ./monthly
@@ -96,7 +97,11 @@ pub fn print_totals(site: Farm, only: YearMonth?) {
     var rows = Set.of(site.rows)
     rows.extend(applied.records.keys())
     for row in rows {
-      sums.add_file(row, month, site.read(row, month), applied, links)
+      contents = site.read(row, month)
+      sums.add_file(row, month, contents, applied, links)
+      if contents is some(bytes) {
+        copies.check_alone(row, month, bytes, applied, holder => site.read(holder, month))
+      }
     }
   }
 

@@ -4,6 +4,7 @@ part exchange_steps, exchange_terms, proofs/exchange
 import graph { Graph }
 import time { YearMonth }
 import ./arrangement { Arrangement, Record, RowFile, is_sound, is_stored_as }
+import ./copies
 import ./monthly
 import ./problem { Problem }
 import ./readings { Reading, energy_at, is_in_file_order, true_owner }
@@ -140,6 +141,7 @@ pub fn plan(
 
   var files = trace_group(month, group, applied)
   spec traced = files
+  check_for_copies(month, group, applied, files)
   links = links_for(month, group, applied, all_links)
   moves = moves_among(month, group, applied, files, links)
   rows = rows_in(moves)

@@ -25,6 +25,19 @@ fn trace_group(month: YearMonth, group: Map<Text, List<u8>?>, applied: Arrangeme
   files
 }
 
+fn check_for_copies(
+  month: YearMonth,
+  group: Map<Text, List<u8>?>,
+  applied: Arrangement,
+  files: Files,
+) {
+  for row, file in files {
+    if copies.telltale(file, applied, files) is some(sign) and group.get(row) is some(some(bytes)) {
+      sign.check(monthly.file_name(row, month), bytes)
+    }
+  }
+}
+
 // Whether both lists of links give each of these readings to the same row.
 spec fn agree_on(files: Files, links: [Link], other: [Link]) -> Bool {
   every _, file in files {

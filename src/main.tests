@@ -1531,7 +1531,7 @@ test "a grown file is refused just when it's its original through the first adde
     }
 
     _ = uncross("correct --from {from.date} A=B B=C C=A")
-    if swapped_from is some(day) { _ = uncross("correct --from {day.date} A=C B=B") }
+    if swapped_from is some(day) { _ = uncross("correct --from {day.date} A=C B=B C=A") }
     _ = uncross("apply")
 
     choices = Day.all.flat_map(day => [Tick { day, is_zero: true }, Tick { day, is_zero: false }])
