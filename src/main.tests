@@ -866,6 +866,21 @@ test "a committed exchange relies on nothing that a power cut can take" with sce
   })
 }
 
+test "an original that's copied back after a kill isn't taken for new lines" with scenarios {
+  with_one_reading_moved(() => {
+    _ = uncross("withdraw --all")
+    kill_apply_once_committed()
+    write_file("farm/A/2026-04.csv", april_a)
+    result = run_command("farm totals")
+    expect read_file("farm/A/2026-04.csv") == april_a
+    expect is_refusal_for(result, copied_back)
+
+    write_file("farm/A/2026-04.csv", corrected_a)
+    _ = uncross("apply")
+    expect read_file("farm/A/2026-04.csv") == april_a and read_file("farm/B/2026-04.csv") == short_b
+  })
+}
+
 test "a reading that reached the old version goes before later ones" with scenarios {
   set_time_limit(600s)
   with_farm(() => {
