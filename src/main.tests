@@ -881,6 +881,35 @@ test "an original that's copied back after a kill isn't taken for new lines" wit
   })
 }
 
+test "an original that's copied back at any step of an exchange never counts twice" with scenarios {
+  set_time_limit(600s)
+  with_one_reading_moved(() => {
+    // A takes its reading back, takes one of B's, or gives another away.
+    match each(0..3) {
+      0 => _ = uncross("withdraw --all")
+      1 => log("B/2026-04.csv", "2026-04-21T12:00:00Z,7\n")
+      else => log("A/2026-04.csv", "2026-04-21T12:00:00Z,7\n")
+    }
+
+    is_killed = each(false, true)
+    _ = apply_interrupted_by(() => {
+      if is_killed { kill() }
+
+      // The logger's last line may reach the old version, even once that's been replaced.
+      old_version = "A/.2026-04.uncross-old0"
+      if read_file("farm/{old_version}") is not none {
+        log(old_version, "2026-04-22T12:00:00Z,8\n")
+      }
+
+      write_file("farm/A/2026-04.csv", april_a)
+    }) else return
+
+    result = run_command("farm totals")
+    held = ["A", "B"].map(row => read_file("farm/{row}/2026-04.csv") else "").join("")
+    expect is_refusal_for(result, "A/") or (result.exit_code == 0 and held.count(",101.5") == 1)
+  })
+}
+
 test "a reading that reached the old version goes before later ones" with scenarios {
   set_time_limit(600s)
   with_farm(() => {
