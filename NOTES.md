@@ -45,7 +45,7 @@
 - Totals follow the corrections even before `apply`, and say if readings have yet to move. None are
   printed if a file that they'd count is damaged, or after an `apply` that skipped a group.
 - If a file is edited while it's waiting to be replaced, every command stops until the edit is undone
-  or the file is moved elsewhere.
+  or the file is moved elsewhere. An original that's copied back then counts as such an edit.
 - A logger may start a missing file while an exchange is making it. If its header differs, even just
   by a byte-order mark, every command stops until the logger's file is moved elsewhere.
 - If an unfinished exchange's new version of a file is removed or damaged, every command stops, and

@@ -19,9 +19,14 @@ pub fn Telltale.check(self, name: Str, contents: [u8]) {
   }
 }
 
+// Returns the telltales of a whole group's files, by row.
+pub fn telltales(applied: Arrangement, files: Map<Text, RowFile>) -> Map<Text, Telltale> {
+  Map.of_pairs(files.filter_map((row, file) => (copy row, try telltale(file, applied, files))))
+}
+
 // Returns none if no copy could pass for this file with lines added. `files` has to include all
 // that hold its sensor's readings.
-pub fn telltale(file: RowFile, applied: Arrangement, files: Map<Text, RowFile>) -> Telltale? {
+fn telltale(file: RowFile, applied: Arrangement, files: Map<Text, RowFile>) -> Telltale? {
   count = try shortened_count(try applied.records.get(file.row))
   var next: [u8]? = none
   for holder, other in files {

@@ -4,7 +4,7 @@ part exchange_steps, exchange_terms, proofs/exchange
 import graph { Graph }
 import time { YearMonth }
 import ./arrangement { Arrangement, Record, RowFile, is_sound, is_stored_as }
-import ./copies
+import ./copies { Telltale }
 import ./monthly
 import ./problem { Problem }
 import ./readings { Reading, energy_at, is_in_file_order, true_owner }
@@ -35,6 +35,8 @@ pub data Exchange {
   moves: List<Move>,
   rewrites: List<Rewrite>,
   applied: Arrangement,
+  old_telltales: Map<Text, Telltale>,  // these show an original that's copied back meanwhile
+  new_telltales: Map<Text, Telltale>,
   before: ProofOnly<Files>,
   after: ProofOnly<Files>,
 }
@@ -141,7 +143,8 @@ pub fn plan(
 
   var files = trace_group(month, group, applied)
   spec traced = files
-  check_for_copies(month, group, applied, files)
+  old_telltales = copies.telltales(applied, files)
+  check_for_copies(month, group, old_telltales)
   links = links_for(month, group, applied, all_links)
   moves = moves_among(month, group, applied, files, links)
   rows = rows_in(moves)
@@ -164,11 +167,14 @@ pub fn plan(
 
   var after = copy applied
   rewrites = write(month, group, edit after, files, rows, models)
+  new_telltales = copies.telltales(after, files)
   Exchange {
     month,
     moves,
     rewrites,
     applied: after,
+    old_telltales,
+    new_telltales,
     before: proof_only(traced),
     after: proof_only(files),
   }

@@ -25,15 +25,10 @@ fn trace_group(month: YearMonth, group: Map<Text, List<u8>?>, applied: Arrangeme
   files
 }
 
-fn check_for_copies(
-  month: YearMonth,
-  group: Map<Text, List<u8>?>,
-  applied: Arrangement,
-  files: Files,
-) {
-  for row, file in files {
-    if copies.telltale(file, applied, files) is some(sign) and group.get(row) is some(some(bytes)) {
-      sign.check(monthly.file_name(row, month), bytes)
+fn check_for_copies(month: YearMonth, group: Map<Text, List<u8>?>, telltales: Map<Text, Telltale>) {
+  for row, sign in telltales {
+    if group.get(row) is some(some(contents)) {
+      sign.check(monthly.file_name(row, month), contents)
     }
   }
 }

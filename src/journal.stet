@@ -22,7 +22,7 @@ pub unique type Prepared { journal: Journal }
 
 // Changes no monthly file. After a failure, `recover` clears up.
 pub fn prepare(top: io.Folder, planned: Exchange, assume_closed: Bool) -> Prepared {
-  replacements = planned.rewrites.map(rewrite => Replacement.of(planned.month, rewrite))
+  replacements = planned.rewrites.map(rewrite => Replacement.of(planned, rewrite))
   needed = replacements.filter(replacement => replacement.is_needed())
   journal = Journal { month: planned.month, replacements: needed, applied: planned.applied }
   records.save(top, records.draft, journal)

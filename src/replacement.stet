@@ -11,7 +11,8 @@ import file_details
 import io
 import tasks
 import time { YearMonth }
-import ./exchange { Rewrite }
+import ./copies { Telltale }
+import ./exchange { Exchange, Rewrite }
 import ./monthly
 import ./problem { Problem }
 import ./seal { Seal }
@@ -20,15 +21,25 @@ import ./seal { Seal }
 const patience_before_commit = 200ms
 const patience_after_commit = 5s
 
-pub data Replacement { row: Text, month: YearMonth, before: Seal, after: Seal, is_spare: Bool }
+pub data Replacement {
+  row: Text,
+  month: YearMonth,
+  before: Seal,
+  after: Seal,
+  is_spare: Bool,
+  old_telltale: Telltale? = none,
+  new_telltale: Telltale? = none,
+}
 
-pub fn Replacement.of(month: YearMonth, rewrite: Rewrite) -> Replacement {
+pub fn Replacement.of(planned: Exchange, rewrite: Rewrite) -> Replacement {
   Replacement {
     row: rewrite.row,
-    month,
+    month: planned.month,
     before: rewrite.before,
     after: Seal.of(rewrite.after[..rewrite.after.size - rewrite.ending]),
     is_spare: rewrite.is_spare,
+    old_telltale: planned.old_telltales.get(rewrite.row),
+    new_telltale: planned.new_telltales.get(rewrite.row),
   }
 }
 
@@ -272,7 +283,12 @@ fn Replacement.logged_to(self, top: io.Folder, number: Int) -> List<u8>? {
   name = if @is_target(top, @backup(number)) { @target() } else { @backup(number) }
   sealed = if number == 0 { @before } else { @after }
   added = sealed.added_in(contents) else fail edited(name)
-  logged = added.strip_prefix(@copied_to(top, number)) else fail edited(name)
+  copied = @copied_to(top, number)
+  logged = added.strip_prefix(copied) else fail edited(name)
+
+  // Once an original's lines were carried over, nothing could tell them from a logger's.
+  telltale = if number == 0 { @old_telltale } else { @new_telltale }
+  if copied.is_empty() and telltale is some(sign) { sign.check(name, contents) }
 
   // A power cut mustn't take these from the backup once they've been copied.
   if not logged.is_empty() { top.sync(@backup(number)) }
