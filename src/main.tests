@@ -468,6 +468,60 @@ test "any other repeated line is a new reading" with scenarios {
   })
 }
 
+fn move(from: Str, to: Str) {
+  main_host().run_function(() => {
+    io.rename(system.any_path(from), system.any_path(to)) catch e { panic("{e}") }
+  })
+}
+
+const april_left_out = "uncross: left out 2026-04: it was corrected, and its files are missing\n"
+
+test "an archived month is named as left out, and is restored once it's back" with scenarios {
+  with_farm(() => {
+    _ = uncross(rotate)
+    _ = uncross("apply")
+    may_totals = uncross("totals --month 2026-05")
+    for row in ["A", "B", "C"] { move("farm/{row}/2026-04.csv", "farm/{row}/2026-04.csv.gz") }
+    for (command, stdout) in [
+      ("totals", may_totals),
+      ("plan", "Would move 0 readings.\n"),
+      ("apply", "Moved 0 readings.\n" + may_totals),
+    ] {
+      expect run_command("farm {command}") == CommandResult { stdout, stderr: april_left_out }
+    }
+
+    expect run_command("farm totals --month 2026-04").stderr == april_left_out
+    _ = uncross("totals --month 2026-05")
+    _ = uncross("withdraw --all")
+    expect run_command("farm apply").stderr == april_left_out
+
+    for row in ["A", "B", "C"] { move("farm/{row}/2026-04.csv.gz", "farm/{row}/2026-04.csv") }
+    _ = uncross("apply")
+    expect_originals()
+  })
+}
+
+test "an older build's archived month is left out aloud, even if its record is damaged"
+    with scenarios {
+  with_older_farm(() => {
+    for row in ["A", "B"] { remove_file("farm/{row}/2026-04.csv") }
+    write_file("farm/A/2026-05.csv", "time,wh\n2026-05-02T12:00:00Z,10\n")
+    write_file("farm/B/2026-05.csv", "time,wh\n2026-05-02T12:00:00Z,25\n")
+    write_file(april_record, each(older_record, "["))
+    expect run_command("farm totals") == CommandResult {
+      stdout: """
+        row     logged Wh  corrected Wh   change
+        A          10.000        25.000  +15.000
+        B          25.000        10.000  -15.000
+        (farm)     35.000        35.000    0.000
+        Run apply to move 2 readings that these totals already count as moved.
+
+        """,
+      stderr: april_left_out,
+    }
+  })
+}
+
 test "an amendment moves only the difference" with scenarios {
   with_farm(() => {
     _ = uncross(rotate)
