@@ -1655,3 +1655,37 @@ test "a grown file is refused just when it's its original through the first adde
     }
   })
 }
+
+test "after any history, totals never leave a corrected month out in silence" (
+  history: History,
+  is_archived: (Bool, Bool),
+  spared: Row?,
+  is_record_lost: Bool,
+) with scenarios {
+  set_time_limit(120s)
+  history.play((edit expected) => {
+    var away = List<Text>(), missed = List<Text>()
+    for (month, is_gone) in [(months[0], is_archived.0), (months[1], is_archived.1)] {
+      if not is_gone { continue }
+      rows = Row.all.filter(row => row != spared and monthly_file(row, month) is not none)
+      away.extend(rows.map(row => "farm/{row.name}/{month}.csv"))
+      record = "farm/.uncross/{month}.json"
+      if is_record_lost and read_file(record) is not none { away.push(record) }
+      if expected.readings.any(
+        it => it.slot.month == month and it.held_by != it.sensor and rows.has(it.held_by)
+      ) {
+        missed.push(month)
+      }
+    }
+
+    for path in away { move(path, "{path}.gz") }
+    for command in ["totals", "plan"] {
+      result = run_command("farm {command}")
+      for month in missed {
+        expect result.exit_code == 1 or result.stderr.contains("left out {month}")
+      }
+    }
+
+    for path in away { move("{path}.gz", path) }
+  })
+}
