@@ -5,9 +5,6 @@
   for that while any month is corrected. But totals follow corrections that haven't been applied, so
   rule 7 needs it then too. Taken as yes, whenever the book had corrections in it. The alternative is
   that unapplied corrections drop out of the totals in silence.
-- **May a corrected month be archived?** Taken as yes, if all of its files go. It then drops out of
-  the totals with no warning, and a withdrawal doesn't reach it until the files are back. A row whose
-  folder is a symbolic link is left out in silence too. The alternative is to refuse both.
 
 ## Rules that must always hold
 1. Every reading belongs to exactly one row: none is lost, doubled or altered.
@@ -19,6 +16,7 @@
 7. Losing any one file in `.uncross/`, with no exchange unfinished, never gets a reading moved wrongly
    or a wrong total printed. A kill never makes a file seem lost.
 8. Copying an original back over its corrected file never counts a reading twice.
+9. Totals never leave out a corrected month without saying so.
 
 ## Other rules
 - A correction states which row a sensor was really on. It isn't a further swap on top of an earlier
@@ -51,6 +49,7 @@
 - If an unfinished exchange's new version of a file is removed or damaged, every command stops, and
   no file changes, until it's put back.
 - `plan` and `apply` stop at a month whose record is damaged or lost, and leave the later months.
+  An archived month's record isn't read, so that only shows once its files are back.
 - A logger that keeps a file open, or writes faster than the file can be saved, for 5 s after an
   exchange is committed leaves it unfinished. The next command tries again.
 - A kill can leave a hidden file whose name ends in `.saving~`. It's never read.

@@ -87,6 +87,11 @@ Remove **all** the repeated lines to go on, since any other repeated line is a n
 is that a logger which repeats just that reading, as its first line after the exchange, is taken for
 a copy.
 
+A corrected month may be archived, if all of its files go and `.uncross/` stays. `plan`, `apply` and
+`totals` then name it on standard error as left out, unless `--month` asks for another, and their
+exit code isn't affected. A withdrawal reaches it at the first `apply` after its files are back. A
+month that was never corrected drops out without a word.
+
 **Run `apply` once after upgrading.** It makes the marks, even if it moves nothing, and replaces any
 that are lost. On a farm that an older build corrected, a deleted record is only noticed from then on.
 An emptied record, or a lost `corrections.json` while a month is corrected, is noticed at once.

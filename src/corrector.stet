@@ -14,12 +14,14 @@ data Progress { moved: Int = 0, skipped: Int = 0 }
 pub fn preview(site: Farm) {
   claim never uses files except [files.read]
 
+  report_left_out(site, none)
   progress = each_exchange(site, _ => none)
   Console.print("Would move {count_of(progress.moved)}.")
   progress.check()
 }
 
 pub fn apply(site: Farm, assume_closed: Bool) {
+  report_left_out(site, none)
   site.add_marks()
   progress = each_exchange(site, planned => {
     site.carry_out(planned, assume_closed or monthly.is_over(planned.month, Clock.now()))
@@ -28,6 +30,18 @@ pub fn apply(site: Farm, assume_closed: Bool) {
   Console.print("Moved {count_of(progress.moved)}.")
   progress.check()
   print_totals(site, none)
+}
+
+pub fn report_totals(site: Farm, only: YearMonth?) {
+  report_left_out(site, only)
+  print_totals(site, only)
+}
+
+fn report_left_out(site: Farm, only: YearMonth?) {
+  for month in site.archived_months() {
+    if only is some(wanted) and month != wanted { continue }
+    _ = problem.report("left out {month}: it was corrected, and its files are missing")
+  }
 }
 
 // Plans each group's exchange in turn, and passes it to `carry_out`, which returns why it wasn't
@@ -86,7 +100,7 @@ fn print_moves(planned: Exchange) {
 fn count_of(readings: Int) -> Text { readings.with_noun("reading", "readings") }
 
 // The totals follow the corrections, whether or not the readings have been moved yet.
-pub fn print_totals(site: Farm, only: YearMonth?) {
+fn print_totals(site: Farm, only: YearMonth?) {
   links = site.book().wiring().links
   var sums = Totals.new()
   for month in site.months() {

@@ -77,6 +77,12 @@ pub fn Farm.months(self) -> List<YearMonth> {
   months.keys().sorted_by(month => month.first_day())
 }
 
+// Returns the corrected months for which no row has a file, in order.
+pub fn Farm.archived_months(self) -> List<YearMonth> {
+  present = @months()
+  records.corrected_months(@folder).filter(month => not present.has(month))
+}
+
 // Returns none if the row has no file for the month.
 pub fn Farm.read(self, row: Str, month: YearMonth) -> List<u8>? {
   @folder.read(monthly.file_name(row, month)) catch io.Error { reason: :missing, .. } {

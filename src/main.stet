@@ -40,7 +40,7 @@ fn run(given: Options) {
     :withdraw(request) => withdraw(site, request)
     :plan => corrector.preview(site)
     :apply(request) => corrector.apply(site, request.assume_closed)
-    :totals(period) => corrector.print_totals(site, period.month)
+    :totals(period) => corrector.report_totals(site, period.month)
     :list => Console.print(listing(site.book()))
   }
 }
