@@ -1092,6 +1092,31 @@ test "a row whose folder has gone holds up its group, and its readings are misse
   })
 }
 
+fn make_link(name: Str, target: Str) {
+  main_host().run_function(() => {
+    file_details.make_symlink(system.any_path(target), system.any_path("farm/{name}")) catch e {
+      panic("{e}")
+    }
+  })
+}
+
+fn link_left_out(name: Str) -> Text {
+  "uncross: left out {name}: it's a symbolic link, and links aren't followed\n"
+}
+
+test "a row whose folder is a link is named as left out" with scenarios {
+  with_farm(() => {
+    move("farm/C", "elsewhere")
+    _ = uncross("correct --from 2026-04-15 A=B B=A")
+    _ = uncross("apply")
+    command = each("plan", "apply", "totals", "totals --month 2026-05")
+    stdout = uncross(command)
+    make_link("C", "../elsewhere")
+    expect run_command("farm {command}") == CommandResult { stdout, stderr: link_left_out("C") }
+    _ = uncross("list")
+  })
+}
+
 test "a link isn't followed, and only plain folders are rows" with scenarios {
   with_farm(() => {
     for folder in ["lost+found", ".old"] { write_file("farm/{folder}/2026-05.csv", may_a) }
