@@ -1117,6 +1117,43 @@ test "a row whose folder is a link is named as left out" with scenarios {
   })
 }
 
+// These are in order of name.
+table LinkName | text: Str    | shown: Str {
+  hidden       | ".old"       | ""
+  plain        | "D"          | "D"
+  two_lines    | "E\nF"       | `E\nF`
+  lost_found   | "lost+found" | "lost+found"
+}
+
+table LinkTarget | path: Str {
+  row            | "A"
+  file           | "A/2026-04.csv"
+  outside        | "../elsewhere"
+  nothing        | "gone"
+}
+
+test "each link at the top is named once unless it's hidden, and nothing else changes" (
+  links: Map<LinkName, LinkTarget>,
+) with scenarios {
+  with_farm(() => {
+    write_file("elsewhere/2026-04.csv", april_c)
+    _ = uncross(rotate)
+    var stderr = ""
+    for name in LinkName.all {
+      make_link(name.text, (links.get(name) else continue).path)
+      if name != :hidden { stderr.add(link_left_out(name.shown)) }
+    }
+
+    for (command, stdout) in [
+      ("plan", rotated_moves + "Would move 5 readings.\n"),
+      ("apply", rotated_moves + "Moved 5 readings.\n" + rotated_totals),
+      ("totals", copy rotated_totals),
+    ] {
+      expect run_command("farm {command}") == CommandResult { stdout, stderr }
+    }
+  })
+}
+
 test "a link isn't followed, and only plain folders are rows" with scenarios {
   with_farm(() => {
     for folder in ["lost+found", ".old"] { write_file("farm/{folder}/2026-05.csv", may_a) }
