@@ -16,7 +16,7 @@
 7. Losing any one file in `.uncross/`, with no exchange unfinished, never gets a reading moved wrongly
    or a wrong total printed. A kill never makes a file seem lost.
 8. Copying an original back over its corrected file never counts a reading twice.
-9. Totals never leave out a corrected month without saying so.
+9. Totals never leave out a corrected month or a linked row without saying so.
 
 ## Other rules
 - A correction states which row a sensor was really on. It isn't a further swap on top of an earlier

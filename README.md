@@ -92,6 +92,10 @@ A corrected month may be archived, if all of its files go and `.uncross/` stays.
 exit code isn't affected. A withdrawal reaches it at the first `apply` after its files are back. A
 month that was never corrected drops out without a word.
 
+Symbolic links aren't followed, so a row whose folder is one isn't counted. The same three commands
+name each link at the top of the farm on standard error as left out, unless its name starts with a
+dot.
+
 **Run `apply` once after upgrading.** It makes the marks, even if it moves nothing, and replaces any
 that are lost. On a farm that an older build corrected, a deleted record is only noticed from then on.
 An emptied record, or a lost `corrections.json` while a month is corrected, is noticed at once.

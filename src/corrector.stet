@@ -38,6 +38,10 @@ pub fn report_totals(site: Farm, only: YearMonth?) {
 }
 
 fn report_left_out(site: Farm, only: YearMonth?) {
+  for name in site.symbolic_links {
+    _ = problem.report("left out {name}: it's a symbolic link, and links aren't followed")
+  }
+
   for month in site.archived_months() {
     if only is some(wanted) and month != wanted { continue }
     _ = problem.report("left out {month}: it was corrected, and its files are missing")

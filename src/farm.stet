@@ -10,19 +10,26 @@ import ./problem { Problem }
 import ./records
 
 // Other runs wait for as long as this is held.
-pub type Farm { folder: io.Folder, lock: io.Lock, pub readonly rows: List<Text> }
+pub type Farm {
+  folder: io.Folder,
+  lock: io.Lock,
+  pub readonly rows: List<Text>,
+  pub readonly symbolic_links: List<Text>,  // these may be meant as rows, but aren't followed
+}
 
 // First finishes or discards any exchange that was interrupted, so no command sees half of one.
 pub fn Farm.open(path: Path) -> Farm {
   folder = io.Folder.open_to_edit(path)
   lock = folder.lock()
   journal.recover(folder) catch e { fail unfinished("{e}") }
-  rows = folder.list().filter(entry => is_row(entry)).map(entry => entry.name)
+  entries = folder.list().filter(entry => not entry.name.starts_with("."))
+  symbolic_links = entries.filter(entry => entry.stat.kind is :link).map(entry => entry.name)
+  rows = entries.filter(entry => is_row(entry)).map(entry => entry.name)
   if rows.is_empty() {
     fail Problem { message: "{folder.name} has no folders for rows" }
   }
 
-  site = Farm { folder, lock, rows }
+  site = Farm { folder, lock, rows, symbolic_links }
   if site.needs_book() and site.book() == Book {} {
     fail Problem { message: "{records.book} is missing or emptied; put it back" }
   }
@@ -35,9 +42,7 @@ fn Farm.needs_book(self) -> Bool {
   @folder.exists(records.book_mark) or not records.corrected_months(@folder).is_empty()
 }
 
-fn is_row(entry: io.Entry) -> Bool {
-  entry.stat.kind is :folder and not entry.name.starts_with(".") and entry.name != "lost+found"
-}
+fn is_row(entry: io.Entry) -> Bool { entry.stat.kind is :folder and entry.name != "lost+found" }
 
 pub fn Farm.book(self) -> Book { records.load<Book>(@folder, records.book) else Book {} }
 

@@ -1121,7 +1121,7 @@ test "a row whose folder is a link is named as left out" with scenarios {
 table LinkName | text: Str    | shown: Str {
   hidden       | ".old"       | ""
   plain        | "D"          | "D"
-  two_lines    | "E\nF"       | `E\nF`
+  two_lines    | "E\nF"       | `E\x0aF`
   lost_found   | "lost+found" | "lost+found"
 }
 
@@ -1157,18 +1157,15 @@ test "each link at the top is named once unless it's hidden, and nothing else ch
 test "a link isn't followed, and only plain folders are rows" with scenarios {
   with_farm(() => {
     for folder in ["lost+found", ".old"] { write_file("farm/{folder}/2026-05.csv", may_a) }
-    main_host().run_function(() => {
-      file_details.make_symlink("A", "farm/D") catch e { panic("{e}") }
-    })
-
+    make_link("D", "A")
     _ = uncross(rotate)
-    expect uncross("totals").starts_with(rotated_totals)
+    result = run_command("farm totals")
+    expect (result.exit_code, result.stderr) == (0, link_left_out("D"))
+    expect result.stdout.starts_with(rotated_totals)
 
-    main_host().run_function(() => {
-      file_details.make_symlink("../A/2026-05.csv", "farm/C/2026-05.csv") catch e { panic("{e}") }
-    })
-
-    expect run_command("farm apply").stderr.starts_with("uncross: skipped 2026-05 for A, B, C:")
+    make_link("C/2026-05.csv", "../A/2026-05.csv")
+    expect run_command("farm apply").stderr
+      .starts_with(link_left_out("D") + "uncross: skipped 2026-05 for A, B, C:")
     expect read_file("farm/A/2026-05.csv") == may_a and read_file("farm/B/2026-05.csv") == may_b
   })
 }
