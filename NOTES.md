@@ -13,8 +13,8 @@
 4. Withdrawing all corrections restores the original files exactly.
 5. Only the readings that are in the wrong row move, and no other file is rewritten.
 6. Connected files change together or not at all, even if the program is killed halfway.
-7. Losing any one file in `.uncross/`, with no exchange unfinished, never gets a reading moved wrongly
-   or a wrong total printed. A kill never makes a file seem lost.
+7. Losing any one file in `.uncross/`, with no exchange unfinished, never gets a reading moved
+   wrongly or a wrong total printed. A kill never makes a file seem lost.
 8. Copying an original back over its corrected file never counts a reading twice.
 9. Totals never leave out a corrected month or a linked row without saying so.
 

@@ -69,23 +69,23 @@ or a line that was logged during the exchange could be doubled.
 
 ## Restoring and archiving
 
-If a corrected month's record, such as `.uncross/2026-04.json`, is missing or emptied, `plan`, `apply`
-and `totals` name it, exit with 1 and change nothing in that month, until it's put back. An empty
-file beside it, `corrected-2026-04`, marks the month as corrected. If you've restored all of a month's
-originals yourself, remove both.
+If a corrected month's record, such as `.uncross/2026-04.json`, is missing or emptied, `plan`,
+`apply` and `totals` name it, exit with 1 and change nothing in that month, until it's put back. An
+empty file beside it, `corrected-2026-04`, marks the month as corrected. If you've restored all of a
+month's originals yourself, remove both.
 
-If `.uncross/corrections.json` is missing or emptied while any month is corrected, every command names
-it and exits with 1, until it's put back. So it does if the file had corrections that weren't applied
-yet, which `.uncross/has-corrections` marks. If you have no backup, write `{"last_number": 1}` to the
-file, and enter the corrections again before the next `apply`.
+If `.uncross/corrections.json` is missing or emptied while any month is corrected, every command
+names it and exits with 1, until it's put back. So it does if the file had corrections that weren't
+applied yet, which `.uncross/has-corrections` marks. If you have no backup, write `{"last_number":
+1}` to the file, and enter the corrections again before the next `apply`.
 
-Don't copy an original back over its corrected file: withdraw and apply instead. Most copies count as
-edits. If a corrected file has grown since its last exchange, and from its first byte through its
-first added reading it's the same as its original, it's taken for a copy too. `plan` and `apply` skip
-its group, `totals` prints none, and each exits with 1 and gives the first added line's number.
-Remove **all** the repeated lines to go on, since any other repeated line is a new reading. The limit
-is that a logger which repeats just that reading, as its first line after the exchange, is taken for
-a copy.
+Don't copy an original back over its corrected file: withdraw and apply instead. Most copies count
+as edits. If a corrected file has grown since its last exchange, and from its first byte through its
+first added reading it's the same as its original, it's taken for a copy too. `plan` and `apply`
+skip its group, `totals` prints none, and each exits with 1 and gives the first added line's number.
+Remove **all** the repeated lines to go on, since any other repeated line is a new reading. The
+limit is that a logger which repeats just that reading, as its first line after the exchange, is
+taken for a copy.
 
 A corrected month may be archived, if all of its files go and `.uncross/` stays. `plan`, `apply` and
 `totals` then name it on standard error as left out, unless `--month` asks for another, and their
@@ -97,13 +97,14 @@ name each link at the top of the farm on standard error as left out, unless its 
 dot.
 
 **Run `apply` once after upgrading.** It makes the marks, even if it moves nothing, and replaces any
-that are lost. On a farm that an older build corrected, a deleted record is only noticed from then on.
-An emptied record, or a lost `corrections.json` while a month is corrected, is noticed at once.
+that are lost. On a farm that an older build corrected, a deleted record is only noticed from then
+on. An emptied record, or a lost `corrections.json` while a month is corrected, is noticed at once.
 Don't go back to the older build, which leaves the marks behind when it restores a month.
 
 These losses still go unnoticed:
 - All of `.uncross/`, or a file together with its mark or before it has one. A `correct` that's
   killed can leave the mark to the next `correct`, `amend` or `apply`.
+- The journal of an unfinished exchange, `.uncross/exchange.json`.
 - A `corrections.json` that's replaced by an older copy. It's taken for what the technicians entered.
 - A record that's replaced by an older copy, or has a whole group cut out of it, so long as the files
   that it still describes match it.
@@ -135,6 +136,8 @@ Proved, for all inputs:
 Where those proofs stop:
 - They're about one plan for one group. That rows are grouped rightly, and that the plans and the
   loggers' additions of a whole history chain together, is only tested.
+- They take any line that's added to a file for a new reading. Telling that from an original that
+  was copied back is only tested.
 - A plan may be refused, as for a damaged file. That a sound one is accepted is only tested, and no
   proof rules out a panic.
 - They take a line's time and energy as they're read, and trust the records in `.uncross/`. Reading
@@ -151,6 +154,9 @@ Only tested:
 - Whole histories. Generated ones have five rows, every kind of amendment, loggers that write to
   files the program made, and kills. They're compared with a plain model, and then undone to the
   byte, which includes removing the files that were made.
+- All of "Restoring and archiving". After generated histories, each file in `.uncross/` is lost,
+  originals are copied back and months are archived. An original is also copied back before each of
+  an exchange's file operations, and links of several kinds are added to a farm.
 - That connected files change together. It's tried with simulated kills, power cuts and failing
   disks, for one group and for two in a month, and with real kills. Network disks are only simulated.
 - Owners and permissions, on a real disk and through simulated faults. Running as a user other than
