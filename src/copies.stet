@@ -71,6 +71,8 @@ pub fn check_alone<E>(
   var holders = Map<Text, List<u8>>(), is_repeated = false
   for holder, known in applied.records {
     if not applied.sensors_in(holder).has(row) { continue }
+
+    // A missing holder is refused when its own turn comes to be traced.
     bytes = if holder == row { copy contents } else { read(holder) else return }
     if bytes.first_items(known.seal.size).contains(first_added) { is_repeated = true }
     holders[holder] = bytes

@@ -167,7 +167,7 @@ pub fn plan(
 
   var after = copy applied
   rewrites = write(month, group, edit after, files, rows, models)
-  new_telltales = copies.telltales(after, files)
+  new_telltales = if rewrites.is_empty() { old_telltales } else { copies.telltales(after, files) }
   Exchange {
     month,
     moves,

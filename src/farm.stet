@@ -22,8 +22,8 @@ pub fn Farm.open(path: Path) -> Farm {
   folder = io.Folder.open_to_edit(path)
   lock = folder.lock()
   journal.recover(folder) catch e { fail unfinished("{e}") }
-  entries = folder.list().filter(entry => not entry.name.starts_with("."))
-  symbolic_links = entries.filter(entry => entry.stat.kind is :link).map(entry => entry.name)
+  entries = folder.list()
+  symbolic_links = entries.filter(entry => is_visible_link(entry)).map(entry => entry.name)
   rows = entries.filter(entry => is_row(entry)).map(entry => entry.name)
   if rows.is_empty() {
     fail Problem { message: "{folder.name} has no folders for rows" }
@@ -42,7 +42,13 @@ fn Farm.needs_book(self) -> Bool {
   @folder.exists(records.book_mark) or not records.corrected_months(@folder).is_empty()
 }
 
-fn is_row(entry: io.Entry) -> Bool { entry.stat.kind is :folder and entry.name != "lost+found" }
+fn is_row(entry: io.Entry) -> Bool {
+  entry.stat.kind is :folder and not entry.name.starts_with(".") and entry.name != "lost+found"
+}
+
+fn is_visible_link(entry: io.Entry) -> Bool {
+  entry.stat.kind is :link and not entry.name.starts_with(".")
+}
 
 pub fn Farm.book(self) -> Book { records.load<Book>(@folder, records.book) else Book {} }
 
