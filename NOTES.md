@@ -1,10 +1,10 @@
 # Notes
 
 ## Open questions about the spec
-- **Should a lost `corrections.json` be refused even if no month is corrected yet?** The ticket asks
-  for that while any month is corrected. But totals follow corrections that haven't been applied, so
-  rule 7 needs it then too. Taken as yes, whenever the book had corrections in it. The alternative is
-  that unapplied corrections drop out of the totals in silence.
+- **Does an exchange that can't be finished hold up a report on other months?** Until now it stopped
+  every command, but the ticket says that damage in another month doesn't hold up a bill. Taken as
+  no: `report` names the exchange on standard error, and goes on if it doesn't need that month. It
+  stops if the journal can't be read, since the month is then unknown.
 
 ## Rules that must always hold
 1. Every reading belongs to exactly one row: none is lost, doubled or altered.
@@ -14,9 +14,15 @@
 5. Only the readings that are in the wrong row move, and no other file is rewritten.
 6. Connected files change together or not at all, even if the program is killed halfway.
 7. Losing any one file in `.uncross/`, with no exchange unfinished, never gets a reading moved
-   wrongly or a wrong total printed. A kill never makes a file seem lost.
+   wrongly, a wrong total printed or the zone forgotten. That includes corrections which were never
+   applied. A kill never makes a file seem lost.
 8. Copying an original back over its corrected file never counts a reading twice.
-9. Totals never leave out a corrected month or a linked row without saying so.
+9. Totals and reports never leave out a corrected month or a linked row without saying so.
+10. However a span of time is cut into periods, each row's parts add up to its whole, even across
+    days of 23 or 25 hours. No reading is billed twice or missed.
+11. A report's CSV is the same before and after `apply`, and the farm's change is zero in every
+    period.
+12. Changing the zone never changes which row owns a reading.
 
 ## Other rules
 - A correction states which row a sensor was really on. It isn't a further swap on top of an earlier
@@ -42,6 +48,7 @@
   readings. Each group is committed separately, so a kill can leave some groups done and not others.
 - Totals follow the corrections even before `apply`, and say if readings have yet to move. None are
   printed if a file that they'd count is damaged, or after an `apply` that skipped a group.
+- Where the next three rules stop every command, a `report` that doesn't need the month goes on.
 - If a file is edited while it's waiting to be replaced, every command stops until the edit is undone
   or the file is moved elsewhere. An original that's copied back then counts as such an edit.
 - A logger may start a missing file while an exchange is making it. If its header differs, even just
@@ -54,3 +61,12 @@
   exchange is committed leaves it unfinished. The next command tries again.
 - A kill can leave a hidden file whose name ends in `.saving~`. It's never read.
 - Runs on the same farm wait for each other.
+- A zone's name is case-sensitive, and old names such as `US/Pacific` work.
+- A time without an offset has no fraction of a second. A date or such a time is refused if it falls
+  outside the years 0 to 9999 in UTC.
+- An offset is printed in whole minutes. Where a zone's had seconds, as California's did until 1883,
+  the time of day makes up for them, so the moment is exact. A time whose local year would be
+  outside 0 to 9999 is printed in UTC.
+- A date that a zone skipped means the start of the next day, and has no period in a report.
+- A row whose folder is missing or linked is in a report if it owns any reading that's counted. It
+  comes after the other rows, as in `totals`, and has a line in every period.
