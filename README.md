@@ -44,6 +44,15 @@ sensor, the later one wins. A correction, an amendment or a withdrawal that woul
 the same row at once is refused. The exit code is 1 for a refusal or a problem, and 2 for a mistake
 in the command line.
 
+## The farm's time
+
+    ./uncross farm zone America/Los_Angeles      # set the farm's zone, by its IANA name
+    ./uncross farm zone                          # print it, which is UTC until it's set
+
+The zone is kept in `.uncross/corrections.json`, and outlasts `withdraw --all`. Once it's set, an
+older build refuses that file. The computer's own zone never matters. The zones' rules are built
+in, so if the law changes your clocks, build the program again with an up-to-date Stet.
+
 ## The files
 
 Each row has a folder, with a `YYYY-MM.csv` for each month. Its header is `time,wh`, and each line
@@ -51,9 +60,9 @@ has an RFC 3339 time and the watt-hours, to at most three places, without quotes
 move with their readings. Gaps, missing months, CR LF and lines that are out of order are all fine.
 **Use a decimal point.** A comma starts a further cell, so `101,5` counts as 101 Wh, with no warning.
 
-`FARM/.uncross/` records the corrections and whose readings each file holds. **Back it up and
-restore it together with the readings.** Don't edit a corrected file: withdraw, apply, and then edit.
-Only a line that was logged since the last `apply` can be mended or removed in place.
+`FARM/.uncross/` records the zone, the corrections and whose readings each file holds. **Back it up
+and restore it together with the readings.** Don't edit a corrected file: withdraw, apply, and then
+edit. Only a line that was logged since the last `apply` can be mended or removed in place.
 
 Loggers can go on adding to the files, and the next `apply` moves their new readings. A file that's
 held open for writing, damaged, or edited since it was corrected is skipped, along with the files
@@ -76,8 +85,9 @@ month's originals yourself, remove both.
 
 If `.uncross/corrections.json` is missing or emptied while any month is corrected, every command
 names it and exits with 1, until it's put back. So it does if the file had corrections that weren't
-applied yet, which `.uncross/has-corrections` marks. If you have no backup, write `{"last_number":
-1}` to the file, and enter the corrections again before the next `apply`.
+applied yet, or the farm's zone, which `.uncross/has-corrections` marks. If you have no backup, write
+`{"last_number": 1}` to the file, set the zone, and enter the corrections again before the next
+`apply`.
 
 Don't copy an original back over its corrected file: withdraw and apply instead. Most copies count
 as edits. If a corrected file has grown since its last exchange, and from its first byte through its
@@ -102,8 +112,8 @@ on. An emptied record, or a lost `corrections.json` while a month is corrected, 
 Don't go back to the older build, which leaves the marks behind when it restores a month.
 
 These losses still go unnoticed:
-- All of `.uncross/`, or a file together with its mark or before it has one. A `correct` that's
-  killed can leave the mark to the next `correct`, `amend` or `apply`.
+- All of `.uncross/`, or a file together with its mark or before it has one. A `correct` or a
+  `zone` that's killed can leave the mark to the next `correct`, `amend` or `apply`.
 - The journal of an unfinished exchange, `.uncross/exchange.json`.
 - A `corrections.json` that's replaced by an older copy. It's taken for what the technicians entered.
 - A record that's replaced by an older copy, or has a whole group cut out of it, so long as the files

@@ -1,4 +1,4 @@
-// The book of corrections that the technicians have entered.
+// The book of corrections that the technicians have entered, which also keeps the farm's zone.
 import json { Json }
 import time
 import ./problem { Problem }
@@ -10,9 +10,17 @@ pub data Pair { sensor: Text, row: Text }
 pub data Correction { number: Int, span: Span, pairs: List<Pair>, note: Text = "" }
 
 // The corrections are in the order they were entered. A withdrawn one's number isn't used again.
-pub data Book { corrections: List<Correction> = [], last_number: Int = 0 }
+pub data Book {
+  corrections: List<Correction> = [],
+  last_number: Int = 0,
+  zone: Text? = none,  // the farm's, once it's been set, even to UTC
+}
 
 pub Book is Json { is_saved = true }
+
+pub fn Book.zone_name(self) -> Str { @zone else "UTC" }
+
+pub fn Book.has_anything_to_lose(self) -> Bool { not @corrections.is_empty() or @zone is not none }
 
 // Returns the new correction's number.
 pub fn Book.add(edit self, span: Span, pairs: [Pair], note: Str) -> Int {

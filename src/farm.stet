@@ -65,10 +65,10 @@ pub fn Farm.change_book<E>(self, change: fn(edit Book) fails E) {
 // Totals follow the corrections before any month is corrected, so the book has a mark of its own.
 fn Farm.save_book(self, book: Book) {
   records.save(@folder, records.book, book)
-  if book.corrections.is_empty() {
-    @folder.remove(records.book_mark)
-  } else {
+  if book.has_anything_to_lose() {
     records.add_mark(@folder, records.book_mark)
+  } else {
+    @folder.remove(records.book_mark)
   }
 }
 
@@ -119,7 +119,7 @@ pub fn Farm.arrangement(self, month: YearMonth) -> Arrangement {
 
 // Adds any mark that has been lost, or that an older build didn't make.
 pub fn Farm.add_marks(self) {
-  if not @book().corrections.is_empty() { records.add_mark(@folder, records.book_mark) }
+  if @book().has_anything_to_lose() { records.add_mark(@folder, records.book_mark) }
   for month in records.corrected_months(@folder) {
     records.add_mark(@folder, records.month_mark(month))
   }

@@ -8,6 +8,7 @@ import ./corrector
 import ./corrections { Book, Pair }
 import ./farm { Farm }
 import ./journal
+import ./local_time
 import ./options { Amend, Correct, Options, Rewiring, Withdraw }
 import ./problem
 import ./records
@@ -42,7 +43,16 @@ fn run(given: Options) {
     :apply(request) => corrector.apply(site, request.assume_closed)
     :totals(period) => corrector.report_totals(site, period.month)
     :list => Console.print(listing(site.book()))
+    :zone(name) => {
+      if name is some(wanted) { set_zone(site, wanted) }
+      Console.print("The farm's zone is {site.book().zone_name()}.")
+    }
   }
+}
+
+fn set_zone(site: Farm, name: Str) {
+  _ = local_time.zone_named(name)
+  site.change_book((edit book) => book.zone = name)
 }
 
 fn correct(site: Farm, request: Correct) {

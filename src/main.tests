@@ -359,6 +359,8 @@ const commands: List<Text> = [
   rotate,
   "amend 1",
   "withdraw --all",
+  "zone",
+  "zone Asia/Kolkata",
 ]
 
 test "every command stops while the corrections are lost" with scenarios {
@@ -398,6 +400,66 @@ test "no fault in entering or withdrawing makes the corrections seem lost" with 
   with_farm(() => {
     _ = simulate(() => ["{rotate}", "withdraw --all"].map(command => run_command("farm {command}")))
     _ = uncross("list")
+  })
+}
+
+const california = "zone America/Los_Angeles"
+const in_california = "The farm's zone is America/Los_Angeles.\n"
+
+test "the zone is UTC until it's set, and outlasts the corrections" with scenarios {
+  with_farm(() => {
+    expect uncross("zone") == "The farm's zone is UTC.\n"
+    expect read_file(book_file) is none
+    expect uncross(california) == in_california
+    for command in [rotate, "apply", "withdraw --all", "apply"] { _ = uncross(command) }
+    expect uncross("zone") == in_california
+    expect uncross("zone UTC") == "The farm's zone is UTC.\n"
+  })
+}
+
+test "an unknown zone changes nothing" with scenarios {
+  with_farm(() => {
+    if each(false, true) { _ = uncross(california) }
+    before = read_file(book_file)
+    for name in ["Mars/Olympus", "america/los_angeles", "America", "localtime", "PST8", "../UTC"] {
+      expect_refusal(
+        "zone {name}",
+        "there's no zone named \"{name}\"; give an IANA name such as America/Los_Angeles",
+      )
+    }
+
+    expect read_file(book_file) == before
+  })
+}
+
+test "every command stops while the zone is lost, even with no corrections" with scenarios {
+  with_farm(() => {
+    _ = uncross(california)
+    match each(0..3) {
+      0 => {}
+      1 => for command in [rotate, "withdraw --all", "apply"] { _ = uncross(command) }
+      else => {
+        remove_file("farm/.uncross/has-corrections")
+        _ = uncross("apply")
+      }
+    }
+
+    book = lose(".uncross/corrections.json", each(false, true))
+    for command in commands {
+      expect_refusal(command, ".uncross/corrections.json is missing or emptied; put it back")
+    }
+
+    write_file(book_file, book)
+    expect uncross("zone") == in_california
+  })
+}
+
+test "a zone is set whole or not at all, and no fault makes it seem lost" with scenarios {
+  with_farm(() => {
+    check_all_or_nothing("farm {california}", reads: ["farm zone"])
+    _ = uncross(california)
+    _ = simulate(() => run_command("farm zone UTC"))
+    expect [in_california, "The farm's zone is UTC.\n"].has(uncross("zone"))
   })
 }
 

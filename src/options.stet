@@ -19,6 +19,7 @@ pub type Command =
   | apply(Apply)        // move the readings, and print the totals
   | totals(Period)      // print each row's energy, as logged and as corrected
   | list                // print the corrections
+  | zone(name: Text?)   // print the farm's time zone, or set it by its IANA name
 
 pub data Correct {
   pairs: List<Rewiring>,  // A=B says that the readings logged under A came from row B

@@ -9,7 +9,7 @@ import ./problem { Problem }
 
 pub const folder = ".uncross"
 pub const book = ".uncross/corrections.json"
-pub const book_mark = ".uncross/has-corrections"
+pub const book_mark = ".uncross/has-corrections"  // or a zone
 pub const draft = ".uncross/draft.json"
 pub const journal = ".uncross/exchange.json"
 
