@@ -49,6 +49,8 @@ in the command line.
     ./uncross farm zone America/Los_Angeles      # set the farm's zone, by its IANA name
     ./uncross farm zone                          # print it, which is UTC until it's set
 
+Every time that's printed has the farm's offset at that moment, as in `2026-04-15T00:00:00-07:00`.
+
 The zone is kept in `.uncross/corrections.json`, and outlasts `withdraw --all`. Once it's set, an
 older build refuses that file. The computer's own zone never matters. The zones' rules are built
 in, so if the law changes your clocks, build the program again with an up-to-date Stet.

@@ -1,7 +1,9 @@
 // The book of corrections that the technicians have entered, which also keeps the farm's zone.
 import json { Json }
-import time
+import zone { Zone }
+import ./local_time
 import ./problem { Problem }
+import ./records
 import ./wiring { Clash, Link, Span, Wiring, is_during, true_row }
 
 // The sensor that reports under the name `sensor` was really measuring `row`.
@@ -19,6 +21,12 @@ pub data Book {
 pub Book is Json { is_saved = true }
 
 pub fn Book.zone_name(self) -> Str { @zone else "UTC" }
+
+pub fn Book.time_zone(self) -> Zone {
+  local_time.zone_named(@zone_name()) catch e {
+    fail Problem { message: "{records.book} is damaged: {e}" }
+  }
+}
 
 pub fn Book.has_anything_to_lose(self) -> Bool { not @corrections.is_empty() or @zone is not none }
 
@@ -80,7 +88,7 @@ pub fn Book.wiring(self) -> Wiring {
       and every correction in @corrections { is_well_formed(correction) })
 
   for correction in @corrections { correction.check() }
-  Wiring.of(links_of(@corrections)) catch clash { fail describe(clash) }
+  Wiring.of(links_of(@corrections)) catch clash { fail describe(clash, @time_zone()) }
 }
 
 fn links_of(corrections: [Correction]) -> List<Link> {
@@ -129,9 +137,8 @@ fn Correction.check(self) {
   }
 }
 
-fn describe(clash: Clash) -> Problem {
+fn describe(clash: Clash, farm_zone: Zone) -> Problem {
   sensors = "sensors {clash.first} and {clash.second}"
-  Problem {
-    message: "{sensors} would both have row {clash.row} at {time.Timestamp.of(clash.time)}",
-  }
+  time = local_time.format(clash.time, farm_zone)
+  Problem { message: "{sensors} would both have row {clash.row} at {time}" }
 }

@@ -1,9 +1,11 @@
 // The commands that go through the monthly files.
 import printf
-import time { Timestamp, YearMonth }
+import time { YearMonth }
+import zone { Zone }
 import ./copies
 import ./exchange { Exchange }
 import ./farm { Farm }
+import ./local_time
 import ./monthly
 import ./problem { Problem }
 import ./totals { Totals }
@@ -51,7 +53,9 @@ fn report_left_out(site: Farm, only: YearMonth?) {
 // Plans each group's exchange in turn, and passes it to `carry_out`, which returns why it wasn't
 // made, if it wasn't. Groups share no files, so one that has a problem doesn't hold up the others.
 fn each_exchange<E>(site: Farm, carry_out: fn(Exchange) -> Problem? fails E) -> Progress {
-  links = site.book().wiring().links
+  book = site.book()
+  links = book.wiring().links
+  farm_zone = book.time_zone()
   var progress = Progress {}
   for month in site.months() {
     for rows in exchange.connected_rows(month, site.arrangement(month), links) {
@@ -66,7 +70,7 @@ fn each_exchange<E>(site: Farm, carry_out: fn(Exchange) -> Problem? fails E) -> 
         continue
       }
 
-      print_moves(planned)
+      print_moves(planned, farm_zone)
       progress.moved += planned.moves.sum(move => move.count)
     }
   }
@@ -92,11 +96,11 @@ fn Progress.check(self) {
   }
 }
 
-fn print_moves(planned: Exchange) {
+fn print_moves(planned: Exchange, farm_zone: Zone) {
   for move in planned.moves {
     from = monthly.file_name(move.from, planned.month)
     to = monthly.file_name(move.to, planned.month)
-    times = "{Timestamp.of(move.first)} to {Timestamp.of(move.last)}"
+    times = [move.first, move.last].map(moment => local_time.format(moment, farm_zone)).join(" to ")
     Console.print(printf.replace_control_chars("{from} -> {to}: {count_of(move.count)}, {times}"))
   }
 }

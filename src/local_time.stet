@@ -1,4 +1,5 @@
 // The farm's own time. The zones' rules are built in, so the computer's settings never matter.
+import time { Timestamp }
 import tzdata
 import zone { Zone }
 import ./problem { Problem }
@@ -8,4 +9,9 @@ pub fn zone_named(name: Str) -> Zone {
     advice = "give an IANA name such as America/Los_Angeles"
     fail Problem { message: "there's no zone named \"{name}\"; {advice}" }
   }
+}
+
+// RFC 3339 has no seconds in an offset. Where an old offset had some, the time of day takes them.
+pub fn format(moment: Moment, farm_zone: Zone) -> Text {
+  Timestamp.of(moment).format_with_offset(farm_zone.offset_at(moment).seconds / 60)
 }

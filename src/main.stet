@@ -2,7 +2,6 @@
 //
 // Moves a solar farm's readings to the rows that they really came from.
 import cli
-import time
 import unicode
 import ./corrector
 import ./corrections { Book, Pair }
@@ -45,7 +44,7 @@ fn run(given: Options) {
     :list => Console.print(listing(site.book()))
     :zone(name) => {
       if name is some(wanted) { set_zone(site, wanted) }
-      Console.print("The farm's zone is {site.book().zone_name()}.")
+      print_zone(site.book())
     }
   }
 }
@@ -53,6 +52,11 @@ fn run(given: Options) {
 fn set_zone(site: Farm, name: Str) {
   _ = local_time.zone_named(name)
   site.change_book((edit book) => book.zone = name)
+}
+
+fn print_zone(book: Book) {
+  _ = book.time_zone()
+  Console.print("The farm's zone is {book.zone_name()}.")
 }
 
 fn correct(site: Farm, request: Correct) {
@@ -103,13 +107,14 @@ fn known_pairs(site: Farm, rewirings: [Rewiring]) -> List<Pair> {
 fn listing(book: Book) -> Text {
   if book.corrections.is_empty() { return "There are no corrections." }
 
+  farm_zone = book.time_zone()
   var lines: List<List<Text>> = [["number", "from", "until", "sensor=row", "note"]]
   for correction in book.corrections {
-    until = if correction.span.until is some(end) { "{time.Timestamp.of(end)}" } else { "-" }
+    until = correction.span.until.map(end => local_time.format(end, farm_zone)) else "-"
     pairs = correction.pairs.map(pair => "{pair.sensor}={pair.row}").join(" ")
     lines.push([
       "{correction.number}",
-      "{time.Timestamp.of(correction.span.from)}",
+      local_time.format(correction.span.from, farm_zone),
       until,
       pairs,
       correction.note,

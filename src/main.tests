@@ -463,6 +463,38 @@ test "a zone is set whole or not at all, and no fault makes it seem lost" with s
   })
 }
 
+test "times are printed with the farm's offset, and a new zone moves no correction" with scenarios {
+  with_farm(() => {
+    _ = uncross("{rotate} --until 2026-12-01")
+    _ = uncross(california)
+    expect uncross("list").contains("2026-04-14T17:00:00-07:00  2026-11-30T16:00:00-08:00")
+    expect_refusal(
+      "amend 1 A=B",
+      "refused: sensors A and B would both have row B at 2026-04-14T17:00:00-07:00",
+    )
+
+    moves = rotated_moves.replace("12:00:00Z", "05:00:00-07:00")
+    expect uncross("plan") == moves + "Would move 5 readings.\n"
+    expect uncross("apply") == moves + "Moved 5 readings.\n" + rotated_totals
+    expect_rotated()
+  })
+}
+
+test "a saved zone that's unknown isn't taken for UTC, and can be set again" with scenarios {
+  with_farm(() => {
+    _ = uncross(california)
+    _ = uncross(rotate)
+    book = read_file(book_file) else panic("it was just saved")
+    write_file(book_file, book.replace("America", "Amerika"))
+    for command in ["zone", "list", "plan", "apply"] {
+      expect is_refusal_for(run_command("farm {command}"), "corrections.json is damaged")
+    }
+
+    expect_originals()
+    expect uncross(california) == in_california
+  })
+}
+
 const copied_back = "A/2026-04.csv, line 3: the original was copied back; remove the repeated lines, which start there"
 
 fn with_one_reading_moved(scene: fn()) {
