@@ -38,16 +38,21 @@ The other commands:
     ./uncross farm withdraw --all                # or give the corrections' numbers
     ./uncross farm apply                         # the files are the originals again
 
-A correction runs from `--from` up to, but not including, `--until`. Each is a date, which means
-midnight UTC, or a time such as `2026-04-15T09:30:00+02:00`. Where two corrections name the same
-sensor, the later one wins. A correction, an amendment or a withdrawal that would give two sensors
-the same row at once is refused. The exit code is 1 for a refusal or a problem, and 2 for a mistake
-in the command line.
+A correction runs from `--from` up to, but not including, `--until`. Each is a date or a time, as
+"The farm's time" says. Where two corrections name the same sensor, the later one wins. A
+correction, an amendment or a withdrawal that would give two sensors the same row at once is
+refused. The exit code is 1 for a refusal or a problem, and 2 for a mistake in the command line.
 
 ## The farm's time
 
     ./uncross farm zone America/Los_Angeles      # set the farm's zone, by its IANA name
     ./uncross farm zone                          # print it, which is UTC until it's set
+
+In any `--from` or `--until`, a date means that day's first moment in the farm's zone, and
+`2026-04-15T09:30` or `2026-04-15T09:30:00` means the farm's clock. A time that the clocks skip or
+show twice is refused. Give it with its seconds and an offset, as in `2026-11-01T01:30:00-08:00`.
+Corrections keep their moments when the zone changes, so set it before you enter any. Readings always
+need their offsets, and stay in the month they were logged in.
 
 Every time that's printed has the farm's offset at that moment, as in `2026-04-15T00:00:00-07:00`.
 

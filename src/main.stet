@@ -61,7 +61,12 @@ fn print_zone(book: Book) {
 
 fn correct(site: Farm, request: Correct) {
   pairs = known_pairs(site, request.pairs)
-  span = Span { from: request.from.moment, until: request.until?.moment }
+  farm_zone = site.book().time_zone()
+  span = Span {
+    from: request.from.moment_in(farm_zone),
+    until: if request.until is some(end) { end.moment_in(farm_zone) } else { none },
+  }
+
   var number = 0
   site.change_book((edit book) => number = book.add(span, pairs, request.note else ""))
   Console.print("Entered correction {number}. Run apply to move the readings.")
@@ -70,11 +75,12 @@ fn correct(site: Farm, request: Correct) {
 fn amend(site: Farm, request: Amend) {
   pairs = known_pairs(site, request.pairs)
   site.change_book((edit book) => {
+    farm_zone = book.time_zone()
     at = book.position_of(request.number)
     edit correction = book.corrections[at]
     if not pairs.is_empty() { correction.pairs = pairs }
-    if request.from is some(start) { correction.span.from = start.moment }
-    if request.until is some(end) { correction.span.until = end.moment }
+    if request.from is some(start) { correction.span.from = start.moment_in(farm_zone) }
+    if request.until is some(end) { correction.span.until = end.moment_in(farm_zone) }
     if request.no_end { correction.span.until = none }
     if request.note is some(note) { correction.note = note }
   })

@@ -495,6 +495,68 @@ test "a saved zone that's unknown isn't taken for UTC, and can be set again" wit
   })
 }
 
+test "a correction is entered in the farm's time, and an amendment keeps the other end"
+    with scenarios {
+  with_farm(() => {
+    _ = uncross(california)
+    _ = uncross("{rotate} --until 2026-12-01T09:30")
+    expect uncross("list").contains("2026-04-15T00:00:00-07:00  2026-12-01T09:30:00-08:00")
+
+    _ = uncross("zone Asia/Kolkata")
+    _ = uncross("amend 1 --until 2026-06-01")
+    expect uncross("list").contains("2026-04-15T12:30:00+05:30  2026-06-01T00:00:00+05:30")
+
+    _ = uncross("zone UTC")
+    _ = uncross("amend 1 --from 2026-04-16T06:00:30")
+    expect uncross("list").contains("2026-04-16T06:00:30Z  2026-05-31T18:30:00Z")
+  })
+}
+
+test "a skipped or repeated time changes no correction" with scenarios {
+  with_farm(() => {
+    _ = uncross(california)
+    _ = uncross(rotate)
+    before = read_file(book_file)
+    for unclear in ["2026-03-08T02:30", "2026-11-01T01:30:00"] {
+      for command in [
+        "correct A=A --from",
+        "{rotate} --until",
+        "amend 1 --from",
+        "amend 1 --until",
+      ] {
+        expect is_refusal_for(run_command("farm {command} {unclear}"), "offset")
+      }
+    }
+
+    expect read_file(book_file) == before
+  })
+}
+
+test "the zone can be set while a correction is entered" with scenarios {
+  with_farm(() => {
+    (first, second) = each((california, rotate), (rotate, california))
+    check_concurrent("farm {first}", "farm {second}", reads: ["farm zone", "farm list"])
+  })
+}
+
+test "the computer's own zone never matters" with scenarios {
+  with_farm(() => {
+    for command in [rotate, california] {
+      expect run_command("TZ=Asia/Tokyo farm {command}").exit_code == 0
+    }
+
+    expect run_command("TZ=Asia/Tokyo farm list").stdout.contains("2026-04-14T17:00:00-07:00")
+  })
+}
+
+test "a reading still needs its offset" with scenarios {
+  with_farm(() => {
+    _ = uncross(california)
+    log("B/2026-05.csv", "2026-05-11T12:00:00,3\n")
+    expect_refusal("totals", "B/2026-05.csv, line 3: expected a time such as 2026-04-15T09:30:00Z")
+  })
+}
+
 const copied_back = "A/2026-04.csv, line 3: the original was copied back; remove the repeated lines, which start there"
 
 fn with_one_reading_moved(scene: fn()) {

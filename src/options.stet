@@ -2,6 +2,7 @@
 import cli
 import time
 import ./corrections { Pair }
+import ./local_time { When }
 
 // Moves a solar farm's readings to the rows that they really came from.
 pub data Options {
@@ -23,7 +24,7 @@ pub type Command =
 
 pub data Correct {
   pairs: List<Rewiring>,  // A=B says that the readings logged under A came from row B
-  from: When,             // when the wiring went wrong: a date in UTC, or a time with an offset
+  from: When,             // when the wiring went wrong: a date or a time, in the farm's zone
   until: When?,           // when it was put right, if it has been
   note: Text?,            // a remark to keep with the correction
 } where not pairs.is_empty(), "a correction needs at least one SENSOR=ROW"
@@ -66,17 +67,6 @@ pub data Period {
 }
 
 Period is cli.Cli { month as "--month YYYY-MM" }
-
-pub data When { moment: Moment }
-
-When is Shown, FromText {
-  fn text(self) -> Text { "{@moment}" }
-
-  fn read(text: Str) -> When? {
-    if time.Date.parse(text) is some(date) { return When { moment: date.start_of_day() } }
-    When { moment: try time.parse(text) }
-  }
-}
 
 pub data Rewiring { pair: Pair }
 
