@@ -8,7 +8,7 @@ import server/scenarios {
   kill, main_host, remove_file, CommandResult, check_all_or_nothing, check_concurrent, read_file,
   power_loss, run_command, write_file,
 }
-import ./model { Amendment, Fix, Logged, Model, Row, Slot }
+import ./model { Amendment, Fix, Logged, Model, Place, Row, Slot }
 
 const april_a = "time,wh\n2026-04-10T12:00:00Z,100\n2026-04-20T12:00:00Z,101.5\n"
 const april_b = "time,wh\n2026-04-10T12:00:00Z,200\n2026-04-20T12:00:00Z,202\n"
@@ -1565,6 +1565,7 @@ type Step =
   | correct(Fix)
   | amend(u8, Amendment)
   | withdraw(u8)
+  | zone(Place)
   | log(Row, Slot)
   | log_all(Slot)
   | apply
@@ -1665,19 +1666,24 @@ fn follow(steps: [Step]) -> Model {
 
   for step in steps {
     var fixes = copy expected.fixes
+    place = expected.place()
     match step {
       :correct(fix) => if fix.shape.names_a_sensor() {
-        fixes.push(Fix { ..fix, number: entered + 1 })
+        fixes.push(Fix { ..fix, number: entered + 1, places: (place, place) })
         if change_in_both(edit expected, "correct {fix.arguments()}", fixes) { entered += 1 }
       }
       :amend(pick, change) => if not fixes.is_empty() {
         at = Int(pick) % fixes.size
-        fixes[at].amend(change)
+        fixes[at].amend(change, place)
         _ = change_in_both(edit expected, "amend {fixes[at].number}{change.arguments()}", fixes)
       }
       :withdraw(pick) => if not fixes.is_empty() {
         gone = fixes.remove(Int(pick) % fixes.size)
         _ = change_in_both(edit expected, "withdraw {gone.number}", fixes)
+      }
+      :zone(chosen) => {
+        _ = uncross("zone {chosen.zone}")
+        expected.chosen_place = chosen
       }
       :log(row, slot) => log_in_both(edit expected, row, slot)
       :log_all(slot) => for row in Row.all { log_in_both(edit expected, row, slot) }
@@ -1700,16 +1706,19 @@ fn apply_and_undo(edit expected: Model) {
     }
   }
 
-  expect_nothing_left_over()
+  expect uncross("zone") == "The farm's zone is {expected.place().zone}.\n"
+  expect_nothing_left_over(has_zone: expected.chosen_place is not none)
 }
 
 // A kill during a record's save can leave that save's temporary file, which is never read.
-fn expect_nothing_left_over() {
+fn expect_nothing_left_over(has_zone: Bool = false) {
   entries = main_host().run_function(() => io.walk("farm", _ => true) catch e { panic("{e}") })
   hidden =
     entries.map(entry => entry.name).filter(name => name.contains("/.") or name.starts_with("."))
   kept = hidden.filter(name => not (name.starts_with(".uncross/") and name.ends_with(".saving~")))
-  expect kept.sorted() == [".uncross", ".uncross/corrections.json"]
+  var wanted: List<Text> = [".uncross", ".uncross/corrections.json"]
+  if has_zone { wanted.push(".uncross/has-corrections") }
+  expect kept.sorted() == wanted
 }
 
 data History { first: (Slot, Slot?), is_split: Bool, first_run: Slot??, steps: Steps }
@@ -1765,7 +1774,7 @@ test "after any history, losing one of the program's files is refused or does no
   history.play((edit expected) => {
     names = own_files()
     if names.is_empty() { return }
-    for command in ["totals", "plan"] {
+    for command in ["totals", "plan", "zone"] {
       right = CommandResult { stdout: uncross(command) }
       for name in names {
         was = lose(name, is_emptied)

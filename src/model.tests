@@ -18,6 +18,17 @@ pub table Slot | date: Str    | month: Str {
   fourth       | "2026-05-20" | "2026-05"
 }
 
+// Each reading is at its slot's midnight in UTC. That date starts later in the west, and earlier in
+// the east.
+pub table Place | zone: Str             | lag: Int {
+  east          | "Asia/Kolkata"        | -1
+  greenwich     | "UTC"                 | 0
+  west          | "America/Los_Angeles" | 1
+}
+
+// Returns a number that puts the start of this date, in this place, in order with any other.
+fn Slot.start_in(self, place: Place) -> Int { 3 * Int(self) + place.lag }
+
 // `split` rotates a, b and c, and swaps d and e.
 pub type Shape = swap(Row, Row) | rotate | split | pairs(Row?, Row?, Row?, Row?, Row?)
 
@@ -36,7 +47,14 @@ fn Shape.arguments(self) -> Text {
 
 pub fn Shape.names_a_sensor(self) -> Bool { Row.all.any(sensor => @row_of(sensor) is not none) }
 
-pub data Fix { number: Int = 0, from: Slot, until: Slot?, shape: Shape }
+// `places` is where the farm was when the start and the end were given.
+pub data Fix {
+  number: Int = 0,
+  from: Slot,
+  until: Slot?,
+  places: (Place, Place) = (:greenwich, :greenwich),
+  shape: Shape,
+}
 
 pub fn Fix.arguments(self) -> Text {
   until = if @until is some(end) { " --until {end.date}" } else { "" }
@@ -57,34 +75,46 @@ pub fn Amendment.arguments(self) -> Text {
   words
 }
 
-pub fn Fix.amend(edit self, change: Amendment) {
-  if change.from is some(start) { @from = start }
-  if change.end is some(:until(end)) { @until = end }
+pub fn Fix.amend(edit self, change: Amendment, place: Place) {
+  if change.from is some(start) {
+    @from = start
+    @places.0 = place
+  }
+
+  if change.end is some(:until(end)) {
+    @until = end
+    @places.1 = place
+  }
+
   if change.end is some(:no_end) { @until = none }
   if change.shape is some(shape) and shape.names_a_sensor() { @shape = shape }
 }
 
+fn Fix.start(self) -> Int { @from.start_in(@places.0) }
+
 fn Fix.end(self) -> Int {
-  if @until is some(end) { Int(end) } else { 99 }
+  if @until is some(end) { end.start_in(@places.1) } else { 99 }
 }
 
-fn true_owner(fixes: [Fix], sensor: Row, slot: Slot) -> Row {
+fn true_owner(fixes: [Fix], sensor: Row, time: Int) -> Row {
   var row = sensor
   for fix in fixes {
-    if Int(fix.from) <= Int(slot) < fix.end() { row = fix.shape.row_of(sensor) else row }
+    if fix.start() <= time < fix.end() { row = fix.shape.row_of(sensor) else row }
   }
 
   row
 }
 
 pub fn are_allowed(fixes: [Fix]) -> Bool {
-  fixes.all(fix => Int(fix.from) < fix.end())
-    and Slot.all.all(
-      slot => Set.of(Row.all.map(row => true_owner(fixes, row, slot))).size == Row.all.size
-    )
+  fixes.all(fix => fix.start() < fix.end())
+    and Slot.all
+      .flat_map(slot => Place.all.map(place => slot.start_in(place)))
+      .all(time => Set.of(Row.all.map(row => true_owner(fixes, row, time))).size == Row.all.size)
 }
 
 pub data Logged { sensor: Row, slot: Slot, wh: Int, held_by: Row }
+
+fn Logged.time(self) -> Int { @slot.start_in(:greenwich) }
 
 pub fn Logged.line(self) -> Text { "{@slot.date}T00:00:00Z,{@wh}" }
 
@@ -95,17 +125,20 @@ pub data Model {
   fixes: List<Fix> = [],
   readings: List<Logged> = [],
   openings: Map<(Row, Text), Text> = Map(),
+  chosen_place: Place? = none,
 }
 
+pub fn Model.place(self) -> Place { @chosen_place else :greenwich }
+
 pub fn Model.owner_of(self, reading: Logged) -> Row {
-  true_owner(@fixes, reading.sensor, reading.slot)
+  true_owner(@fixes, reading.sensor, reading.time())
 }
 
 // Returns how many readings had to move.
 pub fn Model.apply(edit self) -> Int {
   var moved = 0
   for edit reading in @readings {
-    row = true_owner(@fixes, reading.sensor, reading.slot)
+    row = true_owner(@fixes, reading.sensor, reading.time())
     if row != reading.held_by { moved += 1 }
     reading.held_by = row
   }
