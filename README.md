@@ -60,6 +60,27 @@ The zone is kept in `.uncross/corrections.json`, and outlasts `withdraw --all`. 
 older build refuses that file. The computer's own zone never matters. The zones' rules are built
 in, so if the law changes your clocks, build the program again with an up-to-date Stet.
 
+## Reports
+
+    ./uncross farm report --from 2026-04-15 --until 2026-05-15 --by month
+
+This prints CSV for the readings from `--from` up to, but not including, `--until`:
+
+    from,until,row,readings,logged_wh,corrected_wh,change_wh
+    2026-04-15T00:00:00-07:00,2026-05-01T00:00:00-07:00,A,1,101.500,303.000,201.500
+    2026-04-15T00:00:00-07:00,2026-05-01T00:00:00-07:00,B,1,202.000,101.500,-100.500
+    ...
+
+`--by day` or `--by month` cuts it where each local day or month starts, into at most 10,000
+periods. Without `--by` there's one. Each period has a line for every row, and then one for
+`(farm)`. `readings` is how many the row truly owns. A reading counts by its time, whichever month's
+file holds it, where `totals --month` counts that month's files. Like `totals`, a report follows the
+corrections even before `apply`. Its reminder to run `apply` goes to standard error.
+
+A file may hold times up to a day outside its month in UTC, so a report that comes that close to a
+month needs it too. In the months that it needs, whatever would stop `totals` stops the report, with
+no CSV. No other month is read.
+
 ## The files
 
 Each row has a folder, with a `YYYY-MM.csv` for each month. Its header is `time,wh`, and each line

@@ -1,13 +1,17 @@
 // The commands that go through the monthly files.
+import io
 import printf
 import time { YearMonth }
 import zone { Zone }
+import ./arrangement { Arrangement }
 import ./copies
 import ./exchange { Exchange }
 import ./farm { Farm }
 import ./local_time
 import ./monthly
+import ./periods { Periods }
 import ./problem { Problem }
+import ./report { Report }
 import ./totals { Totals }
 import ./wiring { Link }
 
@@ -16,14 +20,14 @@ data Progress { moved: Int = 0, skipped: Int = 0 }
 pub fn preview(site: Farm) {
   claim never uses files except [files.read]
 
-  report_left_out(site, none)
+  report_left_out(site, _ => true)
   progress = each_exchange(site, _ => none)
   Console.print("Would move {count_of(progress.moved)}.")
   progress.check()
 }
 
 pub fn apply(site: Farm, assume_closed: Bool) {
-  report_left_out(site, none)
+  report_left_out(site, _ => true)
   site.add_marks()
   progress = each_exchange(site, planned => {
     site.carry_out(planned, assume_closed or monthly.is_over(planned.month, Clock.now()))
@@ -31,21 +35,42 @@ pub fn apply(site: Farm, assume_closed: Bool) {
 
   Console.print("Moved {count_of(progress.moved)}.")
   progress.check()
-  print_totals(site, none)
+  print_totals(site, site.months())
 }
 
 pub fn report_totals(site: Farm, only: YearMonth?) {
-  report_left_out(site, only)
-  print_totals(site, only)
+  report_left_out(site, month => only is none or only == month)
+  print_totals(site, site.months().filter(month => only is none or only == month))
 }
 
-fn report_left_out(site: Farm, only: YearMonth?) {
+// Nothing is printed on standard output until every file that matters has been counted.
+pub fn print_report(site: Farm, periods: Periods, farm_zone: Zone) {
+  claim never uses files except [files.read]
+
+  span = periods.whole()
+  report_left_out(site, month => monthly.may_hold(month, span))
+  months = site.months().filter(month => monthly.may_hold(month, span))
+  links = site.book().wiring().links
+  var bill = Report.new(periods, site.rows)
+  each_file(site, months, (row, month, contents, applied) => {
+    bill.add_file(row, month, contents, applied, links)
+  })
+
+  io.with_stdout(add => {
+    add(report.header)
+    for period in 0..periods.count() { add(bill.lines(period, farm_zone)) }
+  })
+
+  if bill.misplaced() > 0 { _ = problem.report(reminder(bill.misplaced())) }
+}
+
+fn report_left_out(site: Farm, is_wanted: fn(YearMonth) -> Bool) {
   for name in site.symbolic_links {
     _ = problem.report("left out {name}: it's a symbolic link, and links aren't followed")
   }
 
   for month in site.archived_months() {
-    if only is some(wanted) and month != wanted { continue }
+    if not is_wanted(month) { continue }
     _ = problem.report("left out {month}: it was corrected, and its files are missing")
   }
 }
@@ -108,11 +133,28 @@ fn print_moves(planned: Exchange, farm_zone: Zone) {
 fn count_of(readings: Int) -> Text { readings.with_noun("reading", "readings") }
 
 // The totals follow the corrections, whether or not the readings have been moved yet.
-fn print_totals(site: Farm, only: YearMonth?) {
+fn print_totals(site: Farm, months: [YearMonth]) {
   links = site.book().wiring().links
   var sums = Totals.new()
-  for month in site.months() {
-    if only is some(wanted) and month != wanted { continue }
+  each_file(site, months, (row, month, contents, applied) => {
+    sums.add_file(row, month, contents, applied, links)
+  })
+
+  Console.print(sums.table(site.rows))
+  if sums.misplaced > 0 { Console.print(reminder(sums.misplaced)) }
+}
+
+fn reminder(misplaced: Int) -> Text {
+  "Run apply to move {count_of(misplaced)} that these totals already count as moved."
+}
+
+// Passes each row's file for each of these months to `count`, which has to trace it.
+fn each_file<E>(
+  site: Farm,
+  months: [YearMonth],
+  count: fn(Str, YearMonth, [u8]?, Arrangement) fails E,
+) {
+  for month in months {
     applied = site.arrangement(month)
 
     // A row that has a record counts even if its folder has gone, so that the loss is noticed.
@@ -120,17 +162,10 @@ fn print_totals(site: Farm, only: YearMonth?) {
     rows.extend(applied.records.keys())
     for row in rows {
       contents = site.read(row, month)
-      sums.add_file(row, month, contents, applied, links)
+      count(row, month, contents, applied)
       if contents is some(bytes) {
         copies.check_alone(row, month, bytes, applied, holder => site.read(holder, month))
       }
     }
-  }
-
-  Console.print(sums.table(site.rows))
-  if sums.misplaced > 0 {
-    Console.print(
-      "Run apply to move {count_of(sums.misplaced)} that these totals already count as moved."
-    )
   }
 }

@@ -8,7 +8,8 @@ import ./corrections { Book, Pair }
 import ./farm { Farm }
 import ./journal
 import ./local_time
-import ./options { Amend, Correct, Options, Rewiring, Withdraw }
+import ./options { Amend, Billing, Correct, Options, Rewiring, Withdraw }
+import ./periods { Periods }
 import ./problem
 import ./records
 import ./replacement { Replacement }
@@ -41,6 +42,7 @@ fn run(given: Options) {
     :plan => corrector.preview(site)
     :apply(request) => corrector.apply(site, request.assume_closed)
     :totals(period) => corrector.report_totals(site, period.month)
+    :report(request) => report(site, request)
     :list => Console.print(listing(site.book()))
     :zone(name) => {
       if name is some(wanted) { set_zone(site, wanted) }
@@ -98,6 +100,13 @@ fn withdraw(site: Farm, request: Withdraw) {
   site.change_book((edit book) => book.withdraw(numbers))
   count = numbers.size.with_noun("correction", "corrections")
   Console.print("Withdrew {count}. Run apply to move the readings.")
+}
+
+fn report(site: Farm, request: Billing) {
+  farm_zone = site.book().time_zone()
+  from = request.from.moment_in(farm_zone)
+  until = request.until.moment_in(farm_zone)
+  corrector.print_report(site, Periods.of(from, until, request.unit, farm_zone), farm_zone)
 }
 
 fn known_pairs(site: Farm, rewirings: [Rewiring]) -> List<Pair> {

@@ -359,6 +359,7 @@ const commands: List<Text> = [
   rotate,
   "amend 1",
   "withdraw --all",
+  "report --from 2026-04-01 --until 2026-06-01",
   "zone",
   "zone Asia/Kolkata",
 ]
@@ -554,6 +555,96 @@ test "a reading still needs its offset" with scenarios {
     _ = uncross(california)
     log("B/2026-05.csv", "2026-05-11T12:00:00,3\n")
     expect_refusal("totals", "B/2026-05.csv, line 3: expected a time such as 2026-04-15T09:30:00Z")
+  })
+}
+
+const autumn_report = """
+  from,until,row,readings,logged_wh,corrected_wh,change_wh
+  2026-10-30T00:00:00-07:00,2026-10-31T00:00:00-07:00,A,2,110.000,110.000,0.000
+  2026-10-30T00:00:00-07:00,2026-10-31T00:00:00-07:00,B,2,220.000,220.000,0.000
+  2026-10-30T00:00:00-07:00,2026-10-31T00:00:00-07:00,(farm),4,330.000,330.000,0.000
+  2026-10-31T00:00:00-07:00,2026-11-01T00:00:00-07:00,A,2,112.500,224.000,111.500
+  2026-10-31T00:00:00-07:00,2026-11-01T00:00:00-07:00,B,2,224.000,112.500,-111.500
+  2026-10-31T00:00:00-07:00,2026-11-01T00:00:00-07:00,(farm),4,336.500,336.500,0.000
+  2026-11-01T00:00:00-07:00,2026-11-02T00:00:00-08:00,A,1,101.750,204.000,102.250
+  2026-11-01T00:00:00-07:00,2026-11-02T00:00:00-08:00,B,2,204.000,101.750,-102.250
+  2026-11-01T00:00:00-07:00,2026-11-02T00:00:00-08:00,(farm),3,305.750,305.750,0.000
+
+  """
+
+test "a report follows the farm's days, before and after apply" with scenarios {
+  scenarios.run(main, autostart: false, () => {
+    write_file(
+      "farm/A/2026-10.csv",
+      "time,wh\n2026-10-30T20:00:00Z,100\n2026-10-31T00:30:00Z,10\n2026-10-31T20:00:00Z,101.5\n",
+    )
+    write_file(
+      "farm/A/2026-11.csv",
+      "time,wh\n2026-11-01T00:30:00Z,11\n2026-11-01T20:00:00Z,102\n2026-11-02T07:30:00Z,-0.25\n2026-11-02T08:00:00Z,0.5\n",
+    )
+    write_file(
+      "farm/B/2026-10.csv",
+      "time,wh\n2026-10-30T20:00:00Z,200\n2026-10-31T00:30:00Z,20\n2026-10-31T20:00:00Z,202\n",
+    )
+    write_file("farm/B/2026-11.csv", "time,wh\n2026-11-01T00:30:00Z,22\n2026-11-01T20:00:00Z,204\n")
+    expect uncross(california) == in_california
+    expect uncross("correct --from 2026-10-31 A=B B=A")
+      == "Entered correction 1. Run apply to move the readings.\n"
+
+    by_day = "report --from 2026-10-30 --until 2026-11-02 --by day"
+    expect run_command("farm {by_day}") == CommandResult {
+      stdout: autumn_report,
+      stderr: "uncross: Run apply to move 7 readings that these totals already count as moved.\n",
+    }
+
+    // No reading of this day has to move, so there's no reminder.
+    _ = uncross("report --from 2026-10-30 --until 2026-10-31")
+    expect uncross("apply") == """
+      A/2026-10.csv -> B/2026-10.csv: 1 reading, 2026-10-31T13:00:00-07:00 to 2026-10-31T13:00:00-07:00
+      B/2026-10.csv -> A/2026-10.csv: 1 reading, 2026-10-31T13:00:00-07:00 to 2026-10-31T13:00:00-07:00
+      A/2026-11.csv -> B/2026-11.csv: 4 readings, 2026-10-31T17:30:00-07:00 to 2026-11-02T00:00:00-08:00
+      B/2026-11.csv -> A/2026-11.csv: 2 readings, 2026-10-31T17:30:00-07:00 to 2026-11-01T12:00:00-08:00
+      Moved 8 readings.
+      row     logged Wh  corrected Wh    change
+      A         324.750       538.000  +213.250
+      B         648.000       434.750  -213.250
+      (farm)    972.750       972.750     0.000
+
+      """
+    expect uncross(by_day) == autumn_report
+
+    expect is_refusal_for(run_command("farm amend 1 --until 2026-11-01T01:30"), "offset")
+    expect uncross("zone Asia/Kolkata") == "The farm's zone is Asia/Kolkata.\n"
+    expect uncross("list") == """
+      number  from                       until  sensor=row  note
+      1       2026-10-31T12:30:00+05:30  -      A=B B=A
+
+      """
+  })
+}
+
+test "a reading is billed by its time, whichever month's file holds it" with scenarios {
+  scenarios.run(main, autostart: false, () => {
+    write_file("farm/A/2026-01.csv", "not a log\n")
+    write_file(
+      "farm/A/2026-04.csv",
+      "time,wh\n2026-04-15T09:29:59Z,1\n2026-04-15T09:30:00Z,1200\n2026-05-01T01:00:00Z,4\n",
+    )
+    write_file(
+      "farm/A/2026-05.csv",
+      "time,wh\n2026-05-01T01:00:00+02:00,30.125\n2026-05-14T23:59:59Z,50\n2026-05-15T00:00:00Z,600\n",
+    )
+    write_file("farm/B, east/2026-05.csv", "time,wh\n2026-05-02T12:00:00Z,7\n")
+    expect uncross("report --from 2026-04-15T09:30 --until 2026-05-15 --by month") == """
+      from,until,row,readings,logged_wh,corrected_wh,change_wh
+      2026-04-15T09:30:00Z,2026-05-01T00:00:00Z,A,2,1230.125,1230.125,0.000
+      2026-04-15T09:30:00Z,2026-05-01T00:00:00Z,"B, east",0,0.000,0.000,0.000
+      2026-04-15T09:30:00Z,2026-05-01T00:00:00Z,(farm),2,1230.125,1230.125,0.000
+      2026-05-01T00:00:00Z,2026-05-15T00:00:00Z,A,2,54.000,54.000,0.000
+      2026-05-01T00:00:00Z,2026-05-15T00:00:00Z,"B, east",1,7.000,7.000,0.000
+      2026-05-01T00:00:00Z,2026-05-15T00:00:00Z,(farm),3,61.000,61.000,0.000
+
+      """
   })
 }
 

@@ -38,6 +38,9 @@ pub fn span_of(month: YearMonth) -> Span {
   }
 }
 
+// Whether the month's files may hold any of these times.
+pub fn may_hold(month: YearMonth, times: Span) -> Bool { span_of(month).overlaps(times) }
+
 // Whether every logger has gone on to a later month's file.
 pub fn is_over(month: YearMonth, now: Moment) -> Bool {
   span_of(month).until is some(end) and end <= now

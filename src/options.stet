@@ -3,6 +3,7 @@ import cli
 import time
 import ./corrections { Pair }
 import ./local_time { When }
+import ./periods { Unit }
 
 // Moves a solar farm's readings to the rows that they really came from.
 pub data Options {
@@ -19,6 +20,7 @@ pub type Command =
   | plan                // print what apply would move
   | apply(Apply)        // move the readings, and print the totals
   | totals(Period)      // print each row's energy, as logged and as corrected
+  | report(Billing)     // print each row's readings and energy between two times, as CSV
   | list                // print the corrections
   | zone(name: Text?)   // print the farm's time zone, or set it by its IANA name
 
@@ -67,6 +69,16 @@ pub data Period {
 }
 
 Period is cli.Cli { month as "--month YYYY-MM" }
+
+pub data Billing {
+  from: When,   // the first moment that counts: a date or a time, in the farm's zone
+  until: When,  // the first moment that doesn't
+  unit: Unit?,  // cut the report where each local day or month starts
+}
+
+Billing is cli.Cli {
+  from as "--from WHEN", until as "--until WHEN", unit as "--by"
+}
 
 pub data Rewiring { pair: Pair }
 

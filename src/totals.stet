@@ -8,8 +8,8 @@ import ./wiring { Link }
 
 // The sums are in thousandths of a watt-hour.
 pub type Totals {
-  logged: Map<Text, i128>,
-  corrected: Map<Text, i128>,
+  pub readonly logged: Map<Text, i128>,
+  pub readonly corrected: Map<Text, i128>,
   pub readonly misplaced: Int,  // how many of the readings aren't in their true row's file yet
 }
   // The corrections don't change the farm's total.
@@ -73,10 +73,14 @@ pub fn Totals.add_file(
   for at, reading in file.readings {
     invariant has_counted(self, old self, row, file.readings[..at], all_links)
 
-    owner = wiring.owner(links, reading.sensor, reading.line.time)
-    @add(reading.sensor, owner, reading.line.energy)
-    if owner != row { @misplaced += 1 }
+    @add_reading(row, reading, wiring.owner(links, reading.sensor, reading.line.time))
   }
+}
+
+// Counts a reading that's in `holder`'s file, and belongs to `owner`.
+pub fn Totals.add_reading(edit self, holder: Str, reading: Reading, owner: Str) {
+  @add(reading.sensor, owner, reading.line.energy)
+  if owner != holder { @misplaced += 1 }
 }
 
 // Counts a reading that was logged under `sensor`, and belongs to `row`.
@@ -101,7 +105,7 @@ fn cells(name: Str, logged: i128, corrected: i128) -> List<Text> {
   [name, watt_hours(logged), watt_hours(corrected), sign + watt_hours(corrected - logged)]
 }
 
-fn watt_hours(thousandths: i128) -> Text {
+pub fn watt_hours(thousandths: i128) -> Text {
   if thousandths < 0 { return "-" + watt_hours(-thousandths) }
   "{thousandths / 1000}.{Int(thousandths % 1000).zero_pad(3)}"
 }
