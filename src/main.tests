@@ -648,6 +648,131 @@ test "a reading is billed by its time, whichever month's file holds it" with sce
   })
 }
 
+test "a report needs two times in order, and at most 10,000 periods" with scenarios {
+  with_farm(() => {
+    for usage in [
+      "--from 2026-04-01",
+      "--until 2026-05-01",
+      "--from 2026-04-01 --until 2026-05-01 --by week",
+    ] {
+      expect run_command("farm report {usage}").exit_code == 2
+    }
+
+    _ = uncross(california)
+    expect_refusal(
+      "report --from 2026-04-15 --until 2026-04-15T07:00:00Z",
+      "--until has to be after --from",
+    )
+    expect_refusal(
+      "report --from 2000-01-01 --until 2027-05-20 --by day",
+      "there would be over 10,000 periods",
+    )
+    for times in [
+      "--from 2026-03-08T02:30 --until 2027-01-01",
+      "--from 2026-01-01 --until 2026-11-01T01:30",
+    ] {
+      expect is_refusal_for(run_command("farm report {times}"), "offset")
+    }
+  })
+}
+
+// Returns a one-period report's lines, without their times.
+fn rows_of(csv: Str) -> List<Text> {
+  csv.lines()[1..].map(line => line.split(',').list()[2..].join(","))
+}
+
+test "a report quotes just the names that need it, and separates no thousands" with scenarios {
+  scenarios.run(main, autostart: false, () => {
+    (name, cell) = each(
+      ("a b", "a b"),
+      ("a,b", `"a,b"`),
+      (`5" row`, `"5"" row"`),
+      ("a\nb", "\"a\nb\""),
+      ("a\rb", "\"a\rb\""),
+    )
+    write_file("farm/{name}/2026-04.csv", "time,wh\n" + "2026-04-10T12:00:00Z,-2\n".repeat(1000))
+    times = "2026-04-01T00:00:00Z,2026-05-01T00:00:00Z"
+    expect uncross("report --from 2026-04-01 --until 2026-05-01")
+      == "from,until,row,readings,logged_wh,corrected_wh,change_wh\n"
+        + [cell, "(farm)"].map(row => "{times},{row},1000,-2000.000,-2000.000,0.000\n").join("")
+  })
+}
+
+// April's files may hold times from March 31 up to May 2.
+const with_april: List<Text> = [
+  "report --from 2026-03-01 --until 2026-03-31T00:00:00.000001Z",
+  "report --from 2026-01-01 --until 2027-01-01 --by month",
+  "report --from 2026-05-01T23:59:59.999999Z --until 2026-06-01",
+]
+
+const without_april: List<Text> = [
+  "report --from 2026-03-01 --until 2026-03-31",
+  "report --from 2026-05-02 --until 2026-06-01 --by day",
+]
+
+test "what stops a month's totals stops just the reports that need that month" with scenarios {
+  with_one_reading_moved(() => {
+    write_file("farm/A/2026-05.csv", may_a)
+    _ = uncross("apply")
+    before = without_april.map(command => uncross(command))
+    match each(0..8) {
+      0 => log("B/2026-04.csv", "noon,3\n")
+      1 => write_file("farm/B/2026-04.csv", corrected_b.replace("200", "201"))
+      2 => remove_file("farm/B/2026-04.csv")
+      3 => write_file("farm/A/2026-04.csv", april_a)
+      4 => remove_file(april_record)
+      5 => write_file(april_record, "\{}")
+      6 => write_file(april_record, "[")
+      else => {
+        remove_file("farm/B/2026-04.csv")
+        make_link("B/2026-04.csv", "../A/2026-04.csv")
+      }
+    }
+
+    stderr = run_command("farm totals --month 2026-04").stderr
+    for command in with_april {
+      expect run_command("farm {command}") == CommandResult { exit_code: 1, stderr }
+    }
+
+    expect without_april.map(command => uncross(command)) == before
+  })
+}
+
+test "an archived month is named by just the reports that need it" with scenarios {
+  with_farm(() => {
+    _ = uncross(rotate)
+    _ = uncross("apply")
+    for row in ["A", "B", "C"] { remove_file("farm/{row}/2026-04.csv") }
+    for command in without_april { _ = uncross(command) }
+    for command in with_april {
+      result = run_command("farm {command}")
+      expect (result.exit_code, result.stderr) == (0, april_left_out)
+    }
+  })
+}
+
+test "a linked row is named, and has a line in every period if it owns a reading in any"
+    with scenarios {
+  with_farm(() => {
+    _ = uncross("correct --from 2026-05-01 A=B B=A")
+    move("farm/A", "elsewhere")
+    make_link("A", "../elsewhere")
+    result = run_command("farm report --from 2026-04-01 --until 2026-06-01 --by month")
+    expect result.exit_code == 0 and result.stderr.starts_with(link_left_out("A"))
+    expect rows_of(result.stdout) == [
+      "B,2,402.000,402.000,0.000",
+      "C,2,603.000,603.000,0.000",
+      "A,0,0.000,0.000,0.000",
+      "(farm),4,1005.000,1005.000,0.000",
+      "B,0,220.000,0.000,-220.000",
+      "C,0,0.000,0.000,0.000",
+      "A,1,0.000,220.000,220.000",
+      "(farm),1,220.000,220.000,0.000",
+    ]
+    expect run_command("farm totals").stdout.lines()[1..4].map(line => line[..1]) == ["B", "C", "A"]
+  })
+}
+
 const copied_back = "A/2026-04.csv, line 3: the original was copied back; remove the repeated lines, which start there"
 
 fn with_one_reading_moved(scene: fn()) {
@@ -827,6 +952,21 @@ test "other commands can run during an apply" with scenarios {
     Change.may.enter()
     other = each("farm apply", "farm totals", "farm withdraw --all")
     check_concurrent("farm apply", other, reads: ["farm plan", "farm list"])
+  })
+}
+
+test "a report is the same at any step of an apply, or after a kill there" with scenarios {
+  set_time_limit(300s)
+  with_farm(() => {
+    Change.may.enter()
+    command = "farm report --from 2026-04-01 --until 2026-06-01 --by month"
+    before = run_command(command).stdout
+    is_killed = each(false, true)
+    _ = apply_interrupted_by(() => {
+      if is_killed { kill() }
+      result = run_command(command)
+      expect (result.exit_code, result.stdout) == (0, before)
+    })
   })
 }
 
