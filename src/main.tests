@@ -676,7 +676,9 @@ test "a report needs two times in order, and at most 10,000 periods" with scenar
   })
 }
 
-// Returns a one-period report's lines, without their times.
+const csv_header = "from,until,row,readings,logged_wh,corrected_wh,change_wh\n"
+
+// Returns a report's lines, without their times.
 fn rows_of(csv: Str) -> List<Text> {
   csv.lines()[1..].map(line => line.split(',').list()[2..].join(","))
 }
@@ -693,7 +695,7 @@ test "a report quotes just the names that need it, and separates no thousands" w
     write_file("farm/{name}/2026-04.csv", "time,wh\n" + "2026-04-10T12:00:00Z,-2\n".repeat(1000))
     times = "2026-04-01T00:00:00Z,2026-05-01T00:00:00Z"
     expect uncross("report --from 2026-04-01 --until 2026-05-01")
-      == "from,until,row,readings,logged_wh,corrected_wh,change_wh\n"
+      == csv_header
         + [cell, "(farm)"].map(row => "{times},{row},1000,-2000.000,-2000.000,0.000\n").join("")
   })
 }
@@ -1977,6 +1979,92 @@ test "any history matches the model, and can be undone to the byte" (history: Hi
     with scenarios {
   set_time_limit(120s)
   history.play((edit _expected) => {})
+}
+
+fn expect_same_reports(expected: Model) {
+  for at, from in Slot.all {
+    for until in Slot.all[at + 1..] {
+      // The third slot is the first of May.
+      periods = if at < Int(Slot.third) < Int(until) {
+        expected.period(from, :third) + expected.period(:third, until)
+      } else {
+        expected.period(from, until)
+      }
+
+      result = run_command("farm report --from {from.date} --until {until.date} --by month")
+      expect (result.exit_code, result.stdout) == (0, csv_header + periods)
+      expect result.stderr.contains("Run apply") == expected.has_yet_to_move(from, until)
+    }
+  }
+}
+
+test "after any history, reports match the model in any zone, before and after apply" (
+  history: History,
+  place: Place,
+) with scenarios {
+  set_time_limit(120s)
+  history.play((edit expected) => {
+    _ = uncross("zone {place.zone}")
+    expected.chosen_place = place
+    expect_same_reports(expected)
+    apply_in_both(edit expected)
+    expect_same_reports(expected)
+  })
+}
+
+// Each is four days long, and California's clocks change on the second.
+table Season | start: Str             | months: [Str; 2] {
+  spring     | "2026-03-07T00:00:00Z" | ["2026-03", "2026-03"]
+  autumn     | "2026-10-31T00:00:00Z" | ["2026-10", "2026-11"]
+}
+
+type Hour = Int where 0 <= it <= 96
+
+fn Season.at(self, hour: Int) -> Moment {
+  (time.parse(@start) else panic("it's a time")) + 1h * hour
+}
+
+test "however a span is cut, each reading is billed once, in the period that has its time" (
+  season: Season,
+  ends: (Hour, Hour),
+  swapped_from: Hour,
+) with scenarios {
+  set_time_limit(120s)
+  (from, until) = (season.at(min(ends.0, ends.1)), season.at(max(ends.0, ends.1) + 1))
+  scenarios.run(main, autostart: false, () => {
+    // A logs each hour's number. Where the months' files overlap, it takes turns between them.
+    var files = Map<Text, Text>()
+    for hour in 0..=96 {
+      month = season.months[if hour < 48 { hour % 2 } else { 1 }]
+      files.get_or_insert(month, "time,wh\n").add("{season.at(hour)},{hour}\n")
+    }
+
+    for month, contents in files { write_file("farm/A/{month}.csv", contents) }
+    write_file("farm/B/notes.txt", "")
+    _ = uncross(california)
+    _ = uncross("correct --from {season.at(swapped_from)} A=B B=A")
+    _ = uncross("apply")
+    for cut in ["", "--by day", "--by month"] {
+      var start = from
+      for lines in uncross("report --from {from} --until {until} {cut}").lines()[1..].chunks(3) {
+        [first, last] = lines[0].split(',').list()[..2] else panic("there are two")
+        end = time.parse(last) else panic("it's a time")
+        expect time.parse(first) == start and start < end
+
+        hours = List.filled_by(97, hour => hour).filter(hour => start <= season.at(hour) < end)
+        kept = hours.filter(hour => hour < swapped_from)
+        moved = hours.sum() - kept.sum()
+        expect lines.map(line => line.trim_prefix("{first},{last},")) == [
+          "A,{kept.size},{hours.sum()}.000,{kept.sum()}.000,{-moved}.000",
+          "B,{hours.size - kept.size},0.000,{moved}.000,{moved}.000",
+          "(farm),{hours.size},{hours.sum()}.000,{hours.sum()}.000,0.000",
+        ]
+        start = end
+      }
+
+      expect start == until
+    }
+  })
 }
 
 // Returns the names of the files that the program keeps for itself, whatever they are.

@@ -20,10 +20,10 @@ pub table Slot | date: Str    | month: Str {
 
 // Each reading is at its slot's midnight in UTC. That date starts later in the west, and earlier in
 // the east.
-pub table Place | zone: Str             | lag: Int {
-  east          | "Asia/Kolkata"        | -1
-  greenwich     | "UTC"                 | 0
-  west          | "America/Los_Angeles" | 1
+pub table Place | zone: Str             | offset: Str | lag: Int {
+  east          | "Asia/Kolkata"        | "+05:30"    | -1
+  greenwich     | "UTC"                 | "Z"         | 0
+  west          | "America/Los_Angeles" | "-07:00"    | 1
 }
 
 // Returns a number that puts the start of this date, in this place, in order with any other.
@@ -162,4 +162,28 @@ pub fn Model.totals(self, row: Row) -> List<Text> {
   logged = @readings.filter(it => it.sensor == row).sum(it => it.wh)
   corrected = @readings.filter(it => it.held_by == row).sum(it => it.wh)
   [row.name, "{logged}.000", "{corrected}.000"]
+}
+
+// Returns a report's lines for the period between two dates.
+pub fn Model.period(self, from: Slot, until: Slot) -> Text {
+  place = @place()
+  times = "{from.date}T00:00:00{place.offset},{until.date}T00:00:00{place.offset}"
+  within = @readings.filter(it => from.start_in(place) <= it.time() < until.start_in(place))
+  var lines = ""
+  for row in Row.all {
+    logged = within.filter(it => it.sensor == row).sum(it => it.wh)
+    owned = within.filter(it => @owner_of(it) == row)
+    corrected = owned.sum(it => it.wh)
+    energies = "{logged}.000,{corrected}.000,{corrected - logged}.000"
+    lines.add("{times},{row.name},{owned.size},{energies}\n")
+  }
+
+  total = within.sum(it => it.wh)
+  lines + "{times},(farm),{within.size},{total}.000,{total}.000,0.000\n"
+}
+
+pub fn Model.has_yet_to_move(self, from: Slot, until: Slot) -> Bool {
+  @readings.any(it => {
+    from.start_in(@place()) <= it.time() < until.start_in(@place()) and @owner_of(it) != it.held_by
+  })
 }
