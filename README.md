@@ -79,7 +79,8 @@ corrections even before `apply`. Its reminder to run `apply` goes to standard er
 
 A file may hold times up to a day outside its month in UTC, so a report that comes that close to a
 month needs it too. In the months that it needs, whatever would stop `totals` stops the report, with
-no CSV. No other month is read.
+no CSV. Damage in any other month doesn't. Nor does an exchange there that can't be finished, which
+is named on standard error, and still stops every other command.
 
 ## The files
 

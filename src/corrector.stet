@@ -48,6 +48,11 @@ pub fn print_report(site: Farm, periods: Periods, farm_zone: Zone) {
   claim never uses files except [files.read]
 
   span = periods.whole()
+  if site.stuck is some(stuck) {
+    if monthly.may_hold(stuck.month, span) { fail stuck.problem }
+    _ = problem.report(stuck.problem.message)
+  }
+
   report_left_out(site, month => monthly.may_hold(month, span))
   months = site.months().filter(month => monthly.may_hold(month, span))
   links = site.book().wiring().links

@@ -15,13 +15,27 @@ pub type Farm {
   lock: io.Lock,
   pub readonly rows: List<Text>,
   pub readonly symbolic_links: List<Text>,  // these may be meant as rows, but aren't followed
+  pub readonly stuck: Stuck?,
 }
 
+// An exchange that couldn't be finished. Its month may be half changed, and mustn't be read.
+pub data Stuck { month: YearMonth, problem: Problem }
+
 // First finishes or discards any exchange that was interrupted, so no command sees half of one.
-pub fn Farm.open(path: Path) -> Farm {
+// If that fails, only a report can go on, since it changes nothing and may not need that month.
+pub fn Farm.open(path: Path, is_for_report: Bool) -> Farm {
+  claim if succeeds and not is_for_report { result.stuck is none }
+
   folder = io.Folder.open_to_edit(path)
   lock = folder.lock()
-  journal.recover(folder) catch e { fail unfinished("{e}") }
+  var stuck: Stuck? = none
+  journal.recover(folder) catch e {
+    problem = unfinished("{e}")
+    if not is_for_report { fail problem }
+    month = journal.committed_month(folder) catch _ { fail problem }
+    stuck = Stuck { month: month else fail problem, problem }
+  }
+
   entries = folder.list()
   symbolic_links = entries.filter(entry => is_visible_link(entry)).map(entry => entry.name)
   rows = entries.filter(entry => is_row(entry)).map(entry => entry.name)
@@ -29,7 +43,7 @@ pub fn Farm.open(path: Path) -> Farm {
     fail Problem { message: "{folder.name} has no folders for rows" }
   }
 
-  site = Farm { folder, lock, rows, symbolic_links }
+  site = Farm { folder, lock, rows, symbolic_links, stuck }
   if site.needs_book() and site.book() == Book {} {
     fail Problem { message: "{records.book} is missing or emptied; put it back" }
   }

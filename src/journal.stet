@@ -58,6 +58,11 @@ pub fn recover(top: io.Folder) {
   }
 }
 
+// Returns the month of the exchange that's committed and unfinished, if there is one.
+pub fn committed_month(top: io.Folder) -> YearMonth? {
+  records.load<Journal>(top, records.journal)?.month
+}
+
 // Each step can be repeated.
 fn Journal.finish(self, top: io.Folder) {
   // An old version is only given up once the readings that leave it are known to be elsewhere.

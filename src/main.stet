@@ -34,7 +34,7 @@ fn main() -> u8 {
 }
 
 fn run(given: Options) {
-  site = Farm.open(given.farm.path())
+  site = Farm.open(given.farm.path(), is_for_report: given.command is :report(_))
   match given.command {
     :correct(request) => correct(site, request)
     :amend(request) => amend(site, request)

@@ -1217,6 +1217,47 @@ test "an exchange isn't finished without a new version that's been removed" with
   })
 }
 
+test "an exchange that can't be finished stops every command but a report on other months"
+    with scenarios {
+  with_farm(() => {
+    Change.may.enter()
+    april = "report --from 2026-04-01 --until 2026-04-30"
+    stdout = uncross(april)
+    kill_apply_once_committed()
+    remove_file("farm/B/.2026-05.uncross-new")
+
+    stderr = run_command("farm totals").stderr
+    expect stderr.contains("an exchange is unfinished")
+    for command in commands + ["report --from 2026-04-01 --until 2026-04-30T00:01"] {
+      expect run_command("farm {command}") == CommandResult { exit_code: 1, stderr }
+    }
+
+    expect run_command("farm {april}") == CommandResult { stdout, stderr }
+
+    // Now nothing says which month is half changed.
+    write_file("farm/.uncross/exchange.json", "[")
+    expect is_refusal_for(run_command("farm {april}"), "exchange.json is damaged")
+  })
+}
+
+test "whatever fails as a report finishes an exchange, it prints the right CSV or none"
+    with scenarios {
+  set_time_limit(300s)
+  with_farm(() => {
+    Change.may.enter()
+    command = "farm report --from 2026-04-01 --until {each("2026-04-30", "2026-06-01")}"
+    right = run_command(command).stdout
+    kill_apply_once_committed()
+    result = simulate(() => run_command(command))
+    if result.stderr.contains("standard output") {
+      // What was written before the output failed can't be taken back.
+      expect result.exit_code != 0 and right.starts_with(result.stdout)
+    } else {
+      expect result.stdout == right or (result.exit_code != 0 and result.stdout == "")
+    }
+  })
+}
+
 type Harm = removed | removed_with_old_version | cut_short | altered
 
 fn Harm.inflict(self, row: Str, staged: Str) {
