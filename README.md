@@ -169,6 +169,13 @@ Proved, for all inputs:
     that. From such files, a plan with no corrections gives each original's bytes back exactly.
 - **Totals.** Counting a file adds each reading once to its sensor's logged energy, and once to its
   true row's corrected energy. The two add up to the same farm total.
+- **Reports.** The periods run from the first moment to the second, and each time between them is in
+  just one. Counting a file adds each reading to the period that has its time and to no other: once
+  to its sensor's logged energy, and once to its true row's corrected energy and readings. So the
+  parts add up to the whole, and in each period the two energies have the same farm total. A month
+  whose files may hold one of the report's times is never judged to be unneeded.
+- **The zone.** The function that sets it leaves the corrections as they are, and they alone decide
+  a reading's row.
 - **The journal.** An exchange installs no file until its journal has been renamed into place, and
   recovery installs files only after it has read a journal, never a draft. No other code does.
 
@@ -184,6 +191,8 @@ Where those proofs stop:
 - They start at the corrections, and end at the plan and the sums. That a command enters, amends or
   withdraws what you asked is only tested. So are putting a plan on the disk, going through every
   month and row, and what's printed.
+- They know nothing of zones. Which moment a date or a time means, and that periods are cut where
+  local days and months start, are only tested.
 
 Checked on every run: the saved corrections have no clash, a month's record has each of its readings
 just once, a corrected file still begins with the bytes that were written, and no reading goes to a
@@ -191,8 +200,11 @@ row outside its group.
 
 Only tested:
 - Whole histories. Generated ones have five rows, every kind of amendment, loggers that write to
-  files the program made, and kills. They're compared with a plain model, and then undone to the
-  byte, which includes removing the files that were made.
+  files the program made, changes of zone, and kills. They're compared with a plain model, and then
+  undone to the byte, which includes removing the files that were made.
+- That a report's CSV is the same before and after `apply`. It's compared with the model after
+  generated histories, and taken before each of an exchange's file operations, with or without a
+  kill. Which damage stops a report is tried by examples.
 - All of "Restoring and archiving". After generated histories, each file in `.uncross/` is lost,
   originals are copied back and months are archived. An original is also copied back before each of
   an exchange's file operations, and links of several kinds are added to a farm.
@@ -210,3 +222,6 @@ One month of one connected group is held in memory. In a trial with 200 rows in 
 reading every minute, moving 13.5 million readings took 6 s and 1.3 GB. Files may run oldest or
 newest first. If their lines are in no order at all, the time grows with the square of the number of
 groups: 50 pairs of rows with a month of five-minute readings took 13 s.
+
+A report holds one file at a time, and each period's sums. On 200 rows with 16 million readings, one
+of 10,000 periods took 2 s and 14 MB.

@@ -28,6 +28,14 @@ pub fn Book.time_zone(self) -> Zone {
   }
 }
 
+pub fn Book.set_zone(edit self, name: Str) {
+  // The corrections alone say who owns a reading, and they keep their moments.
+  claim @corrections == old @corrections
+
+  _ = local_time.zone_named(name)
+  @zone = name
+}
+
 pub fn Book.has_anything_to_lose(self) -> Bool { not @corrections.is_empty() or @zone is not none }
 
 // Returns the new correction's number.

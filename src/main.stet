@@ -45,15 +45,10 @@ fn run(given: Options) {
     :report(request) => report(site, request)
     :list => Console.print(listing(site.book()))
     :zone(name) => {
-      if name is some(wanted) { set_zone(site, wanted) }
+      if name is some(wanted) { site.change_book((edit book) => book.set_zone(wanted)) }
       print_zone(site.book())
     }
   }
-}
-
-fn set_zone(site: Farm, name: Str) {
-  _ = local_time.zone_named(name)
-  site.change_book((edit book) => book.zone = name)
 }
 
 fn print_zone(book: Book) {

@@ -39,7 +39,13 @@ pub fn span_of(month: YearMonth) -> Span {
 }
 
 // Whether the month's files may hold any of these times.
-pub fn may_hold(month: YearMonth, times: Span) -> Bool { span_of(month).overlaps(times) }
+pub fn may_hold(month: YearMonth, times: Span) -> Bool {
+  claim every time: Moment {
+    if is_during(time, span_of(month)) and is_during(time, times) { result }
+  }
+
+  span_of(month).overlaps(times)
+}
 
 // Whether every logger has gone on to a later month's file.
 pub fn is_over(month: YearMonth, now: Moment) -> Bool {

@@ -1,13 +1,15 @@
 // Each row's readings and energy in each period of a bill.
+part proofs/report
+
 import csv
 import time { YearMonth }
 import zone { Zone }
-import ./arrangement { Arrangement }
+import ./arrangement { Arrangement, RowFile, is_stored_as }
 import ./local_time
 import ./monthly
 import ./periods { Periods }
-import ./readings { Reading }
-import ./totals { Totals, watt_hours }
+import ./readings { Reading, true_owner }
+import ./totals { Totals, has_counted, watt_hours }
 import ./wiring { Link }
 
 pub const header = "from,until,row,readings,logged_wh,corrected_wh,change_wh\n"
@@ -20,10 +22,52 @@ pub type Report {
   tallies: List<Tally>,  // one for each period
   rows: Set<Text>,       // the farm's, and then any other that owns a reading in any period
 }
+  claim @tallies.size == @periods.edges.size - 1
 
 pub fn Report.new(take periods: Periods, rows: [Text]) -> Report {
+  claim result.periods == periods
+  claim every tally in result.tallies {
+    tally.owned.is_empty() and tally.totals.logged.is_empty() and tally.totals.corrected.is_empty()
+  }
+
   tallies = List.filled(periods.count(), Tally { totals: Totals.new(), owned: Map() })
   Report { periods, tallies, rows: Set.of(rows) }
+}
+
+spec fn within(readings: [Reading], periods: Periods, period: Int) -> [Reading] {
+  readings.filter(reading => periods.is_in(period, reading.line.time))
+}
+
+// Whether each period has counted just those of the holder's readings whose times are in it.
+spec fn has_billed(
+  after: Report,
+  before: Report,
+  holder: Str,
+  held: [Reading],
+  links: [Link],
+) -> Bool {
+  after.periods == before.periods and every period in 0..before.tallies.size {
+    has_tallied(
+      after.tallies[period],
+      before.tallies[period],
+      holder,
+      within(held, before.periods, period),
+      links,
+    )
+  }
+}
+
+spec fn has_tallied(
+  after: Tally,
+  before: Tally,
+  holder: Str,
+  held: [Reading],
+  links: [Link],
+) -> Bool {
+  has_counted(after.totals, before.totals, holder, held, links) and every row: Text {
+    (after.owned.get(row) else 0)
+      == (before.owned.get(row) else 0) + held.count(reading => true_owner(reading, links) == row)
+  }
 }
 
 // Counts the row's file for the month, if it has one.
@@ -35,9 +79,31 @@ pub fn Report.add_file(
   applied: Arrangement,
   all_links: [Link],
 ) {
+  claim every file: RowFile {
+    if file.row == row
+        and contents is some(bytes)
+        and is_stored_as(file, bytes, applied.records.get(row), month) {
+      succeeds and has_billed(self, old self, row, file.readings, all_links)
+    }
+  }
+
+  claim if fails or contents is none { identical(self, old self) }
+
   file = applied.trace(row, month, contents) else return
   links = wiring.narrowed(all_links, applied.sensors_in(row), monthly.span_of(month))
-  for reading in file.readings {
+  prove every reading in file.readings {
+    true_owner(reading, links) == true_owner(reading, all_links)
+  }
+
+  for at, reading in file.readings {
+    invariant has_billed(self, old self, row, file.readings[..at], all_links)
+
+    prove every period in 0..@tallies.size {
+      within(file.readings[..at + 1], @periods, period)
+        == within(file.readings[..at], @periods, period)
+          + if @periods.is_in(period, reading.line.time) { [reading] } else { [] }
+    }
+
     period = @periods.find(reading.line.time) else continue
     owner = wiring.owner(links, reading.sensor, reading.line.time)
     @tallies[period].add(row, reading, owner)
@@ -46,8 +112,20 @@ pub fn Report.add_file(
 }
 
 fn Tally.add(edit self, holder: Str, reading: Reading, owner: Str) {
+  claim every start: Tally, held: List<Reading>, links: List<Link> {
+    if owner == true_owner(reading, links) and has_tallied(old self, start, holder, held, links) {
+      has_tallied(self, start, holder, held + [reading], links)
+    }
+  } by {
+    prove every row: Text {
+      (held + [reading]).count(other => true_owner(other, links) == row)
+        == held.count(other => true_owner(other, links) == row)
+          + if true_owner(reading, links) == row { 1 } else { 0 }
+    }
+  }
+
   @totals.add_reading(holder, reading, owner)
-  @owned.increment(owner)
+  @owned.get_or_insert(owner, 0) += 1
 }
 
 // How many of the counted readings aren't in their true row's file yet.

@@ -23,7 +23,7 @@ pub fn Totals.new() -> Totals {
 
 // Whether `after` is `before` with each of the holder's readings counted once, as logged under its
 // sensor and as corrected under its true row.
-spec fn has_counted(
+pub spec fn has_counted(
   after: Totals,
   before: Totals,
   holder: Str,
