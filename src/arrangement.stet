@@ -149,6 +149,7 @@ fn labeled(
 
   var traced = List<Reading>(), logged = had_logged
   for at, stretch in stretches {
+    // The file's lines are labeled in order, and none is passed over.
     invariant traced.map(reading => reading.line).is_prefix_of(sheet.lines)
 
     for done in 0..stretch.count {

@@ -126,6 +126,7 @@ pub fn plan(
   claim every original: RowFile {
     if succeeds and can_restore(result.before, original) { can_restore(result.after, original) }
   } by {
+    // Sorting the readings out keeps every one of the original's.
     still_can_be_restored(result.after, result.before, all_links, original)
   }
 
