@@ -1,10 +1,9 @@
 # Notes
 
 ## Open questions about the spec
-- **Does an exchange that can't be finished hold up a report on other months?** Until now it stopped
-  every command, but the ticket says that damage in another month doesn't hold up a bill. Taken as
-  no: `report` names the exchange on standard error, and goes on if it doesn't need that month. It
-  stops if the journal can't be read, since the month is then unknown.
+- **Is an empty file removed once the readings that it took have left?** The ticket treats it as
+  missing, and a missing file that was made is removed again. But rule 4 restores the original files
+  exactly. Taken as no: it goes back to zero bytes, and keeps its own owner and permissions all along.
 
 ## Rules that must always hold
 1. Every reading belongs to exactly one row: none is lost, doubled or altered.
@@ -23,6 +22,8 @@
 11. A report's CSV is the same before and after `apply`, and the farm's change is zero in every
     period.
 12. Changing the zone never changes which row owns a reading.
+13. A blank reading never changes any energy figure, for any row or period.
+14. A report's `readings` counts just the readings that have a number, each under its true row.
 
 ## Other rules
 - A correction states which row a sensor was really on. It isn't a further swap on top of an earlier
@@ -38,6 +39,12 @@
 - A file that holds another sensor's readings is written in order of time.
 - A missing file is made when readings have to go there, with the header, owner and permissions of
   the file they come from. It's removed when they leave, unless its logger has added to it.
+- An empty file that has to take readings is skipped, with its group, while it's open for writing,
+  as any other file is. Replacing it would lose what its logger writes next.
+- A corrected file that's been emptied is refused as missing. If all of a corrected month's files are
+  empty or missing, the month counts as archived.
+- An empty file that only appears after its exchange was planned takes its readings too, but is
+  removed when they leave.
 - If a file's owner or permissions change while its exchange is unfinished, or its logger makes it
   first, it keeps those that it has then.
 - A line may have more cells than its header. Further cells are the logger's business.
@@ -48,7 +55,8 @@
   readings. Each group is committed separately, so a kill can leave some groups done and not others.
 - Totals follow the corrections even before `apply`, and say if readings have yet to move. None are
   printed if a file that they'd count is damaged, or after an `apply` that skipped a group.
-- Where the next three rules stop every command, a `report` that doesn't need the month goes on.
+- Where the next three rules stop every command, a `report` that doesn't need the month goes on,
+  unless the journal can't be read, since the month is then unknown.
 - If a file is edited while it's waiting to be replaced, every command stops until the edit is undone
   or the file is moved elsewhere. An original that's copied back then counts as such an edit.
 - A logger may start a missing file while an exchange is making it. If its header differs, even just
@@ -68,5 +76,5 @@
   the time of day makes up for them, so the moment is exact. A time whose local year would be
   outside 0 to 9999 is printed in UTC.
 - A date that a zone skipped means the start of the next day, and has no period in a report.
-- A row whose folder is missing or linked is in a report if it owns any reading that's counted. It
-  comes after the other rows, as in `totals`, and has a line in every period.
+- A row whose folder is missing or linked is in a report if it owns any of its readings, even a blank
+  one. It comes after the other rows, as in `totals`, and has a line in every period.
