@@ -73,9 +73,10 @@ This prints CSV for the readings from `--from` up to, but not including, `--unti
 
 `--by day` or `--by month` cuts it where each local day or month starts, into at most 10,000
 periods. Without `--by` there's one. Each period has a line for every row, and then one for
-`(farm)`. `readings` is how many the row truly owns. A reading counts by its time, whichever month's
-file holds it, where `totals --month` counts that month's files. Like `totals`, a report follows the
-corrections even before `apply`. Its reminder to run `apply` goes to standard error.
+`(farm)`. `readings` is how many the row truly owns, leaving out blank ones, so that an outage shows.
+A reading of `0` counts. A reading counts by its time, whichever month's file holds it, where
+`totals --month` counts that month's files. Like `totals`, a report follows the corrections even
+before `apply`. Its reminder to run `apply` goes to standard error.
 
 A file may hold times up to a day outside its month in UTC, so a report that comes that close to a
 month needs it too. In the months that it needs, whatever would stop `totals` stops the report, with
@@ -88,6 +89,11 @@ Each row has a folder, with a `YYYY-MM.csv` for each month. Its header is `time,
 has an RFC 3339 time and the watt-hours, to at most three places, without quotes. Further columns
 move with their readings. Gaps, missing months, CR LF and lines that are out of order are all fine.
 **Use a decimal point.** A comma starts a further cell, so `101,5` counts as 101 Wh, with no warning.
+
+A reading is blank if its energy cell is empty, or is `NaN` in any capitals, as it is while an
+inverter is offline. It adds no energy, but moves like any other, and is counted among those that
+move. Anything else that isn't a number is damage, such as `N/A`, `-nan`, a space, or a time with no
+comma after it.
 
 `FARM/.uncross/` records the zone, the corrections and whose readings each file holds. **Back it up
 and restore it together with the readings.** Don't edit a corrected file: withdraw, apply, and then

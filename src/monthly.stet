@@ -11,7 +11,8 @@ pub type WattHours = Decimal(3)
 
 // `text` begins with the line break *before* the reading, and any blank lines. So a reading can
 // leave any file and come back to the same bytes, even where the last line has no break after it.
-pub data Line { time: Moment, energy: WattHours, text: [u8] }
+// `energy` is none for a blank reading, which is what's logged while an inverter is offline.
+pub data Line { time: Moment, energy: WattHours?, text: [u8] }
 
 // `trailer` is the line breaks at the end of the file.
 pub data Sheet { header: [u8], lines: List<Line>, trailer: [u8] }
@@ -166,11 +167,12 @@ fn line_end(contents: [u8], start: Int) -> Int {
 }
 
 // Any cells after the first two are the logger's own business.
-fn parse_cells(line: [u8], span: Span) -> (Moment, WattHours) {
+fn parse_cells(line: [u8], span: Span) -> (Moment, WattHours?) {
   (stamp, rest) = line.cut(',')
   moment = time.parse(stamp) else fail Flaw.bad_time
   if not span.covers(moment) { fail Flaw.wrong_month }
   (cell, _) = (rest else fail Flaw.bad_energy).cut(',')
+  if cell.is_empty() or cell.equals_no_case_ascii("NaN") { return (moment, none) }
   digits = cell.utf8() else fail Flaw.bad_energy
   (moment, WattHours.read(digits) else fail Flaw.bad_energy)
 }

@@ -9,8 +9,13 @@ pub spec fn true_owner(reading: Reading, links: [Link]) -> Str {
   true_row(links, reading.sensor, reading.line.time)
 }
 
+pub spec fn has_number(reading: Reading) -> Bool { reading.line.energy is not none }
+
+// In thousandths of a watt-hour. A blank reading has no energy.
+pub spec fn energy_of(reading: Reading) -> Int { reading.line.energy?.units else 0 }
+
 pub spec fn energy_at(readings: [Reading], time: Moment) -> Int {
-  readings.sum(reading => if reading.line.time == time { reading.line.energy.units } else { 0 })
+  readings.sum(reading => if reading.line.time == time { energy_of(reading) } else { 0 })
 }
 
 // Returns the readings of each row that has any.

@@ -8,13 +8,13 @@ import ./arrangement { Arrangement, RowFile, is_stored_as }
 import ./local_time
 import ./monthly
 import ./periods { Periods }
-import ./readings { Reading, true_owner }
+import ./readings { Reading, has_number, true_owner }
 import ./totals { Totals, has_counted, watt_hours }
 import ./wiring { Link }
 
 pub const header = "from,until,row,readings,logged_wh,corrected_wh,change_wh\n"
 
-// One period's sums. `owned` has how many readings truly belong to each row.
+// One period's sums. `owned` has how many readings with a number truly belong to each row.
 data Tally { totals: Totals, owned: Map<Text, Int> }
 
 pub type Report {
@@ -66,7 +66,8 @@ spec fn has_tallied(
 ) -> Bool {
   has_counted(after.totals, before.totals, holder, held, links) and every row: Text {
     (after.owned.get(row) else 0)
-      == (before.owned.get(row) else 0) + held.count(reading => true_owner(reading, links) == row)
+      == (before.owned.get(row) else 0)
+        + held.count(reading => has_number(reading) and true_owner(reading, links) == row)
   }
 }
 
@@ -118,14 +119,14 @@ fn Tally.add(edit self, holder: Str, reading: Reading, owner: Str) {
     }
   } by {
     prove every row: Text {
-      (held + [reading]).count(other => true_owner(other, links) == row)
-        == held.count(other => true_owner(other, links) == row)
-          + if true_owner(reading, links) == row { 1 } else { 0 }
+      (held + [reading]).count(other => has_number(other) and true_owner(other, links) == row)
+        == held.count(other => has_number(other) and true_owner(other, links) == row)
+          + if has_number(reading) and true_owner(reading, links) == row { 1 } else { 0 }
     }
   }
 
   @totals.add_reading(holder, reading, owner)
-  @owned.get_or_insert(owner, 0) += 1
+  if reading.line.energy is not none { @owned.get_or_insert(owner, 0) += 1 }
 }
 
 // How many of the counted readings aren't in their true row's file yet.

@@ -3,7 +3,7 @@ import time { YearMonth }
 import unicode
 import ./arrangement { Arrangement, RowFile, is_stored_as }
 import ./monthly { WattHours }
-import ./readings { Reading, true_owner }
+import ./readings { Reading, energy_of, true_owner }
 import ./wiring { Link }
 
 // The sums are in thousandths of a watt-hour.
@@ -34,11 +34,11 @@ pub spec fn has_counted(
     and every row: Text {
       (after.logged.get(row) else 0)
           == (before.logged.get(row) else 0)
-            + held.sum(reading => if reading.sensor == row { reading.line.energy.units } else { 0 })
+            + held.sum(reading => if reading.sensor == row { energy_of(reading) } else { 0 })
         and (after.corrected.get(row) else 0)
           == (before.corrected.get(row) else 0)
             + held.sum(reading => if true_owner(reading, links) == row {
-              reading.line.energy.units
+              energy_of(reading)
             } else {
               0
             })
@@ -83,10 +83,12 @@ pub fn Totals.add_reading(edit self, holder: Str, reading: Reading, owner: Str) 
   if owner != holder { @misplaced += 1 }
 }
 
-// Counts a reading that was logged under `sensor`, and belongs to `row`.
-fn Totals.add(edit self, sensor: Str, row: Str, energy: WattHours) {
-  @logged.get_or_insert(sensor, 0) += energy.units
-  @corrected.get_or_insert(row, 0) += energy.units
+// Counts a reading that was logged under `sensor`, and belongs to `row`. A blank one adds no
+// energy, but still gets both of them listed.
+fn Totals.add(edit self, sensor: Str, row: Str, energy: WattHours?) {
+  units = energy?.units else 0
+  @logged.get_or_insert(sensor, 0) += units
+  @corrected.get_or_insert(row, 0) += units
 }
 
 // Lists `rows`, and any other row that has been counted.
