@@ -8,7 +8,7 @@ import server/scenarios {
   kill, main_host, remove_file, CommandResult, check_all_or_nothing, check_concurrent, read_file,
   power_loss, run_command, write_file,
 }
-import ./model { Amendment, Fix, Logged, Model, Place, Row, Slot }
+import ./model { Amendment, Fix, Logged, Model, Outages, Place, Row, Slot }
 
 const april_a = "time,wh\n2026-04-10T12:00:00Z,100\n2026-04-20T12:00:00Z,101.5\n"
 const april_b = "time,wh\n2026-04-10T12:00:00Z,200\n2026-04-20T12:00:00Z,202\n"
@@ -1980,7 +1980,14 @@ fn log_in_both(edit expected: Model, row: Row, slot: Slot) {
     }
   }
 
-  reading = Logged { sensor: row, slot, wh: expected.readings.size + 1, held_by: row }
+  reading = Logged {
+    sensor: row,
+    slot,
+    number: expected.readings.size + 1,
+    blank: expected.outages.get((row, slot)),
+    held_by: row,
+  }
+
   log(name, reading.as_written())
   expected.readings.push(reading)
 }
@@ -2031,14 +2038,14 @@ fn kill_in_both(edit expected: Model, logged_after: Slot?) {
       expect outcomes.get_or_insert((row, "{month}"), has_moved) == has_moved
     }
 
-    if has_moved { expected.readings[reading.wh - 1].held_by = owner }
+    if has_moved { expected.readings[reading.number - 1].held_by = owner }
   }
 
   expect_same_readings(expected)
 }
 
-fn follow(steps: [Step]) -> Model {
-  var expected = Model {}, entered = 0
+fn follow(steps: [Step], outages: Outages) -> Model {
+  var expected = Model { outages }, entered = 0
   for row in Row.all {
     write_file("farm/{row.name}/notes.txt", "")
     for slot in Slot.all {
@@ -2103,7 +2110,13 @@ fn expect_nothing_left_over(has_zone: Bool = false) {
   expect kept.sorted() == wanted
 }
 
-data History { first: (Slot, Slot?), is_split: Bool, first_run: Slot??, steps: Steps }
+data History {
+  first: (Slot, Slot?),
+  is_split: Bool,
+  first_run: Slot??,
+  outages: Outages,
+  steps: Steps,
+}
 
 // Whatever the scene does after the history, it has to leave a farm that can be undone to the byte.
 fn History.play(self, scene: fn(edit Model)) {
@@ -2118,7 +2131,7 @@ fn History.play(self, scene: fn(edit Model)) {
   var opening: List<Step> = [:correct(crossing), :apply]
   if @first_run is some(logged_after) { opening.insert(1, :kill(logged_after)) }
   scenarios.run(main, autostart: false, () => {
-    var expected = follow(opening + @steps)
+    var expected = follow(opening + @steps, @outages)
     scene(edit expected)
     apply_and_undo(edit expected)
   })

@@ -112,11 +112,24 @@ pub fn are_allowed(fixes: [Fix]) -> Bool {
       .all(time => Set.of(Row.all.map(row => true_owner(fixes, row, time))).size == Row.all.size)
 }
 
-pub data Logged { sensor: Row, slot: Slot, wh: Int, held_by: Row }
+// What a logger writes in place of the energy while its inverter is offline.
+pub table Blank | cell: Str {
+  nothing       | ""
+  usual         | "NaN"
+  small         | "nan"
+}
+
+pub type Outages = Map<(Row, Slot), Blank>
+
+// Each reading has a number of its own. That's its energy, or a further cell if it's blank.
+pub data Logged { sensor: Row, slot: Slot, number: Int, blank: Blank?, held_by: Row }
 
 fn Logged.time(self) -> Int { @slot.start_in(:greenwich) }
 
-pub fn Logged.line(self) -> Text { "{@slot.date}T00:00:00Z,{@wh}" }
+pub fn Logged.line(self) -> Text {
+  cells = if @blank is some(blank) { "{blank.cell},{@number}" } else { "{@number}" }
+  "{@slot.date}T00:00:00Z,{cells}"
+}
 
 pub fn Logged.as_written(self) -> Text { "{@sensor.before}{@line()}{@sensor.after}" }
 
@@ -126,7 +139,11 @@ pub data Model {
   readings: List<Logged> = [],
   openings: Map<(Row, Text), Text> = Map(),
   chosen_place: Place? = none,
+  outages: Outages = Map(),
 }
+
+// Energies and bills come from these alone, as if no blank had ever been logged.
+fn Model.measured(self) -> List<Logged> { @readings.filter(it => it.blank is none) }
 
 pub fn Model.place(self) -> Place { @chosen_place else :greenwich }
 
@@ -159,8 +176,8 @@ pub fn Model.original(self, row: Row, month: Str) -> Text? {
 
 // Returns the row's name, and its energy as logged and as corrected.
 pub fn Model.totals(self, row: Row) -> List<Text> {
-  logged = @readings.filter(it => it.sensor == row).sum(it => it.wh)
-  corrected = @readings.filter(it => it.held_by == row).sum(it => it.wh)
+  logged = @measured().filter(it => it.sensor == row).sum(it => it.number)
+  corrected = @measured().filter(it => it.held_by == row).sum(it => it.number)
   [row.name, "{logged}.000", "{corrected}.000"]
 }
 
@@ -168,17 +185,17 @@ pub fn Model.totals(self, row: Row) -> List<Text> {
 pub fn Model.period(self, from: Slot, until: Slot) -> Text {
   place = @place()
   times = "{from.date}T00:00:00{place.offset},{until.date}T00:00:00{place.offset}"
-  within = @readings.filter(it => from.start_in(place) <= it.time() < until.start_in(place))
+  within = @measured().filter(it => from.start_in(place) <= it.time() < until.start_in(place))
   var lines = ""
   for row in Row.all {
-    logged = within.filter(it => it.sensor == row).sum(it => it.wh)
+    logged = within.filter(it => it.sensor == row).sum(it => it.number)
     owned = within.filter(it => @owner_of(it) == row)
-    corrected = owned.sum(it => it.wh)
+    corrected = owned.sum(it => it.number)
     energies = "{logged}.000,{corrected}.000,{corrected - logged}.000"
     lines.add("{times},{row.name},{owned.size},{energies}\n")
   }
 
-  total = within.sum(it => it.wh)
+  total = within.sum(it => it.number)
   lines + "{times},(farm),{within.size},{total}.000,{total}.000,0.000\n"
 }
 
