@@ -92,27 +92,40 @@ pub fn Farm.check_row(self, row: Str) {
   }
 }
 
-// Returns the months for which any row has a file, in order.
+// Returns the months for which any row has a file that isn't empty, in order.
 pub fn Farm.months(self) -> List<YearMonth> {
   var months = Set<YearMonth>()
   for row in @rows {
-    months.extend(@folder.list_names(row).filter_map(name => monthly.month_of(name)))
+    for name in @folder.list_names(row) {
+      month = monthly.month_of(name) else continue
+      if not months.has(month) and not @has_empty_file(row, month) { months.add(month) }
+    }
   }
 
   months.keys().sorted_by(month => month.first_day())
 }
 
-// Returns the corrected months for which no row has a file, in order.
+// Returns the corrected months whose files are all missing or empty, in order.
 pub fn Farm.archived_months(self) -> List<YearMonth> {
   present = @months()
   records.corrected_months(@folder).filter(month => not present.has(month))
 }
 
-// Returns none if the row has no file for the month.
+// Returns none if the row's file for the month is missing or empty.
 pub fn Farm.read(self, row: Str, month: YearMonth) -> List<u8>? {
-  @folder.read(monthly.file_name(row, month)) catch io.Error { reason: :missing, .. } {
-    return none
+  contents = @folder.read(monthly.file_name(row, month)) catch e {
+    if e.reason is :missing or (e.reason is :denied and @has_empty_file(row, month)) { return none }
+    fail e
   }
+
+  if contents.is_empty() { none } else { contents }
+}
+
+// A logger may leave its file with no bytes at all while its inverter is offline.
+pub fn Farm.has_empty_file(self, row: Str, month: YearMonth) -> Bool {
+  @folder.stat(monthly.file_name(row, month)) is some(file)
+    and file.kind is :file
+    and file.size == 0
 }
 
 pub fn Farm.arrangement(self, month: YearMonth) -> Arrangement {

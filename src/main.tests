@@ -198,7 +198,7 @@ test "plan prints the moves, and makes none" with scenarios {
 test "a damaged file holds up only the files connected to it" with scenarios {
   with_farm(() => {
     _ = uncross(rotate)
-    write_file("farm/C/2026-04.csv", "")
+    write_file("farm/C/2026-04.csv", "\n")
     result = run_command("farm plan")
     expect result.exit_code == 1 and result.stdout.ends_with("Would move 2 readings.\n")
     expect result.stderr == """
@@ -785,7 +785,7 @@ test "a blank reading moves like any other, adds no energy and isn't billed" wit
   scenarios.run(main, autostart: false, () => {
     write_file("farm/A/2026-04.csv", offline_a)
     write_file("farm/B/2026-04.csv", offline_b)
-    write_file("farm/C/notes.txt", "")
+    write_file("farm/C/2026-04.csv", "")
     expect uncross("totals") == """
       row     logged Wh  corrected Wh  change
       A         201.500       201.500   0.000
@@ -838,6 +838,7 @@ test "an outage shows in a report's readings, where a zero still counts" with sc
       "farm/A/2026-04.csv",
       "time,wh,volts\r\n2026-04-29T12:00:00Z,7.25,600\r\n2026-04-29T12:05:00Z,nan,0\r\n2026-04-30T12:00:00Z,,0\r\n2026-04-30T12:05:00Z,NAN\r\n",
     )
+    write_file("farm/A/2026-05.csv", "")
     write_file(
       "farm/B/2026-04.csv",
       "time,wh,volts\r\n2026-04-29T12:00:00Z,8,601\r\n2026-04-30T12:00:00Z,0,0\r\n2026-04-30T12:05:00Z,\r\n",
@@ -880,6 +881,73 @@ test "a row whose folder has gone is listed even if it only owns a blank reading
       "(farm),1,110.000,110.000,0.000",
     ]
     expect run_command("farm totals").stdout.contains("\nC ")
+  })
+}
+
+const readers: List<Text> = ["plan", "totals", "report --from 2026-04-01 --until 2026-07-01"]
+
+fn read_farm() -> List<CommandResult> { readers.map(command => run_command("farm {command}")) }
+
+test "an empty file is read just as a missing one is, corrected or not" with scenarios {
+  with_farm(() => {
+    for command in [rotate, "apply"][..each(0..=2)] { _ = uncross(command) }
+    names: List<Text> = each(
+      ["A/2026-04.csv"],
+      ["C/2026-05.csv"],
+      ["A/2026-06.csv"],
+      ["A/2026-04.csv", "B/2026-04.csv", "C/2026-04.csv"],
+    )
+    for name in names { write_file("farm/{name}", "") }
+    when_empty = read_farm()
+    for name in names { remove_file("farm/{name}") }
+    expect when_empty == read_farm()
+  })
+}
+
+test "a corrected file that's been emptied is never taken to have no readings" with scenarios {
+  with_farm(() => {
+    for command in [rotate, "apply", "withdraw --all"] { _ = uncross(command) }
+    write_file("farm/C/2026-05.csv", "")
+    for command in readers + ["apply"] {
+      result = run_command("farm {command}")
+      expect is_refusal_for(result, "C/2026-05.csv was corrected, and is now missing")
+    }
+
+    expect files_in_may() == ["time,wh\n", may_a, ""]
+  })
+}
+
+test "an empty file doesn't bring an archived month back" with scenarios {
+  with_farm(() => {
+    for command in [rotate, "apply"] { _ = uncross(command) }
+    for row in ["A", "B", "C"] { remove_file("farm/{row}/2026-04.csv") }
+    write_file("farm/B/2026-04.csv", "")
+    for result in read_farm() + [run_command("farm apply")] {
+      expect (result.exit_code, result.stderr) == (0, april_left_out)
+    }
+  })
+}
+
+test "an empty file that takes nothing is left alone, even if it's open or private" with scenarios {
+  with_farm(() => {
+    _ = uncross("correct --from 2026-05-15 B=C C=B")
+    when_missing = read_farm()
+    write_file("farm/C/2026-05.csv", "")
+    held = io.open_to_write("farm/C/2026-05.csv") catch e { panic("{e}") }
+    _ = uncross("apply")
+    held.close() catch e { panic("{e}") }
+
+    set_access("C/2026-05.csv", access_c)
+    main_host().edit_disk(disk => disk.user = 1000)
+    expect read_farm() == when_missing
+    expect access_of("C/2026-05.csv") == access_c
+  })
+}
+
+test "a file with any bytes at all still needs its header" with scenarios {
+  with_farm(() => {
+    write_file("farm/C/2026-06.csv", each("\n", " ", "\u{feff}", "\0", "2026-06-10T12:00:00Z,\n"))
+    expect_refusal("totals", "C/2026-06.csv, line 1: expected the header time,wh")
   })
 }
 
@@ -1796,7 +1864,7 @@ test "a skipped group keeps its record while another in its month is committed" 
       outcome
     } else {
       was = read_file(path) else panic("it's always there")
-      write_file(path, "")
+      write_file(path, "\n")
       outcome = run_command("farm apply")
       write_file(path, was)
       outcome
