@@ -951,6 +951,26 @@ test "a file with any bytes at all still needs its header" with scenarios {
   })
 }
 
+test "an empty file takes the readings that are sent to its row" with scenarios {
+  scenarios.run(main, autostart: false, () => {
+    moving = "2026-04-20T12:00:00Z,101.5\n2026-04-21T12:00:00Z,\n"
+    write_file("farm/A/2026-04.csv", corrected_a + moving)
+    write_file("farm/B/2026-04.csv", "")
+    expect uncross("correct --from 2026-04-15 A=B B=A")
+      == "Entered correction 1. Run apply to move the readings.\n"
+    expect uncross("apply") == """
+      A/2026-04.csv -> B/2026-04.csv: 2 readings, 2026-04-20T12:00:00Z to 2026-04-21T12:00:00Z
+      Moved 2 readings.
+      row     logged Wh  corrected Wh    change
+      A         201.500       100.000  -101.500
+      B           0.000       101.500  +101.500
+      (farm)    201.500       201.500     0.000
+
+      """
+    expect read_file("farm/B/2026-04.csv") == "time,wh\n" + moving
+  })
+}
+
 const copied_back = "A/2026-04.csv, line 3: the original was copied back; remove the repeated lines, which start there"
 
 fn with_one_reading_moved(scene: fn()) {
@@ -1148,11 +1168,13 @@ test "a report is the same at any step of an apply, or after a kill there" with 
   })
 }
 
-// Acts as a logger does, which opens its file for each reading, and makes it if it's missing.
+// Acts as a logger does, which opens its file for each reading, and starts it if it's missing or
+// empty.
 fn log(name: Str, line: Str) {
   main_host().run_function(() => {
     path = system.any_path("farm/{name}")
-    header = if (io.exists(path) catch e { panic("{e}") }) { "" } else { "time,wh\n" }
+    found = io.stat(path) catch e { panic("{e}") }
+    header = if (found?.size else 0) > 0 { "" } else { "time,wh\n" }
     file_details.append(path, header + line, 0o644) catch e { panic("{e}") }
   })
 }
@@ -1258,6 +1280,83 @@ test "a logger can start a missing file after a kill, with line breaks of its ow
     _ = uncross("apply")
     expect read_file("farm/B/2026-05.csv") == may_b
     expect read_file("farm/C/2026-05.csv") == own
+  })
+}
+
+test "a logger can leave an empty file at any step of an exchange" with scenarios {
+  set_time_limit(600s)
+  with_farm(() => {
+    Change.may.enter()
+    is_killed = each(false, true)
+    exit_code = apply_interrupted_by(() => {
+      if is_killed { kill() }
+      if read_file("farm/C/2026-05.csv") is none { write_file("farm/C/2026-05.csv", "") }
+    }) else return
+
+    expect exit_code == if is_killed { 137 } else { 0 }
+    _ = uncross("apply")
+    expect files_in_may() == ["time,wh\n", may_a, may_b]
+  })
+}
+
+test "a logger can start its empty file at any step of an exchange" with scenarios {
+  set_time_limit(600s)
+  with_farm(() => {
+    write_file("farm/C/2026-05.csv", "")
+    Change.may.enter()
+    is_killed = each(false, true)
+    exit_code = apply_interrupted_by(() => {
+      if is_killed { kill() }
+      log("C/2026-05.csv", late_line)
+    }) else return
+
+    expect exit_code == if is_killed { 137 } else { 0 }
+    _ = uncross("withdraw --all")
+    _ = uncross("apply")
+    expect files_in_may() == [may_a, may_b, "time,wh\n" + late_line]
+    expect_nothing_left_over()
+  })
+}
+
+test "a logger that starts an empty file just as it's replaced keeps its own bytes" with scenarios {
+  set_time_limit(600s)
+  with_farm(() => {
+    write_file("farm/C/2026-05.csv", "")
+    Change.may.enter()
+    _ = apply_interrupted_by(() => kill()) else return
+    old_version = "farm/C/.2026-05.uncross-old0"
+    if read_file(old_version) is none or read_file("farm/C/2026-05.csv") != may_b { return }
+
+    first = "time,wh\r\n2026-05-11T12:00:00Z,5\r\n"
+    next = each("", "2026-05-12T12:00:00Z,6\r\n")
+    write_file(old_version, first)
+    log("C/2026-05.csv", next)
+    _ = uncross("withdraw --all")
+    _ = uncross("apply")
+    expect files_in_may() == [may_a, may_b, first + next]
+  })
+}
+
+test "an empty file that's held open isn't replaced under its logger" with scenarios {
+  with_farm(() => {
+    write_file("farm/C/2026-05.csv", "")
+    Change.may.enter()
+    held = io.open_to_write("farm/C/2026-05.csv") catch e { panic("{e}") }
+    expect is_refusal_for(run_command("farm apply"), "has C/2026-05.csv open for writing")
+    held.add("time,wh\n" + late_line) catch e { panic("{e}") }
+    held.close() catch e { panic("{e}") }
+    expect files_in_may() == [may_a, may_b, "time,wh\n" + late_line]
+  })
+}
+
+test "an empty file isn't taken for its new version, if that's been removed" with scenarios {
+  with_farm(() => {
+    write_file("farm/C/2026-05.csv", "")
+    Change.may.enter()
+    kill_apply_once_committed()
+    remove_file("farm/C/.2026-05.uncross-new")
+    expect is_refusal_for(run_command("farm list"), "C/.2026-05.uncross-new")
+    expect files_in_may() == [may_a, may_b, ""]
   })
 }
 
@@ -2002,6 +2101,11 @@ test "a made file that's removed just as its logger starts comes back with its o
     })
 
     log("C/.2026-05.uncross-old1", late_line)
+    if each(false, true) {
+      write_file("farm/C/2026-05.csv", "")
+      set_access("C/2026-05.csv", access_b)
+    }
+
     main_host().run_function(() => io.sync_tree("farm") catch e { panic("{e}") })
 
     _ = simulate(() => run_command("farm list"))

@@ -7,6 +7,9 @@
 //
 // A logger may repeat a line, so a version's contents can't tell which lines were copied to it.
 // Those are noted beside it before its rename.
+//
+// An empty version is read as a missing one. But a logger may start it at any moment, so it's
+// backed up and replaced like any other.
 import file_details
 import io
 import tasks
@@ -78,7 +81,7 @@ pub fn Replacement.check(self, top: io.Folder, assume_closed: Bool) {
   }
 
   wait_until_closed(top, @target(), patience_before_commit)
-  if read_if_there(top, @target()) is some(current) and @before.added_in(current) is none {
+  if read_version(top, @target()) is some(current) and @before.added_in(current) is none {
     fail Problem { message: "{@target()} changed while it was being read; try again" }
   }
 
@@ -97,7 +100,7 @@ pub fn Replacement.discard(self, top: io.Folder) {
 pub fn Replacement.check_new_version(self, top: io.Folder) {
   is_whole = match read_if_there(top, @staged()) {
     some(contents) => Seal.of(contents.first_items(@after.size)) == @after
-    none => not @is_old_version(read_if_there(top, @target()))
+    none => not @is_old_version(read_version(top, @target()))
   }
 
   if not is_whole {
@@ -171,7 +174,7 @@ fn Replacement.back_up_again(self, top: io.Folder) {
 fn Replacement.put_in_place(self, top: io.Folder) {
   wait_until_closed(top, @target(), patience_after_commit)
   @link_backup(top, 0)
-  added = @logged_to(top, 0) else {
+  if not top.exists(@backup(0)) {
     if @is_spare { return top.remove(@staged()) }
 
     // If the logger has made the file in the meantime, start again with that.
@@ -182,7 +185,17 @@ fn Replacement.put_in_place(self, top: io.Folder) {
     return
   }
 
-  if top.stat(@staged())?.size != @after.size or not added.is_empty() { @carry_over(top, 1, added) }
+  if @logged_to(top, 0) is some(added) {
+    if top.stat(@staged())?.size != @after.size or not added.is_empty() {
+      @carry_over(top, 1, added)
+    }
+  } else {
+    // The old version is empty, so the new one keeps its ending. That's noted as if it were copied,
+    // so that it gives way to the logger's own if the logger starts the old version after all.
+    remove_if_there(top, @note(1))
+    @add_note(top, @staged(), 1, top.read(@staged())[@after.size..])
+  }
+
   @take_over_permissions(top)
   top.rename(@staged(), @target())
 }
@@ -207,7 +220,11 @@ fn Replacement.carry_over(self, top: io.Folder, number: Int, added: [u8]) {
   file.resize(@after.size)
   file.write_at(@after.size, added)
   file.close()
-  top.stage(waiting, added, at: @note(number), durable: false)
+  @add_note(top, waiting, number, added)
+}
+
+fn Replacement.add_note(self, top: io.Folder, waiting: Str, number: Int, copied: [u8]) {
+  top.stage(waiting, copied, at: @note(number), durable: false)
 
   // These are synced together, since anything that's logged meanwhile costs another round.
   top.sync_all([waiting, @note(number), @row])
@@ -241,7 +258,7 @@ fn Replacement.is_behind(self, top: io.Folder) -> Bool {
   number = if @is_target(top, @backup(last)) { last } else { last + 1 }
   wanted = @logged_before(top, number)
   if wanted.is_empty() { return false }
-  current = read_if_there(top, @target()) else return true
+  current = read_version(top, @target()) else return true
   if @after.added_in(current) is none { fail edited(@target()) }
   wanted.size > @copied_to(top, number).size
 }
@@ -252,17 +269,25 @@ fn Replacement.replace_again(self, top: io.Folder) {
   @back_up_again(top)
   number = @last_backup(top) + 1
   newest = @backup(max(number - 1, 1))
-  base = read_if_there(top, newest) else fail Problem {
-    message: "{@target()} is missing, and {@backup(0)} has readings for it; put it back",
-  }
-
-  if @after.added_in(base) is none { fail edited(newest) }
-  top.stage(newest, base[..@after.size], at: @next())
+  top.stage(newest, @sealed_part(top), at: @next())
   @carry_over(top, number, @logged_before(top, number))
   if @is_target(top, newest) {
     top.rename(@next(), @target())
   } else {
     top.rename_new(@next(), @target()) catch io.Error { reason: :exists, .. } {}
+  }
+}
+
+// Returns the bytes that `after` seals, from the newest backup that isn't empty.
+fn Replacement.sealed_part(self, top: io.Folder) -> List<u8> {
+  for number in reverse 1..=@last_backup(top) {
+    contents = read_version(top, @backup(number)) else continue
+    if @after.added_in(contents) is none { fail edited(@backup(number)) }
+    return copy contents[..@after.size]
+  }
+
+  fail Problem {
+    message: "{@target()} is missing, and {@backup(0)} has readings for it; put it back",
   }
 }
 
@@ -277,9 +302,9 @@ fn Replacement.logged_before(self, top: io.Folder, version: Int) -> List<u8> {
   logged
 }
 
-// Returns what the logger itself added to a version, or none if that has no backup.
+// Returns what the logger itself added to a version, or none if that's empty or has no backup.
 fn Replacement.logged_to(self, top: io.Folder, number: Int) -> List<u8>? {
-  contents = try read_if_there(top, @backup(number))
+  contents = try read_version(top, @backup(number))
   name = if @is_target(top, @backup(number)) { @target() } else { @backup(number) }
   sealed = if number == 0 { @before } else { @after }
   added = sealed.added_in(contents) else fail edited(name)
@@ -305,6 +330,12 @@ fn edited(name: Str) -> Problem {
 
 fn read_if_there(top: io.Folder, name: Str) -> List<u8>? {
   top.read(name) catch io.Error { reason: :missing, .. } { return none }
+}
+
+// Returns none if this version of a monthly file is missing or empty.
+fn read_version(top: io.Folder, name: Str) -> List<u8>? {
+  contents = try read_if_there(top, name)
+  if contents.is_empty() { none } else { contents }
 }
 
 // This saves the sync that `remove` makes even for a missing file.
