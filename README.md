@@ -95,6 +95,10 @@ inverter is offline. It adds no energy, but moves like any other, and is counted
 move. Anything else that isn't a number is damage, such as `N/A`, `-nan`, a space, or a time with no
 comma after it.
 
+A monthly file of zero bytes counts as missing, and one with any bytes at all needs its header. An
+empty file that takes readings keeps its own owner and permissions. It's empty again once they leave,
+unless its logger has added to it.
+
 `FARM/.uncross/` records the zone, the corrections and whose readings each file holds. **Back it up
 and restore it together with the readings.** Don't edit a corrected file: withdraw, apply, and then
 edit. Only a line that was logged since the last `apply` can be mended or removed in place.
@@ -132,10 +136,10 @@ Remove **all** the repeated lines to go on, since any other repeated line is a n
 limit is that a logger which repeats just that reading, as its first line after the exchange, is
 taken for a copy.
 
-A corrected month may be archived, if all of its files go and `.uncross/` stays. `plan`, `apply` and
-`totals` then name it on standard error as left out, unless `--month` asks for another, and their
-exit code isn't affected. A withdrawal reaches it at the first `apply` after its files are back. A
-month that was never corrected drops out without a word.
+A corrected month may be archived, if all of its files go or are emptied, and `.uncross/` stays.
+`plan`, `apply` and `totals` then name it on standard error as left out, unless `--month` asks for
+another, and their exit code isn't affected. A withdrawal reaches it at the first `apply` after its
+files are back. A month that was never corrected drops out without a word.
 
 Symbolic links aren't followed, so a row whose folder is one isn't counted. The same three commands
 name each link at the top of the farm on standard error as left out, unless its name starts with a

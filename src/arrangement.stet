@@ -19,8 +19,9 @@ pub data Stretch { sensor: Text, first: Size, count: Size, is_reversed: Bool = f
 pub data Record {
   seal: Seal,
   stretches: List<Stretch>,
-  logged: Size,      // how many readings its own sensor had logged, wherever they are now
-  is_created: Bool,  // it was made to take another row's readings
+  logged: Size,             // how many readings its own sensor had logged, wherever they are now
+  is_created: Bool,         // it was made to take another row's readings
+  was_empty: Bool = false,  // it was made in place of a file with no bytes
 }
 
 // One month's records, by row. A file that's as its logger wrote it has none.
@@ -36,6 +37,7 @@ pub data RowFile {
   trailer: [u8],
   logged: Size,
   is_created: Bool,  // it's only there to take other rows' readings, and its logger hasn't used it
+  was_empty: Bool,   // that's so, and it stands in for a file with no bytes
 }
 
 // Where a reading was first logged.
@@ -80,8 +82,9 @@ pub spec fn is_stored_as(file: RowFile, contents: [u8], record: Record?, month: 
       known.seal.added_in(contents) is not none
         and follows(file, known.stretches, known.logged)
         and file.is_created == (known.is_created and file.logged == 0)
+        and file.was_empty == (known.was_empty and file.is_created)
     } else {
-      follows(file, [], 0) and not file.is_created
+      follows(file, [], 0) and not file.is_created and not file.was_empty
     }
 }
 
@@ -90,6 +93,7 @@ pub spec fn is_sound(file: RowFile, month: YearMonth) -> Bool {
   monthly.is_header(file.header)
     and monthly.are_breaks(file.trailer)
     and (not file.is_created or file.logged == 0)
+    and (not file.was_empty or file.is_created)
     and every reading in file.readings { monthly.is_line(reading.line, monthly.span_of(month)) }
 }
 
@@ -128,10 +132,10 @@ pub fn Arrangement.trace(self, row: Str, month: YearMonth, contents: [u8]?) -> R
   }
 
   if @records.get(row) is some(known) {
-    return labeled(row, sheet, known.stretches, known.logged, known.is_created)
+    return labeled(row, sheet, known.stretches, known.logged, known.is_created, known.was_empty)
   }
 
-  labeled(row, sheet, [], 0, false)
+  labeled(row, sheet, [], 0, false, false)
 }
 
 fn labeled(
@@ -140,12 +144,14 @@ fn labeled(
   stretches: [Stretch],
   had_logged: Size,
   was_created: Bool,
+  was_empty: Bool,
 ) -> RowFile {
   proved require stretches.sum(stretch => stretch.count) <= sheet.lines.size
   claim result.row == row and result.header == sheet.header and result.trailer == sheet.trailer
   claim result.readings.map(reading => reading.line) == sheet.lines
   claim follows(result, stretches, had_logged)
   claim result.is_created == (was_created and result.logged == 0)
+  claim result.was_empty == (was_empty and result.is_created)
 
   var traced = List<Reading>(), logged = had_logged
   for at, stretch in stretches {
@@ -166,13 +172,15 @@ fn labeled(
     logged += 1
   }
 
+  is_created = was_created and logged == 0
   RowFile {
     row,
     header: sheet.header,
     readings: traced,
     trailer: sheet.trailer,
     logged,
-    is_created: was_created and logged == 0,
+    is_created,
+    was_empty: was_empty and is_created,
   }
 }
 
@@ -258,7 +266,14 @@ pub fn Arrangement.store(edit self, file: RowFile) -> List<u8> {
   // A made file's last line break is left to its logger, which may yet make the file in its own
   // way.
   seal = Seal.of(contents[..contents.size - if file.is_created { file.trailer.size } else { 0 }])
-  @records[file.row] = Record { seal, stretches, logged: file.logged, is_created: file.is_created }
+  @records[file.row] = Record {
+    seal,
+    stretches,
+    logged: file.logged,
+    is_created: file.is_created,
+    was_empty: file.was_empty,
+  }
+
   contents
 }
 
@@ -276,6 +291,7 @@ pub proof fn added_lines_are_the_loggers(
   require contents.is_prefix_of(longer), longer == grown.contents(), is_sound(grown, month)
   require grown.row == file.row, grown.header == file.header
   require grown.is_created == (file.is_created and grown.logged == 0)
+  require grown.was_empty == (file.was_empty and grown.is_created)
   require file.readings.is_prefix_of(grown.readings)
   require grown.logged - file.logged == grown.readings.size - file.readings.size
   require every at, added in grown.readings[file.readings.size..] {

@@ -111,7 +111,8 @@ fn each_exchange<E>(site: Farm, carry_out: fn(Exchange) -> Problem? fails E) -> 
 fn plan(site: Farm, month: YearMonth, rows: [Text], links: [Link]) -> Exchange {
   var group = Map<Text, List<u8>?>()
   for row in rows { group[row] = site.read(row, month) }
-  exchange.plan(month, group, site.arrangement(month), links)
+  empty_rows = rows.filter(row => site.has_empty_file(row, month))
+  exchange.plan(month, group, site.arrangement(month), links, empty_rows)
 }
 
 fn Progress.skip(edit self, month: YearMonth, rows: [Text], reason: Str) {

@@ -22,6 +22,7 @@ pub data Rewrite {
   after: List<u8>,
   ending: Size,      // how many of its last bytes are only used if no logger makes the file first
   is_spare: Bool,    // the file is to be removed, unless its logger has started to use it
+  was_empty: Bool,   // if it's spare, an empty file is to take its place
   modeled_on: Text,  // the row whose file's owner and permissions it gets
 }
 
@@ -60,13 +61,14 @@ fn position_in(sorted_rows: [Text], row: Str) -> Int {
   sorted_rows.partition_point(other => other < row)
 }
 
-// `group` has the contents of each file in a group of connected rows, or none where there's no
-// file.
+// `group` has the contents of each file in a group of connected rows, or none where it's missing
+// or empty. `empty_rows` says which of those are empty.
 pub fn plan(
   month: YearMonth,
   group: Map<Text, List<u8>?>,
   applied: Arrangement,
   all_links: [Link],
+  empty_rows: [Text] = [],
 ) -> Exchange {
   // `before` is what the files hold now, and `after` is what they hold once they're rewritten.
   claim if succeeds { is_traced(result.before, month, group, applied) }
@@ -93,6 +95,13 @@ pub fn plan(
 
   // Only a file's readings change, and they're then in order.
   claim if succeeds { is_refilled(result.after, result.before) }
+
+  // A file that's made remembers whether it stands in for an empty one.
+  claim if succeeds {
+    every row, file in result.after {
+      result.before.has(row) or file.was_empty == empty_rows.has(row)
+    }
+  }
 
   // Every reading ends up in its true row, and none is lost, doubled, altered or made up.
   claim if succeeds { is_sorted_out(result.after, result.before, all_links) }
@@ -158,7 +167,7 @@ pub fn plan(
     fail Problem { message: "readings would go to {row}, which isn't connected to these rows" }
   }
 
-  models = add_missing_files(month, edit files, moves)
+  models = add_missing_files(month, edit files, moves, empty_rows)
   spec completed = files
   refill(edit files, rows, links)
   proof sorted_out_by_refilling(traced, completed, files, rows, links, all_links)

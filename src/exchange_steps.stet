@@ -166,9 +166,14 @@ fn rows_in(moves: [Move]) -> List<Text> {
   rows.keys().sorted()
 }
 
-// Adds an empty file for each row that has to take readings and has none. Returns the row that each
-// is modeled on.
-fn add_missing_files(month: YearMonth, edit files: Files, moves: [Move]) -> Map<Text, Text> {
+// Adds a file with just a header for each row that has to take readings, and whose file is missing
+// or empty. Returns the row that each missing one is modeled on.
+fn add_missing_files(
+  month: YearMonth,
+  edit files: Files,
+  moves: [Move],
+  empty_rows: [Text],
+) -> Map<Text, Text> {
   from moves
 
   proved require are_sound(files, month)
@@ -179,6 +184,10 @@ fn add_missing_files(month: YearMonth, edit files: Files, moves: [Move]) -> Map<
       or (file.is_created and file.readings.is_empty() and any move in moves { move.to == row })
   }
 
+  claim every row, file in files {
+    (old files).has(row) or file.was_empty == empty_rows.has(row)
+  }
+
   claim every row: Text { held_by(files, row) == held_by(old files, row) }
   claim every reading: Reading { copies_in(files, reading) == copies_in(old files, reading) }
 
@@ -186,8 +195,9 @@ fn add_missing_files(month: YearMonth, edit files: Files, moves: [Move]) -> Map<
   for move in moves {
     source = files.get(move.from) else panic("readings move out of a file that exists")
     target = files.get(move.to) else {
-      files[move.to] = new_file(move.to, source)
-      models[move.to] = move.from
+      was_empty = empty_rows.has(move.to)
+      files[move.to] = new_file(move.to, source, was_empty)
+      if not was_empty { models[move.to] = move.from }
       continue
     }
 
@@ -308,6 +318,7 @@ fn write(
       after: applied.store(file),
       ending: if was is none { file.trailer.size } else { 0 },
       is_spare: file.is_spare(),
+      was_empty: file.was_empty,
       modeled_on: models.get(row) else row,
     })
   }
@@ -315,10 +326,18 @@ fn write(
   rewrites
 }
 
-// Returns an empty file for a row that has none, in the style of one that it takes readings from.
-fn new_file(row: Str, source: RowFile) -> RowFile {
+// Returns a file with no readings yet, in the style of one that it takes readings from.
+fn new_file(row: Str, source: RowFile, was_empty: Bool) -> RowFile {
   trailer = if source.trailer.starts_with("\r\n") { "\r\n" } else { "\n" }
-  RowFile { row, header: source.header, readings: [], trailer, logged: 0, is_created: true }
+  RowFile {
+    row,
+    header: source.header,
+    readings: [],
+    trailer,
+    logged: 0,
+    is_created: true,
+    was_empty,
+  }
 }
 
 // A reading's further cells would take on another meaning under another header.

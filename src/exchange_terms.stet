@@ -45,7 +45,7 @@ spec fn is_crossed(files: Files, row: Str, links: [Link]) -> Bool {
 }
 
 // Whether the rewrite replaces just what was read, with contents that stand for `file`. It only
-// removes an empty file that was made to take readings.
+// gives up a file that was made to take readings and has none, and then for what was there before.
 spec fn writes(
   rewrite: Rewrite,
   file: RowFile,
@@ -55,6 +55,7 @@ spec fn writes(
 ) -> Bool {
   (if was is some(contents) { rewrite.before == Seal.of(contents) and rewrite.ending == 0 })
     and rewrite.is_spare == (file.is_created and file.logged == 0 and file.readings.is_empty())
+    and rewrite.was_empty == file.was_empty
     and if rewrite.is_spare {
       record is none
     } else {

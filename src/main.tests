@@ -951,7 +951,8 @@ test "a file with any bytes at all still needs its header" with scenarios {
   })
 }
 
-test "an empty file takes the readings that are sent to its row" with scenarios {
+test "an empty file takes the readings that are sent to its row, and is empty again after"
+    with scenarios {
   scenarios.run(main, autostart: false, () => {
     moving = "2026-04-20T12:00:00Z,101.5\n2026-04-21T12:00:00Z,\n"
     write_file("farm/A/2026-04.csv", corrected_a + moving)
@@ -968,6 +969,12 @@ test "an empty file takes the readings that are sent to its row" with scenarios 
 
       """
     expect read_file("farm/B/2026-04.csv") == "time,wh\n" + moving
+
+    _ = uncross("withdraw --all")
+    _ = uncross("apply")
+    expect read_file("farm/A/2026-04.csv") == corrected_a + moving
+    expect read_file("farm/B/2026-04.csv") == ""
+    expect_nothing_left_over()
   })
 }
 
@@ -1301,9 +1308,7 @@ test "a logger can leave an empty file at any step of an exchange" with scenario
 
 test "a logger can start its empty file at any step of an exchange" with scenarios {
   set_time_limit(600s)
-  with_farm(() => {
-    write_file("farm/C/2026-05.csv", "")
-    Change.may.enter()
+  with_empty_file(each(Change.may, Change.may_undone), () => {
     is_killed = each(false, true)
     exit_code = apply_interrupted_by(() => {
       if is_killed { kill() }
@@ -1320,9 +1325,7 @@ test "a logger can start its empty file at any step of an exchange" with scenari
 
 test "a logger that starts an empty file just as it's replaced keeps its own bytes" with scenarios {
   set_time_limit(600s)
-  with_farm(() => {
-    write_file("farm/C/2026-05.csv", "")
-    Change.may.enter()
+  with_empty_file(:may, () => {
     _ = apply_interrupted_by(() => kill()) else return
     old_version = "farm/C/.2026-05.uncross-old0"
     if read_file(old_version) is none or read_file("farm/C/2026-05.csv") != may_b { return }
@@ -1338,9 +1341,7 @@ test "a logger that starts an empty file just as it's replaced keeps its own byt
 }
 
 test "an empty file that's held open isn't replaced under its logger" with scenarios {
-  with_farm(() => {
-    write_file("farm/C/2026-05.csv", "")
-    Change.may.enter()
+  with_empty_file(:may, () => {
     held = io.open_to_write("farm/C/2026-05.csv") catch e { panic("{e}") }
     expect is_refusal_for(run_command("farm apply"), "has C/2026-05.csv open for writing")
     held.add("time,wh\n" + late_line) catch e { panic("{e}") }
@@ -1350,9 +1351,7 @@ test "an empty file that's held open isn't replaced under its logger" with scena
 }
 
 test "an empty file isn't taken for its new version, if that's been removed" with scenarios {
-  with_farm(() => {
-    write_file("farm/C/2026-05.csv", "")
-    Change.may.enter()
+  with_empty_file(:may, () => {
     kill_apply_once_committed()
     remove_file("farm/C/.2026-05.uncross-new")
     expect is_refusal_for(run_command("farm list"), "C/.2026-05.uncross-new")
@@ -2061,6 +2060,49 @@ test "owners and permissions survive any fault" with scenarios {
     _ = simulate(() => run_command("farm apply"))
     _ = uncross("apply")
     expect access_in_may() == [access_a, access_b, access_b]
+  })
+}
+
+// C's file for May is empty, and the next apply fills it or empties it again.
+fn with_empty_file(change: Change, scene: fn()) {
+  with_farm(() => {
+    write_file("farm/C/2026-05.csv", "")
+    give_may_to_its_loggers()
+    set_access("C/2026-05.csv", access_c)
+    change.enter()
+    scene()
+  })
+}
+
+test "an empty file comes back with its own owner and permissions, whatever fails" with scenarios {
+  set_time_limit(300s)
+  with_empty_file(each(Change.may, Change.may_undone), () => {
+    _ = simulate(() => run_command("farm apply"))
+    _ = uncross("list")
+    expect files_in_may() == [may_a, may_b, ""] or files_in_may() == ["time,wh\n", may_a, may_b]
+    expect access_in_may() == [access_a, access_b, access_c]
+
+    _ = uncross("withdraw --all")
+    _ = uncross("apply")
+    expect files_in_may() == [may_a, may_b, ""]
+    expect access_in_may() == [access_a, access_b, access_c]
+    expect_nothing_left_over()
+  })
+}
+
+test "a line that reaches a file just as it's emptied again is kept" with scenarios {
+  set_time_limit(600s)
+  with_empty_file(:may_undone, () => {
+    _ = apply_interrupted_by(() => kill()) else return
+    if read_file("farm/C/.2026-05.uncross-old0") is none { return }
+    if read_file("farm/C/2026-05.csv") != "" { return }
+
+    log("C/.2026-05.uncross-old1", late_line)
+    next = each("", "2026-05-12T12:00:00Z,6\n")
+    if not next.is_empty() { log("C/2026-05.csv", next) }
+    _ = uncross("list")
+    expect files_in_may() == [may_a, may_b, "time,wh\n" + late_line + next]
+    expect access_in_may() == [access_a, access_b, access_c]
   })
 }
 

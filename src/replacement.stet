@@ -30,6 +30,7 @@ pub data Replacement {
   before: Seal,
   after: Seal,
   is_spare: Bool,
+  was_empty: Bool = false,
   old_telltale: Telltale? = none,
   new_telltale: Telltale? = none,
 }
@@ -41,6 +42,7 @@ pub fn Replacement.of(planned: Exchange, rewrite: Rewrite) -> Replacement {
     before: rewrite.before,
     after: Seal.of(rewrite.after[..rewrite.after.size - rewrite.ending]),
     is_spare: rewrite.is_spare,
+    was_empty: rewrite.was_empty,
     old_telltale: planned.old_telltales.get(rewrite.row),
     new_telltale: planned.new_telltales.get(rewrite.row),
   }
@@ -132,7 +134,7 @@ pub fn Replacement.install(self, top: io.Folder) {
     @catch_up(top)
     if @is_spare and @is_unused(top) {
       @back_up_again(top)
-      top.remove(@target())
+      @give_up(top)
       @catch_up(top)
     }
 
@@ -145,6 +147,14 @@ pub fn Replacement.install(self, top: io.Folder) {
   }
 
   top.sync(@row)
+}
+
+// Leaves what was there before the spare file was made. It isn't cut short in place, since its
+// backup has to keep any line that's logged meanwhile.
+fn Replacement.give_up(self, top: io.Folder) {
+  if not @was_empty { return top.remove(@target()) }
+  top.stage(@target(), "", at: @next())
+  top.rename(@next(), @target())
 }
 
 // Makes a backup a second name for the target, or removes it if there's no target.
