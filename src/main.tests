@@ -2181,13 +2181,18 @@ fn lines_on_disk(row: Row, month: Str) -> List<Text> {
   contents.words().filter(word => word != "time,wh").map(word => "{word}").sorted()
 }
 
-// A logger makes its file if it's missing, and otherwise carries on from whatever is there.
+// A logger starts its file if it's missing or empty, and otherwise carries on from whatever is
+// there.
 fn log_in_both(edit expected: Model, row: Row, slot: Slot) {
   name = "{row.name}/{slot.month}.csv"
   if not expected.openings.has((row, "{slot.month}")) {
     expected.openings[(row, "{slot.month}")] = match monthly_file(row, slot.month) {
-      some(made) => if made.ends_with("\r\n") { "time,wh\r\n" } else { "time,wh\n" }
-      none => {
+      some(made) if not made.is_empty() => if made.ends_with("\r\n") {
+        "time,wh\r\n"
+      } else {
+        "time,wh\n"
+      }
+      else => {
         write_file("farm/{name}", "time,wh{row.after}")
         "time,wh{row.after}"
       }
@@ -2258,12 +2263,20 @@ fn kill_in_both(edit expected: Model, logged_after: Slot?) {
   expect_same_readings(expected)
 }
 
-fn follow(steps: [Step], outages: Outages) -> Model {
+// `is_empty` says, for each month, whether the files that have no readings at first are empty or
+// missing.
+fn follow(steps: [Step], outages: Outages, is_empty: [Bool; 2]) -> Model {
   var expected = Model { outages }, entered = 0
   for row in Row.all {
     write_file("farm/{row.name}/notes.txt", "")
     for slot in Slot.all {
       if starts_with_file(row, slot.month) { log_in_both(edit expected, row, slot) }
+    }
+
+    for at, month in months {
+      if starts_with_file(row, month) or not is_empty[at] { continue }
+      write_file("farm/{row.name}/{month}.csv", "")
+      expected.left_empty.add((row, copy month))
     }
   }
 
@@ -2329,6 +2342,7 @@ data History {
   is_split: Bool,
   first_run: Slot??,
   outages: Outages,
+  is_empty: [Bool; 2],
   steps: Steps,
 }
 
@@ -2345,7 +2359,7 @@ fn History.play(self, scene: fn(edit Model)) {
   var opening: List<Step> = [:correct(crossing), :apply]
   if @first_run is some(logged_after) { opening.insert(1, :kill(logged_after)) }
   scenarios.run(main, autostart: false, () => {
-    var expected = follow(opening + @steps, @outages)
+    var expected = follow(opening + @steps, @outages, @is_empty)
     scene(edit expected)
     apply_and_undo(edit expected)
   })
@@ -2501,7 +2515,7 @@ test "after any history, an original that's copied over its corrected file is re
     for row in Row.all {
       for month in months {
         original = expected.original(row, month) else continue
-        current = monthly_file(row, month) else panic("its logger has written to it")
+        current = monthly_file(row, month) else panic("its logger has made it")
         if current == original { continue }
         name = "{row.name}/{month}.csv"
         write_file("farm/{name}", original)

@@ -140,6 +140,7 @@ pub data Model {
   openings: Map<(Row, Text), Text> = Map(),
   chosen_place: Place? = none,
   outages: Outages = Map(),
+  left_empty: Set<(Row, Text)> = Set(),
 }
 
 // Energies and bills come from these alone, as if no blank had ever been logged.
@@ -167,9 +168,12 @@ pub fn Model.lines_in(self, row: Row, month: Str) -> List<Text> {
   @readings.filter(it => it.held_by == row and it.slot.month == month).map(it => it.line()).sorted()
 }
 
-// Returns none if the row's logger has written nothing in that month.
+// Returns none if the row's logger has made no file for that month.
 pub fn Model.original(self, row: Row, month: Str) -> Text? {
-  opening = try @openings.get((row, "{month}"))
+  opening = @openings.get((row, "{month}")) else {
+    return if @left_empty.has((row, "{month}")) { "" } else { none }
+  }
+
   own = @readings.filter(it => it.sensor == row and it.slot.month == month)
   opening + own.map(it => it.as_written()).join("")
 }
