@@ -177,13 +177,18 @@ Proved, for all inputs:
   - A rewritten file is in order of time, or as logged if it has only its own sensor's readings.
   - Files that were never corrected have all that it takes to restore them, and every plan keeps
     that. From such files, a plan with no corrections gives each original's bytes back exactly.
+    That leaves out empty files. A file that's made in place of one is proved to be recorded as such,
+    and emptying it again is only tested.
 - **Totals.** Counting a file adds each reading once to its sensor's logged energy, and once to its
   true row's corrected energy. The two add up to the same farm total.
 - **Reports.** The periods run from the first moment to the second, and each time between them is in
   just one. Counting a file adds each reading to the period that has its time and to no other: once
-  to its sensor's logged energy, and once to its true row's corrected energy and readings. So the
-  parts add up to the whole, and in each period the two energies have the same farm total. A month
-  whose files may hold one of the report's times is never judged to be unneeded.
+  to its sensor's logged energy, once to its true row's corrected energy, and once to that row's
+  readings unless it's blank. So the parts add up to the whole, and in each period the two energies
+  have the same farm total. A month whose files may hold one of the report's times is never judged
+  to be unneeded.
+- **Blank readings.** Counting a file gives every row the same energies as if it had no blank
+  readings, in the totals and in each period of a report. What's proved of a plan covers them too.
 - **The zone.** The function that sets it leaves the corrections as they are, and they alone decide
   a reading's row.
 - **The journal.** An exchange installs no file until its journal has been renamed into place, and
@@ -197,7 +202,8 @@ Where those proofs stop:
 - A plan may be refused, as for a damaged file. That a sound one is accepted is only tested, and no
   proof rules out a panic.
 - They take a line's time and energy as they're read, and trust the records in `.uncross/`. Reading
-  times and energies, and noticing a damaged or lost record, are only tested.
+  times and energies, telling which readings are blank, and noticing a damaged or lost record, are
+  only tested.
 - They start at the corrections, and end at the plan and the sums. That a command enters, amends or
   withdraws what you asked is only tested. So are putting a plan on the disk, going through every
   month and row, and what's printed.
@@ -210,8 +216,10 @@ row outside its group.
 
 Only tested:
 - Whole histories. Generated ones have five rows, every kind of amendment, loggers that write to
-  files the program made, changes of zone, and kills. They're compared with a plain model, and then
-  undone to the byte, which includes removing the files that were made.
+  files the program made, blank readings, empty files, changes of zone, and kills. They're compared
+  with a plain model, and then undone to the byte, which includes removing the files that were made.
+- That an empty file counts as missing. A logger also leaves one, or starts one, before each of an
+  exchange's file operations.
 - That a report's CSV is the same before and after `apply`. It's compared with the model after
   generated histories, and taken before each of an exchange's file operations, with or without a
   kill. Which damage stops a report is tried by examples.
@@ -229,9 +237,9 @@ Loggers take no lock, which leaves a narrow gap. One that stalls while opening a
 of that file's replacement, writes to the discarded version.
 
 One month of one connected group is held in memory. In a trial with 200 rows in a single group and a
-reading every minute, moving 13.5 million readings took 6 s and 1.3 GB. Files may run oldest or
+reading every minute, moving 13.5 million readings took about 8 s and 1.4 GB. Files may run oldest or
 newest first. If their lines are in no order at all, the time grows with the square of the number of
 groups: 50 pairs of rows with a month of five-minute readings took 13 s.
 
 A report holds one file at a time, and each period's sums. On 200 rows with 16 million readings, one
-of 10,000 periods took 2 s and 14 MB.
+of 10,000 periods took 3 s and 15 MB.

@@ -3,7 +3,7 @@ import time { YearMonth }
 import unicode
 import ./arrangement { Arrangement, RowFile, is_stored_as }
 import ./monthly { WattHours }
-import ./readings { Reading, energy_of, true_owner }
+import ./readings { Reading, energy_of, has_number, true_owner }
 import ./wiring { Link }
 
 // The sums are in thousandths of a watt-hour.
@@ -43,6 +43,33 @@ pub spec fn has_counted(
               0
             })
     }
+}
+
+pub spec fn have_same_energies(one: Totals, other: Totals) -> Bool {
+  every row: Text {
+    (one.logged.get(row) else 0) == (other.logged.get(row) else 0)
+      and (one.corrected.get(row) else 0) == (other.corrected.get(row) else 0)
+  }
+}
+
+// Counting a file gives each row the same energies as if the file had no blank readings.
+pub proof fn blanks_change_no_energy(
+  counted: Totals,
+  without_blanks: Totals,
+  before: Totals,
+  holder: Str,
+  held: [Reading],
+  links: [Link],
+) {
+  require has_counted(counted, before, holder, held, links)
+  require has_counted(
+    without_blanks,
+    before,
+    holder,
+    held.filter(reading => has_number(reading)),
+    links,
+  )
+  claim have_same_energies(counted, without_blanks)
 }
 
 // Counts the row's file for the month, if it has one.
