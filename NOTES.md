@@ -3,7 +3,7 @@
 ## Open questions about the spec
 - **Is an empty file removed once the readings that it took have left?** The ticket treats it as
   missing, and a missing file that was made is removed again. But rule 4 restores the original files
-  exactly. Taken as no: it goes back to zero bytes, and keeps its own owner and permissions all along.
+  exactly. Taken as no: it goes back to zero bytes, and always keeps its own owner and permissions.
 
 ## Rules that must always hold
 1. Every reading belongs to exactly one row: none is lost, doubled or altered.
@@ -58,7 +58,8 @@
 - Where the next three rules stop every command, a `report` that doesn't need the month goes on,
   unless the journal can't be read, since the month is then unknown.
 - If a file is edited while it's waiting to be replaced, every command stops until the edit is undone
-  or the file is moved elsewhere. An original that's copied back then counts as such an edit.
+  or the file is moved elsewhere or emptied. An original that's copied back then counts as such an
+  edit.
 - A logger may start a missing file while an exchange is making it. If its header differs, even just
   by a byte-order mark, every command stops until the logger's file is moved elsewhere.
 - If an unfinished exchange's new version of a file is removed or damaged, every command stops, and

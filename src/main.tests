@@ -1458,10 +1458,10 @@ test "an edit made after a kill is never overwritten" with scenarios {
     // If the exchange wasn't committed, the edited file simply counts as the original.
     if result.exit_code == 0 { return }
     expect result.stderr.contains("B/2026-05.csv was edited meanwhile")
-    if each(true, false) {
-      write_file("farm/B/2026-05.csv", was)
-    } else {
-      remove_file("farm/B/2026-05.csv")
+    match each(0..3) {
+      0 => write_file("farm/B/2026-05.csv", was)
+      1 => remove_file("farm/B/2026-05.csv")
+      else => write_file("farm/B/2026-05.csv", "")
     }
 
     _ = uncross("withdraw --all")
