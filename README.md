@@ -162,39 +162,38 @@ These losses still go unnoticed:
 
 Proved, for all inputs:
 - **Corrections.** A sensor's row at any time is that of the last correction which names it and is
-  in force, from `--from` up to but not including `--until`. Corrections are refused exactly when
-  they'd give two sensors the same row, or one ends too soon or names a sensor twice. A clash that's
-  reported is real, and the one function that changes the corrections saves only accepted ones.
-- **Files.** Splitting a file into lines keeps every byte. A file that's stored with its record
-  reads back as the same readings, from the same sensors and in the same order. Whole lines that are
-  added after that read as its own sensor's next ones.
-- **The plan for a group of files,** from the bytes that it's given to the bytes and records that
-  it asks to have written:
+  in force, from `--from` up to but not including `--until`. Corrections are checked before they're
+  saved. They fail that check exactly when two sensors would have the same row at once, or a
+  correction doesn't end after it starts, or names a sensor twice. A clash that's found is real.
+- **Files.** Splitting a file into lines keeps every byte. A corrected file, with its record in
+  `.uncross/`, reads back as the same readings, from the same sensors and in the same order. Whole
+  lines that are added later count as the next readings of the file's own sensor.
+- **The plan for a month's connected files,** which says what `apply` is to write:
   - Every reading ends up in its true row's file. None is lost, doubled or altered, so the total for
     each interval stays the same.
   - A file is only rewritten if it has to give or take a reading, and only removed if this program
     made it and it has no readings. The month's other groups keep their records.
   - A rewritten file is in order of time, or as logged if it has only its own sensor's readings.
-  - Files that were never corrected have all that it takes to restore them, and every plan keeps
-    that. From such files, a plan with no corrections gives each original's bytes back exactly.
-    That leaves out empty files. A file that's made in place of one is proved to be recorded as such,
-    and emptying it again is only tested.
+  - No plan loses anything that's needed to restore an original, and a plan with no corrections
+    gives each original's bytes back exactly. For an original that was empty, that's only tested.
 - **Totals.** Counting a file adds each reading once to its sensor's logged energy, and once to its
   true row's corrected energy. The two add up to the same farm total.
-- **Reports.** The periods run from the first moment to the second, and each time between them is in
+- **Reports.** The periods run from `--from` up to `--until`, and each time between them is in
   just one. Counting a file adds each reading to the period that has its time and to no other: once
   to its sensor's logged energy, once to its true row's corrected energy, and once to that row's
   readings unless it's blank. So the parts add up to the whole, and in each period the two energies
-  have the same farm total. A month whose files may hold one of the report's times is never judged
-  to be unneeded.
+  have the same farm total. The rule that picks a report's months picks every month whose files may
+  hold one of its times.
 - **Blank readings.** Counting a file gives every row the same energies as if it had no blank
   readings, in the totals and in each period of a report. What's proved of a plan covers them too.
-- **The zone.** The function that sets it leaves the corrections as they are, and they alone decide
-  a reading's row.
-- **The journal.** An exchange installs no file until its journal has been renamed into place, and
-  recovery installs files only after it has read a journal, never a draft. No other code does.
+- **The zone.** Setting it changes no correction, and the corrections alone decide a reading's row.
+- **The order of an exchange.** The step that replaces a monthly file only runs once the exchange
+  has been committed to its journal, `.uncross/exchange.json`. That holds after a kill too.
 
 Where those proofs stop:
+- **They don't show that readings survive a kill.** What each step does on the disk is only tested,
+  and so is finishing an interrupted exchange. REVIEWS.md has two bugs there, one of which loses
+  readings.
 - They're about one plan for one group. That rows are grouped rightly, and that the plans and the
   loggers' additions of a whole history chain together, is only tested.
 - They take any line that's added to a file for a new reading. Telling that from an original that
@@ -202,17 +201,18 @@ Where those proofs stop:
 - A plan may be refused, as for a damaged file. That a sound one is accepted is only tested, and no
   proof rules out a panic.
 - They take a line's time and energy as they're read, and trust the records in `.uncross/`. Reading
-  times and energies, telling which readings are blank, and noticing a damaged or lost record, are
-  only tested.
+  times and energies, telling which readings are blank, and noticing an edited file or a damaged or
+  lost record, are only tested.
 - They start at the corrections, and end at the plan and the sums. That a command enters, amends or
-  withdraws what you asked is only tested. So are putting a plan on the disk, going through every
-  month and row, and what's printed.
+  withdraws what you asked is only tested. So are going through every month and row, and what's
+  printed.
 - They know nothing of zones. Which moment a date or a time means, and that periods are cut where
   local days and months start, are only tested.
 
-Checked on every run: the saved corrections have no clash, a month's record has each of its readings
-just once, a corrected file still begins with the bytes that were written, and no reading goes to a
-row outside its group.
+Checked whenever readings are counted or a plan is made: the saved corrections have no clash, a
+month's record has each of its readings just once, and a corrected file still begins with the bytes
+that were written. A plan is also refused if it would send a reading outside its group. Finishing an
+interrupted exchange can miss an edit to a file that it has already replaced.
 
 Only tested:
 - Whole histories. Generated ones have five rows, every kind of amendment, loggers that write to
