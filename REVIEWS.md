@@ -110,3 +110,109 @@ Work or bills that are held up:
     left a record of 97 MB.
 
 A farm that was copied without its hard links after a kill, at four different steps, doubled nothing.
+
+## 2027-01-09, a second review, at 3680e5d
+
+Three more bugs, numbered on from those above, which are still open. The program wasn't changed.
+
+### What was tried
+All on the built program, as root on a local disk, and aimed at what the first review left:
+- Loggers that write a line in two parts, or upload each string's day in turn.
+- 15,000 runs of `apply`, `totals` and `report` with one failing system call, for each call on a file
+  or a folder and five kinds of error. None gave a wrong figure or lost a reading. See gap 14.
+- 3,700 exchanges, killed at each step in turn, most with a second kill in the next `apply`. After
+  each, loggers replaced their files by renaming, or the farm went through `tar`. Withdrawing gave
+  every row its own lines back, in order.
+- Every day's start from 2000 to 2041, in 598 zones, against Python. They agree up to September
+  2026. Then 13 differ, in Morocco, Canada and Cuba, probably because Python's rules are from 2025.
+- Immutable and append-only files and folders, rows that share a hard link, a linked farm, names that
+  aren't UTF-8, a full or closed output, and odd command lines.
+- A month of 4,000 rows in pairs (`apply` took 24 s), and 200 rows under 112 corrections (17 s).
+
+Still not tried: another user, a network disk, and a real power cut.
+
+### Bugs
+Each example starts in an empty folder.
+
+**3. If `apply` runs while a logger is halfway through a line, the rest of the line lands on another
+row's reading, and the month's bills stop.** No kill is needed. It takes a logger that closes the
+file in between, such as a script that writes the time, and then asks the inverter for the energy.
+
+    mkdir -p farm/A farm/B
+    printf 'time,wh\n2026-04-10T12:00:00Z,100\n2026-04-20T12:00:00Z,101\n' > farm/A/2026-04.csv
+    printf 'time,wh\n2026-04-10T12:00:00Z,200\n2026-04-20T12:00:00Z,202\n' > farm/B/2026-04.csv
+    uncross farm correct --from 2026-04-15 A=B B=A
+    printf '2026-04-21T12:00:00Z,' >> farm/A/2026-04.csv    # the logger starts a line
+    uncross farm apply
+    echo 103 >> farm/A/2026-04.csv                          # and finishes it
+    tail -n 1 farm/A/2026-04.csv farm/B/2026-04.csv
+    uncross farm totals
+
+- Right answer: 302 Wh for A and 404 Wh for B, as when `apply` runs a moment earlier or later. Rule 1
+  says that no reading is lost or altered. README.md says "Loggers can go on adding to the files",
+  and neither it nor NOTES.md asks for a whole line at a time.
+- What it did: `apply` exited with 0. B's 202 Wh reading then reads `202103`, and the 103 Wh one is a
+  blank. `totals`, April's `report` and `apply` exit with 1 and "A/2026-04.csv was corrected, and has
+  been edited since; undo that edit", even after `withdraw --all`. Undoing it as told leaves B's bill
+  103 Wh short, with no warning.
+- A split inside the number is refused too. So is a line that doesn't move at all, as with
+  `--from 2026-04-01 --until 2026-04-15`, where both files are perfectly sound.
+
+**4. `apply` takes over three minutes on one month of 200 rows, if each day is logged in two runs.**
+Here each row has two strings, and its logger writes one string's day after the other's.
+
+    python3 - <<'END'
+    import os
+    for row in range(1, 201):
+        os.makedirs(f"farm/r{row}")
+        with open(f"farm/r{row}/2026-01.csv", "w") as f:
+            f.write("time,wh,string\n")
+            for day in range(1, 29):
+                for string in (1, 2):
+                    for t in range(0, 1440, 5):
+                        f.write(f"2026-01-{day:02}T{t // 60:02}:{t % 60:02}:00Z,{row},{string}\n")
+    END
+    uncross farm correct --from 2026-01-01 \
+      $(for i in $(seq 1 2 200); do echo "r$i=r$((i + 1)) r$((i + 1))=r$i"; done)
+    time uncross farm apply
+    time uncross farm plan
+
+- Right answer: seconds. With the same lines in order of time, `apply` takes 3 s and `plan` 0.3 s.
+  README.md calls lines that are out of order "fine", and only warns of those "in no order at all".
+- What it did: `apply` took 191 s, and left 390 MB in `.uncross/` for 83 MB of readings. `plan` then
+  took 106 s to find nothing to move. Bills wait for the lock meanwhile. This is gap 10, but on tidy
+  files, and it takes minutes.
+
+**5. An exchange that was killed before its commit, and can't be cleared away, stops the reports for
+every month.** It takes a row's folder that can't be changed, which `chattr` stands in for here.
+
+    mkdir -p farm/A farm/B
+    printf 'time,wh\n2026-04-20T12:00:00Z,101\n' > farm/A/2026-04.csv
+    printf 'time,wh\n2026-04-20T12:00:00Z,202\n' > farm/B/2026-04.csv
+    printf 'time,wh\n2026-06-10T12:00:00Z,7\n' > farm/A/2026-06.csv
+    uncross farm correct --from 2026-04-15 --until 2026-04-25 A=B B=A
+    strace -f -o /dev/null -e trace=renameat -e inject=renameat:signal=KILL:when=2 uncross farm apply
+    chattr +i farm/A
+    uncross farm report --from 2026-06-05 --until 2026-06-20
+    chattr -i farm/A
+
+- Right answer: June's CSV, with 7 Wh for A, and exit code 0. The ticket says that "an exchange that
+  can't be finished doesn't hold up a report that doesn't need its month", and so does README.md.
+  With `when=3`, which kills it just after the commit, it gives that answer.
+- What it did: it printed no CSV, and exited with 1 and "an exchange is unfinished", though no
+  monthly file had changed. The same happens if B's folder is moved and linked after the kill.
+
+### More gaps for the owner to decide
+11. **A file that's only away for a while is made anew, with no warning.** In bug 3's farm, compress
+    B's file before `apply`, and bring it back with `gunzip -f` after. That overwrites the only copy
+    of A's 101 Wh reading. The month is then refused as edited, with nothing to undo the edit from.
+12. **Restoring a month's originals after a kill leaves no documented way on.** After `killed_apply`,
+    copy both originals back. Every command then asks for the corrected file to be put back, which
+    has just been overwritten. Moving the restored file elsewhere doesn't help.
+13. **A made file keeps the columns that it borrowed.** Swap A (`time,wh,volts`) with a B that has no
+    file, apply, and amend that to swap B with C (`time,wh`). `apply` skips the group for "different
+    columns", though B's logger never had any, and A's readings stay in B.
+14. **An error in setting a new file's owner or permissions isn't a failure.** A made file, or one
+    that's emptied again, was left to root with no warning and exit code 0. A lost mode is mentioned.
+15. **A row's name that isn't UTF-8 changes in a report.** Latin-1 `Süd` has U+10FEFC for its `ü`
+    there, while `totals` prints the folder's own bytes. The figures are right.
