@@ -1,9 +1,7 @@
 # Notes
 
 ## Open questions about the spec
-- **Is an empty file removed once the readings that it took have left?** The ticket treats it as
-  missing, and a missing file that was made is removed again. But rule 4 restores the original files
-  exactly. Taken as no: it goes back to zero bytes, and always keeps its own owner and permissions.
+None.
 
 ## Rules that must always hold
 1. Every reading belongs to exactly one row: none is lost, doubled or altered.
