@@ -1444,6 +1444,74 @@ test "the rest of a half-written line never joins another reading" with scenario
   })
 }
 
+const two_of_a = "time,wh\n2026-04-10T12:00:00Z,100\n2026-04-20T12:00:00Z,101\n"
+const swap_april = "correct --from 2026-04-15 A=B B=A"
+
+fn with_pair(a: Str, b: Str, scene: fn()) {
+  scenarios.run(main, autostart: false, () => {
+    write_file("farm/A/2026-04.csv", a)
+    write_file("farm/B/2026-04.csv", b)
+    scene()
+  })
+}
+
+fn pair_in_april() -> List<Text?> { ["A", "B"].map(row => read_file("farm/{row}/2026-04.csv")) }
+
+test "apply waits for a half-written line, and goes on with other groups" with scenarios {
+  half_written = two_of_a + "2026-04-21T12:00:00Z,"
+  with_pair(half_written, april_b, () => {
+    write_file("farm/A/2026-03.csv", "time,wh\n2026-03-10T12:00:00Z,1")
+    write_file("farm/A/2026-05.csv", "time,wh\n2026-05-10T12:00:00Z,10\n")
+    write_file("farm/B/2026-05.csv", "time,wh\n2026-05-10T12:00:00Z,20\n")
+    expect uncross(swap_april) == "Entered correction 1. Run apply to move the readings.\n"
+    result = run_command("farm apply")
+    expect pair_in_april() == [half_written, april_b]
+    expect is_refusal_for(result, "A/2026-04.csv") and result.stderr.contains("--assume-closed")
+    expect result.stdout == """
+      A/2026-05.csv -> B/2026-05.csv: 1 reading, 2026-05-10T12:00:00Z to 2026-05-10T12:00:00Z
+      B/2026-05.csv -> A/2026-05.csv: 1 reading, 2026-05-10T12:00:00Z to 2026-05-10T12:00:00Z
+      Moved 2 readings.
+
+      """
+
+    log("A/2026-04.csv", "103\n")
+    expect uncross("apply") == """
+      A/2026-04.csv -> B/2026-04.csv: 2 readings, 2026-04-20T12:00:00Z to 2026-04-21T12:00:00Z
+      B/2026-04.csv -> A/2026-04.csv: 1 reading, 2026-04-20T12:00:00Z to 2026-04-20T12:00:00Z
+      Moved 3 readings.
+      row     logged Wh  corrected Wh  change
+      A         315.000       323.000  +8.000
+      B         422.000       414.000  -8.000
+      (farm)    737.000       737.000   0.000
+
+      """
+  })
+}
+
+test "a last line that's never ended needs a promise that it's complete" with scenarios {
+  with_pair(two_of_a, "time,wh\r\n2026-04-10T12:00:00Z,200\r\n2026-04-20T12:00:00Z,202", () => {
+    _ = uncross("correct --from 2026-04-01 --until 2026-04-15 A=B B=A")
+    moves = """
+      A/2026-04.csv -> B/2026-04.csv: 1 reading, 2026-04-10T12:00:00Z to 2026-04-10T12:00:00Z
+      B/2026-04.csv -> A/2026-04.csv: 1 reading, 2026-04-10T12:00:00Z to 2026-04-10T12:00:00Z
+
+      """
+    sums = """
+      row     logged Wh  corrected Wh    change
+      A         201.000       301.000  +100.000
+      B         402.000       302.000  -100.000
+      (farm)    603.000       603.000     0.000
+
+      """
+    expect uncross("plan") == moves + "Would move 2 readings.\n"
+    result = run_command("farm apply")
+    expect is_refusal_for(result, "--assume-closed") and result.stdout == "Moved 0 readings.\n"
+    expect uncross("totals")
+      == sums + "Run apply to move 2 readings that these totals already count as moved.\n"
+    expect uncross("apply --assume-closed") == moves + "Moved 2 readings.\n" + sums
+  })
+}
+
 test "an edit made after a kill is never overwritten" with scenarios {
   set_time_limit(600s)
   with_farm(() => {
