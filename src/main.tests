@@ -1512,6 +1512,25 @@ test "a last line that's never ended needs a promise that it's complete" with sc
   })
 }
 
+test "a line that's started at any step of an exchange can be finished after it" with scenarios {
+  set_time_limit(600s)
+  with_farm(() => {
+    each(Change.may, Change.may_undone).enter()
+    is_killed = each(false, true)
+    (start, rest) = ("2026-05-11T12:00:00Z,", "5\n")
+    _ = apply_interrupted_by(() => {
+      if is_killed { kill() }
+      for row in ["A", "C"] { log("{row}/2026-05.csv", start) }
+    }) else return
+
+    _ = run_command("farm apply")
+    for row in ["A", "C"] { log("{row}/2026-05.csv", rest) }
+    _ = uncross("withdraw --all")
+    _ = uncross("apply")
+    expect files_in_may() == [may_a + start + rest, may_b, "time,wh\n" + start + rest]
+  })
+}
+
 test "an edit made after a kill is never overwritten" with scenarios {
   set_time_limit(600s)
   with_farm(() => {
@@ -2654,6 +2673,78 @@ test "a grown file is refused just when it's its original through the first adde
 
       write_file("farm/{name}", corrected)
     }
+  })
+}
+
+// Where a logger pauses in "2026-04-05T00:00:00Z,15\r\n". Its first part may equal another reading.
+table Pause    | at: Int {
+  in_time      | 9
+  after_comma  | 21
+  in_energy    | 22
+  before_break | 23
+  within_break | 24
+}
+
+// A technician rewires the rows from a day on, withdraws everything, or runs apply.
+type Errand = swap(Day) | rotate(Day) | withdraw | apply
+type Errands = List<Errand> where it.size <= 3
+
+fn Errand.run(self) -> CommandResult {
+  run_command(match self {
+    :swap(from) => "farm correct --from {from.date} A=B B=A C=C"
+    :rotate(from) => "farm correct --from {from.date} A=B B=C C=A"
+    :withdraw => "farm withdraw --all"
+    :apply => "farm apply"
+  })
+}
+
+// After the readings that all rows have in common, a logger writes any of its own, and maybe a line
+// in two parts.
+data Logger { own: Tick?, writes_in_parts: Bool }
+
+test "a line that's written in two parts ends up whole, in its true row" (
+  common: Ticks,
+  loggers: [Logger; 3],
+  line: (Tick, Pause),
+  errands: (Errands, Errand, Errands),
+  is_withdrawn_first: Bool,
+) with scenarios {
+  set_time_limit(120s)
+  whole = lines_of([line.0], "")[0] + "5\r\n"
+  names = ["A", "B", "C"].map(row => "{row}/2026-04.csv")
+  scenarios.run(main, autostart: false, () => {
+    var logged = List<Text>(), pausing = List<Text>()
+    for at, logger in loggers {
+      var ticks: List<Tick> = copy common
+      if logger.own is some(tick) { ticks.push(tick) }
+      start = "time,wh{lines_of(ticks, "\r\n").join("")}\r\n"
+      write_file("farm/{names[at]}", start)
+      if logger.writes_in_parts { pausing.push(names[at]) }
+      logged.push(if logger.writes_in_parts { start + whole } else { start })
+    }
+
+    for errand in errands.0 { expect errand.run().exit_code == 0 }
+    for name in pausing { log(name, whole[..line.1.at]) }
+    for errand in [errands.1] + errands.2 {
+      _ = errand.run()
+      _ = Errand.apply.run()
+    }
+
+    for name in pausing { log(name, whole[line.1.at..]) }
+
+    if not is_withdrawn_first {
+      _ = uncross("correct --from 2026-04-01 A=C B=A C=B")
+      _ = uncross("apply")
+      for at, name in names {
+        held = read_file("farm/{name}") else ""
+        expect held.lines().sorted() == logged[(at + 1) % 3].lines().sorted()
+      }
+    }
+
+    _ = uncross("withdraw --all")
+    _ = uncross("apply")
+    expect names.map(name => read_file("farm/{name}") else "") == logged
+    expect read_file(april_record) is none
   })
 }
 
