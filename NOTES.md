@@ -22,6 +22,7 @@ None.
 12. Changing the zone never changes which row owns a reading.
 13. A blank reading never changes any energy figure, for any row or period.
 14. A report's `readings` counts just the readings that have a number, each under its true row.
+15. Without `--assume-closed`, a line written in two parts ends up whole, in its true row.
 
 ## Other rules
 - A correction states which row a sensor was really on. It isn't a further swap on top of an earlier
@@ -39,6 +40,7 @@ None.
   the file they come from. It's removed when they leave, unless its logger has added to it.
 - An empty file that has to take readings is skipped, with its group, while it's open for writing,
   as any other file is. Replacing it would lose what its logger writes next.
+- A half-written line that isn't a reading yet, such as half a time, is damage until it's finished.
 - A corrected file that's been emptied is refused as missing. If all of a corrected month's files are
   empty or missing, the month counts as archived.
 - An empty file that only appears after its exchange was planned takes its readings too, but is

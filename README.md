@@ -109,6 +109,10 @@ connected to it. Run the program as the files' owner or as root. Otherwise the n
 you, and Linux can't tell whether a logger has one open, so the current month then needs
 `apply --assume-closed`, as it does on a network disk.
 
+A last line with no line feed after it may be half written. So if `apply` would replace or remove
+such a file, it names it, skips its group and exits with 1. `--assume-closed` takes the line as
+complete. **Loggers that never end their last line need that option,** in every month.
+
 After a kill or a power cut, the next command finishes or discards the interrupted exchange, and
 `apply` does the rest. Until then, another program may see that exchange half made. Leave the hidden
 `.YYYY-MM.uncross-*` files in the rows' folders alone, since they may have a reading's only copy.

@@ -29,10 +29,7 @@ pub fn preview(site: Farm) {
 pub fn apply(site: Farm, assume_closed: Bool) {
   report_left_out(site, _ => true)
   site.add_marks()
-  progress = each_exchange(site, planned => {
-    site.carry_out(planned, assume_closed or monthly.is_over(planned.month, Clock.now()))
-  })
-
+  progress = each_exchange(site, planned => site.carry_out(planned, assume_closed))
   Console.print("Moved {count_of(progress.moved)}.")
   progress.check()
   print_totals(site, site.months())

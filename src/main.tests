@@ -1119,10 +1119,10 @@ table Change | span: Str                              | is_withdrawn: Bool {
   may_undone | "--from 2026-05-05"                    | true
 }
 
-fn Change.enter(self) {
+fn Change.enter(self, apply: Str = "apply") {
   _ = uncross("correct {@span} A=B B=C C=A")
   if @is_withdrawn {
-    _ = uncross("apply")
+    _ = uncross(apply)
     _ = uncross("withdraw --all")
   }
 }
@@ -1282,9 +1282,9 @@ test "a logger can start a missing file after a kill, with line breaks of its ow
     if access_of("C/2026-05.csv") is not none { return }
     write_file("farm/C/2026-05.csv", own)
 
-    _ = uncross("apply")
+    _ = uncross("apply --assume-closed")
     _ = uncross("withdraw --all")
-    _ = uncross("apply")
+    _ = uncross("apply --assume-closed")
     expect read_file("farm/B/2026-05.csv") == may_b
     expect read_file("farm/C/2026-05.csv") == own
   })
@@ -1397,10 +1397,11 @@ test "loggers that repeat their lines during an exchange lose none and gain none
   with_farm(() => {
     start_a = if breaks_come_first { may_a.trim_end() } else { may_a }
     write_file("farm/A/2026-05.csv", start_a)
-    (if is_undoing { Change.may_undone } else { Change.may }).enter()
-    kill_apply_once_committed()
+    apply = if breaks_come_first { "apply --assume-closed" } else { "apply" }
+    (if is_undoing { Change.may_undone } else { Change.may }).enter(apply)
+    kill_apply_once_committed(apply)
 
-    var process = scenarios.start_command("farm apply")
+    var process = scenarios.start_command("farm {apply}")
     var logged_a = "{start_a}", logged_c = "time,wh\n"
     for entry in entries + entries + entries {
       scenarios.wait(100us * Int(entry.tenths))
@@ -1412,13 +1413,13 @@ test "loggers that repeat their lines during an exchange lose none and gain none
       logged_c.add("{line}\n")
       if entry.is_killed == 7 {
         kill()
-        process = scenarios.start_command("farm apply")
+        process = scenarios.start_command("farm {apply}")
       }
     }
 
     expect (process.wait_for_exit(1m), process.stderr()) == (0, "")
     _ = uncross("withdraw --all")
-    _ = uncross("apply")
+    _ = uncross(apply)
     expect read_file("farm/A/2026-05.csv") == logged_a
     expect (read_file("farm/C/2026-05.csv") else "time,wh\n") == logged_c
     expect_nothing_left_over()
@@ -1557,9 +1558,9 @@ test "an edit made after a kill is never overwritten" with scenarios {
   })
 }
 
-fn kill_apply_once_committed() {
+fn kill_apply_once_committed(apply: Str = "apply") {
   for operation in 10..most_operations by 10 {
-    _ = sim.pause_at_file_operation(operation, 1m, () => run_command("farm apply"), _ => kill())
+    _ = sim.pause_at_file_operation(operation, 1m, () => run_command("farm {apply}"), _ => kill())
     if read_file("farm/.uncross/exchange.json") is not none { return }
     _ = uncross("list")  // This discards the draft.
   }
@@ -1818,7 +1819,7 @@ test "an open file is left alone even if it would only trade equal readings" wit
     // The logger was in the middle of its line.
     held.add("25\n") catch e { panic("{e}") }
     held.close() catch e { panic("{e}") }
-    _ = uncross("apply")
+    _ = uncross("apply --assume-closed")
     expect read_file("farm/B/2026-05.csv") == night + "25"
   })
 }
@@ -2252,6 +2253,7 @@ type Step =
   | log(Row, Slot)
   | log_all(Slot)
   | apply
+  | try_apply    // without --assume-closed, which c's and d's loggers need
   | kill(Slot?)  // an apply is killed, and the loggers may write before the next command
 
 type Steps = List<Step> where it.size <= 14
@@ -2306,7 +2308,7 @@ fn change_in_both(edit expected: Model, command: Str, fixes: [Fix]) -> Bool {
 }
 
 fn apply_in_both(edit expected: Model) {
-  printed = uncross("apply")
+  printed = uncross("apply --assume-closed")
   expect printed.contains("Moved {expected.apply()} reading")
   for row in Row.all {
     line = printed.lines().first_where(line => line.starts_with("{row.name} ")) else ""
@@ -2324,17 +2326,40 @@ fn expect_same_readings(expected: Model) {
   }
 }
 
-// Only the disk can say how far a killed apply got. But two moves that share a file must both have
-// been made or neither, and every other reading must be where it was.
 fn kill_in_both(edit expected: Model, logged_after: Slot?) {
-  due = expected.readings.filter(reading => expected.owner_of(reading) != reading.held_by)
+  due = expected.due()
   operation = 1 + Sim.below(2 * most_operations)
-  _ = sim.pause_at_file_operation(operation, 1m, () => run_command("farm apply"), _ => kill())
+  command = "farm apply --assume-closed"
+  _ = sim.pause_at_file_operation(operation, 1m, () => run_command(command), _ => kill())
   if logged_after is some(slot) {
     for row in Row.all { log_in_both(edit expected, row, slot) }
   }
 
   _ = uncross("list")
+  follow_the_disk(edit expected, due)
+}
+
+// No reading enters or leaves a file that doesn't end its last line, and no other file stops apply.
+fn try_apply_in_both(edit expected: Model) {
+  due = expected.due()
+  held_up = due.filter(reading => {
+    [reading.held_by, expected.owner_of(reading)].any(row => {
+      monthly_file(row, reading.slot.month) is some(text)
+        and not text.is_empty()
+        and not text.ends_with("\n")
+    })
+  })
+
+  expect run_command("farm apply").exit_code == if held_up.is_empty() { 0 } else { 1 }
+  follow_the_disk(edit expected, due)
+  left = expected.due()
+  expect held_up.all(reading => left.has(reading))
+  expect left.all(reading => held_up.any(other => other.slot.month == reading.slot.month))
+}
+
+// Only the disk can say how far an apply got. But two moves that share a file must both have been
+// made or neither, and every other reading must be where it was.
+fn follow_the_disk(edit expected: Model, due: [Logged]) {
   var outcomes = Map<(Row, Text), Bool>()
   for reading in due {
     month = reading.slot.month
@@ -2391,6 +2416,7 @@ fn follow(steps: [Step], outages: Outages, is_empty: [Bool; 2]) -> Model {
       :log(row, slot) => log_in_both(edit expected, row, slot)
       :log_all(slot) => for row in Row.all { log_in_both(edit expected, row, slot) }
       :apply => apply_in_both(edit expected)
+      :try_apply => try_apply_in_both(edit expected)
       :kill(logged_after) => kill_in_both(edit expected, logged_after)
     }
   }
@@ -2582,11 +2608,11 @@ test "after any history, losing one of the program's files is refused or does no
 
     lost = names[Int(pick) % names.size]
     contents = lose(lost, is_emptied)
-    outcome = run_command("farm apply")
+    outcome = run_command("farm apply --assume-closed")
     if outcome.exit_code != 0 {
       expect is_refusal_for(outcome, lost)
       write_file("farm/{lost}", contents)
-      _ = uncross("apply")
+      _ = uncross("apply --assume-closed")
     }
 
     _ = expected.apply()
@@ -2650,7 +2676,7 @@ test "a grown file is refused just when it's its original through the first adde
 
     _ = uncross("correct --from {from.date} A=B B=C C=A")
     if swapped_from is some(day) { _ = uncross("correct --from {day.date} A=C B=B C=A") }
-    _ = uncross("apply")
+    _ = uncross(if has_last_break { "apply" } else { "apply --assume-closed" })
 
     choices = Day.all.flat_map(day => [Tick { day, is_zero: true }, Tick { day, is_zero: false }])
     for (row, ticks) in rows {

@@ -152,6 +152,9 @@ pub fn Model.owner_of(self, reading: Logged) -> Row {
   true_owner(@fixes, reading.sensor, reading.time())
 }
 
+// Returns the readings that have to move.
+pub fn Model.due(self) -> List<Logged> { @readings.filter(it => @owner_of(it) != it.held_by) }
+
 // Returns how many readings had to move.
 pub fn Model.apply(edit self) -> Int {
   var moved = 0

@@ -59,7 +59,9 @@ pub data Withdraw {
 Withdraw is cli.Cli { numbers as "NUMBER" }
 
 pub data Apply {
-  assume_closed: Bool,  // where Linux can't tell, trust that no logger has this month's files open
+  // trust that each file's last line is complete and, where Linux can't tell,
+  // that no logger has it open. Loggers that never end their last line need this
+  assume_closed: Bool,
 }
 
 Apply is cli.Cli

@@ -75,16 +75,25 @@ pub fn Replacement.stage(self, top: io.Folder, rewrite: Rewrite) {
 
 // Makes the old version durable, or fails if it couldn't be replaced now. Linux only tells a file's
 // owner and root whether it's open, and only on a local disk. Otherwise it counts as closed only if
-// `assume_closed`.
+// its month is over, or if `assume_closed`.
 pub fn Replacement.check(self, top: io.Folder, assume_closed: Bool) {
-  if not assume_closed and top.is_open_for_writing(@target()) is none {
+  is_trusted = assume_closed or monthly.is_over(@month, Clock.now())
+  if not is_trusted and top.is_open_for_writing(@target()) is none {
     advice = "stop the loggers, and pass --assume-closed"
     fail Problem { message: "can't tell whether {@target()} is open for writing; {advice}" }
   }
 
   wait_until_closed(top, @target(), patience_before_commit)
-  if read_version(top, @target()) is some(current) and @before.added_in(current) is none {
-    fail Problem { message: "{@target()} changed while it was being read; try again" }
+  if read_version(top, @target()) is some(current) {
+    if @before.added_in(current) is none {
+      fail Problem { message: "{@target()} changed while it was being read; try again" }
+    }
+
+    // The rest of a half-written line would land on whichever reading comes last afterwards.
+    if @is_needed() and not assume_closed and not current.ends_with("\n") {
+      advice = "try again later, or pass --assume-closed if that line is complete"
+      fail Problem { message: "{@target()} doesn't end its last line; {advice}" }
+    }
   }
 
   // Loggers seldom sync. If a power cut took sealed lines away, that would look like an edit.
