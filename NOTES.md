@@ -40,6 +40,10 @@ None.
   the file they come from. It's removed when they leave, unless its logger has added to it.
 - An empty file that has to take readings is skipped, with its group, while it's open for writing,
   as any other file is. Replacing it would lose what its logger writes next.
+- A file that only trades equal readings keeps its bytes, so its unended last line holds up nothing.
+  If that line traded places and its logger then carries it on, the two readings have yet to move.
+- The exception is where taking that trade back would leave a file with just its own readings, but
+  not in the order they were logged. Rule 4 comes first, so the group is skipped.
 - A half-written line that isn't a reading yet, such as half a time, is damage until it's finished.
 - A corrected file that's been emptied is refused as missing. If all of a corrected month's files are
   empty or missing, the month counts as archived.

@@ -22,6 +22,9 @@ pub data Record {
   logged: Size,             // how many readings its own sensor had logged, wherever they are now
   is_created: Bool,         // it was made to take another row's readings
   was_empty: Bool = false,  // it was made in place of a file with no bytes
+
+  // If its last line may be half written, this seals what comes before it. See open_lines.stet.
+  before_open_line: Seal? = none,
 }
 
 // One month's records, by row. A file that's as its logger wrote it has none.
@@ -203,6 +206,9 @@ pub fn Arrangement.is_consistent(self) -> Bool {
     }
 
     if next != record.logged { return false }
+    if record.before_open_line is not none and (next == 0 or record.stretches.is_empty()) {
+      return false
+    }
   }
 
   true

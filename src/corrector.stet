@@ -15,13 +15,22 @@ import ./report { Report }
 import ./totals { Totals }
 import ./wiring { Link }
 
-data Progress { moved: Int = 0, skipped: Int = 0 }
+data Progress { links: List<Link>, farm_zone: Zone, moved: Int = 0, skipped: Int = 0 }
+
+fn Progress.new(site: Farm) -> Progress {
+  book = site.book()
+  Progress { links: book.wiring().links, farm_zone: book.time_zone() }
+}
 
 pub fn preview(site: Farm) {
   claim never uses files except [files.read]
 
   report_left_out(site, _ => true)
-  progress = each_exchange(site, _ => none)
+  var progress = Progress.new(site)
+  for month in site.months() {
+    progress.each_exchange(site, month, site.arrangement(month), _ => none)
+  }
+
   Console.print("Would move {count_of(progress.moved)}.")
   progress.check()
 }
@@ -29,7 +38,14 @@ pub fn preview(site: Farm) {
 pub fn apply(site: Farm, assume_closed: Bool) {
   report_left_out(site, _ => true)
   site.add_marks()
-  progress = each_exchange(site, planned => site.carry_out(planned, assume_closed))
+  var progress = Progress.new(site)
+  for month in site.months() {
+    applied = site.settle_arrangement(month)
+    progress.each_exchange(site, month, applied, planned => {
+      site.carry_out(planned, applied, assume_closed)
+    })
+  }
+
   Console.print("Moved {count_of(progress.moved)}.")
   progress.check()
   print_totals(site, site.months())
@@ -79,30 +95,28 @@ fn report_left_out(site: Farm, is_wanted: fn(YearMonth) -> Bool) {
 
 // Plans each group's exchange in turn, and passes it to `carry_out`, which returns why it wasn't
 // made, if it wasn't. Groups share no files, so one that has a problem doesn't hold up the others.
-fn each_exchange<E>(site: Farm, carry_out: fn(Exchange) -> Problem? fails E) -> Progress {
-  book = site.book()
-  links = book.wiring().links
-  farm_zone = book.time_zone()
-  var progress = Progress {}
-  for month in site.months() {
-    for rows in exchange.connected_rows(month, site.arrangement(month), links) {
-      planned = plan(site, month, rows, links) catch e {
-        progress.skip(month, rows, "{e}")
-        continue
-      }
-
-      if planned.moves.is_empty() { continue }
-      if carry_out(planned) is some(obstacle) {
-        progress.skip(month, rows, obstacle.message)
-        continue
-      }
-
-      print_moves(planned, farm_zone)
-      progress.moved += planned.moves.sum(move => move.count)
+fn Progress.each_exchange<E>(
+  edit self,
+  site: Farm,
+  month: YearMonth,
+  applied: Arrangement,
+  carry_out: fn(Exchange) -> Problem? fails E,
+) {
+  for rows in exchange.connected_rows(month, applied, @links) {
+    planned = plan(site, month, rows, @links) catch e {
+      @skip(month, rows, "{e}")
+      continue
     }
-  }
 
-  progress
+    if planned.moves.is_empty() { continue }
+    if carry_out(planned) is some(obstacle) {
+      @skip(month, rows, obstacle.message)
+      continue
+    }
+
+    print_moves(planned, @farm_zone)
+    @moved += planned.moves.sum(move => move.count)
+  }
 }
 
 fn plan(site: Farm, month: YearMonth, rows: [Text], links: [Link]) -> Exchange {

@@ -6,6 +6,7 @@ import ./corrections { Book }
 import ./exchange { Exchange }
 import ./journal
 import ./monthly
+import ./open_lines
 import ./problem { Problem }
 import ./records
 
@@ -129,19 +130,21 @@ pub fn Farm.has_empty_file(self, row: Str, month: YearMonth) -> Bool {
 }
 
 pub fn Farm.arrangement(self, month: YearMonth) -> Arrangement {
-  name = records.arrangement(month)
-  applied = records.load<Arrangement>(@folder, name) else {
-    if not @folder.exists(records.month_mark(month)) { return Arrangement {} }
-    fail Problem { message: "{month} was corrected, and {name} is now missing; put it back" }
-  }
-
-  // A record is removed once it's empty, and never saved that way.
-  if applied.records.is_empty() { fail Problem { message: "{name} was emptied; put it back" } }
-  if not applied.is_consistent() {
-    fail Problem { message: "{name} is damaged: it doesn't have each reading just once" }
-  }
-
+  var applied = records.load_arrangement(@folder, month)
+  _ = @catch_up(edit applied, month)
   applied
+}
+
+// Like `arrangement`, but saves what has changed, so that exchanges can build on it.
+pub fn Farm.settle_arrangement(self, month: YearMonth) -> Arrangement {
+  var applied = records.load_arrangement(@folder, month)
+  if @catch_up(edit applied, month) { records.save_arrangement(@folder, month, applied) }
+  applied
+}
+
+// A file that can't be read is reported when its own turn comes, and holds up no others.
+fn Farm.catch_up(self, edit applied: Arrangement, month: YearMonth) -> Bool {
+  open_lines.catch_up(edit applied, row => @read(row, month) catch _ { none })
 }
 
 // Adds any mark that has been lost, or that an older build didn't make.
@@ -154,8 +157,13 @@ pub fn Farm.add_marks(self) {
 
 // Makes the exchange, or returns why it was left with nothing changed. If this fails, the exchange
 // is finished or discarded when the farm is next opened.
-pub fn Farm.carry_out(self, planned: Exchange, assume_closed: Bool) -> Problem? {
-  prepared = journal.prepare(@folder, planned, assume_closed) catch e {
+pub fn Farm.carry_out(
+  self,
+  planned: Exchange,
+  earlier: Arrangement,
+  assume_closed: Bool,
+) -> Problem? {
+  prepared = journal.prepare(@folder, planned, earlier, assume_closed) catch e {
     journal.recover(@folder)
     return Problem { message: "{e}" }
   }

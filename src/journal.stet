@@ -10,6 +10,7 @@ import json { Json }
 import time { YearMonth }
 import ./arrangement { Arrangement }
 import ./exchange { Exchange }
+import ./open_lines
 import ./records
 import ./replacement { Replacement }
 
@@ -21,10 +22,16 @@ Journal is Json { is_saved = true }
 pub unique type Prepared { journal: Journal }
 
 // Changes no monthly file. After a failure, `recover` clears up.
-pub fn prepare(top: io.Folder, planned: Exchange, assume_closed: Bool) -> Prepared {
+pub fn prepare(
+  top: io.Folder,
+  planned: Exchange,
+  earlier: Arrangement,
+  assume_closed: Bool,
+) -> Prepared {
   replacements = planned.rewrites.map(rewrite => Replacement.of(planned, rewrite))
   needed = replacements.filter(replacement => replacement.is_needed())
-  journal = Journal { month: planned.month, replacements: needed, applied: planned.applied }
+  applied = if assume_closed { planned.applied } else { open_lines.noted(planned, earlier) }
+  journal = Journal { month: planned.month, replacements: needed, applied }
   records.save(top, records.draft, journal)
   for at, rewrite in planned.rewrites { replacements[at].stage(top, rewrite) }
 
@@ -68,15 +75,6 @@ fn Journal.finish(self, top: io.Folder) {
   // An old version is only given up once the readings that leave it are known to be elsewhere.
   for replacement in @replacements { replacement.check_new_version(top) }
   for replacement in @replacements { replacement.install(top) }
-  name = records.arrangement(@month)
-  mark = records.month_mark(@month)
-  if @applied.records.is_empty() {
-    top.remove(mark)
-    top.remove(name)
-  } else {
-    records.save(top, name, @applied)
-    records.add_mark(top, mark)
-  }
-
+  records.save_arrangement(top, @month, @applied)
   top.remove(records.journal)
 }

@@ -23,6 +23,7 @@ claim never uses files except [
   files.read,
   Farm.open,
   Farm.save_book,
+  Farm.settle_arrangement,
   Farm.carry_out,
   records.add_mark,
 ]

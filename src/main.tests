@@ -1809,6 +1809,63 @@ test "files that only trade equal readings aren't replaced" with scenarios {
   })
 }
 
+test "a half-written line holds up nothing in a file that keeps its bytes, and can be finished"
+    with scenarios {
+  // The line stays, or trades places with an equal one that's whole or half written too.
+  (start, rest) = ("2026-04-20T02:00:00Z,", "5\n")
+  (until, end_of_b) = each((" --until 2026-04-15", "\n"), ("", "\n"), ("", ""))
+  dark = "time,wh\n2026-04-10T02:00:00Z,0\n"
+  with_pair(dark + start, dark + start + end_of_b, () => {
+    _ = uncross("correct --from 2026-04-01{until} A=B B=A")
+    expect uncross("apply").contains(if until.is_empty() { "Moved 4" } else { "Moved 2" })
+    expect uncross("apply").starts_with("Moved 0 readings.")
+
+    log("A/2026-04.csv", rest)
+    if end_of_b.is_empty() { log("B/2026-04.csv", "\n") }
+    logged: List<Text?> = [dark + start + rest, dark + start + "\n"]
+    if each(true, false) {
+      owner = if until.is_empty() { "B,2,0.000,5.000,5.000" } else { "A,2,5.000,5.000,0.000" }
+      bill = run_command("farm report --from 2026-04-01 --until 2026-05-01")
+      expect rows_of(bill.stdout).has(owner)
+      _ = uncross("apply")
+      expect pair_in_april() == if until.is_empty() { logged.reversed() } else { logged }
+    }
+
+    _ = uncross("withdraw --all")
+    _ = uncross("apply")
+    expect pair_in_april() == logged
+    expect_nothing_left_over()
+  })
+}
+
+test "a half-written line isn't traded away if that could lose another file's order"
+    with scenarios {
+  line = "2026-04-20T02:00:00Z,0"
+  newest_first = "time,wh\n{line}\n2026-04-10T02:00:00Z,7\n"
+  with_pair("time,wh\n{line}", newest_first, () => {
+    _ = uncross(swap_april)
+    expect is_refusal_for(run_command("farm apply"), "A/2026-04.csv doesn't end its last line")
+    expect pair_in_april() == ["time,wh\n{line}", newest_first]
+  })
+}
+
+test "a line that was taken as complete is never carried on" with scenarios {
+  with_pair(two_of_a.trim_end(), april_b, () => {
+    write_file("farm/C/2026-04.csv", two_of_a)
+    _ = uncross(swap_april)
+    _ = uncross("apply --assume-closed")
+
+    // A's last line is now B's reading, and stays there as A trades an equal one with C.
+    _ = uncross("correct --from 2026-04-01 --until 2026-04-15 A=C C=A")
+    expect uncross("apply").contains("Moved 2 readings.")
+    log("A/2026-04.csv", "5\n")
+    expect_refusal(
+      "totals",
+      "A/2026-04.csv was corrected, and has been edited since; undo that edit",
+    )
+  })
+}
+
 test "an open file is left alone even if it would only trade equal readings" with scenarios {
   with_farm(() => {
     for row in ["A", "B"] { write_file("farm/{row}/2026-05.csv", night) }

@@ -5,6 +5,7 @@
 import io
 import json { Json }
 import time { YearMonth }
+import ./arrangement { Arrangement }
 import ./problem { Problem }
 
 pub const folder = ".uncross"
@@ -13,7 +14,7 @@ pub const book_mark = ".uncross/has-corrections"  // or a zone
 pub const draft = ".uncross/draft.json"
 pub const journal = ".uncross/exchange.json"
 
-pub fn arrangement(month: YearMonth) -> Text { "{folder}/{month}.json" }
+fn month_record(month: YearMonth) -> Text { "{folder}/{month}.json" }
 
 // It doesn't start with the month, so that archiving `2026-04*` doesn't take it with the record.
 pub fn month_mark(month: YearMonth) -> Text { "{folder}/corrected-{month}" }
@@ -43,4 +44,30 @@ pub fn load<T: Json + Owned>(top: io.Folder, name: Str) -> T? {
 pub fn save<T: Json>(top: io.Folder, name: Str, value: T) {
   top.make_folders(folder)
   top.save(name, json.pretty(json.encode(value)) + "\n")
+}
+
+pub fn load_arrangement(top: io.Folder, month: YearMonth) -> Arrangement {
+  name = month_record(month)
+  applied = load<Arrangement>(top, name) else {
+    if not top.exists(month_mark(month)) { return Arrangement {} }
+    fail Problem { message: "{month} was corrected, and {name} is now missing; put it back" }
+  }
+
+  // A record is removed once it's empty, and never saved that way.
+  if applied.records.is_empty() { fail Problem { message: "{name} was emptied; put it back" } }
+  if not applied.is_consistent() {
+    fail Problem { message: "{name} is damaged: it doesn't have each reading just once" }
+  }
+
+  applied
+}
+
+pub fn save_arrangement(top: io.Folder, month: YearMonth, applied: Arrangement) {
+  if applied.records.is_empty() {
+    top.remove(month_mark(month))
+    top.remove(month_record(month))
+  } else {
+    save(top, month_record(month), applied)
+    add_mark(top, month_mark(month))
+  }
 }

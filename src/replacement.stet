@@ -17,6 +17,7 @@ import time { YearMonth }
 import ./copies { Telltale }
 import ./exchange { Exchange, Rewrite }
 import ./monthly
+import ./open_lines
 import ./problem { Problem }
 import ./seal { Seal }
 
@@ -91,8 +92,7 @@ pub fn Replacement.check(self, top: io.Folder, assume_closed: Bool) {
 
     // The rest of a half-written line would land on whichever reading comes last afterwards.
     if @is_needed() and not assume_closed and not current.ends_with("\n") {
-      advice = "try again later, or pass --assume-closed if that line is complete"
-      fail Problem { message: "{@target()} doesn't end its last line; {advice}" }
+      fail open_lines.unended(@target())
     }
   }
 
