@@ -1579,6 +1579,40 @@ test "an exchange isn't finished without a new version that's been removed" with
   })
 }
 
+// Leaves April's exchange done with A's file, and yet to replace B's.
+fn kill_apply_between_files() {
+  kill_apply_once_committed()
+  for operation in 1..most_operations {
+    _ = sim.pause_at_file_operation(operation, 1m, () => run_command("farm list"), _ => kill())
+    if access_of("A/.2026-04.uncross-old0") is none { break }
+  }
+
+  expect read_file("farm/B/.2026-04.uncross-new") is not none
+}
+
+test "an exchange isn't finished while a file that it has replaced lacks its readings"
+    with scenarios {
+  with_pair(two_of_a, april_b, () => {
+    _ = uncross(swap_april)
+    kill_apply_between_files()
+    corrected = corrected_a + "2026-04-20T12:00:00Z,202\n"
+    expect pair_in_april() == [corrected, april_b]
+
+    harmed = each(corrected_a, two_of_a, "time,wh\n", "")
+    write_file("farm/A/2026-04.csv", harmed)
+    for command in commands {
+      result = run_command("farm {command}")
+      expect pair_in_april() == [harmed, april_b]
+      expect is_refusal_for(result, "A/2026-04.csv")
+    }
+
+    write_file("farm/A/2026-04.csv", corrected)
+    _ = uncross("list")
+    expect pair_in_april() == [corrected, short_b + "2026-04-20T12:00:00Z,101\n"]
+    expect uncross("apply").starts_with("Moved 0 readings.")
+  })
+}
+
 test "an exchange that can't be finished stops every command but a report on other months"
     with scenarios {
   with_farm(() => {
