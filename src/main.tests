@@ -1698,6 +1698,91 @@ test "whatever happens to a waiting version, no file changes until it's put back
   })
 }
 
+// What may befall a monthly file. A backup is written over it in place, or renamed over it.
+type Mishap = loses_last_line | emptied | removed | restored(is_renamed: Bool)
+
+fn Mishap.befall(self, path: Str, backup: Str) {
+  match self {
+    :loses_last_line => if read_file(path) is some(text) {
+      write_file(path, text.trim_end().cut_last('\n').0 + "\n")
+    }
+    :emptied => write_file(path, "")
+    :removed => if read_file(path) is not none { remove_file(path) }
+    :restored(false) => write_file(path, backup)
+    :restored(true) => {
+      write_file("{path}.bak", backup)
+      move("{path}.bak", path)
+    }
+  }
+}
+
+// Returns the readings that any file in the farm has, hidden or not.
+fn readings_anywhere() -> Set<Text> {
+  entries = main_host().run_function(() => io.walk("farm", _ => true) catch e { panic("{e}") })
+  var found = Set<Text>()
+  for entry in entries {
+    // A file with several names is only read under one of them.
+    text = read_file("farm/{entry.name}") else continue
+    found.extend(text.lines().filter(line => line.contains("Z,")).map(line => "{line}"))
+  }
+
+  found
+}
+
+type OneOfThree = Int where 0 <= it <= 2
+
+test "whatever befalls a file after a kill, finishing the exchange discards no reading" (
+  change: Change,
+  logs_late: [Bool; 3],
+  mishap: Mishap,
+  victim: OneOfThree,
+) with scenarios {
+  set_time_limit(120s)
+  with_farm(() => {
+    change.enter()
+    month = if change == :april { "2026-04" } else { "2026-05" }
+    names = ["A", "B", "C"].map(row => "{row}/{month}.csv")
+    path = "farm/{names[victim]}"
+    backup = read_file(path) else "time,wh\n"
+    kill_apply_once_committed()
+    for at, name in names {
+      if logs_late[at] { log(name, "{month}-28T12:00:00Z,{at}\n") }
+    }
+
+    operation = 1 + Sim.below(most_operations / 2)
+    _ = sim.pause_at_file_operation(operation, 1m, () => run_command("farm list"), _ => kill())
+    unharmed = read_file(path)
+    mishap.befall(path, backup)
+    before = readings_anywhere()
+    result = run_command("farm list")
+    expect readings_anywhere().has_all(before)
+
+    // A refusal names the file, and lasts only until it's as it was.
+    if result.exit_code == 0 { return }
+    expect is_refusal_for(result, names[victim])
+    if unharmed is some(contents) { write_file(path, contents) } else { remove_file(path) }
+    _ = uncross("list")
+    expect readings_anywhere().has_all(before)
+  })
+}
+
+test "a file that kept its bytes may have a reading's only copy too" with scenarios {
+  with_farm(() => {
+    // A takes C's reading, which equals its own.
+    write_file("farm/C/2026-05.csv", may_a)
+    Change.may.enter()
+    kill_apply_once_committed()
+    write_file("farm/A/2026-05.csv", "time,wh\n")
+    result = run_command("farm list")
+    expect files_in_may() == ["time,wh\n", may_b, may_a]
+    expect is_refusal_for(result, "A/2026-05.csv")
+
+    write_file("farm/A/2026-05.csv", may_a)
+    _ = uncross("list")
+    expect files_in_may() == [may_a, may_a, may_b]
+  })
+}
+
 test "what's logged after a kill survives faults in the recovery" with scenarios {
   set_time_limit(600s)
   with_farm(() => {
