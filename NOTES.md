@@ -23,6 +23,7 @@ None.
 13. A blank reading never changes any energy figure, for any row or period.
 14. A report's `readings` counts just the readings that have a number, each under its true row.
 15. Without `--assume-closed`, a line written in two parts ends up whole, in its true row.
+16. Finishing an interrupted exchange never discards a reading's only copy.
 
 ## Other rules
 - A correction states which row a sensor was really on. It isn't a further swap on top of an earlier
@@ -67,7 +68,10 @@ None.
 - A logger may start a missing file while an exchange is making it. If its header differs, even just
   by a byte-order mark, every command stops until the logger's file is moved elsewhere.
 - If an unfinished exchange's new version of a file is removed or damaged, every command stops, and
-  no file changes, until it's put back.
+  no file changes, until it's put back. That includes one that's already in place, and a file that
+  only traded equal readings.
+- If a waiting file loses lines that were logged since its exchange was planned, and a hidden file
+  beside it still has them, every command stops until they're put back or removed there too.
 - `plan` and `apply` stop at a month whose record is damaged or lost, and leave the later months.
   An archived month's record isn't read, so that only shows once its files are back.
 - A logger that keeps a file open, or writes faster than the file can be saved, for 5 s after an

@@ -29,14 +29,13 @@ pub fn prepare(
   assume_closed: Bool,
 ) -> Prepared {
   replacements = planned.rewrites.map(rewrite => Replacement.of(planned, rewrite))
-  needed = replacements.filter(replacement => replacement.is_needed())
   applied = if assume_closed { planned.applied } else { open_lines.noted(planned, earlier) }
-  journal = Journal { month: planned.month, replacements: needed, applied }
+  journal = Journal { month: planned.month, replacements, applied }
   records.save(top, records.draft, journal)
-  for at, rewrite in planned.rewrites { replacements[at].stage(top, rewrite) }
+  for at, rewrite in planned.rewrites { journal.replacements[at].stage(top, rewrite) }
 
   // A file that keeps its bytes still gets a new record, so it's checked like the others.
-  for replacement in replacements { replacement.check(top, assume_closed) }
+  for replacement in journal.replacements { replacement.check(top, assume_closed) }
   Prepared { journal }
 }
 

@@ -1699,7 +1699,7 @@ test "whatever happens to a waiting version, no file changes until it's put back
 }
 
 // What may befall a monthly file. A backup is written over it in place, or renamed over it.
-type Mishap = loses_last_line | emptied | removed | restored(is_renamed: Bool)
+type Mishap = loses_last_line | emptied | removed | emptied_and_removed | restored(is_renamed: Bool)
 
 fn Mishap.befall(self, path: Str, backup: Str) {
   match self {
@@ -1707,7 +1707,10 @@ fn Mishap.befall(self, path: Str, backup: Str) {
       write_file(path, text.trim_end().cut_last('\n').0 + "\n")
     }
     :emptied => write_file(path, "")
-    :removed => if read_file(path) is not none { remove_file(path) }
+    :removed | :emptied_and_removed => {
+      if self == :emptied_and_removed { write_file(path, "") }
+      main_host().run_function(() => io.remove(system.any_path(path)) catch e { panic("{e}") })
+    }
     :restored(false) => write_file(path, backup)
     :restored(true) => {
       write_file("{path}.bak", backup)
@@ -1760,7 +1763,12 @@ test "whatever befalls a file after a kill, finishing the exchange discards no r
     // A refusal names the file, and lasts only until it's as it was.
     if result.exit_code == 0 { return }
     expect is_refusal_for(result, names[victim])
-    if unharmed is some(contents) { write_file(path, contents) } else { remove_file(path) }
+    if unharmed is some(contents) {
+      write_file(path, contents)
+    } else {
+      Mishap.removed.befall(path, "")
+    }
+
     _ = uncross("list")
     expect readings_anywhere().has_all(before)
   })

@@ -102,16 +102,16 @@ pub fn Replacement.check(self, top: io.Folder, assume_closed: Bool) {
 }
 
 pub fn Replacement.discard(self, top: io.Folder) {
-  if not top.exists(@row) { return }
+  if not @is_needed() or not top.exists(@row) { return }
   top.remove(@staged())
   top.remove(@backup(0))
 }
 
-// Fails unless the new version is waiting unharmed, or has already replaced the old one.
+// Fails unless the new version is unharmed, whether it's waiting or has replaced the old one.
 pub fn Replacement.check_new_version(self, top: io.Folder) {
-  is_whole = match read_if_there(top, @staged()) {
+  is_whole = match read_if_there(top, if @is_needed() { @staged() } else { @target() }) {
     some(contents) => Seal.of(contents.first_items(@after.size)) == @after
-    none => not @is_old_version(read_version(top, @target()))
+    none => @is_in_place(top)
   }
 
   if not is_whole {
@@ -120,14 +120,30 @@ pub fn Replacement.check_new_version(self, top: io.Folder) {
   }
 }
 
+// A spare file may have been given up, and its logger may have started another.
+fn Replacement.is_in_place(self, top: io.Folder) -> Bool {
+  current = read_version(top, @target()) else []
+  if @is_old_version(current) { return false }
+  copied = @copied_to_target(top)
+  added = @after.added_in(current) else return @is_spare and copied.is_empty()
+  added.starts_with(copied)
+}
+
+// A note that's for a waiting version isn't the target's.
+fn Replacement.copied_to_target(self, top: io.Folder) -> List<u8> {
+  number = @target_number(top)
+  if top.exists(@next()) and number > @last_backup(top) { [] } else { @copied_to(top, number) }
+}
+
 // One version may be the start of the other, and then the longer one that fits decides.
-fn Replacement.is_old_version(self, current: [u8]?) -> Bool {
-  contents = current else return not @is_spare
+fn Replacement.is_old_version(self, contents: [u8]) -> Bool {
   @before.added_in(contents) is not none
     and (@before.size > @after.size or @after.added_in(contents) is none)
 }
 
 pub fn Replacement.install(self, top: io.Folder) {
+  if not @is_needed() { return }
+
   // On a disk such as NFS, `rename_new` makes a link first, and a kill can leave both names.
   for waiting in [@staged(), @next()] {
     if @is_target(top, waiting) { top.remove(waiting) }
@@ -185,6 +201,11 @@ fn Replacement.last_backup(self, top: io.Folder) -> Int {
   number
 }
 
+fn Replacement.target_number(self, top: io.Folder) -> Int {
+  last = @last_backup(top)
+  if @is_target(top, @backup(last)) { last } else { last + 1 }
+}
+
 fn Replacement.back_up_again(self, top: io.Folder) {
   last = @last_backup(top)
   if not @is_target(top, @backup(last)) { @link_backup(top, last + 1) }
@@ -192,9 +213,10 @@ fn Replacement.back_up_again(self, top: io.Folder) {
 
 fn Replacement.put_in_place(self, top: io.Folder) {
   wait_until_closed(top, @target(), patience_after_commit)
+  @check_first_backup(top)
   @link_backup(top, 0)
   if not top.exists(@backup(0)) {
-    if @is_spare { return top.remove(@staged()) }
+    if @is_spare and top.stat(@staged())?.size == @after.size { return top.remove(@staged()) }
 
     // If the logger has made the file in the meantime, start again with that.
     top.rename_new(@staged(), @target()) catch io.Error { reason: :exists, .. } {
@@ -206,6 +228,7 @@ fn Replacement.put_in_place(self, top: io.Folder) {
 
   if @logged_to(top, 0) is some(added) {
     if top.stat(@staged())?.size != @after.size or not added.is_empty() {
+      @check_copied(top, @staged(), added)
       @carry_over(top, 1, added)
     }
   } else {
@@ -217,6 +240,30 @@ fn Replacement.put_in_place(self, top: io.Folder) {
 
   @take_over_permissions(top)
   top.rename(@staged(), @target())
+}
+
+// If the old version has lost its name, its backup may be all that's left of its last lines.
+fn Replacement.check_first_backup(self, top: io.Folder) {
+  if file_details.metadata_in(top, @backup(0))?.links != 1 { return }
+  kept = top.read(@backup(0))
+  added = @before.added_in(kept) else return
+  if not added.is_empty() and not (read_version(top, @target()) else []).starts_with(kept) {
+    fail @cut_short(@backup(0))
+  }
+}
+
+// Lines that an earlier run copied to a waiting version may have been cut from the target since.
+fn Replacement.check_copied(self, top: io.Folder, waiting: Str, logged: [u8]) {
+  contents = top.read(waiting)
+  copied = contents[min(@after.size, contents.size)..]
+  if copied.strip_prefix(logged) is some(lost) and not lost.trim().is_empty() {
+    fail @cut_short(waiting)
+  }
+}
+
+fn Replacement.cut_short(self, keeper: Str) -> Problem {
+  advice = "put them back, or remove them there too"
+  Problem { message: "{@target()} has lost lines that only {keeper} still has; {advice}" }
 }
 
 // The old version may have changed hands since the new one was staged, or been made by its logger.
@@ -262,7 +309,9 @@ fn Replacement.catch_up(self, top: io.Folder) {
   loop {
     // A version that never got its rename takes its note with it.
     if top.exists(@next()) {
-      top.remove(@note(@last_backup(top) + 1))
+      number = @last_backup(top) + 1
+      @check_copied(top, @next(), @logged_before(top, number))
+      top.remove(@note(number))
       top.remove(@next())
     }
 
@@ -273,8 +322,7 @@ fn Replacement.catch_up(self, top: io.Folder) {
 }
 
 fn Replacement.is_behind(self, top: io.Folder) -> Bool {
-  last = @last_backup(top)
-  number = if @is_target(top, @backup(last)) { last } else { last + 1 }
+  number = @target_number(top)
   wanted = @logged_before(top, number)
   if wanted.is_empty() { return false }
   current = read_version(top, @target()) else return true
