@@ -1613,6 +1613,32 @@ test "an exchange isn't finished while a file that it has replaced lacks its rea
   })
 }
 
+const blank_line = "2026-04-20T12:00:00Z,NaN\n"
+
+// The next apply gives B's blank reading back, so A's new version is just the start of its old one.
+fn with_blank_going_back(scene: fn()) {
+  with_pair(corrected_a, short_b + blank_line, () => {
+    for command in [swap_april, "apply", "withdraw --all"] { _ = uncross(command) }
+    scene()
+  })
+}
+
+test "after a kill, a logger can add the very line that its file has given away" with scenarios {
+  with_blank_going_back(() => {
+    kill_apply_between_files()
+    log("A/2026-04.csv", blank_line)
+    expect uncross("totals") == """
+      row     logged Wh  corrected Wh  change
+      A         100.000       100.000   0.000
+      B         200.000       200.000   0.000
+      (farm)    300.000       300.000   0.000
+
+      """
+    expect pair_in_april() == [corrected_a + blank_line, short_b + blank_line]
+    expect_nothing_left_over()
+  })
+}
+
 test "an exchange that can't be finished stops every command but a report on other months"
     with scenarios {
   with_farm(() => {
