@@ -1639,6 +1639,50 @@ test "after a kill, a logger can add the very line that its file has given away"
   })
 }
 
+// B's blank reading is in A's file, or on its way there. A's file may have been made for it.
+fn with_blank_moving(scene: fn(Text)) {
+  start_of_a = each(corrected_a, "")
+  with_pair(start_of_a, short_b + blank_line, () => {
+    if start_of_a.is_empty() and each(true, false) { remove_file("farm/A/2026-04.csv") }
+    for command in [swap_april, "apply", "withdraw --all"][..each(1, 3)] { _ = uncross(command) }
+    scene(if start_of_a.is_empty() { "time,wh\n" } else { start_of_a })
+  })
+}
+
+test "whichever version a line reaches after a kill, it counts once, for its logger"
+    with scenarios {
+  set_time_limit(600s)
+  with_blank_moving(start_of_a => {
+    _ = apply_interrupted_by(() => kill()) else return
+
+    // This makes a version that has given the reading away look like one that has it.
+    log("A/2026-04.csv", blank_line)
+    _ = uncross("withdraw --all")
+    _ = uncross("apply")
+    expect pair_in_april() == [start_of_a + blank_line, short_b + blank_line]
+    expect_nothing_left_over()
+  })
+}
+
+test "whatever is logged after a kill, an old version isn't taken for a new one that's removed"
+    with scenarios {
+  set_time_limit(600s)
+  with_blank_moving(_ => {
+    _ = apply_interrupted_by(() => kill()) else return
+    name = "A/.2026-04.uncross-new"
+    staged = read_file("farm/{name}") else return
+    if read_file("farm/.uncross/exchange.json") is none { return }
+    if access_of("A/2026-04.csv") is none { return }
+
+    remove_file("farm/{name}")
+    log("A/2026-04.csv", blank_line)
+    left = pair_in_april()
+    expect is_refusal_for(run_command("farm list"), name) and pair_in_april() == left
+    write_file("farm/{name}", staged)
+    _ = uncross("list")
+  })
+}
+
 test "an exchange that can't be finished stops every command but a report on other months"
     with scenarios {
   with_farm(() => {
