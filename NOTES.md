@@ -70,6 +70,8 @@ None.
 - If an unfinished exchange's new version of a file is removed or damaged, every command stops, and
   no file changes, until it's put back. That includes one that's already in place, and a file that
   only traded equal readings.
+- An original that's copied back over a file that's already in place stops every command too, until
+  the repeated lines are removed.
 - If a waiting file loses lines that were logged since its exchange was planned, and a hidden file
   beside it still has them, every command stops until they're put back or removed there too.
 - `plan` and `apply` stop at a month whose record is damaged or lost, and leave the later months.

@@ -7,6 +7,7 @@ import json { Json }
 import time { YearMonth }
 import ./arrangement { Arrangement }
 import ./problem { Problem }
+import ./seal { Seal }
 
 pub const folder = ".uncross"
 pub const book = ".uncross/corrections.json"
@@ -18,6 +19,9 @@ fn month_record(month: YearMonth) -> Text { "{folder}/{month}.json" }
 
 // It doesn't start with the month, so that archiving `2026-04*` doesn't take it with the record.
 pub fn month_mark(month: YearMonth) -> Text { "{folder}/corrected-{month}" }
+
+// Shows that a row's file is still to be replaced. A row's name may be too long to be part of it.
+pub fn waiting_mark(row: Str) -> Text { "{folder}/waiting-{Seal.of(row).sha256}" }
 
 // Returns the months that have a record or a mark, in order.
 pub fn corrected_months(top: io.Folder) -> List<YearMonth> {

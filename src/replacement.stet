@@ -6,7 +6,8 @@
 // in the same way, so that the late lines come before any that the logger has added since.
 //
 // A logger may repeat a line, so a version's contents can't tell which lines were copied to it.
-// Those are noted beside it before its rename.
+// Those are noted beside it before its rename. Nor can they always tell which version the file is,
+// since one may be the start of the other. The backup tells that, with a mark in case it's lost.
 //
 // An empty version is read as a missing one. But a logger may start it at any moment, so it's
 // backed up and replaced like any other.
@@ -19,6 +20,7 @@ import ./exchange { Exchange, Rewrite }
 import ./monthly
 import ./open_lines
 import ./problem { Problem }
+import ./records
 import ./seal { Seal }
 
 // How long a writer gets to close a file. Giving up costs little until the exchange is committed.
@@ -68,10 +70,24 @@ fn Replacement.backup(self, number: Int) -> Text { "{@row}/.{@month}.uncross-old
 // Names a note of the lines that were copied to a version from earlier ones, if there were any.
 fn Replacement.note(self, number: Int) -> Text { "{@row}/.{@month}.uncross-copied{number}" }
 
+// Only an old version that's longer than the new one can pass for it as it stands.
+fn Replacement.needs_mark(self) -> Bool { @before.size > @after.size }
+
 pub fn Replacement.stage(self, top: io.Folder, rewrite: Rewrite) {
   if not @is_needed() { return }
   top.stage(monthly.file_name(rewrite.modeled_on, @month), rewrite.after, at: @staged())
   @link_backup(top, 0)
+  if @needs_mark() {
+    mark = top.open_to_write(records.waiting_mark(@row))
+    mark.resize(0)
+    mark.add(identity_of(top, @staged()))
+    mark.sync()
+    mark.close()
+  }
+}
+
+fn identity_of(top: io.Folder, name: Str) -> Text {
+  if top.stat(name) is some(file) { "{file.inode}" } else { "" }
 }
 
 // Makes the old version durable, or fails if it couldn't be replaced now. Linux only tells a file's
@@ -102,6 +118,7 @@ pub fn Replacement.check(self, top: io.Folder, assume_closed: Bool) {
 }
 
 pub fn Replacement.discard(self, top: io.Folder) {
+  remove_if_there(top, records.waiting_mark(@row))
   if not @is_needed() or not top.exists(@row) { return }
   top.remove(@staged())
   top.remove(@backup(0))
@@ -123,9 +140,10 @@ pub fn Replacement.check_new_version(self, top: io.Folder) {
 // A spare file may have been given up, and its logger may have started another.
 fn Replacement.is_in_place(self, top: io.Folder) -> Bool {
   current = read_version(top, @target()) else []
-  if @is_old_version(current) { return false }
+  if @is_old_version(top, current) { return false }
   copied = @copied_to_target(top)
   added = @after.added_in(current) else return @is_spare and copied.is_empty()
+  if copied.is_empty() and @new_telltale is some(sign) { sign.check(@target(), current) }
   added.starts_with(copied)
 }
 
@@ -135,10 +153,11 @@ fn Replacement.copied_to_target(self, top: io.Folder) -> List<u8> {
   if top.exists(@next()) and number > @last_backup(top) { [] } else { @copied_to(top, number) }
 }
 
-// One version may be the start of the other, and then the longer one that fits decides.
-fn Replacement.is_old_version(self, contents: [u8]) -> Bool {
-  @before.added_in(contents) is not none
-    and (@before.size > @after.size or @after.added_in(contents) is none)
+// The mark outlasts the rename by a moment, so it says which file the new version is.
+fn Replacement.is_old_version(self, top: io.Folder, contents: [u8]) -> Bool {
+  if @is_target(top, @backup(0)) { return true }
+  mark = read_if_there(top, records.waiting_mark(@row)) else return false
+  mark != identity_of(top, @target()).bytes and @before.added_in(contents) is not none
 }
 
 pub fn Replacement.install(self, top: io.Folder) {
@@ -153,6 +172,7 @@ pub fn Replacement.install(self, top: io.Folder) {
 
   // An earlier run may have been killed between a rename and its sync.
   top.sync(@row)
+  remove_if_there(top, records.waiting_mark(@row))
 
   // The first backup is removed first, so a later run never catches up from just some of them.
   if top.exists(@backup(0)) {
