@@ -2432,6 +2432,40 @@ test "an empty file comes back with its own owner and permissions, whatever fail
   })
 }
 
+const most_changes = 120
+
+test "however a disk fails, every file ends with its owner and permissions" with scenarios {
+  set_time_limit(600s)
+  with_farm(() => {
+    // C's file is made or removed, or else it's filled or emptied again.
+    is_empty = each(false, true)
+    if is_empty {
+      write_file("farm/C/2026-05.csv", "")
+      set_access("C/2026-05.csv", access_c)
+    }
+
+    give_may_to_its_loggers()
+    change = each(Change.may, Change.may_undone)
+    change.enter()
+    record = ".uncross/2026-05.json"
+    if change.is_withdrawn {
+      _ = uncross("correct --from 2026-05-05 A=B B=A")
+      set_access(record, access_a)
+    }
+
+    (first, in_a_row) = (each(0..most_changes), each(1, 2, 4))
+    main_host().edit_disk(disk => disk.failing_changes = [first] + List.filled(in_a_row - 1, 0))
+    result = run_command("farm apply")
+    main_host().edit_disk(disk => disk.failing_changes = [])
+    expect first < most_changes - 1 or result.exit_code == 0  // So no change was left out.
+
+    _ = uncross("apply")
+    made = if change.is_withdrawn { none } else { some(access_b) }
+    expect access_in_may() == [access_a, access_b, if is_empty { access_c } else { made }]
+    expect not change.is_withdrawn or access_of(record) == access_a
+  })
+}
+
 test "a line that reaches a file just as it's emptied again is kept" with scenarios {
   set_time_limit(600s)
   with_empty_file(:may_undone, () => {
