@@ -24,6 +24,8 @@ None.
 14. A report's `readings` counts just the readings that have a number, each under its true row.
 15. Without `--assume-closed`, a line written in two parts ends up whole, in its true row.
 16. Finishing an interrupted exchange never discards a reading's only copy.
+17. A disk error never leaves a file with the wrong owner or permissions for good. That includes
+    the records in `.uncross/`.
 
 ## Other rules
 - A correction states which row a sensor was really on. It isn't a further swap on top of an earlier
@@ -50,6 +52,9 @@ None.
   empty or missing, the month counts as archived.
 - An empty file that only appears after its exchange was planned takes its readings too, but is
   removed when they leave.
+- If an owner or permissions can't be set, the group is skipped, or its exchange is left unfinished
+  if it's committed. An error that's gone at the second try isn't a failure. "Not permitted", "not
+  supported" and an owner that the system has no number for count as the system not permitting it.
 - If a file's owner or permissions change while its exchange is unfinished, or its logger makes it
   first, it keeps those that it has then.
 - A line may have more cells than its header. Further cells are the logger's business.

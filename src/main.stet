@@ -2,7 +2,9 @@
 //
 // Moves a solar farm's readings to the rows that they really came from.
 import cli
+import io
 import unicode
+import ./access
 import ./corrector
 import ./corrections { Book, Pair }
 import ./farm { Farm }
@@ -18,6 +20,9 @@ import ./wiring { Span }
 // No command, now or later, has its own way to save the corrections or to replace a monthly file.
 claim never uses Farm.save_book except [Farm.change_book]
 claim never uses Replacement.install except [journal.commit, journal.recover]
+
+// Nor can it stage one in a way that loses its owner. A note of copied lines never replaces a file.
+claim never uses io.Folder.stage except [access.stage, Replacement.add_note]
 
 claim never uses files except [
   files.read,

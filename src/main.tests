@@ -1202,7 +1202,7 @@ test "readings logged after an apply are moved by the next, however late" with s
   })
 }
 
-const most_operations = 400
+const most_operations = 480
 
 // Runs apply, and does something else just before one of its file operations. Each is tried.
 // Returns apply's exit code, or none if it had ended by then.

@@ -5,6 +5,7 @@
 import io
 import json { Json }
 import time { YearMonth }
+import ./access
 import ./arrangement { Arrangement }
 import ./problem { Problem }
 import ./seal { Seal }
@@ -14,6 +15,7 @@ pub const book = ".uncross/corrections.json"
 pub const book_mark = ".uncross/has-corrections"  // or a zone
 pub const draft = ".uncross/draft.json"
 pub const journal = ".uncross/exchange.json"
+const saving = ".uncross/.record.saving~"
 
 fn month_record(month: YearMonth) -> Text { "{folder}/{month}.json" }
 
@@ -47,7 +49,14 @@ pub fn load<T: Json + Owned>(top: io.Folder, name: Str) -> T? {
 
 pub fn save<T: Json>(top: io.Folder, name: Str, value: T) {
   top.make_folders(folder)
-  top.save(name, json.pretty(json.encode(value)) + "\n")
+  contents = json.pretty(json.encode(value)) + "\n"
+  if not top.exists(name) { return top.save(name, contents) }
+
+  // As in any save, a file that this user may not write isn't replaced.
+  top.open_to_write(name, create: false, durable: false).close()
+  top.remove(saving, durable: false)
+  access.stage(top, name, contents, at: saving, model: name)
+  top.rename(saving, name)
 }
 
 pub fn load_arrangement(top: io.Folder, month: YearMonth) -> Arrangement {

@@ -15,6 +15,7 @@ import file_details
 import io
 import tasks
 import time { YearMonth }
+import ./access
 import ./copies { Telltale }
 import ./exchange { Exchange, Rewrite }
 import ./monthly
@@ -75,7 +76,8 @@ fn Replacement.needs_mark(self) -> Bool { @before.size > @after.size }
 
 pub fn Replacement.stage(self, top: io.Folder, rewrite: Rewrite) {
   if not @is_needed() { return }
-  top.stage(monthly.file_name(rewrite.modeled_on, @month), rewrite.after, at: @staged())
+  model = monthly.file_name(rewrite.modeled_on, @month)
+  access.stage(top, @target(), rewrite.after, at: @staged(), model: model)
   @link_backup(top, 0)
   if @needs_mark() {
     mark = top.open_to_write(records.waiting_mark(@row))
@@ -198,7 +200,7 @@ pub fn Replacement.install(self, top: io.Folder) {
 // backup has to keep any line that's logged meanwhile.
 fn Replacement.give_up(self, top: io.Folder) {
   if not @was_empty { return top.remove(@target()) }
-  top.stage(@target(), "", at: @next())
+  access.stage(top, @target(), "", at: @next(), model: @target())
   top.rename(@next(), @target())
 }
 
@@ -258,7 +260,9 @@ fn Replacement.put_in_place(self, top: io.Folder) {
     @add_note(top, @staged(), 1, top.read(@staged())[@after.size..])
   }
 
-  @take_over_permissions(top)
+  // The old version may have changed hands since the new one was staged, or been made by its
+  // logger.
+  access.update(top, @target(), at: @staged(), model: @backup(0))
   top.rename(@staged(), @target())
 }
 
@@ -284,17 +288,6 @@ fn Replacement.check_copied(self, top: io.Folder, waiting: Str, logged: [u8]) {
 fn Replacement.cut_short(self, keeper: Str) -> Problem {
   advice = "put them back, or remove them there too"
   Problem { message: "{@target()} has lost lines that only {keeper} still has; {advice}" }
-}
-
-// The old version may have changed hands since the new one was staged, or been made by its logger.
-fn Replacement.take_over_permissions(self, top: io.Folder) {
-  if access_to(top, @backup(0)) == access_to(top, @staged()) { return }
-  _ = file_details.copy_permissions(top.open(@backup(0)), top.open(@staged()))
-  top.sync(@staged())
-}
-
-fn access_to(top: io.Folder, name: Str) -> (Int, Int, Int)? {
-  file_details.metadata_in(top, name).map(file => (file.user, file.group, file.mode))
 }
 
 // Adds these lines to the waiting version with this number. Starts from the sealed size, in case an
@@ -356,7 +349,7 @@ fn Replacement.replace_again(self, top: io.Folder) {
   @back_up_again(top)
   number = @last_backup(top) + 1
   newest = @backup(max(number - 1, 1))
-  top.stage(newest, @sealed_part(top), at: @next())
+  access.stage(top, @target(), @sealed_part(top), at: @next(), model: newest)
   @carry_over(top, number, @logged_before(top, number))
   if @is_target(top, newest) {
     top.rename(@next(), @target())
