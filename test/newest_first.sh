@@ -10,8 +10,7 @@ for file in farm/*/2025-01.csv; do
 done
 
 cp -a farm original
-pairs=$(for row in $(seq 1 2 99); do echo "r$row=r$((row + 1)) r$((row + 1))=r$row"; done)
-"$PROGRAM" farm correct --from 2025-01-10 $pairs
+"$PROGRAM" farm correct --from 2025-01-10 $(paired 100)
 "$PROGRAM" farm apply | grep -Fx 'Moved 547,200 readings.'
 
 # The month's record is read and written for each group, so its size decides how long that takes.
