@@ -214,6 +214,35 @@ pub fn Arrangement.is_consistent(self) -> Bool {
   true
 }
 
+// Returns just these rows' records.
+pub fn Arrangement.only(self, rows: [Text]) -> Arrangement {
+  claim every row: Text {
+    result.records.get(row) == if rows.has(row) { @records.get(row) } else { none }
+  }
+
+  var group = Arrangement {}
+  for row in rows {
+    if @records.get(row) is some(record) { group.records[row] = record }
+  }
+
+  group
+}
+
+// Gives these rows the records that they have in `group`, and leaves the others'.
+pub fn Arrangement.update(edit self, rows: [Text], group: Arrangement) {
+  claim every row: Text {
+    @records.get(row)
+      == if rows.has(row) { group.records.get(row) } else { (old @records).get(row) }
+  }
+
+  for row in rows {
+    match group.records.get(row) {
+      some(record) => @records[row] = record
+      none => _ = @records.swap_remove(row)
+    }
+  }
+}
+
 // Returns the sensors whose readings the row's file may hold.
 pub fn Arrangement.sensors_in(self, row: Str) -> Set<Text> {
   claim every file: RowFile, contents: List<u8>, month: YearMonth {

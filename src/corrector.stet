@@ -7,6 +7,7 @@ import ./arrangement { Arrangement }
 import ./copies
 import ./exchange { Exchange }
 import ./farm { Farm }
+import ./journal { Batch }
 import ./local_time
 import ./monthly
 import ./periods { Periods }
@@ -41,9 +42,12 @@ pub fn apply(site: Farm, assume_closed: Bool) {
   var progress = Progress.new(site)
   for month in site.months() {
     applied = site.settle_arrangement(month)
+    var batch = Batch.new()
     progress.each_exchange(site, month, applied, planned => {
-      site.carry_out(planned, applied, assume_closed)
+      site.carry_out(edit batch, planned, applied, assume_closed)
     })
+
+    site.conclude(batch, applied)
   }
 
   Console.print("Moved {count_of(progress.moved)}.")
@@ -103,7 +107,7 @@ fn Progress.each_exchange<E>(
   carry_out: fn(Exchange) -> Problem? fails E,
 ) {
   for rows in exchange.connected_rows(month, applied, @links) {
-    planned = plan(site, month, rows, @links) catch e {
+    planned = plan(site, month, rows, applied.only(rows), @links) catch e {
       @skip(month, rows, "{e}")
       continue
     }
@@ -119,11 +123,17 @@ fn Progress.each_exchange<E>(
   }
 }
 
-fn plan(site: Farm, month: YearMonth, rows: [Text], links: [Link]) -> Exchange {
+fn plan(
+  site: Farm,
+  month: YearMonth,
+  rows: [Text],
+  applied: Arrangement,
+  links: [Link],
+) -> Exchange {
   var group = Map<Text, List<u8>?>()
   for row in rows { group[row] = site.read(row, month) }
   empty_rows = rows.filter(row => site.has_empty_file(row, month))
-  exchange.plan(month, group, site.arrangement(month), links, empty_rows)
+  exchange.plan(month, group, applied, links, empty_rows)
 }
 
 fn Progress.skip(edit self, month: YearMonth, rows: [Text], reason: Str) {

@@ -29,7 +29,7 @@ pub data Rewrite {
 // A group's files, by row.
 pub type Files = Map<Text, RowFile>
 
-// All that has to change together. `applied` is the month's arrangement afterwards. The claims of
+// All that has to change together. `applied` has the group's records afterwards. The claims of
 // `plan` say how `before` and `after` match what's on the disk.
 pub data Exchange {
   month: YearMonth,

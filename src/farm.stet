@@ -4,7 +4,7 @@ import time { YearMonth }
 import ./arrangement { Arrangement }
 import ./corrections { Book }
 import ./exchange { Exchange }
-import ./journal
+import ./journal { Batch }
 import ./monthly
 import ./open_lines
 import ./problem { Problem }
@@ -155,21 +155,26 @@ pub fn Farm.add_marks(self) {
   }
 }
 
-// Makes the exchange, or returns why it was left with nothing changed. If this fails, the exchange
-// is finished or discarded when the farm is next opened.
+// Makes the exchange, or returns why it was left with nothing changed. If this fails, or the batch
+// isn't concluded, the exchange is finished or discarded when the farm is next opened.
 pub fn Farm.carry_out(
   self,
+  edit batch: Batch,
   planned: Exchange,
-  earlier: Arrangement,
+  applied: Arrangement,
   assume_closed: Bool,
 ) -> Problem? {
-  prepared = journal.prepare(@folder, planned, earlier, assume_closed) catch e {
-    journal.recover(@folder)
+  prepared = journal.prepare(@folder, batch, planned, applied, assume_closed) catch e {
+    journal.discard(@folder)
     return Problem { message: "{e}" }
   }
 
-  journal.commit(@folder, prepared) catch e { fail unfinished("{e}") }
+  journal.commit(@folder, edit batch, prepared) catch e { fail unfinished("{e}") }
   none
+}
+
+pub fn Farm.conclude(self, batch: Batch, take applied: Arrangement) {
+  journal.conclude(@folder, batch, applied) catch e { fail unfinished("{e}") }
 }
 
 fn unfinished(reason: Str) -> Problem {

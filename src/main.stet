@@ -30,6 +30,7 @@ claim never uses files except [
   Farm.save_book,
   Farm.settle_arrangement,
   Farm.carry_out,
+  Farm.conclude,
   records.add_mark,
 ]
 

@@ -1206,8 +1206,8 @@ const most_operations = 480
 
 // Runs apply, and does something else just before one of its file operations. Each is tried.
 // Returns apply's exit code, or none if it had ended by then.
-fn apply_interrupted_by(interrupt: concurrent fn()) -> Int? {
-  operation = each(1..=most_operations)
+fn apply_interrupted_by(interrupt: concurrent fn(), most: Int = most_operations) -> Int? {
+  operation = each(1..=most)
   (result, done) = sim.pause_at_file_operation(
     operation,
     1m,
@@ -1219,7 +1219,7 @@ fn apply_interrupted_by(interrupt: concurrent fn()) -> Int? {
   )
 
   if done is none { return none }
-  expect operation < most_operations  // So no operation was left out.
+  expect operation < most  // So no operation was left out.
   result.exit_code
 }
 
@@ -2344,6 +2344,51 @@ test "each of a month's groups changes whole or not at all, whatever fails" with
     swapped = swapped_groups()
     expect result.exit_code != 0 or swapped == wanted
     expect_recorded_and_undone()
+  })
+}
+
+test "after a kill among a month's groups, no lost record gives a wrong answer" with scenarios {
+  set_time_limit(600s)
+  with_two_groups(() => {
+    wanted = choose_direction(each(false, true))
+    _ = apply_interrupted_by(() => kill(), most: 2 * most_operations) else return
+    if access_of(".uncross/exchange.json") is none { return }
+
+    // The first group's journal is kept until the month's record has its changes.
+    name = each(".uncross/exchange-1.json", ".uncross/2026-04.json")
+    if access_of(name) is none { return }
+    move("farm/{name}", "away")
+    result = run_command("farm apply")
+    if result.exit_code != 0 {
+      expect is_refusal_for(result, name)
+      move("away", "farm/{name}")
+      _ = uncross("apply")
+    }
+
+    expect swapped_groups() == wanted
+    expect_recorded_and_undone()
+    expect_nothing_left_over()
+  })
+}
+
+// What an older build left as it gave B's blank reading back, while C and D stayed swapped.
+const older_journal = `{"month": "2026-04", "replacements": [{"row": "A", "month": "2026-04", "before": {"size": 58, "sha256": "0effe1165d59b49486adff2505b4aef5b807854d8629cfd2ce56b85be8560894"}, "after": {"size": 33, "sha256": "bc9a4aad5008b1b8c948759308ece92f44b162967e304dcad435d9f63c4ccbe9"}, "is_spare": false, "was_empty": false}, {"row": "B", "month": "2026-04", "before": {"size": 33, "sha256": "782d2329eda8bd01e7d8ea52631ff0bd1e266dac0c3e17c4d11dbc2d3d68baac"}, "after": {"size": 58, "sha256": "d16833d3065ebf8a82c70565ad1f575e51e7e8ac98bf1236d2d47deeb25e974a"}, "is_spare": false, "was_empty": false, "old_telltale": {"start": {"size": 57, "sha256": "1de7f05916c07af3042c3b7a7fb49b392cc99c6efbd814e2008add3a8b4359f0"}, "line_number": 3}}], "applied": {"records": {"D": {"seal": {"size": 58, "sha256": "6116f0f3f89a2eeba85432af1497c9d3cb7fbca5993c972c0f8bbcd40f9be8e6"}, "stretches": [{"sensor": "C", "first": 0, "count": 2, "is_reversed": false}], "logged": 2, "is_created": false, "was_empty": false}, "C": {"seal": {"size": 58, "sha256": "d26e0502a11dabab138e71f928b373ec6352d8b57f1b6b18f8a9ec7d8f35f6c5"}, "stretches": [{"sensor": "D", "first": 0, "count": 2, "is_reversed": false}], "logged": 2, "is_created": false, "was_empty": false}}}}`
+
+test "an exchange that an older build left is finished, and keeps the other groups' records"
+    with scenarios {
+  with_pair(corrected_a, short_b, () => {
+    write_file("farm/B/.2026-04.uncross-new", short_b + blank_line)
+    write_file("farm/C/2026-04.csv", april_d)
+    write_file("farm/D/2026-04.csv", april_c)
+    write_file(book_file, `{"last_number": 2}`)
+    write_file("farm/.uncross/exchange.json", older_journal)
+    late = each("", blank_line)
+    log("A/2026-04.csv", late)
+
+    expect uncross("apply").contains("Moved 4 readings.")
+    expect pair_in_april() == [corrected_a + late, short_b + blank_line]
+    expect not Group.second.is_swapped()
+    expect_nothing_left_over()
   })
 }
 

@@ -22,6 +22,15 @@ fn month_record(month: YearMonth) -> Text { "{folder}/{month}.json" }
 // It doesn't start with the month, so that archiving `2026-04*` doesn't take it with the record.
 pub fn month_mark(month: YearMonth) -> Text { "{folder}/corrected-{month}" }
 
+// An earlier group's journal, which is kept until its month's record has been saved.
+pub fn kept_journal(number: Int) -> Text { "{folder}/exchange-{number}.json" }
+
+pub fn remove_kept_journals(top: io.Folder) {
+  var last = 0
+  while top.exists(kept_journal(last + 1)) { last += 1 }
+  for number in reverse 1..=last { top.remove(kept_journal(number)) }
+}
+
 // Shows that a row's file is still to be replaced. A row's name may be too long to be part of it.
 pub fn waiting_mark(row: Str) -> Text { "{folder}/waiting-{Seal.of(row).sha256}" }
 

@@ -13,7 +13,7 @@ cp -a farm original
 "$PROGRAM" farm correct --from 2025-01-10 $(paired 100)
 "$PROGRAM" farm apply | grep -Fx 'Moved 547,200 readings.'
 
-# The month's record is read and written for each group, so its size decides how long that takes.
+# Every command reads the month's record, so its size decides how long that takes.
 [ "$(wc -c < farm/.uncross/2025-01.json)" -lt 100000 ]
 
 "$PROGRAM" farm withdraw --all
