@@ -19,18 +19,38 @@ pub fn Telltale.check(self, name: Str, contents: [u8]) {
   }
 }
 
-// Returns the telltales of a whole group's files, by row.
-pub fn telltales(applied: Arrangement, files: Map<Text, RowFile>) -> Map<Text, Telltale> {
-  Map.of_pairs(files.filter_map((row, file) => (copy row, try telltale(file, applied, files))))
+// For each sensor, the rows whose records give them any of its readings, and its own row.
+pub type Holders = Map<Text, List<Text>>
+
+pub fn holders_in(applied: Arrangement) -> Holders {
+  var holders = Holders()
+  for row, _ in applied.records {
+    for sensor in applied.sensors_in(row) { holders.get_or_insert(sensor, []).push(row) }
+  }
+
+  holders
 }
 
-// Returns none if no copy could pass for this file with lines added. `files` has to include all
-// that hold its sensor's readings.
-fn telltale(file: RowFile, applied: Arrangement, files: Map<Text, RowFile>) -> Telltale? {
+// Returns the telltales of a whole group's files, by row.
+pub fn telltales(applied: Arrangement, files: Map<Text, RowFile>) -> Map<Text, Telltale> {
+  holders = holders_in(applied)
+  Map.of_pairs(files.filter_map((row, file) => {
+    (copy row, try telltale(file, applied, try holders.get(row), files))
+  }))
+}
+
+// Returns none if no copy could pass for this file with lines added. `files` has to include those
+// of its sensor's `holders`.
+fn telltale(
+  file: RowFile,
+  applied: Arrangement,
+  holders: [Text],
+  files: Map<Text, RowFile>,
+) -> Telltale? {
   count = try shortened_count(try applied.records.get(file.row))
   var next: [u8]? = none
-  for holder, other in files {
-    if not applied.sensors_in(holder).has(file.row) { continue }
+  for holder in holders {
+    other = files.get(holder) else panic("a sensor's holders are in its group")
     for reading in other.readings {
       if reading.sensor != file.row or reading.position > count { continue }
       if reading.position == count {
@@ -61,6 +81,7 @@ pub fn check_alone<E>(
   month: YearMonth,
   contents: [u8],
   applied: Arrangement,
+  all_holders: Holders,
   read: fn(Str) -> List<u8>? fails E,
 ) {
   record = applied.records.get(row) else return
@@ -68,24 +89,25 @@ pub fn check_alone<E>(
   first_added = contents[record.seal.size..].words().first() else return
 
   // Searching the bytes is much quicker than tracing them, and rules out nearly every new reading.
-  var holders = Map<Text, List<u8>>(), is_repeated = false
-  for holder, known in applied.records {
-    if not applied.sensors_in(holder).has(row) { continue }
+  holders = all_holders.get(row) else panic("a row counts as holding its own readings")
+  var held = Map<Text, List<u8>>(), is_repeated = false
+  for holder in holders {
+    known = applied.records.get(holder) else panic("every holder has a record")
 
     // A missing holder is refused when its own turn comes to be traced.
     bytes = if holder == row { copy contents } else { read(holder) else return }
     if bytes.first_items(known.seal.size).contains(first_added) { is_repeated = true }
-    holders[holder] = bytes
+    held[holder] = bytes
   }
 
   if not is_repeated { return }
   var files = Map<Text, RowFile>()
-  for holder, bytes in holders {
+  for holder, bytes in held {
     files[holder] = applied.trace(holder, month, bytes) else panic("it has contents")
   }
 
   file = files.get(row) else panic("a row counts as holding its own readings")
-  if telltale(file, applied, files) is some(sign) {
+  if telltale(file, applied, holders, files) is some(sign) {
     sign.check(monthly.file_name(row, month), contents)
   }
 }

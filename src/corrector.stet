@@ -183,6 +183,7 @@ fn each_file<E>(
 ) {
   for month in months {
     applied = site.arrangement(month)
+    holders = copies.holders_in(applied)
 
     // A row that has a record counts even if its folder has gone, so that the loss is noticed.
     var rows = Set.of(site.rows)
@@ -191,7 +192,7 @@ fn each_file<E>(
       contents = site.read(row, month)
       count(row, month, contents, applied)
       if contents is some(bytes) {
-        copies.check_alone(row, month, bytes, applied, holder => site.read(holder, month))
+        copies.check_alone(row, month, bytes, applied, holders, holder => site.read(holder, month))
       }
     }
   }
