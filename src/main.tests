@@ -1202,7 +1202,7 @@ test "readings logged after an apply are moved by the next, however late" with s
   })
 }
 
-const most_operations = 480
+const most_operations = 520
 
 // Runs apply, and does something else just before one of its file operations. Each is tried.
 // Returns apply's exit code, or none if it had ended by then.
@@ -1661,6 +1661,32 @@ test "whichever version a line reaches after a kill, it counts once, for its log
     _ = uncross("apply")
     expect pair_in_april() == [start_of_a + blank_line, short_b + blank_line]
     expect_nothing_left_over()
+  })
+}
+
+// Gives a file's name to a copy of it, as moving the farm to another disk does.
+fn replace_with_copy(path: Str) {
+  Mishap.restored(true).befall(path, read_file(path) else panic("it's always there"))
+}
+
+test "a file that's been copied since a kill is still taken for the version that it is"
+    with scenarios {
+  set_time_limit(600s)
+  with_blank_going_back(() => {
+    _ = apply_interrupted_by(() => kill()) else return
+    log("A/2026-04.csv", blank_line)
+    replace_with_copy("farm/A/2026-04.csv")
+    _ = uncross("apply")
+    expect pair_in_april() == [corrected_a + blank_line, short_b + blank_line]
+  })
+}
+
+test "a copy of an old version isn't taken for a new one that's removed" with scenarios {
+  with_blank_going_back(() => {
+    kill_apply_once_committed()
+    replace_with_copy("farm/A/2026-04.csv")
+    remove_file("farm/A/.2026-04.uncross-new")
+    expect is_refusal_for(run_command("farm list"), "A/.2026-04.uncross-new")
   })
 }
 

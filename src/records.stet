@@ -31,8 +31,12 @@ pub fn remove_kept_journals(top: io.Folder) {
   for number in reverse 1..=last { top.remove(kept_journal(number)) }
 }
 
-// Shows that a row's file is still to be replaced. A row's name may be too long to be part of it.
+// Shows that a row's file is still to be replaced, and holds its new version's inode number. A
+// row's name may be too long to be part of another.
 pub fn waiting_mark(row: Str) -> Text { "{folder}/waiting-{Seal.of(row).sha256}" }
+
+// Joins that mark just before the rename. Both are removed just after it.
+pub fn due_mark(row: Str) -> Text { "{folder}/due-{Seal.of(row).sha256}" }
 
 // Returns the months that have a record or a mark, in order.
 pub fn corrected_months(top: io.Folder) -> List<YearMonth> {

@@ -7,7 +7,7 @@
 //
 // A logger may repeat a line, so a version's contents can't tell which lines were copied to it.
 // Those are noted beside it before its rename. Nor can they always tell which version the file is,
-// since one may be the start of the other. The backup tells that, with a mark in case it's lost.
+// since one may be the start of the other. The backup tells that, with marks for when it can't.
 //
 // An empty version is read as a missing one. But a logger may start it at any moment, so it's
 // backed up and replaced like any other.
@@ -71,22 +71,22 @@ fn Replacement.backup(self, number: Int) -> Text { "{@row}/.{@month}.uncross-old
 // Names a note of the lines that were copied to a version from earlier ones, if there were any.
 fn Replacement.note(self, number: Int) -> Text { "{@row}/.{@month}.uncross-copied{number}" }
 
-// Only an old version that's longer than the new one can pass for it as it stands.
-fn Replacement.needs_mark(self) -> Bool { @before.size > @after.size }
-
 pub fn Replacement.stage(self, top: io.Folder, rewrite: Rewrite) {
   if not @is_needed() { return }
   model = monthly.file_name(rewrite.modeled_on, @month)
   access.stage(top, @target(), rewrite.after, at: @staged(), model: model)
   @link_backup(top, 0)
-  if @needs_mark() {
+  if @may_pass_for_new() {
+    remove_if_there(top, records.waiting_mark(@row))
     mark = top.open_to_write(records.waiting_mark(@row))
-    mark.resize(0)
     mark.add(identity_of(top, @staged()))
     mark.sync()
     mark.close()
   }
 }
+
+// An old version that's longer than the new one may look like it with lines added.
+fn Replacement.may_pass_for_new(self) -> Bool { @before.size > @after.size }
 
 fn identity_of(top: io.Folder, name: Str) -> Text {
   if top.stat(name) is some(file) { "{file.inode}" } else { "" }
@@ -155,10 +155,12 @@ fn Replacement.copied_to_target(self, top: io.Folder) -> List<u8> {
   if top.exists(@next()) and number > @last_backup(top) { [] } else { @copied_to(top, number) }
 }
 
-// The mark outlasts the rename by a moment, so it says which file the new version is.
+// A farm that's been copied has other files, and may have lost its links. So a backup that isn't
+// the target only shows that the rename was made if a mark shows that it was due.
 fn Replacement.is_old_version(self, top: io.Folder, contents: [u8]) -> Bool {
   if @is_target(top, @backup(0)) { return true }
   mark = read_if_there(top, records.waiting_mark(@row)) else return false
+  if top.exists(records.due_mark(@row)) and top.exists(@backup(0)) { return false }
   mark != identity_of(top, @target()).bytes and @before.added_in(contents) is not none
 }
 
@@ -175,6 +177,7 @@ pub fn Replacement.install(self, top: io.Folder) {
   // An earlier run may have been killed between a rename and its sync.
   top.sync(@row)
   remove_if_there(top, records.waiting_mark(@row))
+  remove_if_there(top, records.due_mark(@row))
 
   // The first backup is removed first, so a later run never catches up from just some of them.
   if top.exists(@backup(0)) {
@@ -246,6 +249,10 @@ fn Replacement.put_in_place(self, top: io.Folder) {
     }
 
     return
+  }
+
+  if @may_pass_for_new() and not top.exists(records.due_mark(@row)) {
+    top.open_to_write(records.due_mark(@row)).close()
   }
 
   if @logged_to(top, 0) is some(added) {
