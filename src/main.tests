@@ -1359,6 +1359,18 @@ test "an empty file isn't taken for its new version, if that's been removed" wit
   })
 }
 
+test "a new version that's cut short at any step of an exchange causes no panic" with scenarios {
+  set_time_limit(600s)
+  with_empty_file(:may, () => {
+    exit_code = apply_interrupted_by(() => {
+      path = "farm/C/.2026-05.uncross-new"
+      if read_file(path) is not none { write_file(path, "time") }
+    }) else return
+
+    expect exit_code is 0 | 1
+  })
+}
+
 test "a busy logger's readings stay in the order they were logged" with scenarios {
   set_time_limit(600s)
   with_farm(() => {

@@ -133,10 +133,12 @@ pub fn Replacement.check_new_version(self, top: io.Folder) {
     none => @is_in_place(top)
   }
 
-  if not is_whole {
-    places = "neither {@staged()} nor {@target()}"
-    fail Problem { message: "{places} has the corrected readings; put back the one that had them" }
-  }
+  if not is_whole { fail @lacks_readings() }
+}
+
+fn Replacement.lacks_readings(self) -> Problem {
+  places = "neither {@staged()} nor {@target()}"
+  Problem { message: "{places} has the corrected readings; put back the one that had them" }
 }
 
 // A spare file may have been given up, and its logger may have started another.
@@ -264,7 +266,9 @@ fn Replacement.put_in_place(self, top: io.Folder) {
     // The old version is empty, so the new one keeps its ending. That's noted as if it were copied,
     // so that it gives way to the logger's own if the logger starts the old version after all.
     remove_if_there(top, @note(1))
-    @add_note(top, @staged(), 1, top.read(@staged())[@after.size..])
+    contents = top.read(@staged())
+    ending = contents.slice(@after.size, contents.size) else fail @lacks_readings()
+    @add_note(top, @staged(), 1, ending)
   }
 
   // The old version may have changed hands since the new one was staged, or been made by its
