@@ -63,9 +63,10 @@ None.
   backups notice, any other hard link keeps the old contents, and set-ID bits are dropped.
 - Files are connected within a month, by a correction in force then or by holding each other's
   readings. Each group is committed separately, so a kill can leave some groups done and not others.
+  The last one that was committed counts as unfinished until the month's record is saved.
 - Totals follow the corrections even before `apply`, and say if readings have yet to move. None are
   printed if a file that they'd count is damaged, or after an `apply` that skipped a group.
-- Where the next three rules stop every command, a `report` that doesn't need the month goes on,
+- Where an unfinished exchange stops every command, a `report` that doesn't need the month goes on,
   unless the journal can't be read, since the month is then unknown.
 - If a file is edited while it's waiting to be replaced, every command stops until the edit is undone
   or the file is moved elsewhere or emptied. An original that's copied back then counts as such an
@@ -79,6 +80,8 @@ None.
   the repeated lines are removed.
 - If a waiting file loses lines that were logged since its exchange was planned, and a hidden file
   beside it still has them, every command stops until they're put back or removed there too.
+- An exchange isn't finished while its month's record, or the journal of an earlier group in that
+  month, is damaged or lost.
 - `plan` and `apply` stop at a month whose record is damaged or lost, and leave the later months.
   An archived month's record isn't read, so that only shows once its files are back.
 - A logger that keeps a file open, or writes faster than the file can be saved, for 5 s after an

@@ -107,7 +107,9 @@ Loggers can go on adding to the files, and the next `apply` moves their new read
 held open for writing, damaged, or edited since it was corrected is skipped, along with the files
 connected to it. Run the program as the files' owner or as root. Otherwise the new files belong to
 you, and Linux can't tell whether a logger has one open, so the current month then needs
-`apply --assume-closed`, as it does on a network disk.
+`apply --assume-closed`, as it does on a network disk. If a disk error, such as a full quota, keeps
+a file from getting its owner or permissions, the command names it and exits with 1. A later `apply`
+sets them.
 
 A last line with no line feed after it may be half written. So if `apply` would replace or remove
 such a file, it names it, skips its group and exits with 1. `--assume-closed` takes the line as
@@ -116,6 +118,8 @@ complete. **Loggers that never end their last line need that option,** in every 
 After a kill or a power cut, the next command finishes or discards the interrupted exchange, and
 `apply` does the rest. Until then, another program may see that exchange half made. Leave the hidden
 `.YYYY-MM.uncross-*` files in the rows' folders alone, since they may have a reading's only copy.
+If one of the exchange's files has lost its corrected readings, every command names it, exits with 1
+and changes nothing, until they're back. Lines that loggers add meanwhile count as they always do.
 A farm with an unfinished exchange must be copied with its hard links, as `cp -a` and `rsync -aH` do,
 or a line that was logged during the exchange could be doubled.
 
@@ -157,7 +161,11 @@ Don't go back to the older build, which leaves the marks behind when it restores
 These losses still go unnoticed:
 - All of `.uncross/`, or a file together with its mark or before it has one. A `correct` or a
   `zone` that's killed can leave the mark to the next `correct`, `amend` or `apply`.
-- The journal of an unfinished exchange, `.uncross/exchange.json`.
+- The journal of an unfinished exchange, `.uncross/exchange.json`. A month's record is saved after
+  its last group, so until then the journal also stands for the groups that are done.
+- The hidden new version of a missing file, if its logger then makes that file with the same lines.
+- In an exchange that an older build left, the hidden new version of a file that only gives its last
+  readings away, if its hidden backup is lost too, or was copied without its hard link.
 - A `corrections.json` that's replaced by an older copy. It's taken for what the technicians entered.
 - A record that's replaced by an older copy, or has a whole group cut out of it, so long as the files
   that it still describes match it.
@@ -176,7 +184,8 @@ Proved, for all inputs:
   - Every reading ends up in its true row's file. None is lost, doubled or altered, so the total for
     each interval stays the same.
   - A file is only rewritten if it has to give or take a reading, and only removed if this program
-    made it and it has no readings. The month's other groups keep their records.
+    made it and it has no readings. Taking a group's records out of the month's, and putting them
+    back, changes no other row's.
   - A rewritten file is in order of time, or as logged if it has only its own sensor's readings.
   - No plan loses anything that's needed to restore an original, and a plan with no corrections
     gives each original's bytes back exactly. For an original that was empty, that's only tested.
@@ -196,10 +205,10 @@ Proved, for all inputs:
 
 Where those proofs stop:
 - **They don't show that readings survive a kill.** What each step does on the disk is only tested,
-  and so is finishing an interrupted exchange. REVIEWS.md has two bugs there, one of which loses
-  readings.
+  and so is finishing an interrupted exchange.
 - They're about one plan for one group. That rows are grouped rightly, and that the plans and the
-  loggers' additions of a whole history chain together, is only tested.
+  loggers' additions of a whole history chain together, is only tested. So is gathering the groups'
+  records into the month's, and amending them when a half-written line is finished.
 - They take any line that's added to a file for a new reading. Telling that from an original that
   was copied back is only tested.
 - A plan may be refused, as for a damaged file. That a sound one is accepted is only tested, and no
@@ -215,8 +224,8 @@ Where those proofs stop:
 
 Checked whenever readings are counted or a plan is made: the saved corrections have no clash, a
 month's record has each of its readings just once, and a corrected file still begins with the bytes
-that were written. A plan is also refused if it would send a reading outside its group. Finishing an
-interrupted exchange can miss an edit to a file that it has already replaced.
+that were written. A plan is also refused if it would send a reading outside its group. Before an
+exchange replaces anything, each of its new versions is checked, including those already in place.
 
 Only tested:
 - Whole histories. Generated ones have five rows, every kind of amendment, loggers that write to
@@ -232,18 +241,24 @@ Only tested:
   an exchange's file operations, and links of several kinds are added to a farm.
 - That connected files change together. It's tried with simulated kills, power cuts and failing
   disks, for one group and for two in a month, and with real kills. Network disks are only simulated.
-- Owners and permissions, on a real disk and through simulated faults. Running as a user other than
-  root is only simulated.
+- That finishing an exchange discards no reading, when a file is cut short, emptied, removed or
+  overwritten by a backup after a kill at a drawn step.
+- Lines that are written in two parts, with `apply` run in between, or started at any of its steps.
+- Owners and permissions, on a real disk, and with each change to a simulated disk failing in turn.
+  Running as a user other than root is only simulated.
 - Two commands at once, and loggers that write before each of an exchange's file operations, repeat
   their lines, or never sync.
 
 Loggers take no lock, which leaves a narrow gap. One that stalls while opening a file, for the whole
-of that file's replacement, writes to the discarded version.
+of that file's replacement, writes to the discarded version. One that starts a line in the instant
+before a made file is removed, and ends it in a new file with no header, stops every command until
+that's mended by hand.
 
-One month of one connected group is held in memory. In a trial with 200 rows in a single group and a
-reading every minute, moving 13.5 million readings took about 8 s and 1.4 GB. Files may run oldest or
-newest first. If their lines are in no order at all, the time grows with the square of the number of
-groups: 50 pairs of rows with a month of five-minute readings took 13 s.
+One month's record, and its files for one connected group, are held in memory. In a trial with 200
+rows in a single group and a reading every minute, moving 13.5 million readings took about 8 s and
+1.4 GB. The time grows in step with the number of rows, however they're grouped. Lines that run
+neither oldest nor newest first make the record large: 200 rows in pairs, with each day logged in
+two runs, took 5 s and 1.2 GB for 3.2 million readings, and left a record of 400 MB.
 
 A report holds one file at a time, and each period's sums. On 200 rows with 16 million readings, one
 of 10,000 periods took 3 s and 15 MB.

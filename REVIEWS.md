@@ -1,5 +1,7 @@
 # Reviews
 
+Bugs 1 to 4 and gap 14 have since been fixed, and so has the time in gap 10.
+
 ## 2027-01-09, at c7c46de
 
 Two bugs, both in the command that follows a kill. The program wasn't changed.
