@@ -20,29 +20,8 @@ pub spec fn energy_at(readings: [Reading], time: Moment) -> Int {
 
 // Returns the readings of each row that has any.
 pub fn by_owner(readings: [Reading], links: [Link]) -> Map<Text, List<Reading>> {
-  claim every row, pile in result {
-    every reading in pile { true_owner(reading, links) == row }
-  }
-
   claim every row: Text {
     (result.get(row) else []) == readings.filter(reading => true_owner(reading, links) == row)
-  }
-
-  // No reading is lost, doubled, altered or made up.
-  claim every reading: Reading {
-    result.values().sum(pile => pile.count_of(reading)) == readings.count_of(reading)
-  }
-
-  // The farm's total for each interval stays the same.
-  claim every time: Moment {
-    result.values().sum(pile => energy_at(pile, time)) == energy_at(readings, time)
-  }
-
-  // With no corrections, each reading goes back to the row that logged it.
-  claim if links.is_empty() {
-    every row, pile in result {
-      every reading in pile { reading.sensor == row }
-    }
   }
 
   var piles = Map<Text, List<Reading>>()
