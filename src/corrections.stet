@@ -28,6 +28,10 @@ pub fn Book.time_zone(self) -> Zone {
   }
 }
 
+// Fails if the saved name isn't a zone's. Every command that needs the zone would refuse it, so it
+// mustn't be shown as the one that's in force.
+pub fn Book.check_zone(self) { _ = @time_zone() }
+
 pub fn Book.set_zone(edit self, name: Str) {
   // The corrections alone say who owns a reading, and they keep their moments.
   claim @corrections == old @corrections

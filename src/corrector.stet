@@ -65,11 +65,6 @@ pub fn print_report(site: Farm, periods: Periods, farm_zone: Zone) {
   claim never uses files except [files.read]
 
   span = periods.whole()
-  if site.stuck is some(stuck) {
-    if monthly.may_hold(stuck.month, span) { fail stuck.problem }
-    _ = problem.report(stuck.problem.message)
-  }
-
   report_left_out(site, month => monthly.may_hold(month, span))
   months = site.months().filter(month => monthly.may_hold(month, span))
   links = site.book().wiring().links
@@ -83,17 +78,17 @@ pub fn print_report(site: Farm, periods: Periods, farm_zone: Zone) {
     for period in 0..periods.count() { add(bill.lines(period, farm_zone)) }
   })
 
-  if bill.misplaced() > 0 { _ = problem.report(reminder(bill.misplaced())) }
+  if bill.misplaced() > 0 { problem.warn(reminder(bill.misplaced())) }
 }
 
 fn report_left_out(site: Farm, is_wanted: fn(YearMonth) -> Bool) {
   for name in site.symbolic_links {
-    _ = problem.report("left out {name}: it's a symbolic link, and links aren't followed")
+    problem.warn("left out {name}: it's a symbolic link, and links aren't followed")
   }
 
   for month in site.archived_months() {
     if not is_wanted(month) { continue }
-    _ = problem.report("left out {month}: it was corrected, and its files are missing")
+    problem.warn("left out {month}: it was corrected, and its files are missing")
   }
 }
 
@@ -137,7 +132,7 @@ fn plan(
 }
 
 fn Progress.skip(edit self, month: YearMonth, rows: [Text], reason: Str) {
-  _ = problem.report("skipped {month} for {rows.join(", ")}: {reason}")
+  problem.warn("skipped {month} for {rows.join(", ")}: {reason}")
   @skipped += 1
 }
 

@@ -9,6 +9,7 @@ import ./monthly
 import ./open_lines
 import ./problem { Problem }
 import ./records
+import ./wiring { Span }
 
 // Other runs wait for as long as this is held.
 pub type Farm {
@@ -16,27 +17,44 @@ pub type Farm {
   lock: io.Lock,
   pub readonly rows: List<Text>,
   pub readonly symbolic_links: List<Text>,  // these may be meant as rows, but aren't followed
-  pub readonly stuck: Stuck?,
 }
 
-// An exchange that couldn't be finished. Its month may be half changed, and mustn't be read.
-pub data Stuck { month: YearMonth, problem: Problem }
-
 // First finishes or discards any exchange that was interrupted, so no command sees half of one.
-// If that fails, only a report can go on, since it changes nothing and may not need that month.
-pub fn Farm.open(path: Path, is_for_report: Bool) -> Farm {
-  claim if succeeds and not is_for_report { result.stuck is none }
+pub fn Farm.open(path: Path) -> Farm {
+  claim if succeeds { journal.recover returned _ }
 
+  folder = io.Folder.open_to_edit(path)
+  lock = folder.lock()
+  journal.recover(folder) catch e { fail unfinished("{e}") }
+  Farm.survey(folder, lock)
+}
+
+// A committed exchange that couldn't be finished. Its month may be half changed.
+pub type Stuck { month: YearMonth, problem: Problem }
+
+// Like `open`, but gets past a stuck exchange, since a report changes nothing and may not need its
+// month. Call `Stuck.check_outside` before reading any monthly file.
+pub fn Farm.open_for_report(path: Path) -> (Farm, Stuck?) {
   folder = io.Folder.open_to_edit(path)
   lock = folder.lock()
   var stuck: Stuck? = none
   journal.recover(folder) catch e {
-    problem = unfinished("{e}")
-    if not is_for_report { fail problem }
-    month = journal.committed_month(folder) catch _ { fail problem }
-    stuck = Stuck { month: month else fail problem, problem }
+    reason = unfinished("{e}")
+    month = journal.committed_month(folder) catch _ { fail reason }
+    stuck = Stuck { month: month else fail reason, problem: reason }
   }
 
+  (Farm.survey(folder, lock), stuck)
+}
+
+// Fails if the exchange's month may hold any of these times, and otherwise just names the problem.
+pub fn Stuck.check_outside(self, span: Span) {
+  if monthly.may_hold(@month, span) { fail @problem }
+  problem.warn(@problem.message)
+}
+
+// Finds the rows, and fails if there are none or the corrections have been lost.
+fn Farm.survey(take folder: io.Folder, take lock: io.Lock) -> Farm {
   entries = folder.list()
   symbolic_links = entries.filter(entry => is_visible_link(entry)).map(entry => entry.name)
   rows = entries.filter(entry => is_row(entry)).map(entry => entry.name)
@@ -44,7 +62,7 @@ pub fn Farm.open(path: Path, is_for_report: Bool) -> Farm {
     fail Problem { message: "{folder.name} has no folders for rows" }
   }
 
-  site = Farm { folder, lock, rows, symbolic_links, stuck }
+  site = Farm { folder, lock, rows, symbolic_links }
   if site.needs_book() and site.book() == Book {} {
     fail Problem { message: "{records.book} is missing or emptied; put it back" }
   }

@@ -24,9 +24,13 @@ claim never uses Replacement.install except [journal.commit, journal.recover]
 // Nor can it stage one in a way that loses its owner. A note of copied lines never replaces a file.
 claim never uses io.Folder.stage except [access.stage, Replacement.add_note]
 
+// Only a report goes on while an exchange is unfinished.
+claim never uses Farm.open_for_report except [report]
+
 claim never uses files except [
   files.read,
   Farm.open,
+  Farm.open_for_report,
   Farm.save_book,
   Farm.settle_arrangement,
   Farm.carry_out,
@@ -36,30 +40,33 @@ claim never uses files except [
 
 fn main() -> u8 {
   given = cli.read<Options>("uncross") catch e { return cli.report(e) }
-  run(given) catch e { return problem.report("{e}") }
+  run(given) catch e {
+    problem.warn("{e}")
+    return 1
+  }
+
   0
 }
 
 fn run(given: Options) {
-  site = Farm.open(given.farm.path(), is_for_report: given.command is :report(_))
+  path = given.farm.path()
   match given.command {
-    :correct(request) => correct(site, request)
-    :amend(request) => amend(site, request)
-    :withdraw(request) => withdraw(site, request)
-    :plan => corrector.preview(site)
-    :apply(request) => corrector.apply(site, request.assume_closed)
-    :totals(period) => corrector.report_totals(site, period.month)
-    :report(request) => report(site, request)
-    :list => Console.print(listing(site.book()))
-    :zone(name) => {
-      if name is some(wanted) { site.change_book((edit book) => book.set_zone(wanted)) }
-      print_zone(site.book())
-    }
+    :correct(request) => correct(Farm.open(path), request)
+    :amend(request) => amend(Farm.open(path), request)
+    :withdraw(request) => withdraw(Farm.open(path), request)
+    :plan => corrector.preview(Farm.open(path))
+    :apply(request) => corrector.apply(Farm.open(path), request.assume_closed)
+    :totals(period) => corrector.report_totals(Farm.open(path), period.month)
+    :report(request) => report(path, request)
+    :list => list(Farm.open(path))
+    :zone(name) => set_or_print_zone(Farm.open(path), name)
   }
 }
 
-fn print_zone(book: Book) {
-  _ = book.time_zone()
+fn set_or_print_zone(site: Farm, name: Text?) {
+  if name is some(wanted) { site.change_book((edit book) => book.set_zone(wanted)) }
+  book = site.book()
+  book.check_zone()
   Console.print("The farm's zone is {book.zone_name()}.")
 }
 
@@ -104,11 +111,14 @@ fn withdraw(site: Farm, request: Withdraw) {
   Console.print("Withdrew {count}. Run apply to move the readings.")
 }
 
-fn report(site: Farm, request: Billing) {
+fn report(path: Path, request: Billing) {
+  (site, stuck) = Farm.open_for_report(path)
   farm_zone = site.book().time_zone()
   from = request.from.moment_in(farm_zone)
   until = request.until.moment_in(farm_zone)
-  corrector.print_report(site, Periods.of(from, until, request.unit, farm_zone), farm_zone)
+  periods = Periods.of(from, until, request.unit, farm_zone)
+  if stuck is some(exchange) { exchange.check_outside(periods.whole()) }
+  corrector.print_report(site, periods, farm_zone)
 }
 
 fn known_pairs(site: Farm, rewirings: [Rewiring]) -> List<Pair> {
@@ -120,6 +130,8 @@ fn known_pairs(site: Farm, rewirings: [Rewiring]) -> List<Pair> {
 
   pairs
 }
+
+fn list(site: Farm) { Console.print(listing(site.book())) }
 
 fn listing(book: Book) -> Text {
   if book.corrections.is_empty() { return "There are no corrections." }

@@ -1,4 +1,3 @@
-import io
 import system
 
 // Why a command, or a part of one, couldn't be done, in words for the technician.
@@ -8,5 +7,5 @@ pub Problem is Shown {
   fn text(self) -> Text { @message }
 }
 
-// Prints the message on standard error, and returns the exit code for a problem.
-pub fn report(message: Str) -> u8 { io.report(1, "uncross: {system.unquoted_line(message)}") }
+// Prints the message on standard error.
+pub fn warn(message: Str) { Log.line("uncross: {system.unquoted_line(message)}") }
