@@ -74,16 +74,17 @@ fn shortened_count(record: Record) -> Int? {
   if count < record.logged { count } else { none }
 }
 
-// Checks one file that's been traced, without its group at hand. `read` returns another row's file,
-// and is seldom needed.
+// Checks one file, which was traced from `contents`, without its group at hand. `read` returns
+// another row's file, and is seldom needed.
 pub fn check_alone<E>(
-  row: Str,
+  file: RowFile,
   month: YearMonth,
   contents: [u8],
   applied: Arrangement,
   all_holders: Holders,
   read: fn(Str) -> List<u8>? fails E,
 ) {
+  row = file.row
   record = applied.records.get(row) else return
   if shortened_count(record) is none { return }
   first_added = contents[record.seal.size..].words().first() else return
@@ -106,7 +107,6 @@ pub fn check_alone<E>(
     files[holder] = applied.trace(holder, month, bytes) else panic("it has contents")
   }
 
-  file = files.get(row) else panic("a row counts as holding its own readings")
   if telltale(file, applied, holders, files) is some(sign) {
     sign.check(monthly.file_name(row, month), contents)
   }

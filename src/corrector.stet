@@ -3,7 +3,7 @@ import io
 import printf
 import time { YearMonth }
 import zone { Zone }
-import ./arrangement { Arrangement }
+import ./arrangement { Arrangement, RowFile }
 import ./copies
 import ./exchange { Exchange }
 import ./farm { Farm }
@@ -69,9 +69,7 @@ pub fn print_report(site: Farm, periods: Periods, farm_zone: Zone) {
   months = site.months().filter(month => monthly.may_hold(month, span))
   links = site.book().wiring().links
   var bill = Report.new(periods, site.rows)
-  each_file(site, months, (row, month, contents, applied) => {
-    bill.add_file(row, month, contents, applied, links)
-  })
+  each_file(site, months, (file, month, applied) => bill.add_file(file, month, applied, links))
 
   io.with_stdout(add => {
     add(report.header)
@@ -158,9 +156,7 @@ fn count_of(readings: Int) -> Text { readings.with_noun("reading", "readings") }
 fn print_totals(site: Farm, months: [YearMonth]) {
   links = site.book().wiring().links
   var sums = Totals.new()
-  each_file(site, months, (row, month, contents, applied) => {
-    sums.add_file(row, month, contents, applied, links)
-  })
+  each_file(site, months, (file, month, applied) => sums.add_file(file, month, applied, links))
 
   Console.print(sums.table(site.rows))
   if sums.misplaced > 0 { Console.print(reminder(sums.misplaced)) }
@@ -170,12 +166,9 @@ fn reminder(misplaced: Int) -> Text {
   "Run apply to move {count_of(misplaced)} that these totals already count as moved."
 }
 
-// Passes each row's file for each of these months to `count`, which has to trace it.
-fn each_file<E>(
-  site: Farm,
-  months: [YearMonth],
-  count: fn(Str, YearMonth, [u8]?, Arrangement) fails E,
-) {
+// Traces each row's file for each of these months, and passes it to `count`. Fails at a file that's
+// damaged, edited, lost or copied back.
+fn each_file(site: Farm, months: [YearMonth], count: fn(RowFile, YearMonth, Arrangement)) {
   for month in months {
     applied = site.arrangement(month)
     holders = copies.holders_in(applied)
@@ -185,10 +178,10 @@ fn each_file<E>(
     rows.extend(applied.records.keys())
     for row in rows {
       contents = site.read(row, month)
-      count(row, month, contents, applied)
-      if contents is some(bytes) {
-        copies.check_alone(row, month, bytes, applied, holders, holder => site.read(holder, month))
-      }
+      file = applied.trace(row, month, contents) else continue
+      bytes = contents else panic("only a file with contents is traced")
+      copies.check_alone(file, month, bytes, applied, holders, holder => site.read(holder, month))
+      count(file, month, applied)
     }
   }
 }

@@ -72,33 +72,29 @@ pub proof fn blanks_change_no_energy(
   claim have_same_energies(counted, without_blanks)
 }
 
-// Counts the row's file for the month, if it has one.
+// Counts a file that `applied` has traced.
 pub fn Totals.add_file(
   edit self,
-  row: Str,
+  file: RowFile,
   month: YearMonth,
-  contents: [u8]?,
   applied: Arrangement,
   all_links: [Link],
 ) {
-  claim every file: RowFile {
-    if file.row == row
-        and contents is some(bytes)
-        and is_stored_as(file, bytes, applied.records.get(row), month) {
-      succeeds and has_counted(self, old self, row, file.readings, all_links)
+  claim succeeds
+  claim every contents: List<u8> {
+    if is_stored_as(file, contents, applied.records.get(file.row), month) {
+      has_counted(self, old self, file.row, file.readings, all_links)
     }
   }
 
-  claim if fails or contents is none { identical(self, old self) }
-
-  file = applied.trace(row, month, contents) else return
+  row = file.row
   links = wiring.narrowed(all_links, applied.sensors_in(row), monthly.span_of(month))
-  prove every reading in file.readings {
-    true_owner(reading, links) == true_owner(reading, all_links)
-  }
-
   for at, reading in file.readings {
-    invariant has_counted(self, old self, row, file.readings[..at], all_links)
+    invariant every contents: List<u8> {
+      if is_stored_as(file, contents, applied.records.get(row), month) {
+        has_counted(self, old self, row, file.readings[..at], all_links)
+      }
+    }
 
     @add_reading(row, reading, wiring.owner(links, reading.sensor, reading.line.time))
   }
