@@ -2,7 +2,7 @@
 //
 // It's recorded for readings and not for times, because the loggers go on writing. Whatever is
 // added to a file afterwards is from the file's own sensor, however late it comes.
-part proofs/arrangement
+part arrangement_open_lines, proofs/arrangement
 
 import json { Json }
 import time { YearMonth }
@@ -263,10 +263,12 @@ pub fn Arrangement.sensors_in(self, row: Str) -> Set<Text> {
   sensors
 }
 
+// How many readings the file was written with.
+pub fn Record.reading_count(self) -> Int { @stretches.sum(stretch => stretch.count) }
+
 // Whether the file still begins with the recorded readings.
 fn Record.describes(self, contents: [u8], sheet: Sheet) -> Bool {
-  @seal.added_in(contents) is not none
-    and @stretches.sum(stretch => stretch.count) <= sheet.lines.size
+  @seal.added_in(contents) is not none and @reading_count() <= sheet.lines.size
 }
 
 // Records what the file now holds, and returns its contents.
@@ -293,7 +295,7 @@ pub fn Arrangement.store(edit self, file: RowFile) -> List<u8> {
   contents = file.contents()
   proof texts_of_lines(file.readings)
   stretches = stretches_of(file.readings)
-  if file.is_as_logged(stretches) {
+  if are_as_logged(stretches, file.row, file.logged) {
     _ = @records.swap_remove(file.row)
     return contents
   }
@@ -346,10 +348,22 @@ pub proof fn added_lines_are_the_loggers(
   }
 }
 
-// Whether the file has all of its own sensor's readings, in their order, and no others.
-fn RowFile.is_as_logged(self, stretches: [Stretch]) -> Bool {
-  if @logged == 0 { return stretches.is_empty() }
-  stretches == [Stretch { sensor: @row, first: 0, count: @logged }]
+// Whether these are all `logged` of the row's own readings, in their order, and no others. A file
+// that holds just those needs no record.
+fn are_as_logged(stretches: [Stretch], row: Str, logged: Size) -> Bool {
+  claim if result { origins_in(stretches) == run_of(row, 0, logged) }
+  claim if stretches.is_empty() and logged == 0 { result }
+
+  var next = 0
+  for at, stretch in stretches {
+    invariant origins_in(stretches[..at]) == run_of(row, 0, next)
+
+    runs_forward = stretch.count == 1 or not stretch.is_reversed
+    if stretch.sensor != row or stretch.first != next or not runs_forward { return false }
+    next += stretch.count
+  }
+
+  next == logged
 }
 
 // Whether the file was only made to take readings, and is no longer needed.

@@ -70,7 +70,7 @@ fn telltale(
 
 // Returns how many readings the file was written with, if its original had more.
 fn shortened_count(record: Record) -> Int? {
-  count = record.stretches.sum(stretch => stretch.count)
+  count = record.reading_count()
   if count < record.logged { count } else { none }
 }
 

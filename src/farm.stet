@@ -149,20 +149,20 @@ pub fn Farm.has_empty_file(self, row: Str, month: YearMonth) -> Bool {
 
 pub fn Farm.arrangement(self, month: YearMonth) -> Arrangement {
   var applied = records.load_arrangement(@folder, month)
-  _ = @catch_up(edit applied, month)
+  _ = @settle_open_lines(edit applied, month)
   applied
 }
 
 // Like `arrangement`, but saves what has changed, so that exchanges can build on it.
 pub fn Farm.settle_arrangement(self, month: YearMonth) -> Arrangement {
   var applied = records.load_arrangement(@folder, month)
-  if @catch_up(edit applied, month) { records.save_arrangement(@folder, month, applied) }
+  if @settle_open_lines(edit applied, month) { records.save_arrangement(@folder, month, applied) }
   applied
 }
 
 // A file that can't be read is reported when its own turn comes, and holds up no others.
-fn Farm.catch_up(self, edit applied: Arrangement, month: YearMonth) -> Bool {
-  open_lines.catch_up(edit applied, row => @read(row, month) catch _ { none })
+fn Farm.settle_open_lines(self, edit applied: Arrangement, month: YearMonth) -> Bool {
+  open_lines.settle(edit applied, row => @read(row, month) catch _ { none })
 }
 
 // Adds any mark that has been lost, or that an older build didn't make.

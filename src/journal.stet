@@ -47,10 +47,16 @@ pub fn prepare(
   applied: Arrangement,
   assume_closed: Bool,
 ) -> Prepared {
+  var records_after = copy planned.applied
+  if not assume_closed {
+    open_lines.mark(edit records_after, planned.rewrites, applied)
+    open_lines.check_can_be_taken_back(records_after, planned.month)
+  }
+
   journal = Journal {
     month: planned.month,
     replacements: planned.rewrites.map(rewrite => Replacement.of(planned, rewrite)),
-    group: if assume_closed { planned.applied } else { open_lines.noted(planned, applied) },
+    group: records_after,
     earlier: batch.journals.size,
   }
 

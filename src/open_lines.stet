@@ -4,41 +4,35 @@
 // record covers that line, and may say that it has traded places with an equal one. If the logger
 // carries the line on, that one trade is taken back, which changes no file. The whole line is then
 // the sensor's newest reading, and the next exchange moves it.
-import ./arrangement { Arrangement, Record, Stretch }
-import ./exchange { Exchange }
+import time { YearMonth }
+import ./arrangement { Arrangement }
+import ./exchange { Rewrite }
 import ./monthly
 import ./problem { Problem }
 import ./seal { Seal }
 
-// Returns the arrangement after an exchange, with its open lines noted. `earlier` is the one
-// before.
-pub fn noted(planned: Exchange, earlier: Arrangement) -> Arrangement {
-  var applied = copy planned.applied
-  for rewrite in planned.rewrites {
+// Marks the open lines in a group's records after these rewrites. `applied` has those from before.
+pub fn mark(edit records_after: Arrangement, rewrites: [Rewrite], applied: Arrangement) {
+  for rewrite in rewrites {
     last_break = rewrite.after.find_last_where(byte => byte is '\r' | '\n') else continue
     start = last_break + 1
     if start == rewrite.after.size or Seal.of(rewrite.after) != rewrite.before { continue }
 
     // With --assume-closed, an earlier exchange may have put another line last.
-    if earlier.records.get(rewrite.row) is some(was) {
-      if was.before_open_line is none and was.seal == rewrite.before { continue }
-    }
-
-    edit record = applied.records.get(rewrite.row) else continue
-    record.before_open_line = Seal.of(rewrite.after[..start])
+    if applied.takes_as_complete(rewrite.row, rewrite.before) { continue }
+    records_after.mark_open_line(rewrite.row, rewrite.after[..start])
   }
+}
 
-  // A file that has just its own readings is never rewritten. So if taking a trade back left them
-  // in another order than they were logged in, its original couldn't be restored.
-  rows = open_rows(applied)
-  if rows.is_empty() { return applied }
-  var reopened = copy applied
-  for row in rows { reopen(edit reopened, row) }
-  if reopened.records.any((row, record) => has_just_its_own(row, record)) {
-    fail unended(monthly.file_name(rows[0], planned.month))
-  }
-
-  applied
+// Refuses a group whose open lines couldn't safely be taken back. A file that has just its own
+// readings is never rewritten. So if that left them in another order than they were logged in, its
+// original couldn't be restored.
+pub fn check_can_be_taken_back(records_after: Arrangement, month: YearMonth) {
+  rows = records_after.rows_with_open_lines()
+  if rows.is_empty() { return }
+  var taken_back = copy records_after
+  for row in rows { taken_back.take_back_open_line(row) }
+  if taken_back.has_reordered_file() { fail unended(monthly.file_name(rows[0], month)) }
 }
 
 pub fn unended(name: Str) -> Problem {
@@ -48,75 +42,12 @@ pub fn unended(name: Str) -> Problem {
 
 // Brings the records up to date with any open line that has since been ended or carried on. Returns
 // whether there was one. `read` returns a row's file.
-pub fn catch_up(edit applied: Arrangement, read: fn(Str) -> List<u8>?) -> Bool {
+pub fn settle(edit applied: Arrangement, read: fn(Str) -> List<u8>?) -> Bool {
   var has_changed = false
-  for row in open_rows(applied) {
+  for row in applied.rows_with_open_lines() {
     contents = read(row) else continue
-    edit record = applied.records.get(row) else continue
-    size = record.seal.size
-    if contents.size <= size or Seal.of(contents[..size]) != record.seal { continue }
-    has_changed = true
-    if record.seal.added_in(contents) is none {
-      reopen(edit applied, row)
-    } else {
-      record.before_open_line = none
-    }
+    if applied.settle_open_line(row, contents) { has_changed = true }
   }
 
   has_changed
-}
-
-fn open_rows(applied: Arrangement) -> List<Text> {
-  applied.records.filter_map((row, record) => record.before_open_line.map(_ => copy row))
-}
-
-// Leaves the row's open line out of its record. The reading that the line stood for takes the place
-// of the sensor's last, which is equal to it.
-fn reopen(edit applied: Arrangement, row: Str) {
-  // Reopening another row's line may have left this file as it was logged.
-  edit record = applied.records.get(row) else return
-  last = record.stretches.last() else panic("an open line is a reading")
-  position = if last.is_reversed { last.first } else { last.first + last.count - 1 }
-  stand_in = Stretch { sensor: last.sensor, first: position, count: 1 }
-  record.stretches = replaced(record.stretches, stand_in, [])
-  record.seal = record.before_open_line.take() else panic("the row has an open line")
-  record.logged -= 1
-
-  own = Stretch { sensor: row, first: record.logged, count: 1 }
-  for _, edit other in applied.records {
-    other.stretches = replaced(other.stretches, own, [stand_in])
-  }
-
-  applied.records.retain((holder, known) => not is_as_logged(holder, known))
-}
-
-// `gone` is a single reading.
-fn replaced(stretches: [Stretch], gone: Stretch, by: [Stretch]) -> List<Stretch> {
-  var result = List<Stretch>()
-  for stretch in stretches {
-    below = gone.first - stretch.first
-    if stretch.sensor != gone.sensor or not 0 <= below < stretch.count {
-      result.push(stretch)
-      continue
-    }
-
-    lower = Stretch { ..stretch, count: below }
-    upper = Stretch { ..stretch, first: gone.first + 1, count: stretch.count - below - 1 }
-    var parts = [lower] + by + [upper]
-    if stretch.is_reversed { parts.reverse() }
-    result.extend(parts.filter(part => part.count > 0))
-  }
-
-  result
-}
-
-fn has_just_its_own(row: Str, record: Record) -> Bool {
-  record.stretches.all(stretch => stretch.sensor == row)
-    and record.stretches.sum(stretch => stretch.count) == record.logged
-}
-
-fn is_as_logged(row: Str, record: Record) -> Bool {
-  has_just_its_own(row, record)
-    and record.stretches.map(stretch => stretch.first).is_sorted()
-    and record.stretches.all(stretch => stretch.count == 1 or not stretch.is_reversed)
 }
