@@ -29,13 +29,13 @@ pub data Rewrite {
 // A group's files, by row.
 pub type Files = Map<Text, RowFile>
 
-// All that has to change together. `applied` has the group's records afterwards. The claims of
+// All that has to change together. `records_after` has the group's new records. The claims of
 // `plan` say how `before` and `after` match what's on the disk.
 pub data Exchange {
   month: YearMonth,
   moves: List<Move>,
   rewrites: List<Rewrite>,
-  applied: Arrangement,
+  records_after: Arrangement,
   old_telltales: Map<Text, Telltale>,  // these show an original that's copied back meanwhile
   new_telltales: Map<Text, Telltale>,
   before: ProofOnly<Files>,
@@ -78,14 +78,14 @@ pub fn plan(
   claim if succeeds {
     every row: Text {
       (group.has(row) and result.after.has(row))
-        or result.applied.records.get(row) == applied.records.get(row)
+        or result.records_after.records.get(row) == applied.records.get(row)
     }
   }
 
   // No record changes unless its file is among those that the journal checks before it commits.
   claim if succeeds {
     every row: Text {
-      result.applied.records.get(row) == applied.records.get(row)
+      result.records_after.records.get(row) == applied.records.get(row)
         or any rewrite in result.rewrites { rewrite.row == row }
     }
   }
@@ -175,14 +175,19 @@ pub fn plan(
 
   proof refilled_files_are_sound(files, completed, traced, month, all_links)
 
-  var after = copy applied
-  rewrites = write(month, group, edit after, files, rows, models)
-  new_telltales = if rewrites.is_empty() { old_telltales } else { copies.telltales(after, files) }
+  var records_after = copy applied
+  rewrites = write(month, group, edit records_after, files, rows, models)
+  new_telltales = if rewrites.is_empty() {
+    old_telltales
+  } else {
+    copies.telltales(records_after, files)
+  }
+
   Exchange {
     month,
     moves,
     rewrites,
-    applied: after,
+    records_after,
     old_telltales,
     new_telltales,
     before: proof_only(traced),

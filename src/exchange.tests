@@ -21,7 +21,8 @@ const one_reading = "time,wh\r\n2026-04-09T00:00:00Z,1\r\n"
 
 test "rows are connected by the month's corrections, and by what's already applied" {
   links = crossed("D", "C", 1) + crossed("D", "E", 9) + crossed("A", "C", 40)
-  applied = plan(april, group_of(one_reading, none), Arrangement {}, crossed("A", "B", 1)).applied
+  applied =
+    plan(april, group_of(one_reading, none), Arrangement {}, crossed("A", "B", 1)).records_after
   expect connected_rows(april, applied, links) == [["A", "B"], ["C", "D", "E"]]
 }
 
@@ -30,10 +31,10 @@ test "a missing file is made in its source's style, and removed again" {
   expect there.moves == [Move { from: "A", to: "B", count: 1, first: day(9), last: day(9) }]
   expect there.rewrites.map(rewrite => rewrite.after.utf8_lossy()) == ["time,wh\r\n", one_reading]
 
-  back = plan(april, group_of("time,wh\r\n", one_reading), there.applied, [])
+  back = plan(april, group_of("time,wh\r\n", one_reading), there.records_after, [])
   expect back.rewrites[0].after == one_reading.bytes
   expect back.rewrites.map(rewrite => rewrite.is_spare) == [false, true]
-  expect back.applied == Arrangement {}
+  expect back.records_after == Arrangement {}
 }
 
 test "equal readings trade places without a byte changing" {
@@ -80,7 +81,7 @@ test "a record grows with the corrections, and not with the readings" (
   from = day(1) + 1h * Int(hours.0)
   span = Span { from, until: from + 1h * (Int(hours.1) + 1) }
   links = crossed("A", "B", 1).map(link => Link { ..link, span })
-  applied = plan(april, group_of(a_text, b_text), Arrangement {}, links).applied
+  applied = plan(april, group_of(a_text, b_text), Arrangement {}, links).records_after
 
   // A file has its readings from before the correction, from during it and from after it.
   expect applied.records.all((_, record) => record.stretches.size <= 3)

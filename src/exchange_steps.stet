@@ -278,14 +278,14 @@ fn refill(edit files: Files, rows: [Text], links: [Link]) {
 fn write(
   month: YearMonth,
   group: Map<Text, List<u8>?>,
-  edit applied: Arrangement,
+  edit records_after: Arrangement,
   files: Files,
   rows: [Text],
   models: Map<Text, Text>,
 ) -> List<Rewrite> {
   proved require are_sound(files, month)
   claim every row: Text {
-    rows.has(row) or applied.records.get(row) == (old applied).records.get(row)
+    rows.has(row) or records_after.records.get(row) == (old records_after).records.get(row)
   }
 
   claim every row in rows { group.has(row) }
@@ -294,12 +294,12 @@ fn write(
     any rewrite in result { rewrite.row == row }
   }
 
-  claim are_written(result, rows, files, month, group, applied)
+  claim are_written(result, rows, files, month, group, records_after)
 
   var rewrites = List<Rewrite>()
   for at, row in rows {
     invariant every other: Text {
-      rows.has(other) or applied.records.get(other) == (old applied).records.get(other)
+      rows.has(other) or records_after.records.get(other) == (old records_after).records.get(other)
     }
 
     invariant every done in rows[..at] { group.has(done) }
@@ -308,14 +308,14 @@ fn write(
       any rewrite in rewrites { rewrite.row == done }
     }
 
-    invariant are_written(rewrites, rows[..at], files, month, group, applied)
+    invariant are_written(rewrites, rows[..at], files, month, group, records_after)
 
     file = files.get(row) else panic("both ends of a move have a file")
     was = group.get(row) else panic("readings only move among connected rows")
     rewrites.push(Rewrite {
       row,
       before: if was is some(contents) { Seal.of(contents) } else { Seal.of(file.header) },
-      after: applied.store(file),
+      after: records_after.store(file),
       ending: if was is none { file.trailer.size } else { 0 },
       is_spare: file.is_spare(),
       was_empty: file.was_empty,

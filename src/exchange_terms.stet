@@ -72,7 +72,7 @@ spec fn is_written(planned: Exchange, group: Map<Text, List<u8>?>) -> Bool {
     planned.after,
     planned.month,
     group,
-    planned.applied,
+    planned.records_after,
   )
 }
 
@@ -82,18 +82,18 @@ spec fn are_written(
   files: Files,
   month: YearMonth,
   group: Map<Text, List<u8>?>,
-  applied: Arrangement,
+  records_after: Arrangement,
 ) -> Bool {
   (every rewrite in rewrites {
     files.get(rewrite.row) is some(file)
       and group.get(rewrite.row) is some(was)
-      and writes(rewrite, file, month, was, applied.records.get(rewrite.row))
+      and writes(rewrite, file, month, was, records_after.records.get(rewrite.row))
   })
     and every row in rows {
       (any rewrite in rewrites { rewrite.row == row })
         or (files.get(row) is some(file)
           and group.get(row) is some(some(contents))
-          and is_stored_as(file, contents, applied.records.get(row), month))
+          and is_stored_as(file, contents, records_after.records.get(row), month))
     }
 }
 
