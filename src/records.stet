@@ -8,7 +8,6 @@ import time { YearMonth }
 import ./access
 import ./arrangement { Arrangement }
 import ./problem { Problem }
-import ./seal { Seal }
 
 pub const folder = ".uncross"
 pub const book = ".uncross/corrections.json"
@@ -30,13 +29,6 @@ pub fn remove_kept_journals(top: io.Folder) {
   while top.exists(kept_journal(last + 1)) { last += 1 }
   for number in reverse 1..=last { top.remove(kept_journal(number)) }
 }
-
-// Shows that a row's file is still to be replaced, and holds its new version's inode number. A
-// row's name may be too long to be part of another.
-pub fn waiting_mark(row: Str) -> Text { "{folder}/waiting-{Seal.of(row).sha256}" }
-
-// Joins that mark just before the rename. Both are removed just after it.
-pub fn due_mark(row: Str) -> Text { "{folder}/due-{Seal.of(row).sha256}" }
 
 // Returns the months that have a record or a mark, in order.
 pub fn corrected_months(top: io.Folder) -> List<YearMonth> {

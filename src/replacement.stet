@@ -11,6 +11,8 @@
 //
 // An empty version is read as a missing one. But a logger may start it at any moment, so it's
 // backed up and replaced like any other.
+part replacement_marks
+
 import file_details
 import io
 import tasks
@@ -71,25 +73,22 @@ fn Replacement.backup(self, number: Int) -> Text { "{@row}/.{@month}.uncross-old
 // Names a note of the lines that were copied to a version from earlier ones, if there were any.
 fn Replacement.note(self, number: Int) -> Text { "{@row}/.{@month}.uncross-copied{number}" }
 
+// A version that isn't in place yet, and the hidden file that has it meanwhile.
+data Waiting { number: Int, name: Text }
+
+fn Replacement.first_version(self) -> Waiting { Waiting { number: 1, name: @staged() } }
+
+// The version after the last that has a backup.
+fn Replacement.later_version(self, top: io.Folder) -> Waiting {
+  Waiting { number: @last_backup(top) + 1, name: @next() }
+}
+
 pub fn Replacement.stage(self, top: io.Folder, rewrite: Rewrite) {
   if not @is_needed() { return }
   model = monthly.file_name(rewrite.modeled_on, @month)
   access.stage(top, @target(), rewrite.after, at: @staged(), model: model)
   @link_backup(top, 0)
-  if @may_pass_for_new() {
-    remove_if_there(top, records.waiting_mark(@row))
-    mark = top.open_to_write(records.waiting_mark(@row))
-    mark.add(identity_of(top, @staged()))
-    mark.sync()
-    mark.close()
-  }
-}
-
-// An old version that's longer than the new one may look like it with lines added.
-fn Replacement.may_pass_for_new(self) -> Bool { @before.size > @after.size }
-
-fn identity_of(top: io.Folder, name: Str) -> Text {
-  if top.stat(name) is some(file) { "{file.inode}" } else { "" }
+  @mark_as_waiting(top)
 }
 
 // Makes the old version durable, or fails if it couldn't be replaced now. Linux only tells a file's
@@ -120,7 +119,7 @@ pub fn Replacement.check(self, top: io.Folder, assume_closed: Bool) {
 }
 
 pub fn Replacement.discard(self, top: io.Folder) {
-  remove_if_there(top, records.waiting_mark(@row))
+  @unmark_as_waiting(top)
   if not @is_needed() or not top.exists(@row) { return }
   top.remove(@staged())
   top.remove(@backup(0))
@@ -144,7 +143,7 @@ fn Replacement.lacks_readings(self) -> Problem {
 // A spare file may have been given up, and its logger may have started another.
 fn Replacement.is_in_place(self, top: io.Folder) -> Bool {
   current = read_version(top, @target()) else []
-  if @is_old_version(top, current) { return false }
+  if @is_target(top, @backup(0)) or @is_marked_as_old(top, current) { return false }
   copied = @copied_to_target(top)
   added = @after.added_in(current) else return @is_spare and copied.is_empty()
   if copied.is_empty() and @new_telltale is some(sign) { sign.check(@target(), current) }
@@ -155,15 +154,6 @@ fn Replacement.is_in_place(self, top: io.Folder) -> Bool {
 fn Replacement.copied_to_target(self, top: io.Folder) -> List<u8> {
   number = @target_number(top)
   if top.exists(@next()) and number > @last_backup(top) { [] } else { @copied_to(top, number) }
-}
-
-// A farm that's been copied has other files, and may have lost its links. So a backup that isn't
-// the target only shows that the rename was made if a mark shows that it was due.
-fn Replacement.is_old_version(self, top: io.Folder, contents: [u8]) -> Bool {
-  if @is_target(top, @backup(0)) { return true }
-  mark = read_if_there(top, records.waiting_mark(@row)) else return false
-  if top.exists(records.due_mark(@row)) and top.exists(@backup(0)) { return false }
-  mark != identity_of(top, @target()).bytes and @before.added_in(contents) is not none
 }
 
 pub fn Replacement.install(self, top: io.Folder) {
@@ -178,8 +168,7 @@ pub fn Replacement.install(self, top: io.Folder) {
 
   // An earlier run may have been killed between a rename and its sync.
   top.sync(@row)
-  remove_if_there(top, records.waiting_mark(@row))
-  remove_if_there(top, records.due_mark(@row))
+  @remove_marks(top)
 
   // The first backup is removed first, so a later run never catches up from just some of them.
   if top.exists(@backup(0)) {
@@ -253,28 +242,31 @@ fn Replacement.put_in_place(self, top: io.Folder) {
     return
   }
 
-  if @may_pass_for_new() and not top.exists(records.due_mark(@row)) {
-    top.open_to_write(records.due_mark(@row)).close()
-  }
-
-  if @logged_to(top, 0) is some(added) {
-    if top.stat(@staged())?.size != @after.size or not added.is_empty() {
-      @check_copied(top, @staged(), added)
-      @carry_over(top, 1, added)
-    }
-  } else {
-    // The old version is empty, so the new one keeps its ending. That's noted as if it were copied,
-    // so that it gives way to the logger's own if the logger starts the old version after all.
-    remove_if_there(top, @note(1))
-    contents = top.read(@staged())
-    ending = contents.slice(@after.size, contents.size) else fail @lacks_readings()
-    @add_note(top, @staged(), 1, ending)
-  }
+  @mark_as_due(top)
+  @catch_up_staged(top)
 
   // The old version may have changed hands since the new one was staged, or been made by its
   // logger.
   access.update(top, @target(), at: @staged(), model: @backup(0))
   top.rename(@staged(), @target())
+}
+
+// Copies what has been logged to the old version so far to the first new one.
+fn Replacement.catch_up_staged(self, top: io.Folder) {
+  waiting = @first_version()
+  if @logged_to(top, 0) is some(added) {
+    if top.stat(waiting.name)?.size != @after.size or not added.is_empty() {
+      @check_copied(top, waiting, added)
+      @carry_over(top, waiting, added)
+    }
+  } else {
+    // The old version is empty, so the new one keeps its ending. That's noted as if it were copied,
+    // so that it gives way to the logger's own if the logger starts the old version after all.
+    remove_if_there(top, @note(waiting.number))
+    contents = top.read(waiting.name)
+    ending = contents.slice(@after.size, contents.size) else fail @lacks_readings()
+    @add_note(top, waiting, ending)
+  }
 }
 
 // If the old version has lost its name, its backup may be all that's left of its last lines.
@@ -288,11 +280,11 @@ fn Replacement.check_first_backup(self, top: io.Folder) {
 }
 
 // Lines that an earlier run copied to a waiting version may have been cut from the target since.
-fn Replacement.check_copied(self, top: io.Folder, waiting: Str, logged: [u8]) {
-  contents = top.read(waiting)
+fn Replacement.check_copied(self, top: io.Folder, waiting: Waiting, logged: [u8]) {
+  contents = top.read(waiting.name)
   copied = contents[min(@after.size, contents.size)..]
   if copied.strip_prefix(logged) is some(lost) and not lost.trim().is_empty() {
-    fail @cut_short(waiting)
+    fail @cut_short(waiting.name)
   }
 }
 
@@ -301,23 +293,22 @@ fn Replacement.cut_short(self, keeper: Str) -> Problem {
   Problem { message: "{@target()} has lost lines that only {keeper} still has; {advice}" }
 }
 
-// Adds these lines to the waiting version with this number. Starts from the sealed size, in case an
-// earlier run got part of the way, or the file has an ending that its logger's own replaces.
-fn Replacement.carry_over(self, top: io.Folder, number: Int, added: [u8]) {
-  waiting = if number == 1 { @staged() } else { @next() }
-  remove_if_there(top, @note(number))
-  file = top.open_to_write(waiting, create: false, durable: false)
+// Adds these lines to a waiting version. Starts from the sealed size, in case an earlier run got
+// part of the way, or the file has an ending that its logger's own replaces.
+fn Replacement.carry_over(self, top: io.Folder, waiting: Waiting, added: [u8]) {
+  remove_if_there(top, @note(waiting.number))
+  file = top.open_to_write(waiting.name, create: false, durable: false)
   file.resize(@after.size)
   file.write_at(@after.size, added)
   file.close()
-  @add_note(top, waiting, number, added)
+  @add_note(top, waiting, added)
 }
 
-fn Replacement.add_note(self, top: io.Folder, waiting: Str, number: Int, copied: [u8]) {
-  top.stage(waiting, copied, at: @note(number), durable: false)
+fn Replacement.add_note(self, top: io.Folder, waiting: Waiting, copied: [u8]) {
+  top.stage(waiting.name, copied, at: @note(waiting.number), durable: false)
 
   // These are synced together, since anything that's logged meanwhile costs another round.
-  top.sync_all([waiting, @note(number), @row])
+  top.sync_all([waiting.name, @note(waiting.number), @row])
 }
 
 // Whether the logger has left a spare file alone.
@@ -333,10 +324,10 @@ fn Replacement.catch_up(self, top: io.Folder) {
   loop {
     // A version that never got its rename takes its note with it.
     if top.exists(@next()) {
-      number = @last_backup(top) + 1
-      @check_copied(top, @next(), @logged_before(top, number))
-      top.remove(@note(number))
-      top.remove(@next())
+      abandoned = @later_version(top)
+      @check_copied(top, abandoned, @logged_before(top, abandoned.number))
+      top.remove(@note(abandoned.number))
+      top.remove(abandoned.name)
     }
 
     if not @is_behind(top) { return }
@@ -358,14 +349,17 @@ fn Replacement.is_behind(self, top: io.Folder) -> Bool {
 // it again.
 fn Replacement.replace_again(self, top: io.Folder) {
   @back_up_again(top)
-  number = @last_backup(top) + 1
-  newest = @backup(max(number - 1, 1))
-  access.stage(top, @target(), @sealed_part(top), at: @next(), model: newest)
-  @carry_over(top, number, @logged_before(top, number))
+  waiting = @later_version(top)
+
+  // This fails unless a new version has a backup, so the newest backup is never the old version's.
+  sealed = @sealed_part(top)
+  newest = @backup(waiting.number - 1)
+  access.stage(top, @target(), sealed, at: waiting.name, model: newest)
+  @carry_over(top, waiting, @logged_before(top, waiting.number))
   if @is_target(top, newest) {
-    top.rename(@next(), @target())
+    top.rename(waiting.name, @target())
   } else {
-    top.rename_new(@next(), @target()) catch io.Error { reason: :exists, .. } {}
+    top.rename_new(waiting.name, @target()) catch io.Error { reason: :exists, .. } {}
   }
 }
 
