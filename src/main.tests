@@ -5,10 +5,14 @@ import sim
 import system
 import time
 import server/scenarios {
-  kill, main_host, remove_file, CommandResult, check_all_or_nothing, check_concurrent, read_file,
-  power_loss, run_command, write_file,
+  CommandResult, check_all_or_nothing, check_concurrent, kill, main_host, power_loss, read_file,
+  remove_file, run_command, write_file,
 }
 import ./model { Amendment, Fix, Logged, Model, Outages, Place, Row, Slot }
+import ./tests/helpers/commands {
+  april_left_out, california, copied_back, csv_header, every_command, expect_refusal, in_california,
+  is_refusal_for, link_left_out, rotate, rows_of, swap_april, uncross, undo_all,
+}
 
 const april_a = "time,wh\n2026-04-10T12:00:00Z,100\n2026-04-20T12:00:00Z,101.5\n"
 const april_b = "time,wh\n2026-04-10T12:00:00Z,200\n2026-04-20T12:00:00Z,202\n"
@@ -25,25 +29,13 @@ const originals: List<(Text, Text)> = [
   ("farm/B/2026-05.csv", may_b),
 ]
 
-const rotate = "correct --from 2026-04-15 A=B B=C C=A"
+pub fn with_empty_disk(scene: fn()) { scenarios.run(main, autostart: false, () => scene()) }
 
 fn with_farm(scene: fn()) {
-  scenarios.run(main, autostart: false, () => {
+  with_empty_disk(() => {
     for (path, contents) in originals { write_file(path, contents) }
     scene()
   })
-}
-
-// Runs a command that has to succeed, and returns what it printed.
-fn uncross(arguments: Str) -> Text {
-  result = run_command("farm {arguments}")
-  expect (result.exit_code, result.stderr) == (0, "")
-  result.stdout
-}
-
-fn expect_refusal(arguments: Str, message: Str) {
-  expect run_command("farm {arguments}")
-    == CommandResult { exit_code: 1, stderr: "uncross: {message}\n" }
 }
 
 test "corrections are entered, amended, listed and withdrawn" with scenarios {
@@ -228,8 +220,7 @@ test "apply moves the readings once, and withdrawing restores the files" with sc
     expect_rotated()
     expect uncross("apply") == "Moved 0 readings.\n" + rotated_totals
 
-    _ = uncross("withdraw --all")
-    _ = uncross("apply")
+    undo_all()
     expect_originals()
     expect read_file("farm/.uncross/2026-04.json") is none
   })
@@ -294,8 +285,7 @@ test "a month whose record is lost isn't corrected again" with scenarios {
 
     _ = uncross("totals --month 2026-05")
     write_file(april_record, record)
-    _ = uncross("withdraw --all")
-    _ = uncross("apply")
+    undo_all()
     expect_originals()
   })
 }
@@ -311,7 +301,7 @@ const older_book = `{"corrections": [{"number": 1, "span": {"from": "2026-04-15T
 const book_file = "farm/.uncross/corrections.json"
 
 fn with_older_farm(scene: fn()) {
-  scenarios.run(main, autostart: false, () => {
+  with_empty_disk(() => {
     write_file("farm/A/2026-04.csv", corrected_a)
     write_file("farm/B/2026-04.csv", corrected_b)
     write_file(april_record, older_record)
@@ -321,8 +311,7 @@ fn with_older_farm(scene: fn()) {
 }
 
 fn expect_older_farm_undone() {
-  _ = uncross("withdraw --all")
-  _ = uncross("apply")
+  undo_all()
   expect read_file("farm/A/2026-04.csv") == april_a and read_file("farm/B/2026-04.csv") == short_b
   expect_nothing_left_over()
 }
@@ -351,19 +340,6 @@ test "an older build's records are guarded from the next apply, whatever fails" 
   })
 }
 
-const commands: List<Text> = [
-  "apply",
-  "plan",
-  "totals",
-  "list",
-  rotate,
-  "amend 1",
-  "withdraw --all",
-  "report --from 2026-04-01 --until 2026-06-01",
-  "zone",
-  "zone Asia/Kolkata",
-]
-
 test "every command stops while the corrections are lost" with scenarios {
   with_farm(() => {
     _ = uncross(rotate)
@@ -371,15 +347,14 @@ test "every command stops while the corrections are lost" with scenarios {
     before = files_in_may()
     book = lose(".uncross/corrections.json", each(false, true))
     left = read_file(book_file)
-    for command in commands {
+    for command in every_command {
       result = run_command("farm {command}")
       expect (files_in_may(), read_file(book_file), result.stdout) == (before, left, "")
       expect is_refusal_for(result, ".uncross/corrections.json")
     }
 
     write_file(book_file, book)
-    _ = uncross("withdraw --all")
-    _ = uncross("apply")
+    undo_all()
     expect_originals()
 
     // There's nothing left to lose.
@@ -391,7 +366,10 @@ test "every command stops while the corrections are lost" with scenarios {
 test "an older build's corrections are missed from the start" with scenarios {
   with_older_farm(() => {
     remove_file(book_file)
-    expect_refusal(each(commands), ".uncross/corrections.json is missing or emptied; put it back")
+    expect_refusal(
+      each(every_command),
+      ".uncross/corrections.json is missing or emptied; put it back",
+    )
     write_file(book_file, each(older_book, `{"last_number": 1}`))
     expect_older_farm_undone()
   })
@@ -403,9 +381,6 @@ test "no fault in entering or withdrawing makes the corrections seem lost" with 
     _ = uncross("list")
   })
 }
-
-const california = "zone America/Los_Angeles"
-const in_california = "The farm's zone is America/Los_Angeles.\n"
 
 test "the zone is UTC until it's set, and outlasts the corrections" with scenarios {
   with_farm(() => {
@@ -446,7 +421,7 @@ test "every command stops while the zone is lost, even with no corrections" with
     }
 
     book = lose(".uncross/corrections.json", each(false, true))
-    for command in commands {
+    for command in every_command {
       expect_refusal(command, ".uncross/corrections.json is missing or emptied; put it back")
     }
 
@@ -573,7 +548,7 @@ const autumn_report = """
   """
 
 test "a report follows the farm's days, before and after apply" with scenarios {
-  scenarios.run(main, autostart: false, () => {
+  with_empty_disk(() => {
     write_file(
       "farm/A/2026-10.csv",
       "time,wh\n2026-10-30T20:00:00Z,100\n2026-10-31T00:30:00Z,10\n2026-10-31T20:00:00Z,101.5\n",
@@ -624,7 +599,7 @@ test "a report follows the farm's days, before and after apply" with scenarios {
 }
 
 test "a reading is billed by its time, whichever month's file holds it" with scenarios {
-  scenarios.run(main, autostart: false, () => {
+  with_empty_disk(() => {
     write_file("farm/A/2026-01.csv", "not a log\n")
     write_file(
       "farm/A/2026-04.csv",
@@ -676,15 +651,8 @@ test "a report needs two times in order, and at most 10,000 periods" with scenar
   })
 }
 
-const csv_header = "from,until,row,readings,logged_wh,corrected_wh,change_wh\n"
-
-// Returns a report's lines, without their times.
-fn rows_of(csv: Str) -> List<Text> {
-  csv.lines()[1..].map(line => line.split(',').list()[2..].join(","))
-}
-
 test "a report quotes just the names that need it, and separates no thousands" with scenarios {
-  scenarios.run(main, autostart: false, () => {
+  with_empty_disk(() => {
     (name, cell) = each(
       ("a b", "a b"),
       ("a,b", `"a,b"`),
@@ -782,7 +750,7 @@ const offline_b =
   "time,wh\n2026-04-10T12:00:00Z,\n2026-04-20T12:00:00Z,0\n2026-04-21T12:00:00Z,202\n"
 
 test "a blank reading moves like any other, adds no energy and isn't billed" with scenarios {
-  scenarios.run(main, autostart: false, () => {
+  with_empty_disk(() => {
     write_file("farm/A/2026-04.csv", offline_a)
     write_file("farm/B/2026-04.csv", offline_b)
     write_file("farm/C/2026-04.csv", "")
@@ -795,7 +763,7 @@ test "a blank reading moves like any other, adds no energy and isn't billed" wit
 
       """
 
-    _ = uncross("correct --from 2026-04-15 A=B B=A")
+    _ = uncross(swap_april)
     command = "report --from 2026-04-10 --until 2026-04-22"
     bill = """
       from,until,row,readings,logged_wh,corrected_wh,change_wh
@@ -825,15 +793,14 @@ test "a blank reading moves like any other, adds no energy and isn't billed" wit
     expect read_file("farm/B/2026-04.csv")
       == "time,wh\n2026-04-10T12:00:00Z,\n2026-04-20T12:00:00Z,NaN\n2026-04-21T12:00:00Z,101.5\n"
 
-    _ = uncross("withdraw --all")
-    _ = uncross("apply")
+    undo_all()
     expect read_file("farm/A/2026-04.csv") == offline_a
     expect read_file("farm/B/2026-04.csv") == offline_b
   })
 }
 
 test "an outage shows in a report's readings, where a zero still counts" with scenarios {
-  scenarios.run(main, autostart: false, () => {
+  with_empty_disk(() => {
     write_file(
       "farm/A/2026-04.csv",
       "time,wh,volts\r\n2026-04-29T12:00:00Z,7.25,600\r\n2026-04-29T12:05:00Z,nan,0\r\n2026-04-30T12:00:00Z,,0\r\n2026-04-30T12:05:00Z,NAN\r\n",
@@ -953,12 +920,11 @@ test "a file with any bytes at all still needs its header" with scenarios {
 
 test "an empty file takes the readings that are sent to its row, and is empty again after"
     with scenarios {
-  scenarios.run(main, autostart: false, () => {
+  with_empty_disk(() => {
     moving = "2026-04-20T12:00:00Z,101.5\n2026-04-21T12:00:00Z,\n"
     write_file("farm/A/2026-04.csv", corrected_a + moving)
     write_file("farm/B/2026-04.csv", "")
-    expect uncross("correct --from 2026-04-15 A=B B=A")
-      == "Entered correction 1. Run apply to move the readings.\n"
+    expect uncross(swap_april) == "Entered correction 1. Run apply to move the readings.\n"
     expect uncross("apply") == """
       A/2026-04.csv -> B/2026-04.csv: 2 readings, 2026-04-20T12:00:00Z to 2026-04-21T12:00:00Z
       Moved 2 readings.
@@ -970,21 +936,18 @@ test "an empty file takes the readings that are sent to its row, and is empty ag
       """
     expect read_file("farm/B/2026-04.csv") == "time,wh\n" + moving
 
-    _ = uncross("withdraw --all")
-    _ = uncross("apply")
+    undo_all()
     expect read_file("farm/A/2026-04.csv") == corrected_a + moving
     expect read_file("farm/B/2026-04.csv") == ""
     expect_nothing_left_over()
   })
 }
 
-const copied_back = "A/2026-04.csv, line 3: the original was copied back; remove the repeated lines, which start there"
-
 fn with_one_reading_moved(scene: fn()) {
-  scenarios.run(main, autostart: false, () => {
+  with_empty_disk(() => {
     write_file("farm/A/2026-04.csv", april_a)
     write_file("farm/B/2026-04.csv", short_b)
-    _ = uncross("correct --from 2026-04-15 A=B B=A")
+    _ = uncross(swap_april)
     expect uncross("apply") == """
       A/2026-04.csv -> B/2026-04.csv: 1 reading, 2026-04-20T12:00:00Z to 2026-04-20T12:00:00Z
       Moved 1 reading.
@@ -1050,8 +1013,6 @@ fn move(from: Str, to: Str) {
     io.rename(system.any_path(from), system.any_path(to)) catch e { panic("{e}") }
   })
 }
-
-const april_left_out = "uncross: left out 2026-04: it was corrected, and its files are missing\n"
 
 test "an archived month is named as left out, and is restored once it's back" with scenarios {
   with_farm(() => {
@@ -1145,8 +1106,7 @@ test "after faults in applying and in undoing, the originals still come back" wi
       run_command("farm apply")
     })
 
-    _ = uncross("withdraw --all")
-    _ = uncross("apply")
+    undo_all()
     expect_originals()
   })
 }
@@ -1195,8 +1155,7 @@ test "readings logged after an apply are moved by the next, however late" with s
     expect uncross("apply").contains("Moved 2 readings.")
     expect read_file("farm/A/2026-05.csv") == "time,wh\n2026-05-10T12:00:00Z,330\n"
 
-    _ = uncross("withdraw --all")
-    _ = uncross("apply")
+    undo_all()
     expect read_file("farm/A/2026-04.csv") == april_a + "2026-04-18T12:00:00Z,7\n"
     expect read_file("farm/C/2026-05.csv") == "time,wh\n2026-05-10T12:00:00Z,330\n"
   })
@@ -1236,8 +1195,7 @@ test "a reading that's logged during an exchange, or after a kill, is kept" with
     }) else return
 
     expect exit_code == if is_killed { 137 } else { 0 }
-    _ = uncross("withdraw --all")
-    _ = uncross("apply")
+    undo_all()
     expect read_file("farm/A/2026-05.csv") == may_a + late_line
     expect read_file("farm/B/2026-05.csv") == may_b
     expect read_file("farm/C/2026-05.csv") == "time,wh\n" + late_line
@@ -1267,8 +1225,7 @@ test "connected files change together on a disk that links in place of renaming"
     main_host().edit_disk(disk => disk.supports_new_renames = false)
     Change.may.enter()
     _ = simulate(() => run_command("farm apply"))
-    _ = uncross("withdraw --all")
-    _ = uncross("apply")
+    undo_all()
     expect_originals()
   })
 }
@@ -1283,8 +1240,7 @@ test "a logger can start a missing file after a kill, with line breaks of its ow
     write_file("farm/C/2026-05.csv", own)
 
     _ = uncross("apply --assume-closed")
-    _ = uncross("withdraw --all")
-    _ = uncross("apply --assume-closed")
+    undo_all("apply --assume-closed")
     expect read_file("farm/B/2026-05.csv") == may_b
     expect read_file("farm/C/2026-05.csv") == own
   })
@@ -1316,8 +1272,7 @@ test "a logger can start its empty file at any step of an exchange" with scenari
     }) else return
 
     expect exit_code == if is_killed { 137 } else { 0 }
-    _ = uncross("withdraw --all")
-    _ = uncross("apply")
+    undo_all()
     expect files_in_may() == [may_a, may_b, "time,wh\n" + late_line]
     expect_nothing_left_over()
   })
@@ -1334,8 +1289,7 @@ test "a logger that starts an empty file just as it's replaced keeps its own byt
     next = each("", "2026-05-12T12:00:00Z,6\r\n")
     write_file(old_version, first)
     log("C/2026-05.csv", next)
-    _ = uncross("withdraw --all")
-    _ = uncross("apply")
+    undo_all()
     expect files_in_may() == [may_a, may_b, first + next]
   })
 }
@@ -1386,8 +1340,7 @@ test "a busy logger's readings stay in the order they were logged" with scenario
     }
 
     expect (process.wait_for_exit(1m), process.stderr()) == (0, "")
-    _ = uncross("withdraw --all")
-    _ = uncross("apply")
+    undo_all()
     expect read_file("farm/A/2026-05.csv") == may_a + logged
     expect read_file("farm/C/2026-05.csv") == "time,wh\n" + logged
   })
@@ -1430,8 +1383,7 @@ test "loggers that repeat their lines during an exchange lose none and gain none
     }
 
     expect (process.wait_for_exit(1m), process.stderr()) == (0, "")
-    _ = uncross("withdraw --all")
-    _ = uncross(apply)
+    undo_all(apply)
     expect read_file("farm/A/2026-05.csv") == logged_a
     expect (read_file("farm/C/2026-05.csv") else "time,wh\n") == logged_c
     expect_nothing_left_over()
@@ -1458,10 +1410,9 @@ test "the rest of a half-written line never joins another reading" with scenario
 }
 
 const two_of_a = "time,wh\n2026-04-10T12:00:00Z,100\n2026-04-20T12:00:00Z,101\n"
-const swap_april = "correct --from 2026-04-15 A=B B=A"
 
 fn with_pair(a: Str, b: Str, scene: fn()) {
-  scenarios.run(main, autostart: false, () => {
+  with_empty_disk(() => {
     write_file("farm/A/2026-04.csv", a)
     write_file("farm/B/2026-04.csv", b)
     scene()
@@ -1538,8 +1489,7 @@ test "a line that's started at any step of an exchange can be finished after it"
 
     _ = run_command("farm apply")
     for row in ["A", "C"] { log("{row}/2026-05.csv", rest) }
-    _ = uncross("withdraw --all")
-    _ = uncross("apply")
+    undo_all()
     expect files_in_may() == [may_a + start + rest, may_b, "time,wh\n" + start + rest]
   })
 }
@@ -1564,8 +1514,7 @@ test "an edit made after a kill is never overwritten" with scenarios {
       else => write_file("farm/B/2026-05.csv", "")
     }
 
-    _ = uncross("withdraw --all")
-    _ = uncross("apply")
+    undo_all()
     expect_originals()
   })
 }
@@ -1612,7 +1561,7 @@ test "an exchange isn't finished while a file that it has replaced lacks its rea
 
     harmed = each(corrected_a, two_of_a, "time,wh\n", "")
     write_file("farm/A/2026-04.csv", harmed)
-    for command in commands {
+    for command in every_command {
       result = run_command("farm {command}")
       expect pair_in_april() == [harmed, april_b]
       expect is_refusal_for(result, "A/2026-04.csv")
@@ -1669,8 +1618,7 @@ test "whichever version a line reaches after a kill, it counts once, for its log
 
     // This makes a version that has given the reading away look like one that has it.
     log("A/2026-04.csv", blank_line)
-    _ = uncross("withdraw --all")
-    _ = uncross("apply")
+    undo_all()
     expect pair_in_april() == [start_of_a + blank_line, short_b + blank_line]
     expect_nothing_left_over()
   })
@@ -1732,7 +1680,7 @@ test "an exchange that can't be finished stops every command but a report on oth
 
     stderr = run_command("farm totals").stderr
     expect stderr.contains("an exchange is unfinished")
-    for command in commands + ["report --from 2026-04-01 --until 2026-04-30T00:01"] {
+    for command in every_command + ["report --from 2026-04-01 --until 2026-04-30T00:01"] {
       expect run_command("farm {command}") == CommandResult { exit_code: 1, stderr }
     }
 
@@ -1800,8 +1748,7 @@ test "whatever happens to a waiting version, no file changes until it's put back
       }
     }
 
-    _ = uncross("withdraw --all")
-    _ = uncross("apply")
+    undo_all()
     expect_originals()
   })
 }
@@ -1909,8 +1856,7 @@ test "what's logged after a kill survives faults in the recovery" with scenarios
     main_host().run_function(() => io.sync("farm/B/2026-05.csv") catch e { panic("{e}") })
 
     _ = simulate(() => run_command("farm totals"))
-    _ = uncross("withdraw --all")
-    _ = uncross("apply")
+    undo_all()
     expect read_file("farm/B/2026-05.csv") == may_b + late_line
   })
 }
@@ -1922,8 +1868,7 @@ test "a power cut after the commit keeps the readings that a logger hadn't synce
     kill_apply_once_committed()
     power_loss()
 
-    _ = uncross("withdraw --all")
-    _ = uncross("apply")
+    undo_all()
     expect read_file("farm/B/2026-05.csv") == may_b + late_line
   })
 }
@@ -1940,8 +1885,7 @@ test "a committed exchange relies on nothing that a power cut can take" with sce
     // Until the commit, it's up to the disk what's left of the loggers' lines.
     _ = uncross("list")
     if read_file("farm/.uncross/2026-05.json") is none { return }
-    _ = uncross("withdraw --all")
-    _ = uncross("apply")
+    undo_all()
     expect read_file("farm/A/2026-05.csv") == may_a + late_line
     expect read_file("farm/C/2026-05.csv") == "time,wh\n" + late_line
   })
@@ -2009,8 +1953,7 @@ test "a reading that reached the old version goes before later ones" with scenar
 
     main_host().run_function(() => io.sync_tree("farm") catch e { panic("{e}") })
     _ = simulate(() => run_command("farm totals"))
-    _ = uncross("withdraw --all")
-    _ = uncross("apply")
+    undo_all()
     expect read_file("farm/A/2026-05.csv") == may_a + late_line + next_line
   })
 }
@@ -2066,8 +2009,7 @@ test "a half-written line holds up nothing in a file that keeps its bytes, and c
       expect pair_in_april() == if until.is_empty() { logged.reversed() } else { logged }
     }
 
-    _ = uncross("withdraw --all")
-    _ = uncross("apply")
+    undo_all()
     expect pair_in_april() == logged
     expect_nothing_left_over()
   })
@@ -2129,8 +2071,7 @@ test "a logger that opens a file after the commit holds the exchange up until it
 
     held.add(late_line) catch e { panic("{e}") }
     held.close() catch e { panic("{e}") }
-    _ = uncross("withdraw --all")
-    _ = uncross("apply")
+    undo_all()
     expect read_file("farm/A/2026-05.csv") == may_a
     expect read_file("farm/B/2026-05.csv") == may_b + late_line
   })
@@ -2146,8 +2087,7 @@ test "a file that's made with other columns during an exchange is never merged" 
     expect read_file("farm/C/2026-05.csv") == other
 
     remove_file("farm/C/2026-05.csv")
-    _ = uncross("withdraw --all")
-    _ = uncross("apply")
+    undo_all()
     expect_originals()
   })
 }
@@ -2170,8 +2110,7 @@ test "a row whose folder has gone holds up its group, and its readings are misse
     }
 
     main_host().run_function(() => io.rename("away", "farm/C") catch e { panic("{e}") })
-    _ = uncross("withdraw --all")
-    _ = uncross("apply")
+    undo_all()
     expect_originals()
   })
 }
@@ -2184,14 +2123,10 @@ fn make_link(name: Str, target: Str) {
   })
 }
 
-fn link_left_out(name: Str) -> Text {
-  "uncross: left out {name}: it's a symbolic link, and links aren't followed\n"
-}
-
 test "a row whose folder is a link is named as left out" with scenarios {
   with_farm(() => {
     move("farm/C", "elsewhere")
-    _ = uncross("correct --from 2026-04-15 A=B B=A")
+    _ = uncross(swap_april)
     _ = uncross("apply")
     command = each("plan", "apply", "totals", "totals --month 2026-05")
     stdout = uncross(command)
@@ -2309,8 +2244,7 @@ fn expect_recorded_and_undone() {
       .lines()[1..5]
       .map(line => "{line.words().get(1) else ""}")
     == ["201.500", "402.000", "603.000", "804.000"]
-  _ = uncross("withdraw --all")
-  _ = uncross("apply")
+  undo_all()
   expect swapped_groups().is_empty() and read_file("farm/.uncross/2026-04.json") is none
 }
 
@@ -2471,8 +2405,7 @@ test "files keep their owners and permissions, and a made file gets its source's
     _ = uncross("apply")
     expect access_in_may() == [access_a, access_b, access_b]
 
-    _ = uncross("withdraw --all")
-    _ = uncross("apply")
+    undo_all()
     expect access_in_may() == [access_a, access_b, none]
   })
 }
@@ -2507,8 +2440,7 @@ test "an empty file comes back with its own owner and permissions, whatever fail
     expect files_in_may() == [may_a, may_b, ""] or files_in_may() == ["time,wh\n", may_a, may_b]
     expect access_in_may() == [access_a, access_b, access_c]
 
-    _ = uncross("withdraw --all")
-    _ = uncross("apply")
+    undo_all()
     expect files_in_may() == [may_a, may_b, ""]
     expect access_in_may() == [access_a, access_b, access_c]
     expect_nothing_left_over()
@@ -2576,8 +2508,7 @@ test "an owner that's set after a kill is kept" with scenarios {
     set_access("B/2026-05.csv", access_c)
     log("C/2026-05.csv", late_line)
     set_access("C/2026-05.csv", access_c)
-    _ = uncross("withdraw --all")
-    _ = uncross("apply")
+    undo_all()
     expect access_in_may() == [access_a, access_c, access_c]
   })
 }
@@ -2842,7 +2773,7 @@ fn History.play(self, scene: fn(edit Model)) {
 
   var opening: List<Step> = [:correct(crossing), :apply]
   if @first_run is some(logged_after) { opening.insert(1, :kill(logged_after)) }
-  scenarios.run(main, autostart: false, () => {
+  with_empty_disk(() => {
     var expected = follow(opening + @steps, @outages, @is_empty)
     scene(edit expected)
     apply_and_undo(edit expected)
@@ -2905,7 +2836,7 @@ test "however a span is cut, each reading is billed once, in the period that has
 ) with scenarios {
   set_time_limit(120s)
   (from, until) = (season.at(min(ends.0, ends.1)), season.at(max(ends.0, ends.1) + 1))
-  scenarios.run(main, autostart: false, () => {
+  with_empty_disk(() => {
     // A logs each hour's number. Where the months' files overlap, it takes turns between them.
     var files = Map<Text, Text>()
     for hour in 0..=96 {
@@ -2952,10 +2883,6 @@ fn lose(name: Str, is_emptied: Bool) -> Text {
   was = read_file("farm/{name}") else panic("only a file that's there is lost")
   if is_emptied { write_file("farm/{name}", "\{}") } else { remove_file("farm/{name}") }
   was
-}
-
-fn is_refusal_for(result: CommandResult, name: Str) -> Bool {
-  result.exit_code == 1 and result.stderr.contains(name) and not result.stdout.contains("(farm)")
 }
 
 test "after any history, losing one of the program's files is refused or does no harm" (
@@ -3040,7 +2967,7 @@ test "a grown file is refused just when it's its original through the first adde
   line_break = if has_cr { "\r\n" } else { "\n" }
   ending = if has_last_break { line_break } else { "" }
   rows = [("A", logged.0), ("B", logged.1), ("C", logged.2)]
-  scenarios.run(main, autostart: false, () => {
+  with_empty_disk(() => {
     for (row, ticks) in rows {
       write_file("farm/{row}/2026-04.csv", "time,wh{lines_of(ticks, line_break).join("")}{ending}")
     }
@@ -3109,7 +3036,7 @@ test "a line that's written in two parts ends up whole, in its true row" (
   set_time_limit(120s)
   whole = lines_of([line.0], "")[0] + "5\r\n"
   names = ["A", "B", "C"].map(row => "{row}/2026-04.csv")
-  scenarios.run(main, autostart: false, () => {
+  with_empty_disk(() => {
     var logged = List<Text>(), pausing = List<Text>()
     for at, logger in loggers {
       var ticks: List<Tick> = copy common
@@ -3138,8 +3065,7 @@ test "a line that's written in two parts ends up whole, in its true row" (
       }
     }
 
-    _ = uncross("withdraw --all")
-    _ = uncross("apply")
+    undo_all()
     expect names.map(name => read_file("farm/{name}") else "") == logged
     expect read_file(april_record) is none
   })
