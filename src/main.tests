@@ -2,7 +2,6 @@
 import file_details
 import io
 import sim
-import system
 import time
 import server/scenarios {
   CommandResult, check_all_or_nothing, check_concurrent, kill, main_host, power_loss, read_file,
@@ -12,6 +11,10 @@ import ./model { Amendment, Fix, Logged, Model, Outages, Place, Row, Slot }
 import ./tests/helpers/commands {
   april_left_out, california, copied_back, csv_header, every_command, expect_refusal, in_california,
   is_refusal_for, link_left_out, rotate, rows_of, swap_april, uncross, undo_all,
+}
+import ./tests/helpers/farm_disk {
+  Access, Harm, access_of, add_and_close, april, april_record, book_file, expect_nothing_left_over,
+  files_in, hold_open, log, lose, make_link, may, move, names_in_farm, on_disk, pair, set_access,
 }
 
 const april_a = "time,wh\n2026-04-10T12:00:00Z,100\n2026-04-20T12:00:00Z,101.5\n"
@@ -226,8 +229,6 @@ test "apply moves the readings once, and withdrawing restores the files" with sc
   })
 }
 
-const april_record = "farm/.uncross/2026-04.json"
-
 test "a record that names the wrong sensor moves nothing" with scenarios {
   with_farm(() => {
     _ = uncross(rotate)
@@ -298,7 +299,6 @@ const corrected_b = short_b + "2026-04-20T12:00:00Z,101.5\n"
 // What the build from before the marks left in `.uncross/`, once it had swapped those files.
 const older_record = `{"records": {"A": {"seal": {"size": 33, "sha256": "bc9a4aad5008b1b8c948759308ece92f44b162967e304dcad435d9f63c4ccbe9"}, "stretches": [{"sensor": "A", "first": 0, "count": 1, "is_reversed": false}], "logged": 2, "is_created": false}, "B": {"seal": {"size": 60, "sha256": "d78a8c4e2a4af67f65239b27307ece7951b1075270975deee2644a596258e04a"}, "stretches": [{"sensor": "B", "first": 0, "count": 1, "is_reversed": false}, {"sensor": "A", "first": 1, "count": 1, "is_reversed": false}], "logged": 1, "is_created": false}}}`
 const older_book = `{"corrections": [{"number": 1, "span": {"from": "2026-04-15T00:00:00.000Z"}, "pairs": [{"sensor": "A", "row": "B"}, {"sensor": "B", "row": "A"}], "note": ""}], "last_number": 1}`
-const book_file = "farm/.uncross/corrections.json"
 
 fn with_older_farm(scene: fn()) {
   with_empty_disk(() => {
@@ -344,12 +344,12 @@ test "every command stops while the corrections are lost" with scenarios {
   with_farm(() => {
     _ = uncross(rotate)
     for command in ["apply", "withdraw --all"][..each(2, 1, 0)] { _ = uncross(command) }
-    before = files_in_may()
+    before = files_in(may)
     book = lose(".uncross/corrections.json", each(false, true))
     left = read_file(book_file)
     for command in every_command {
       result = run_command("farm {command}")
-      expect (files_in_may(), read_file(book_file), result.stdout) == (before, left, "")
+      expect (files_in(may), read_file(book_file), result.stdout) == (before, left, "")
       expect is_refusal_for(result, ".uncross/corrections.json")
     }
 
@@ -880,7 +880,7 @@ test "a corrected file that's been emptied is never taken to have no readings" w
       expect is_refusal_for(result, "C/2026-05.csv was corrected, and is now missing")
     }
 
-    expect files_in_may() == ["time,wh\n", may_a, ""]
+    expect files_in(may) == ["time,wh\n", may_a, ""]
   })
 }
 
@@ -900,9 +900,9 @@ test "an empty file that takes nothing is left alone, even if it's open or priva
     _ = uncross("correct --from 2026-05-15 B=C C=B")
     when_missing = read_farm()
     write_file("farm/C/2026-05.csv", "")
-    held = io.open_to_write("farm/C/2026-05.csv") catch e { panic("{e}") }
+    held = hold_open("C/2026-05.csv")
     _ = uncross("apply")
-    held.close() catch e { panic("{e}") }
+    add_and_close(held, "")
 
     set_access("C/2026-05.csv", access_c)
     main_host().edit_disk(disk => disk.user = 1000)
@@ -1005,12 +1005,6 @@ test "any other repeated line is a new reading" with scenarios {
     )
     log("{row}/2026-04.csv", lines)
     expect uncross("apply").contains("(farm)    {total}")
-  })
-}
-
-fn move(from: Str, to: Str) {
-  main_host().run_function(() => {
-    io.rename(system.any_path(from), system.any_path(to)) catch e { panic("{e}") }
   })
 }
 
@@ -1135,17 +1129,6 @@ test "a report is the same at any step of an apply, or after a kill there" with 
   })
 }
 
-// Acts as a logger does, which opens its file for each reading, and starts it if it's missing or
-// empty.
-fn log(name: Str, line: Str) {
-  main_host().run_function(() => {
-    path = system.any_path("farm/{name}")
-    found = io.stat(path) catch e { panic("{e}") }
-    header = if (found?.size else 0) > 0 { "" } else { "time,wh\n" }
-    file_details.append(path, header + line, 0o644) catch e { panic("{e}") }
-  })
-}
-
 test "readings logged after an apply are moved by the next, however late" with scenarios {
   with_farm(() => {
     _ = uncross(rotate)
@@ -1208,12 +1191,7 @@ test "a made file that a kill left with both its names has its readings once" wi
   with_farm(() => {
     Change.may.enter()
     kill_apply_once_committed()
-    main_host().run_function(() => {
-      file_details.make_hard_link("farm/C/.2026-05.uncross-new", "farm/C/2026-05.csv") catch e {
-        panic("{e}")
-      }
-    })
-
+    on_disk(() => file_details.make_hard_link("farm/C/.2026-05.uncross-new", "farm/C/2026-05.csv"))
     expect uncross("apply") == "Moved 0 readings.\n" + uncross("totals")
     expect read_file("farm/C/2026-05.csv") == may_b
   })
@@ -1258,7 +1236,7 @@ test "a logger can leave an empty file at any step of an exchange" with scenario
 
     expect exit_code == if is_killed { 137 } else { 0 }
     _ = uncross("apply")
-    expect files_in_may() == ["time,wh\n", may_a, may_b]
+    expect files_in(may) == ["time,wh\n", may_a, may_b]
   })
 }
 
@@ -1273,7 +1251,7 @@ test "a logger can start its empty file at any step of an exchange" with scenari
 
     expect exit_code == if is_killed { 137 } else { 0 }
     undo_all()
-    expect files_in_may() == [may_a, may_b, "time,wh\n" + late_line]
+    expect files_in(may) == [may_a, may_b, "time,wh\n" + late_line]
     expect_nothing_left_over()
   })
 }
@@ -1290,17 +1268,16 @@ test "a logger that starts an empty file just as it's replaced keeps its own byt
     write_file(old_version, first)
     log("C/2026-05.csv", next)
     undo_all()
-    expect files_in_may() == [may_a, may_b, first + next]
+    expect files_in(may) == [may_a, may_b, first + next]
   })
 }
 
 test "an empty file that's held open isn't replaced under its logger" with scenarios {
   with_empty_file(:may, () => {
-    held = io.open_to_write("farm/C/2026-05.csv") catch e { panic("{e}") }
+    held = hold_open("C/2026-05.csv")
     expect is_refusal_for(run_command("farm apply"), "has C/2026-05.csv open for writing")
-    held.add("time,wh\n" + late_line) catch e { panic("{e}") }
-    held.close() catch e { panic("{e}") }
-    expect files_in_may() == [may_a, may_b, "time,wh\n" + late_line]
+    add_and_close(held, "time,wh\n" + late_line)
+    expect files_in(may) == [may_a, may_b, "time,wh\n" + late_line]
   })
 }
 
@@ -1309,7 +1286,7 @@ test "an empty file isn't taken for its new version, if that's been removed" wit
     kill_apply_once_committed()
     remove_file("farm/C/.2026-05.uncross-new")
     expect is_refusal_for(run_command("farm list"), "C/.2026-05.uncross-new")
-    expect files_in_may() == [may_a, may_b, ""]
+    expect files_in(may) == [may_a, may_b, ""]
   })
 }
 
@@ -1396,12 +1373,12 @@ test "the rest of a half-written line never joins another reading" with scenario
     write_file("farm/A/2026-05.csv", may_a.trim_suffix("0\n"))
 
     // The logger finishes its line, and closes the file, after apply has read it.
-    held = io.open_to_write("farm/A/2026-05.csv") catch e { panic("{e}") }
+    held = hold_open("A/2026-05.csv")
     process = scenarios.start_command("farm apply")
     scenarios.wait(100ms)
     expect read_file("farm/.uncross/draft.json") is not none
     log("A/2026-05.csv", "0\n")
-    held.close() catch e { panic("{e}") }
+    add_and_close(held, "")
 
     expect process.wait_for_exit(1m) == 1
     expect process.stderr().contains("A/2026-05.csv changed while it was being read")
@@ -1419,8 +1396,6 @@ fn with_pair(a: Str, b: Str, scene: fn()) {
   })
 }
 
-fn pair_in_april() -> List<Text?> { ["A", "B"].map(row => read_file("farm/{row}/2026-04.csv")) }
-
 test "apply waits for a half-written line, and goes on with other groups" with scenarios {
   half_written = two_of_a + "2026-04-21T12:00:00Z,"
   with_pair(half_written, april_b, () => {
@@ -1429,7 +1404,7 @@ test "apply waits for a half-written line, and goes on with other groups" with s
     write_file("farm/B/2026-05.csv", "time,wh\n2026-05-10T12:00:00Z,20\n")
     expect uncross(swap_april) == "Entered correction 1. Run apply to move the readings.\n"
     result = run_command("farm apply")
-    expect pair_in_april() == [half_written, april_b]
+    expect files_in(april, pair) == [half_written, april_b]
     expect is_refusal_for(result, "A/2026-04.csv") and result.stderr.contains("--assume-closed")
     expect result.stdout == """
       A/2026-05.csv -> B/2026-05.csv: 1 reading, 2026-05-10T12:00:00Z to 2026-05-10T12:00:00Z
@@ -1490,7 +1465,7 @@ test "a line that's started at any step of an exchange can be finished after it"
     _ = run_command("farm apply")
     for row in ["A", "C"] { log("{row}/2026-05.csv", rest) }
     undo_all()
-    expect files_in_may() == [may_a + start + rest, may_b, "time,wh\n" + start + rest]
+    expect files_in(may) == [may_a + start + rest, may_b, "time,wh\n" + start + rest]
   })
 }
 
@@ -1557,19 +1532,19 @@ test "an exchange isn't finished while a file that it has replaced lacks its rea
     _ = uncross(swap_april)
     kill_apply_between_files()
     corrected = corrected_a + "2026-04-20T12:00:00Z,202\n"
-    expect pair_in_april() == [corrected, april_b]
+    expect files_in(april, pair) == [corrected, april_b]
 
     harmed = each(corrected_a, two_of_a, "time,wh\n", "")
     write_file("farm/A/2026-04.csv", harmed)
     for command in every_command {
       result = run_command("farm {command}")
-      expect pair_in_april() == [harmed, april_b]
+      expect files_in(april, pair) == [harmed, april_b]
       expect is_refusal_for(result, "A/2026-04.csv")
     }
 
     write_file("farm/A/2026-04.csv", corrected)
     _ = uncross("list")
-    expect pair_in_april() == [corrected, short_b + "2026-04-20T12:00:00Z,101\n"]
+    expect files_in(april, pair) == [corrected, short_b + "2026-04-20T12:00:00Z,101\n"]
     expect uncross("apply").starts_with("Moved 0 readings.")
   })
 }
@@ -1595,7 +1570,7 @@ test "after a kill, a logger can add the very line that its file has given away"
       (farm)    300.000       300.000   0.000
 
       """
-    expect pair_in_april() == [corrected_a + blank_line, short_b + blank_line]
+    expect files_in(april, pair) == [corrected_a + blank_line, short_b + blank_line]
     expect_nothing_left_over()
   })
 }
@@ -1619,14 +1594,14 @@ test "whichever version a line reaches after a kill, it counts once, for its log
     // This makes a version that has given the reading away look like one that has it.
     log("A/2026-04.csv", blank_line)
     undo_all()
-    expect pair_in_april() == [start_of_a + blank_line, short_b + blank_line]
+    expect files_in(april, pair) == [start_of_a + blank_line, short_b + blank_line]
     expect_nothing_left_over()
   })
 }
 
 // Gives a file's name to a copy of it, as moving the farm to another disk does.
 fn replace_with_copy(path: Str) {
-  Mishap.restored(true).befall(path, read_file(path) else panic("it's always there"))
+  Harm.restored(true).befall(path, read_file(path) else panic("it's always there"))
 }
 
 test "a file that's been copied since a kill is still taken for the version that it is"
@@ -1637,7 +1612,7 @@ test "a file that's been copied since a kill is still taken for the version that
     log("A/2026-04.csv", blank_line)
     replace_with_copy("farm/A/2026-04.csv")
     _ = uncross("apply")
-    expect pair_in_april() == [corrected_a + blank_line, short_b + blank_line]
+    expect files_in(april, pair) == [corrected_a + blank_line, short_b + blank_line]
   })
 }
 
@@ -1662,8 +1637,8 @@ test "whatever is logged after a kill, an old version isn't taken for a new one 
 
     remove_file("farm/{name}")
     log("A/2026-04.csv", blank_line)
-    left = pair_in_april()
-    expect is_refusal_for(run_command("farm list"), name) and pair_in_april() == left
+    left = files_in(april, pair)
+    expect is_refusal_for(run_command("farm list"), name) and files_in(april, pair) == left
     write_file("farm/{name}", staged)
     _ = uncross("list")
   })
@@ -1673,8 +1648,8 @@ test "an exchange that can't be finished stops every command but a report on oth
     with scenarios {
   with_farm(() => {
     Change.may.enter()
-    april = "report --from 2026-04-01 --until 2026-04-30"
-    stdout = uncross(april)
+    on_april = "report --from 2026-04-01 --until 2026-04-30"
+    stdout = uncross(on_april)
     kill_apply_once_committed()
     remove_file("farm/B/.2026-05.uncross-new")
 
@@ -1684,11 +1659,11 @@ test "an exchange that can't be finished stops every command but a report on oth
       expect run_command("farm {command}") == CommandResult { exit_code: 1, stderr }
     }
 
-    expect run_command("farm {april}") == CommandResult { stdout, stderr }
+    expect run_command("farm {on_april}") == CommandResult { stdout, stderr }
 
     // Now nothing says which month is half changed.
     write_file("farm/.uncross/exchange.json", "[")
-    expect is_refusal_for(run_command("farm {april}"), "exchange.json is damaged")
+    expect is_refusal_for(run_command("farm {on_april}"), "exchange.json is damaged")
   })
 }
 
@@ -1710,39 +1685,26 @@ test "whatever fails as a report finishes an exchange, it prints the right CSV o
   })
 }
 
-type Harm = removed | removed_with_old_version | cut_short | altered
-
-fn Harm.inflict(self, row: Str, staged: Str) {
-  path = "farm/{row}/.2026-05.uncross-new"
-  match self {
-    :removed => remove_file(path)
-    :removed_with_old_version => {
-      remove_file(path)
-      remove_file("farm/{row}/.2026-05.uncross-old0")
-    }
-    :cut_short => write_file(path, staged[..staged.size - 2])
-    :altered => write_file(path, staged.replace("wh", "WH"))
-  }
-}
-
-fn files_in_may() -> List<Text?> {
-  ["A", "B", "C"].map(row => read_file("farm/{row}/2026-05.csv"))
-}
-
 test "whatever happens to a waiting version, no file changes until it's put back" with scenarios {
   set_time_limit(600s)
   with_farm(() => {
     each(Change.may, Change.may_undone).enter()
     _ = apply_interrupted_by(() => kill()) else return
     if read_file("farm/.uncross/exchange.json") is none { return }
-    left = files_in_may()
+    left = files_in(may)
     for row in ["A", "B", "C"] {
       name = "{row}/.2026-05.uncross-new"
       staged = read_file("farm/{name}") else continue
-      for harm in Harm.all {
-        harm.inflict(row, staged)
+      for (harm, loses_backup) in [
+        (Harm.removed, false),
+        (Harm.removed, true),
+        (Harm.cut_within_line, false),
+        (Harm.header_altered, false),
+      ] {
+        harm.befall("farm/{name}")
+        if loses_backup { remove_file("farm/{row}/.2026-05.uncross-old0") }
         result = run_command("farm list")
-        expect files_in_may() == left
+        expect files_in(may) == left
         expect result.exit_code == 1 and result.stderr.contains(name)
         write_file("farm/{name}", staged)
       }
@@ -1753,34 +1715,15 @@ test "whatever happens to a waiting version, no file changes until it's put back
   })
 }
 
-// What may befall a monthly file. A backup is written over it in place, or renamed over it.
-type Mishap = loses_last_line | emptied | removed | emptied_and_removed | restored(is_renamed: Bool)
-
-fn Mishap.befall(self, path: Str, backup: Str) {
-  match self {
-    :loses_last_line => if read_file(path) is some(text) {
-      write_file(path, text.trim_end().cut_last('\n').0 + "\n")
-    }
-    :emptied => write_file(path, "")
-    :removed | :emptied_and_removed => {
-      if self == :emptied_and_removed { write_file(path, "") }
-      main_host().run_function(() => io.remove(system.any_path(path)) catch e { panic("{e}") })
-    }
-    :restored(false) => write_file(path, backup)
-    :restored(true) => {
-      write_file("{path}.bak", backup)
-      move("{path}.bak", path)
-    }
-  }
-}
+// These only take whole lines away, so each reading is either still there or gone.
+type WholeLineHarm = Harm where it is not :cut_within_line | :header_altered
 
 // Returns the readings that any file in the farm has, hidden or not.
 fn readings_anywhere() -> Set<Text> {
-  entries = main_host().run_function(() => io.walk("farm", _ => true) catch e { panic("{e}") })
   var found = Set<Text>()
-  for entry in entries {
+  for name in names_in_farm() {
     // A file with several names is only read under one of them.
-    text = read_file("farm/{entry.name}") else continue
+    text = read_file("farm/{name}") else continue
     found.extend(text.lines().filter(line => line.contains("Z,")).map(line => "{line}"))
   }
 
@@ -1792,13 +1735,13 @@ type OneOfThree = Int where 0 <= it <= 2
 test "whatever befalls a file after a kill, finishing the exchange discards no reading" (
   change: Change,
   logs_late: [Bool; 3],
-  mishap: Mishap,
+  harm: WholeLineHarm,
   victim: OneOfThree,
 ) with scenarios {
   set_time_limit(120s)
   with_farm(() => {
     change.enter()
-    month = if change == :april { "2026-04" } else { "2026-05" }
+    month = if change == :april { april } else { may }
     names = ["A", "B", "C"].map(row => "{row}/{month}.csv")
     path = "farm/{names[victim]}"
     backup = read_file(path) else "time,wh\n"
@@ -1810,7 +1753,7 @@ test "whatever befalls a file after a kill, finishing the exchange discards no r
     operation = 1 + Sim.below(most_operations / 2)
     _ = sim.pause_at_file_operation(operation, 1m, () => run_command("farm list"), _ => kill())
     unharmed = read_file(path)
-    mishap.befall(path, backup)
+    harm.befall(path, backup)
     before = readings_anywhere()
     result = run_command("farm list")
     expect readings_anywhere().has_all(before)
@@ -1818,11 +1761,7 @@ test "whatever befalls a file after a kill, finishing the exchange discards no r
     // A refusal names the file, and lasts only until it's as it was.
     if result.exit_code == 0 { return }
     expect is_refusal_for(result, names[victim])
-    if unharmed is some(contents) {
-      write_file(path, contents)
-    } else {
-      Mishap.removed.befall(path, "")
-    }
+    if unharmed is some(contents) { write_file(path, contents) } else { Harm.removed.befall(path) }
 
     _ = uncross("list")
     expect readings_anywhere().has_all(before)
@@ -1837,12 +1776,12 @@ test "a file that kept its bytes may have a reading's only copy too" with scenar
     kill_apply_once_committed()
     write_file("farm/A/2026-05.csv", "time,wh\n")
     result = run_command("farm list")
-    expect files_in_may() == ["time,wh\n", may_b, may_a]
+    expect files_in(may) == ["time,wh\n", may_b, may_a]
     expect is_refusal_for(result, "A/2026-05.csv")
 
     write_file("farm/A/2026-05.csv", may_a)
     _ = uncross("list")
-    expect files_in_may() == [may_a, may_a, may_b]
+    expect files_in(may) == [may_a, may_a, may_b]
   })
 }
 
@@ -1853,7 +1792,7 @@ test "what's logged after a kill survives faults in the recovery" with scenarios
     kill_apply_once_committed()
     expect read_file("farm/B/2026-05.csv") == may_b
     log("B/2026-05.csv", late_line)
-    main_host().run_function(() => io.sync("farm/B/2026-05.csv") catch e { panic("{e}") })
+    on_disk(() => io.sync("farm/B/2026-05.csv"))
 
     _ = simulate(() => run_command("farm totals"))
     undo_all()
@@ -1930,7 +1869,7 @@ test "an original that's copied back at any step of an exchange never counts twi
     }) else return
 
     result = run_command("farm totals")
-    held = ["A", "B"].map(row => read_file("farm/{row}/2026-04.csv") else "").join("")
+    held = files_in(april, pair).map(file => file else "").join("")
     expect is_refusal_for(result, "A/") or (result.exit_code == 0 and held.count(",101.5") == 1)
   })
 }
@@ -1942,16 +1881,14 @@ test "a reading that reached the old version goes before later ones" with scenar
     kill_apply_once_committed()
 
     // Make A's rename, as apply would have, just as its logger writes to the old version.
-    main_host().run_function(() => {
-      io.rename("farm/A/.2026-05.uncross-new", "farm/A/2026-05.csv") catch e { panic("{e}") }
-    })
+    move("farm/A/.2026-05.uncross-new", "farm/A/2026-05.csv")
 
     next_line = each("2026-05-12T12:00:00Z,6\n", late_line)
     for (name, line) in [("A/.2026-05.uncross-old0", late_line), ("A/2026-05.csv", next_line)] {
       log(name, line)
     }
 
-    main_host().run_function(() => io.sync_tree("farm") catch e { panic("{e}") })
+    on_disk(() => io.sync_tree("farm"))
     _ = simulate(() => run_command("farm totals"))
     undo_all()
     expect read_file("farm/A/2026-05.csv") == may_a + late_line + next_line
@@ -1961,13 +1898,13 @@ test "a reading that reached the old version goes before later ones" with scenar
 test "a file that a logger holds open is left alone, with its group" with scenarios {
   with_farm(() => {
     _ = uncross(rotate)
-    held = io.open_to_write("farm/B/2026-05.csv") catch e { panic("{e}") }
+    held = hold_open("B/2026-05.csv")
     result = run_command("farm apply")
     expect result.exit_code == 1 and result.stdout.ends_with("Moved 3 readings.\n")
     expect result.stderr.contains("another program has B/2026-05.csv open for writing")
     expect read_file("farm/A/2026-05.csv") == may_a
 
-    held.close() catch e { panic("{e}") }
+    add_and_close(held, "")
     _ = uncross("apply")
     expect_rotated()
   })
@@ -1980,9 +1917,9 @@ test "files that only trade equal readings aren't replaced" with scenarios {
   with_farm(() => {
     for row in ["A", "B"] { write_file("farm/{row}/2026-05.csv", night) }
     _ = uncross("correct --from 2026-05-05 A=B B=A")
-    before = main_host().run_function(() => io.list("farm/A") catch e { panic("{e}") })
+    before = on_disk(() => io.list("farm/A"))
     expect uncross("apply").contains("Moved 2 readings.")
-    expect main_host().run_function(() => io.list("farm/A") catch e { panic("{e}") }) == before
+    expect on_disk(() => io.list("farm/A")) == before
     expect uncross("apply").starts_with("Moved 0 readings.")
   })
 }
@@ -2006,11 +1943,11 @@ test "a half-written line holds up nothing in a file that keeps its bytes, and c
       bill = run_command("farm report --from 2026-04-01 --until 2026-05-01")
       expect rows_of(bill.stdout).has(owner)
       _ = uncross("apply")
-      expect pair_in_april() == if until.is_empty() { logged.reversed() } else { logged }
+      expect files_in(april, pair) == if until.is_empty() { logged.reversed() } else { logged }
     }
 
     undo_all()
-    expect pair_in_april() == logged
+    expect files_in(april, pair) == logged
     expect_nothing_left_over()
   })
 }
@@ -2022,7 +1959,7 @@ test "a half-written line isn't traded away if that could lose another file's or
   with_pair("time,wh\n{line}", newest_first, () => {
     _ = uncross(swap_april)
     expect is_refusal_for(run_command("farm apply"), "A/2026-04.csv doesn't end its last line")
-    expect pair_in_april() == ["time,wh\n{line}", newest_first]
+    expect files_in(april, pair) == ["time,wh\n{line}", newest_first]
   })
 }
 
@@ -2047,12 +1984,11 @@ test "an open file is left alone even if it would only trade equal readings" wit
   with_farm(() => {
     for row in ["A", "B"] { write_file("farm/{row}/2026-05.csv", night) }
     _ = uncross("correct --from 2026-05-05 A=B B=A")
-    held = io.open_to_write("farm/A/2026-05.csv") catch e { panic("{e}") }
+    held = hold_open("A/2026-05.csv")
     expect run_command("farm apply").stderr.contains("has A/2026-05.csv open for writing")
 
     // The logger was in the middle of its line.
-    held.add("25\n") catch e { panic("{e}") }
-    held.close() catch e { panic("{e}") }
+    add_and_close(held, "25\n")
     _ = uncross("apply --assume-closed")
     expect read_file("farm/B/2026-05.csv") == night + "25"
   })
@@ -2063,14 +1999,13 @@ test "a logger that opens a file after the commit holds the exchange up until it
   with_farm(() => {
     Change.may.enter()
     kill_apply_once_committed()
-    held = io.open_to_write("farm/B/2026-05.csv") catch e { panic("{e}") }
+    held = hold_open("B/2026-05.csv")
     expect_refusal(
       "totals",
       "an exchange is unfinished, and the next command will try again: another program has B/2026-05.csv open for writing",
     )
 
-    held.add(late_line) catch e { panic("{e}") }
-    held.close() catch e { panic("{e}") }
+    add_and_close(held, late_line)
     undo_all()
     expect read_file("farm/A/2026-05.csv") == may_a
     expect read_file("farm/B/2026-05.csv") == may_b + late_line
@@ -2101,25 +2036,17 @@ test "a row whose folder has gone holds up its group, and its readings are misse
       _ = uncross("withdraw --all")
     }
 
-    before = ["A", "B"].map(row => read_file("farm/{row}/2026-05.csv"))
-    main_host().run_function(() => io.rename("farm/C", "away") catch e { panic("{e}") })
+    before = files_in(may, pair)
+    move("farm/C", "away")
     expect run_command("farm apply").stderr.starts_with("uncross: skipped 2026-05 for A, B, C:")
-    expect ["A", "B"].map(row => read_file("farm/{row}/2026-05.csv")) == before
+    expect files_in(may, pair) == before
     if is_applied {
       expect_refusal("totals", "C/2026-05.csv was corrected, and is now missing; put it back")
     }
 
-    main_host().run_function(() => io.rename("away", "farm/C") catch e { panic("{e}") })
+    move("away", "farm/C")
     undo_all()
     expect_originals()
-  })
-}
-
-fn make_link(name: Str, target: Str) {
-  main_host().run_function(() => {
-    file_details.make_symlink(system.any_path(target), system.any_path("farm/{name}")) catch e {
-      panic("{e}")
-    }
   })
 }
 
@@ -2266,13 +2193,14 @@ test "a skipped group keeps its record while another in its month is committed" 
     is_undoing = each(false, true)
     wanted = choose_direction(is_undoing)
     skipped = each(Group.all)
-    path = "farm/{skipped.rows.1}/2026-04.csv"
+    name = "{skipped.rows.1}/2026-04.csv"
+    path = "farm/{name}"
 
     // An open file is found after the draft is saved, and damage before.
     result = if each(true, false) {
-      held = io.open_to_write(system.any_path(path)) catch e { panic("{e}") }
+      held = hold_open(name)
       outcome = run_command("farm apply")
-      held.close() catch e { panic("{e}") }
+      add_and_close(held, "")
       outcome
     } else {
       was = read_file(path) else panic("it's always there")
@@ -2358,38 +2286,15 @@ test "an exchange that an older build left is finished, and keeps the other grou
     log("A/2026-04.csv", late)
 
     expect uncross("apply").contains("Moved 4 readings.")
-    expect pair_in_april() == [corrected_a + late, short_b + blank_line]
+    expect files_in(april, pair) == [corrected_a + late, short_b + blank_line]
     expect not Group.second.is_swapped()
     expect_nothing_left_over()
   })
 }
 
-data Access { user: Int, group: Int, mode: Int }
-
 const access_a = Access { user: 1001, group: 2001, mode: 0o640 }
 const access_b = Access { user: 1002, group: 2002, mode: 0o664 }
 const access_c = Access { user: 1003, group: 2003, mode: 0o600 }
-
-fn set_access(name: Str, access: Access) {
-  main_host().run_function(() => {
-    path = system.any_path("farm/{name}")
-    {
-      file_details.chown(path, access.user, access.group)
-      file_details.chmod(path, access.mode)
-      io.sync(path)
-    } catch e {
-      panic("{e}")
-    }
-  })
-}
-
-fn access_of(name: Str) -> Access? {
-  found = try main_host().run_function(() => {
-    file_details.metadata(system.any_path("farm/{name}"), false) catch e { panic("{e}") }
-  })
-
-  Access { user: found.user, group: found.group, mode: found.mode }
-}
 
 fn give_may_to_its_loggers() {
   set_access("A/2026-05.csv", access_a)
@@ -2437,11 +2342,11 @@ test "an empty file comes back with its own owner and permissions, whatever fail
   with_empty_file(each(Change.may, Change.may_undone), () => {
     _ = simulate(() => run_command("farm apply"))
     _ = uncross("list")
-    expect files_in_may() == [may_a, may_b, ""] or files_in_may() == ["time,wh\n", may_a, may_b]
+    expect files_in(may) == [may_a, may_b, ""] or files_in(may) == ["time,wh\n", may_a, may_b]
     expect access_in_may() == [access_a, access_b, access_c]
 
     undo_all()
-    expect files_in_may() == [may_a, may_b, ""]
+    expect files_in(may) == [may_a, may_b, ""]
     expect access_in_may() == [access_a, access_b, access_c]
     expect_nothing_left_over()
   })
@@ -2492,7 +2397,7 @@ test "a line that reaches a file just as it's emptied again is kept" with scenar
     next = each("", "2026-05-12T12:00:00Z,6\n")
     if not next.is_empty() { log("C/2026-05.csv", next) }
     _ = uncross("list")
-    expect files_in_may() == [may_a, may_b, "time,wh\n" + late_line + next]
+    expect files_in(may) == [may_a, may_b, "time,wh\n" + late_line + next]
     expect access_in_may() == [access_a, access_b, access_c]
   })
 }
@@ -2524,13 +2429,8 @@ test "a made file that's removed just as its logger starts comes back with its o
     kill_apply_once_committed()
 
     // Empty C's file and remove it, as apply would have, just as its logger writes to it.
-    main_host().run_function(() => {
-      io.rename("farm/C/.2026-05.uncross-new", "farm/C/.2026-05.uncross-old1") catch e {
-        panic("{e}")
-      }
-
-      io.remove("farm/C/2026-05.csv") catch e { panic("{e}") }
-    })
+    move("farm/C/.2026-05.uncross-new", "farm/C/.2026-05.uncross-old1")
+    Harm.removed.befall("farm/C/2026-05.csv")
 
     log("C/.2026-05.uncross-old1", late_line)
     if each(false, true) {
@@ -2538,7 +2438,7 @@ test "a made file that's removed just as its logger starts comes back with its o
       set_access("C/2026-05.csv", access_b)
     }
 
-    main_host().run_function(() => io.sync_tree("farm") catch e { panic("{e}") })
+    on_disk(() => io.sync_tree("farm"))
 
     _ = simulate(() => run_command("farm list"))
     _ = uncross("list")
@@ -2563,7 +2463,7 @@ type Steps = List<Step> where it.size <= 14
 // The other files are made later, by an exchange or by their loggers.
 fn starts_with_file(row: Row, month: Str) -> Bool { (row, month) is not (:c, "2026-05") | (:e, _) }
 
-const months: List<Text> = ["2026-04", "2026-05"]
+const months: List<Text> = [april, may]
 
 fn monthly_file(row: Row, month: Str) -> Text? { read_file("farm/{row.name}/{month}.csv") }
 
@@ -2741,17 +2641,6 @@ fn apply_and_undo(edit expected: Model) {
   expect_nothing_left_over(has_zone: expected.chosen_place is not none)
 }
 
-// A kill during a record's save can leave that save's temporary file, which is never read.
-fn expect_nothing_left_over(has_zone: Bool = false) {
-  entries = main_host().run_function(() => io.walk("farm", _ => true) catch e { panic("{e}") })
-  hidden =
-    entries.map(entry => entry.name).filter(name => name.contains("/.") or name.starts_with("."))
-  kept = hidden.filter(name => not (name.starts_with(".uncross/") and name.ends_with(".saving~")))
-  var wanted: List<Text> = [".uncross", ".uncross/corrections.json"]
-  if has_zone { wanted.push(".uncross/has-corrections") }
-  expect kept.sorted() == wanted
-}
-
 data History {
   first: (Slot, Slot?),
   is_split: Bool,
@@ -2874,15 +2763,7 @@ test "however a span is cut, each reading is billed once, in the period that has
 
 // Returns the names of the files that the program keeps for itself, whatever they are.
 fn own_files() -> List<Text> {
-  entries = main_host().run_function(() => io.walk("farm", _ => true) catch e { panic("{e}") })
-  entries.map(entry => entry.name).filter(name => name.starts_with(".uncross/"))
-}
-
-// Deletes or empties a file, and returns what it held.
-fn lose(name: Str, is_emptied: Bool) -> Text {
-  was = read_file("farm/{name}") else panic("only a file that's there is lost")
-  if is_emptied { write_file("farm/{name}", "\{}") } else { remove_file("farm/{name}") }
-  was
+  names_in_farm().filter(name => name.starts_with(".uncross/"))
 }
 
 test "after any history, losing one of the program's files is refused or does no harm" (
