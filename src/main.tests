@@ -16,6 +16,10 @@ import ./tests/helpers/farm_disk {
   Access, Harm, access_of, add_and_close, april, april_record, book_file, expect_nothing_left_over,
   files_in, hold_open, log, lose, make_link, may, move, names_in_farm, on_disk, pair, set_access,
 }
+import ./tests/helpers/interruptions {
+  apply_interrupted_by, kill_apply_between_files, kill_apply_once_committed, kill_at,
+  most_operations,
+}
 
 const april_a = "time,wh\n2026-04-10T12:00:00Z,100\n2026-04-20T12:00:00Z,101.5\n"
 const april_b = "time,wh\n2026-04-10T12:00:00Z,200\n2026-04-20T12:00:00Z,202\n"
@@ -1144,27 +1148,6 @@ test "readings logged after an apply are moved by the next, however late" with s
   })
 }
 
-const most_operations = 520
-
-// Runs apply, and does something else just before one of its file operations. Each is tried.
-// Returns apply's exit code, or none if it had ended by then.
-fn apply_interrupted_by(interrupt: concurrent fn(), most: Int = most_operations) -> Int? {
-  operation = each(1..=most)
-  (result, done) = sim.pause_at_file_operation(
-    operation,
-    1m,
-    () => run_command("farm apply"),
-    _ => {
-      interrupt()
-      true
-    },
-  )
-
-  if done is none { return none }
-  expect operation < most  // So no operation was left out.
-  result.exit_code
-}
-
 const late_line = "2026-05-11T12:00:00Z,5\n"
 
 test "a reading that's logged during an exchange, or after a kill, is kept" with scenarios {
@@ -1494,16 +1477,6 @@ test "an edit made after a kill is never overwritten" with scenarios {
   })
 }
 
-fn kill_apply_once_committed(apply: Str = "apply") {
-  for operation in 10..most_operations by 10 {
-    _ = sim.pause_at_file_operation(operation, 1m, () => run_command("farm {apply}"), _ => kill())
-    if read_file("farm/.uncross/exchange.json") is not none { return }
-    _ = uncross("list")  // This discards the draft.
-  }
-
-  panic("no kill came between the commit and the end")
-}
-
 test "an exchange isn't finished without a new version that's been removed" with scenarios {
   with_farm(() => {
     Change.may.enter()
@@ -1513,17 +1486,6 @@ test "an exchange isn't finished without a new version that's been removed" with
     expect read_file("farm/A/2026-05.csv") == may_a
     expect result.exit_code == 1
   })
-}
-
-// Leaves April's exchange done with A's file, and yet to replace B's.
-fn kill_apply_between_files() {
-  kill_apply_once_committed()
-  for operation in 1..most_operations {
-    _ = sim.pause_at_file_operation(operation, 1m, () => run_command("farm list"), _ => kill())
-    if access_of("A/.2026-04.uncross-old0") is none { break }
-  }
-
-  expect read_file("farm/B/.2026-04.uncross-new") is not none
 }
 
 test "an exchange isn't finished while a file that it has replaced lacks its readings"
@@ -1751,7 +1713,7 @@ test "whatever befalls a file after a kill, finishing the exchange discards no r
     }
 
     operation = 1 + Sim.below(most_operations / 2)
-    _ = sim.pause_at_file_operation(operation, 1m, () => run_command("farm list"), _ => kill())
+    kill_at(operation, "list")
     unharmed = read_file(path)
     harm.befall(path, backup)
     before = readings_anywhere()
@@ -2225,7 +2187,7 @@ test "a skipped group keeps its record while another in its month is committed" 
 test "a kill between two groups leaves one done and the other not" with scenarios {
   with_two_groups(() => {
     for operation in 10..most_operations by 10 {
-      _ = sim.pause_at_file_operation(operation, 1m, () => run_command("farm apply"), _ => kill())
+      kill_at(operation, "apply")
       _ = uncross("list")
       if not swapped_groups().is_empty() { break }
     }
@@ -2531,8 +2493,7 @@ fn expect_same_readings(expected: Model) {
 fn kill_in_both(edit expected: Model, logged_after: Slot?) {
   due = expected.due()
   operation = 1 + Sim.below(2 * most_operations)
-  command = "farm apply --assume-closed"
-  _ = sim.pause_at_file_operation(operation, 1m, () => run_command(command), _ => kill())
+  kill_at(operation, "apply --assume-closed")
   if logged_after is some(slot) {
     for row in Row.all { log_in_both(edit expected, row, slot) }
   }
