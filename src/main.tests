@@ -13,37 +13,22 @@ import ./tests/helpers/commands {
   is_refusal_for, link_left_out, rotate, rows_of, swap_april, uncross, undo_all,
 }
 import ./tests/helpers/farm_disk {
-  Access, Harm, access_of, add_and_close, april, april_record, book_file, expect_nothing_left_over,
+  Harm, access_of, add_and_close, april, april_record, book_file, expect_nothing_left_over,
   files_in, hold_open, log, lose, make_link, may, move, names_in_farm, on_disk, pair, set_access,
+}
+import ./tests/helpers/farms {
+  Change, access_a, access_b, access_c, access_in_may, april_a, april_b, april_c, april_d,
+  blank_line, corrected_a, corrected_b, expect_originals, expect_rotated, give_may_to_its_loggers,
+  late_line, may_a, may_b, night, rotated_moves, rotated_totals, short_b, two_of_a,
+  with_blank_going_back, with_blank_moving, with_empty_file, with_farm, with_one_reading_moved,
+  with_pair,
 }
 import ./tests/helpers/interruptions {
   apply_interrupted_by, kill_apply_between_files, kill_apply_once_committed, kill_at,
   most_operations,
 }
 
-const april_a = "time,wh\n2026-04-10T12:00:00Z,100\n2026-04-20T12:00:00Z,101.5\n"
-const april_b = "time,wh\n2026-04-10T12:00:00Z,200\n2026-04-20T12:00:00Z,202\n"
-const april_c = "time,wh\n2026-04-10T12:00:00Z,300\n2026-04-20T12:00:00Z,303\n"
-const may_a = "time,wh\n2026-05-10T12:00:00Z,110\n"
-const may_b = "time,wh\n2026-05-10T12:00:00Z,220\n"
-
-// Row C has no file for May.
-const originals: List<(Text, Text)> = [
-  ("farm/A/2026-04.csv", april_a),
-  ("farm/B/2026-04.csv", april_b),
-  ("farm/C/2026-04.csv", april_c),
-  ("farm/A/2026-05.csv", may_a),
-  ("farm/B/2026-05.csv", may_b),
-]
-
 pub fn with_empty_disk(scene: fn()) { scenarios.run(main, autostart: false, () => scene()) }
-
-fn with_farm(scene: fn()) {
-  with_empty_disk(() => {
-    for (path, contents) in originals { write_file(path, contents) }
-    scene()
-  })
-}
 
 test "corrections are entered, amended, listed and withdrawn" with scenarios {
   with_farm(() => {
@@ -146,15 +131,6 @@ test "a correction's times are kept exactly, however fine or far off" with scena
   })
 }
 
-const rotated_totals = """
-  row     logged Wh  corrected Wh    change
-  A         311.500       403.000   +91.500
-  B         622.000       411.500  -210.500
-  C         603.000       722.000  +119.000
-  (farm)   1536.500      1536.500     0.000
-
-  """
-
 test "totals give each reading to its true row" with scenarios {
   with_farm(() => {
     _ = uncross(rotate)
@@ -169,20 +145,6 @@ test "totals aren't given if a file is damaged" with scenarios {
     write_file("farm/B/2026-05.csv", may_b + "noon,3\n")
     expect_refusal("totals", "B/2026-05.csv, line 3: expected a time such as 2026-04-15T09:30:00Z")
   })
-}
-
-const rotated_moves = """
-  A/2026-04.csv -> B/2026-04.csv: 1 reading, 2026-04-20T12:00:00Z to 2026-04-20T12:00:00Z
-  B/2026-04.csv -> C/2026-04.csv: 1 reading, 2026-04-20T12:00:00Z to 2026-04-20T12:00:00Z
-  C/2026-04.csv -> A/2026-04.csv: 1 reading, 2026-04-20T12:00:00Z to 2026-04-20T12:00:00Z
-  A/2026-05.csv -> B/2026-05.csv: 1 reading, 2026-05-10T12:00:00Z to 2026-05-10T12:00:00Z
-  B/2026-05.csv -> C/2026-05.csv: 1 reading, 2026-05-10T12:00:00Z to 2026-05-10T12:00:00Z
-
-  """
-
-fn expect_originals() {
-  for (path, contents) in originals { expect read_file(path) == contents }
-  expect read_file("farm/C/2026-05.csv") is none
 }
 
 test "plan prints the moves, and makes none" with scenarios {
@@ -206,18 +168,6 @@ test "a damaged file holds up only the files connected to it" with scenarios {
 
       """
   })
-}
-
-fn expect_rotated() {
-  expect read_file("farm/A/2026-04.csv")
-    == "time,wh\n2026-04-10T12:00:00Z,100\n2026-04-20T12:00:00Z,303\n"
-  expect read_file("farm/B/2026-04.csv")
-    == "time,wh\n2026-04-10T12:00:00Z,200\n2026-04-20T12:00:00Z,101.5\n"
-  expect read_file("farm/C/2026-04.csv")
-    == "time,wh\n2026-04-10T12:00:00Z,300\n2026-04-20T12:00:00Z,202\n"
-  expect read_file("farm/A/2026-05.csv") == "time,wh\n"
-  expect read_file("farm/B/2026-05.csv") == may_a
-  expect read_file("farm/C/2026-05.csv") == may_b
 }
 
 test "apply moves the readings once, and withdrawing restores the files" with scenarios {
@@ -295,19 +245,12 @@ test "a month whose record is lost isn't corrected again" with scenarios {
   })
 }
 
-// The ticket's farm, where A only gives a reading away.
-const short_b = "time,wh\n2026-04-10T12:00:00Z,200\n"
-const corrected_a = "time,wh\n2026-04-10T12:00:00Z,100\n"
-const corrected_b = short_b + "2026-04-20T12:00:00Z,101.5\n"
-
 // What the build from before the marks left in `.uncross/`, once it had swapped those files.
 const older_record = `{"records": {"A": {"seal": {"size": 33, "sha256": "bc9a4aad5008b1b8c948759308ece92f44b162967e304dcad435d9f63c4ccbe9"}, "stretches": [{"sensor": "A", "first": 0, "count": 1, "is_reversed": false}], "logged": 2, "is_created": false}, "B": {"seal": {"size": 60, "sha256": "d78a8c4e2a4af67f65239b27307ece7951b1075270975deee2644a596258e04a"}, "stretches": [{"sensor": "B", "first": 0, "count": 1, "is_reversed": false}, {"sensor": "A", "first": 1, "count": 1, "is_reversed": false}], "logged": 1, "is_created": false}}}`
 const older_book = `{"corrections": [{"number": 1, "span": {"from": "2026-04-15T00:00:00.000Z"}, "pairs": [{"sensor": "A", "row": "B"}, {"sensor": "B", "row": "A"}], "note": ""}], "last_number": 1}`
 
 fn with_older_farm(scene: fn()) {
-  with_empty_disk(() => {
-    write_file("farm/A/2026-04.csv", corrected_a)
-    write_file("farm/B/2026-04.csv", corrected_b)
+  with_pair(corrected_a, corrected_b, () => {
     write_file(april_record, older_record)
     write_file(book_file, older_book)
     scene()
@@ -316,7 +259,7 @@ fn with_older_farm(scene: fn()) {
 
 fn expect_older_farm_undone() {
   undo_all()
-  expect read_file("farm/A/2026-04.csv") == april_a and read_file("farm/B/2026-04.csv") == short_b
+  expect files_in(april, pair) == [april_a, short_b]
   expect_nothing_left_over()
 }
 
@@ -754,9 +697,7 @@ const offline_b =
   "time,wh\n2026-04-10T12:00:00Z,\n2026-04-20T12:00:00Z,0\n2026-04-21T12:00:00Z,202\n"
 
 test "a blank reading moves like any other, adds no energy and isn't billed" with scenarios {
-  with_empty_disk(() => {
-    write_file("farm/A/2026-04.csv", offline_a)
-    write_file("farm/B/2026-04.csv", offline_b)
+  with_pair(offline_a, offline_b, () => {
     write_file("farm/C/2026-04.csv", "")
     expect uncross("totals") == """
       row     logged Wh  corrected Wh  change
@@ -924,10 +865,8 @@ test "a file with any bytes at all still needs its header" with scenarios {
 
 test "an empty file takes the readings that are sent to its row, and is empty again after"
     with scenarios {
-  with_empty_disk(() => {
-    moving = "2026-04-20T12:00:00Z,101.5\n2026-04-21T12:00:00Z,\n"
-    write_file("farm/A/2026-04.csv", corrected_a + moving)
-    write_file("farm/B/2026-04.csv", "")
+  moving = "2026-04-20T12:00:00Z,101.5\n2026-04-21T12:00:00Z,\n"
+  with_pair(corrected_a + moving, "", () => {
     expect uncross(swap_april) == "Entered correction 1. Run apply to move the readings.\n"
     expect uncross("apply") == """
       A/2026-04.csv -> B/2026-04.csv: 2 readings, 2026-04-20T12:00:00Z to 2026-04-21T12:00:00Z
@@ -944,24 +883,6 @@ test "an empty file takes the readings that are sent to its row, and is empty ag
     expect read_file("farm/A/2026-04.csv") == corrected_a + moving
     expect read_file("farm/B/2026-04.csv") == ""
     expect_nothing_left_over()
-  })
-}
-
-fn with_one_reading_moved(scene: fn()) {
-  with_empty_disk(() => {
-    write_file("farm/A/2026-04.csv", april_a)
-    write_file("farm/B/2026-04.csv", short_b)
-    _ = uncross(swap_april)
-    expect uncross("apply") == """
-      A/2026-04.csv -> B/2026-04.csv: 1 reading, 2026-04-20T12:00:00Z to 2026-04-20T12:00:00Z
-      Moved 1 reading.
-      row     logged Wh  corrected Wh    change
-      A         201.500       100.000  -101.500
-      B         200.000       301.500  +101.500
-      (farm)    401.500       401.500     0.000
-
-      """
-    scene()
   })
 }
 
@@ -1071,21 +992,6 @@ test "an amendment moves only the difference" with scenarios {
   })
 }
 
-// Each of these is a single exchange. May's makes a file, and its withdrawal removes one.
-table Change | span: Str                              | is_withdrawn: Bool {
-  april      | "--from 2026-04-15 --until 2026-04-25" | false
-  may        | "--from 2026-05-05"                    | false
-  may_undone | "--from 2026-05-05"                    | true
-}
-
-fn Change.enter(self, apply: Str = "apply") {
-  _ = uncross("correct {@span} A=B B=C C=A")
-  if @is_withdrawn {
-    _ = uncross(apply)
-    _ = uncross("withdraw --all")
-  }
-}
-
 test "connected files change together, whatever fails" with scenarios {
   set_time_limit(300s)
   with_farm(() => {
@@ -1147,8 +1053,6 @@ test "readings logged after an apply are moved by the next, however late" with s
     expect read_file("farm/C/2026-05.csv") == "time,wh\n2026-05-10T12:00:00Z,330\n"
   })
 }
-
-const late_line = "2026-05-11T12:00:00Z,5\n"
 
 test "a reading that's logged during an exchange, or after a kill, is kept" with scenarios {
   set_time_limit(600s)
@@ -1369,16 +1273,6 @@ test "the rest of a half-written line never joins another reading" with scenario
   })
 }
 
-const two_of_a = "time,wh\n2026-04-10T12:00:00Z,100\n2026-04-20T12:00:00Z,101\n"
-
-fn with_pair(a: Str, b: Str, scene: fn()) {
-  with_empty_disk(() => {
-    write_file("farm/A/2026-04.csv", a)
-    write_file("farm/B/2026-04.csv", b)
-    scene()
-  })
-}
-
 test "apply waits for a half-written line, and goes on with other groups" with scenarios {
   half_written = two_of_a + "2026-04-21T12:00:00Z,"
   with_pair(half_written, april_b, () => {
@@ -1511,16 +1405,6 @@ test "an exchange isn't finished while a file that it has replaced lacks its rea
   })
 }
 
-const blank_line = "2026-04-20T12:00:00Z,NaN\n"
-
-// The next apply gives B's blank reading back, so A's new version is just the start of its old one.
-fn with_blank_going_back(scene: fn()) {
-  with_pair(corrected_a, short_b + blank_line, () => {
-    for command in [swap_april, "apply", "withdraw --all"] { _ = uncross(command) }
-    scene()
-  })
-}
-
 test "after a kill, a logger can add the very line that its file has given away" with scenarios {
   with_blank_going_back(() => {
     kill_apply_between_files()
@@ -1534,16 +1418,6 @@ test "after a kill, a logger can add the very line that its file has given away"
       """
     expect files_in(april, pair) == [corrected_a + blank_line, short_b + blank_line]
     expect_nothing_left_over()
-  })
-}
-
-// B's blank reading is in A's file, or on its way there. A's file may have been made for it.
-fn with_blank_moving(scene: fn(Text)) {
-  start_of_a = each(corrected_a, "")
-  with_pair(start_of_a, short_b + blank_line, () => {
-    if start_of_a.is_empty() and each(true, false) { remove_file("farm/A/2026-04.csv") }
-    for command in [swap_april, "apply", "withdraw --all"][..each(1, 3)] { _ = uncross(command) }
-    scene(if start_of_a.is_empty() { "time,wh\n" } else { start_of_a })
   })
 }
 
@@ -1803,7 +1677,7 @@ test "an original that's copied back after a kill isn't taken for new lines" wit
 
     write_file("farm/A/2026-04.csv", corrected_a)
     _ = uncross("apply")
-    expect read_file("farm/A/2026-04.csv") == april_a and read_file("farm/B/2026-04.csv") == short_b
+    expect files_in(april, pair) == [april_a, short_b]
   })
 }
 
@@ -1871,9 +1745,6 @@ test "a file that a logger holds open is left alone, with its group" with scenar
     expect_rotated()
   })
 }
-
-// At night the rows log equal readings, which can trade places without a byte changing.
-const night = "time,wh\n2026-05-10T02:00:00Z,0.0"
 
 test "files that only trade equal readings aren't replaced" with scenarios {
   with_farm(() => {
@@ -2098,8 +1969,6 @@ table Group | rows: (Str, Str) | contents: (Str, Str) {
   second    | ("C", "D")       | (april_c, april_d)
 }
 
-const april_d = "time,wh\n2026-04-10T12:00:00Z,400\n2026-04-20T12:00:00Z,404\n"
-
 fn with_two_groups(scene: fn()) {
   with_farm(() => {
     write_file("farm/D/2026-04.csv", april_d)
@@ -2254,17 +2123,6 @@ test "an exchange that an older build left is finished, and keeps the other grou
   })
 }
 
-const access_a = Access { user: 1001, group: 2001, mode: 0o640 }
-const access_b = Access { user: 1002, group: 2002, mode: 0o664 }
-const access_c = Access { user: 1003, group: 2003, mode: 0o600 }
-
-fn give_may_to_its_loggers() {
-  set_access("A/2026-05.csv", access_a)
-  set_access("B/2026-05.csv", access_b)
-}
-
-fn access_in_may() -> List<Access?> { ["A", "B", "C"].map(row => access_of("{row}/2026-05.csv")) }
-
 test "files keep their owners and permissions, and a made file gets its source's" with scenarios {
   with_farm(() => {
     give_may_to_its_loggers()
@@ -2285,17 +2143,6 @@ test "owners and permissions survive any fault" with scenarios {
     _ = simulate(() => run_command("farm apply"))
     _ = uncross("apply")
     expect access_in_may() == [access_a, access_b, access_b]
-  })
-}
-
-// C's file for May is empty, and the next apply fills it or empties it again.
-fn with_empty_file(change: Change, scene: fn()) {
-  with_farm(() => {
-    write_file("farm/C/2026-05.csv", "")
-    give_may_to_its_loggers()
-    set_access("C/2026-05.csv", access_c)
-    change.enter()
-    scene()
   })
 }
 
