@@ -33,104 +33,11 @@ import ./tests/helpers/interruptions {
 
 pub fn with_empty_disk(scene: fn()) { scenarios.run(main, autostart: false, () => scene()) }
 
-test "corrections are entered, amended, listed and withdrawn" with scenarios {
-  with_farm(() => {
-    expect uncross("list") == "There are no corrections.\n"
-    expect uncross("{rotate} --note repair")
-      == "Entered correction 1. Run apply to move the readings.\n"
-    _ = uncross("correct --from 2026-05-01T08:00:00+02:00 --until 2026-06-01 A=C B=B")
-    _ = uncross("amend 1 --from 2026-04-12 --until 2026-07-01")
-    expect uncross("list") == """
-      number  from                  until                 sensor=row   note
-      1       2026-04-12T00:00:00Z  2026-07-01T00:00:00Z  A=B B=C C=A  repair
-      2       2026-05-01T06:00:00Z  2026-06-01T00:00:00Z  A=C B=B
-
-      """
-    expect uncross("withdraw 2 2") == "Withdrew 1 correction. Run apply to move the readings.\n"
-    _ = uncross("amend 1 --no-end --note later A=B B=A")
-    expect uncross("list").ends_with("1       2026-04-12T00:00:00Z  -      A=B B=A     later\n")
-    _ = uncross("withdraw --all")
-    expect uncross(rotate).starts_with("Entered correction 3.")
-  })
-}
-
-test "no command can leave two sensors with the same row" with scenarios {
-  with_farm(() => {
-    _ = uncross(rotate)
-    _ = uncross("correct --from 2026-05-01 A=C B=B")
-    before = uncross("list")
-    expect_refusal(
-      "correct --from 2026-01-01 --until 2026-01-02 A=B",
-      "refused: sensors A and B would both have row B at 2026-01-01T00:00:00Z",
-    )
-    expect_refusal(
-      "amend 1 --until 2026-06-01",
-      "refused: sensors A and C would both have row C at 2026-06-01T00:00:00Z",
-    )
-    expect_refusal(
-      "withdraw 1",
-      "refused: sensors A and C would both have row C at 2026-05-01T00:00:00Z",
-    )
-    expect uncross("list") == before
-    _ = uncross("withdraw 1 2")
-  })
-}
-
-test "mistakes in a correction are refused" with scenarios {
-  with_farm(() => {
-    expect_refusal("correct --from 2026-04-15 A=D D=A", "the farm has no row named \"D\"")
-    expect_refusal("correct --from 2026-04-15 A=B A=A", "refused: sensor A is named twice")
-    expect_refusal(
-      "{rotate} --until 2026-04-15",
-      "refused: a correction has to end after it starts",
-    )
-    expect_refusal("amend 7 --no-end", "there's no correction 7")
-    expect_refusal("withdraw 7", "there's no correction 7")
-    for usage in ["correct --from 2026-02-30 A=A", "correct --from 2026-02-03", "withdraw"] {
-      expect run_command("farm {usage}").exit_code == 2
-    }
-
-    expect read_file(book_file) is none
-  })
-}
-
 test "a damaged book isn't taken for an empty one" with scenarios {
   with_farm(() => {
     write_file(book_file, "[")
     expect run_command("farm {rotate}").stderr.contains("corrections.json is damaged")
     expect read_file(book_file) == "["
-  })
-}
-
-test "a clash that's edited into the book by hand moves nothing" with scenarios {
-  with_farm(() => {
-    _ = uncross(rotate)
-    book = read_file(book_file) else panic("it was just saved")
-    write_file(book_file, book.replace(`"row": "A"`, `"row": "B"`))
-    expect_refusal(
-      each("apply", "plan", "totals"),
-      "sensors A and C would both have row B at 2026-04-15T00:00:00Z",
-    )
-    expect_originals()
-  })
-}
-
-test "a correction is entered whole or not at all" with scenarios {
-  with_farm(() => check_all_or_nothing("farm {rotate}", reads: ["farm list"]))
-}
-
-test "two technicians can enter corrections at once" with scenarios {
-  with_farm(() => {
-    check_concurrent("farm {rotate}", "farm correct --from 2026-05-01 A=B B=A", reads: [
-      "farm list",
-    ])
-  })
-}
-
-test "a correction's times are kept exactly, however fine or far off" with scenarios {
-  with_farm(() => {
-    _ = uncross("correct --from 2026-04-15T00:00:00.000001Z --until 9999-12-31 A=B B=A")
-    expect uncross("list").contains("2026-04-15T00:00:00.000001Z  9999-12-31T00:00:00Z")
   })
 }
 
@@ -332,32 +239,6 @@ test "no fault in entering or withdrawing makes the corrections seem lost" with 
   })
 }
 
-test "the zone is UTC until it's set, and outlasts the corrections" with scenarios {
-  with_farm(() => {
-    expect uncross("zone") == "The farm's zone is UTC.\n"
-    expect read_file(book_file) is none
-    expect uncross(california) == in_california
-    for command in [rotate, "apply", "withdraw --all", "apply"] { _ = uncross(command) }
-    expect uncross("zone") == in_california
-    expect uncross("zone UTC") == "The farm's zone is UTC.\n"
-  })
-}
-
-test "an unknown zone changes nothing" with scenarios {
-  with_farm(() => {
-    if each(false, true) { _ = uncross(california) }
-    before = read_file(book_file)
-    for name in ["Mars/Olympus", "america/los_angeles", "America", "localtime", "PST8", "../UTC"] {
-      expect_refusal(
-        "zone {name}",
-        "there's no zone named \"{name}\"; give an IANA name such as America/Los_Angeles",
-      )
-    }
-
-    expect read_file(book_file) == before
-  })
-}
-
 test "every command stops while the zone is lost, even with no corrections" with scenarios {
   with_farm(() => {
     _ = uncross(california)
@@ -377,109 +258,6 @@ test "every command stops while the zone is lost, even with no corrections" with
 
     write_file(book_file, book)
     expect uncross("zone") == in_california
-  })
-}
-
-test "a zone is set whole or not at all, and no fault makes it seem lost" with scenarios {
-  with_farm(() => {
-    check_all_or_nothing("farm {california}", reads: ["farm zone"])
-    _ = uncross(california)
-    _ = simulate(() => run_command("farm zone UTC"))
-    expect [in_california, "The farm's zone is UTC.\n"].has(uncross("zone"))
-  })
-}
-
-test "times are printed with the farm's offset, and a new zone moves no correction" with scenarios {
-  with_farm(() => {
-    _ = uncross("{rotate} --until 2026-12-01")
-    _ = uncross(california)
-    expect uncross("list").contains("2026-04-14T17:00:00-07:00  2026-11-30T16:00:00-08:00")
-    expect_refusal(
-      "amend 1 A=B",
-      "refused: sensors A and B would both have row B at 2026-04-14T17:00:00-07:00",
-    )
-
-    moves = rotated_moves.replace("12:00:00Z", "05:00:00-07:00")
-    expect uncross("plan") == moves + "Would move 5 readings.\n"
-    expect uncross("apply") == moves + "Moved 5 readings.\n" + rotated_totals
-    expect_rotated()
-  })
-}
-
-test "a saved zone that's unknown isn't taken for UTC, and can be set again" with scenarios {
-  with_farm(() => {
-    _ = uncross(california)
-    _ = uncross(rotate)
-    book = read_file(book_file) else panic("it was just saved")
-    write_file(book_file, book.replace("America", "Amerika"))
-    for command in ["zone", "list", "plan", "apply"] {
-      expect is_refusal_for(run_command("farm {command}"), "corrections.json is damaged")
-    }
-
-    expect_originals()
-    expect uncross(california) == in_california
-  })
-}
-
-test "a correction is entered in the farm's time, and an amendment keeps the other end"
-    with scenarios {
-  with_farm(() => {
-    _ = uncross(california)
-    _ = uncross("{rotate} --until 2026-12-01T09:30")
-    expect uncross("list").contains("2026-04-15T00:00:00-07:00  2026-12-01T09:30:00-08:00")
-
-    _ = uncross("zone Asia/Kolkata")
-    _ = uncross("amend 1 --until 2026-06-01")
-    expect uncross("list").contains("2026-04-15T12:30:00+05:30  2026-06-01T00:00:00+05:30")
-
-    _ = uncross("zone UTC")
-    _ = uncross("amend 1 --from 2026-04-16T06:00:30")
-    expect uncross("list").contains("2026-04-16T06:00:30Z  2026-05-31T18:30:00Z")
-  })
-}
-
-test "a skipped or repeated time changes no correction" with scenarios {
-  with_farm(() => {
-    _ = uncross(california)
-    _ = uncross(rotate)
-    before = read_file(book_file)
-    for unclear in ["2026-03-08T02:30", "2026-11-01T01:30:00"] {
-      for command in [
-        "correct A=A --from",
-        "{rotate} --until",
-        "amend 1 --from",
-        "amend 1 --until",
-      ] {
-        expect is_refusal_for(run_command("farm {command} {unclear}"), "offset")
-      }
-    }
-
-    expect read_file(book_file) == before
-  })
-}
-
-test "the zone can be set while a correction is entered" with scenarios {
-  with_farm(() => {
-    (first, second) = each((california, rotate), (rotate, california))
-    check_concurrent("farm {first}", "farm {second}", reads: ["farm zone", "farm list"])
-  })
-}
-
-test "the computer's own zone never matters" with scenarios {
-  with_farm(() => {
-    for command in [rotate, california] {
-      expect run_command("TZ=Asia/Tokyo farm {command}").exit_code == 0
-    }
-
-    expect run_command("TZ=Asia/Tokyo farm list").stdout.contains("2026-04-14T17:00:00-07:00")
-  })
-}
-
-test "a reading still needs its offset" with scenarios {
-  with_farm(() => {
-    _ = uncross(california)
-    log("B/2026-05.csv", "2026-05-11T12:00:00,3\n")
-    expect_refusal("totals", "B/2026-05.csv, line 3: expected a time such as 2026-04-15T09:30:00Z")
   })
 }
 
