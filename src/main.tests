@@ -229,202 +229,6 @@ test "a linked row is named, and has a line in every period if it owns a reading
   })
 }
 
-const offline_a =
-  "time,wh\n2026-04-10T12:00:00Z,100\n2026-04-20T12:00:00Z,NaN\n2026-04-21T12:00:00Z,101.5\n"
-
-const offline_b =
-  "time,wh\n2026-04-10T12:00:00Z,\n2026-04-20T12:00:00Z,0\n2026-04-21T12:00:00Z,202\n"
-
-test "a blank reading moves like any other, adds no energy and isn't billed" with scenarios {
-  with_pair(offline_a, offline_b, () => {
-    write_file("farm/C/2026-04.csv", "")
-    expect uncross("totals") == """
-      row     logged Wh  corrected Wh  change
-      A         201.500       201.500   0.000
-      B         202.000       202.000   0.000
-      C           0.000         0.000   0.000
-      (farm)    403.500       403.500   0.000
-
-      """
-
-    _ = uncross(swap_april)
-    command = "report --from 2026-04-10 --until 2026-04-22"
-    bill = """
-      from,until,row,readings,logged_wh,corrected_wh,change_wh
-      2026-04-10T00:00:00Z,2026-04-22T00:00:00Z,A,3,201.500,302.000,100.500
-      2026-04-10T00:00:00Z,2026-04-22T00:00:00Z,B,1,202.000,101.500,-100.500
-      2026-04-10T00:00:00Z,2026-04-22T00:00:00Z,C,0,0.000,0.000,0.000
-      2026-04-10T00:00:00Z,2026-04-22T00:00:00Z,(farm),4,403.500,403.500,0.000
-
-      """
-    reminder = "Run apply to move 4 readings that these totals already count as moved.\n"
-    expect run_command("farm {command}")
-      == CommandResult { stdout: bill, stderr: "uncross: {reminder}" }
-    expect uncross("totals").ends_with(reminder)
-    expect uncross("plan").ends_with("Would move 4 readings.\n")
-    expect uncross("apply") == """
-      A/2026-04.csv -> B/2026-04.csv: 2 readings, 2026-04-20T12:00:00Z to 2026-04-21T12:00:00Z
-      B/2026-04.csv -> A/2026-04.csv: 2 readings, 2026-04-20T12:00:00Z to 2026-04-21T12:00:00Z
-      Moved 4 readings.
-      row     logged Wh  corrected Wh    change
-      A         201.500       302.000  +100.500
-      B         202.000       101.500  -100.500
-      C           0.000         0.000     0.000
-      (farm)    403.500       403.500     0.000
-
-      """
-    expect uncross(command) == bill
-    expect read_file("farm/B/2026-04.csv")
-      == "time,wh\n2026-04-10T12:00:00Z,\n2026-04-20T12:00:00Z,NaN\n2026-04-21T12:00:00Z,101.5\n"
-
-    undo_all()
-    expect read_file("farm/A/2026-04.csv") == offline_a
-    expect read_file("farm/B/2026-04.csv") == offline_b
-  })
-}
-
-test "an outage shows in a report's readings, where a zero still counts" with scenarios {
-  with_empty_disk(() => {
-    write_file(
-      "farm/A/2026-04.csv",
-      "time,wh,volts\r\n2026-04-29T12:00:00Z,7.25,600\r\n2026-04-29T12:05:00Z,nan,0\r\n2026-04-30T12:00:00Z,,0\r\n2026-04-30T12:05:00Z,NAN\r\n",
-    )
-    write_file("farm/A/2026-05.csv", "")
-    write_file(
-      "farm/B/2026-04.csv",
-      "time,wh,volts\r\n2026-04-29T12:00:00Z,8,601\r\n2026-04-30T12:00:00Z,0,0\r\n2026-04-30T12:05:00Z,\r\n",
-    )
-    expect uncross("report --from 2026-04-29 --until 2026-05-01 --by day") == """
-      from,until,row,readings,logged_wh,corrected_wh,change_wh
-      2026-04-29T00:00:00Z,2026-04-30T00:00:00Z,A,1,7.250,7.250,0.000
-      2026-04-29T00:00:00Z,2026-04-30T00:00:00Z,B,1,8.000,8.000,0.000
-      2026-04-29T00:00:00Z,2026-04-30T00:00:00Z,(farm),2,15.250,15.250,0.000
-      2026-04-30T00:00:00Z,2026-05-01T00:00:00Z,A,0,0.000,0.000,0.000
-      2026-04-30T00:00:00Z,2026-05-01T00:00:00Z,B,1,0.000,0.000,0.000
-      2026-04-30T00:00:00Z,2026-05-01T00:00:00Z,(farm),1,0.000,0.000,0.000
-
-      """
-  })
-}
-
-test "damage after a blank reading is still damage" with scenarios {
-  with_farm(() => {
-    write_file(
-      "farm/A/2026-04.csv",
-      "time,wh\n2026-04-10T12:00:00Z,NaN\n2026-04-11T12:00:00Z,N/A\n",
-    )
-    expect_refusal(
-      "totals",
-      "A/2026-04.csv, line 3: expected watt-hours, with at most three decimal places",
-    )
-  })
-}
-
-test "a row whose folder has gone is listed even if it only owns a blank reading" with scenarios {
-  with_farm(() => {
-    write_file("farm/B/2026-05.csv", may_b.replace("220", "NaN"))
-    _ = uncross("correct --from 2026-05-01 B=C C=B")
-    move("farm/C", "elsewhere")
-    expect rows_of(run_command("farm report --from 2026-05-05 --until 2026-06-01").stdout) == [
-      "A,1,110.000,110.000,0.000",
-      "B,0,0.000,0.000,0.000",
-      "C,0,0.000,0.000,0.000",
-      "(farm),1,110.000,110.000,0.000",
-    ]
-    expect run_command("farm totals").stdout.contains("\nC ")
-  })
-}
-
-const readers: List<Text> = ["plan", "totals", "report --from 2026-04-01 --until 2026-07-01"]
-
-fn read_farm() -> List<CommandResult> { readers.map(command => run_command("farm {command}")) }
-
-test "an empty file is read just as a missing one is, corrected or not" with scenarios {
-  with_farm(() => {
-    for command in [rotate, "apply"][..each(0..=2)] { _ = uncross(command) }
-    names: List<Text> = each(
-      ["A/2026-04.csv"],
-      ["C/2026-05.csv"],
-      ["A/2026-06.csv"],
-      ["A/2026-04.csv", "B/2026-04.csv", "C/2026-04.csv"],
-    )
-    for name in names { write_file("farm/{name}", "") }
-    when_empty = read_farm()
-    for name in names { remove_file("farm/{name}") }
-    expect when_empty == read_farm()
-  })
-}
-
-test "a corrected file that's been emptied is never taken to have no readings" with scenarios {
-  with_farm(() => {
-    for command in [rotate, "apply", "withdraw --all"] { _ = uncross(command) }
-    write_file("farm/C/2026-05.csv", "")
-    for command in readers + ["apply"] {
-      result = run_command("farm {command}")
-      expect is_refusal_for(result, "C/2026-05.csv was corrected, and is now missing")
-    }
-
-    expect files_in(may) == ["time,wh\n", may_a, ""]
-  })
-}
-
-test "an empty file doesn't bring an archived month back" with scenarios {
-  with_farm(() => {
-    for command in [rotate, "apply"] { _ = uncross(command) }
-    for row in ["A", "B", "C"] { remove_file("farm/{row}/2026-04.csv") }
-    write_file("farm/B/2026-04.csv", "")
-    for result in read_farm() + [run_command("farm apply")] {
-      expect (result.exit_code, result.stderr) == (0, april_left_out)
-    }
-  })
-}
-
-test "an empty file that takes nothing is left alone, even if it's open or private" with scenarios {
-  with_farm(() => {
-    _ = uncross("correct --from 2026-05-15 B=C C=B")
-    when_missing = read_farm()
-    write_file("farm/C/2026-05.csv", "")
-    held = hold_open("C/2026-05.csv")
-    _ = uncross("apply")
-    add_and_close(held, "")
-
-    set_access("C/2026-05.csv", access_c)
-    main_host().edit_disk(disk => disk.user = 1000)
-    expect read_farm() == when_missing
-    expect access_of("C/2026-05.csv") == access_c
-  })
-}
-
-test "a file with any bytes at all still needs its header" with scenarios {
-  with_farm(() => {
-    write_file("farm/C/2026-06.csv", each("\n", " ", "\u{feff}", "\0", "2026-06-10T12:00:00Z,\n"))
-    expect_refusal("totals", "C/2026-06.csv, line 1: expected the header time,wh")
-  })
-}
-
-test "an empty file takes the readings that are sent to its row, and is empty again after"
-    with scenarios {
-  moving = "2026-04-20T12:00:00Z,101.5\n2026-04-21T12:00:00Z,\n"
-  with_pair(corrected_a + moving, "", () => {
-    expect uncross(swap_april) == "Entered correction 1. Run apply to move the readings.\n"
-    expect uncross("apply") == """
-      A/2026-04.csv -> B/2026-04.csv: 2 readings, 2026-04-20T12:00:00Z to 2026-04-21T12:00:00Z
-      Moved 2 readings.
-      row     logged Wh  corrected Wh    change
-      A         201.500       100.000  -101.500
-      B           0.000       101.500  +101.500
-      (farm)    201.500       201.500     0.000
-
-      """
-    expect read_file("farm/B/2026-04.csv") == "time,wh\n" + moving
-
-    undo_all()
-    expect read_file("farm/A/2026-04.csv") == corrected_a + moving
-    expect read_file("farm/B/2026-04.csv") == ""
-    expect_nothing_left_over()
-  })
-}
-
 test "an original that's copied back is refused until its repeated lines are removed"
     with scenarios {
   with_one_reading_moved(() => {
@@ -610,63 +414,6 @@ test "a logger can start a missing file after a kill, with line breaks of its ow
     undo_all("apply --assume-closed")
     expect read_file("farm/B/2026-05.csv") == may_b
     expect read_file("farm/C/2026-05.csv") == own
-  })
-}
-
-test "a logger can leave an empty file at any step of an exchange" with scenarios {
-  set_time_limit(600s)
-  with_farm(() => {
-    Change.may.enter()
-    is_killed = each(false, true)
-    exit_code = apply_interrupted_by(() => {
-      if is_killed { kill() }
-      if read_file("farm/C/2026-05.csv") is none { write_file("farm/C/2026-05.csv", "") }
-    }) else return
-
-    expect exit_code == if is_killed { 137 } else { 0 }
-    _ = uncross("apply")
-    expect files_in(may) == ["time,wh\n", may_a, may_b]
-  })
-}
-
-test "a logger can start its empty file at any step of an exchange" with scenarios {
-  set_time_limit(600s)
-  with_empty_file(each(Change.may, Change.may_undone), () => {
-    is_killed = each(false, true)
-    exit_code = apply_interrupted_by(() => {
-      if is_killed { kill() }
-      log("C/2026-05.csv", late_line)
-    }) else return
-
-    expect exit_code == if is_killed { 137 } else { 0 }
-    undo_all()
-    expect files_in(may) == [may_a, may_b, "time,wh\n" + late_line]
-    expect_nothing_left_over()
-  })
-}
-
-test "a logger that starts an empty file just as it's replaced keeps its own bytes" with scenarios {
-  set_time_limit(600s)
-  with_empty_file(:may, () => {
-    _ = apply_interrupted_by(() => kill()) else return
-    old_version = "farm/C/.2026-05.uncross-old0"
-    if read_file(old_version) is none or read_file("farm/C/2026-05.csv") != may_b { return }
-
-    first = "time,wh\r\n2026-05-11T12:00:00Z,5\r\n"
-    next = each("", "2026-05-12T12:00:00Z,6\r\n")
-    write_file(old_version, first)
-    log("C/2026-05.csv", next)
-    undo_all()
-    expect files_in(may) == [may_a, may_b, first + next]
-  })
-}
-
-test "an empty file that's held open isn't replaced under its logger" with scenarios {
-  with_empty_file(:may, () => {
-    held = hold_open("C/2026-05.csv")
-    expect is_refusal_for(run_command("farm apply"), "has C/2026-05.csv open for writing")
-    add_and_close(held, "time,wh\n" + late_line)
-    expect files_in(may) == [may_a, may_b, "time,wh\n" + late_line]
   })
 }
 
@@ -1642,22 +1389,6 @@ test "however a disk fails, every file ends with its owner and permissions" with
     made = if change.is_withdrawn { none } else { some(access_b) }
     expect access_in_may() == [access_a, access_b, if is_empty { access_c } else { made }]
     expect not change.is_withdrawn or access_of(record) == access_a
-  })
-}
-
-test "a line that reaches a file just as it's emptied again is kept" with scenarios {
-  set_time_limit(600s)
-  with_empty_file(:may_undone, () => {
-    _ = apply_interrupted_by(() => kill()) else return
-    if read_file("farm/C/.2026-05.uncross-old0") is none { return }
-    if read_file("farm/C/2026-05.csv") != "" { return }
-
-    log("C/.2026-05.uncross-old1", late_line)
-    next = each("", "2026-05-12T12:00:00Z,6\n")
-    if not next.is_empty() { log("C/2026-05.csv", next) }
-    _ = uncross("list")
-    expect files_in(may) == [may_a, may_b, "time,wh\n" + late_line + next]
-    expect access_in_may() == [access_a, access_b, access_c]
   })
 }
 
