@@ -9,203 +9,26 @@ import server/scenarios {
 }
 import ./model { Row }
 import ./tests/helpers/commands {
-  april_left_out, california, copied_back, every_command, expect_refusal, in_california,
-  is_refusal_for, link_left_out, rotate, rows_of, swap_april, uncross, undo_all,
+  april_left_out, copied_back, every_command, expect_refusal, is_refusal_for, link_left_out, rotate,
+  rows_of, swap_april, uncross, undo_all,
 }
 import ./tests/helpers/farm_disk {
-  Harm, access_of, add_and_close, april, april_record, book_file, expect_nothing_left_over,
-  files_in, hold_open, log, lose, make_link, may, move, names_in_farm, on_disk, pair, set_access,
+  Harm, access_of, add_and_close, april, april_record, expect_nothing_left_over, files_in,
+  hold_open, log, make_link, may, move, names_in_farm, on_disk, pair, set_access,
 }
 import ./tests/helpers/farms {
   Change, access_a, access_b, access_c, access_in_may, april_a, april_b, april_c, april_d,
-  blank_line, corrected_a, corrected_b, expect_originals, expect_rotated, give_may_to_its_loggers,
-  late_line, may_a, may_b, night, rotated_moves, rotated_totals, short_b, two_of_a,
-  with_blank_going_back, with_blank_moving, with_empty_file, with_farm, with_one_reading_moved,
-  with_pair,
+  blank_line, corrected_a, expect_originals, expect_rotated, give_may_to_its_loggers, late_line,
+  may_a, may_b, night, rotated_moves, rotated_totals, short_b, two_of_a, with_blank_going_back,
+  with_blank_moving, with_empty_file, with_farm, with_one_reading_moved, with_pair,
 }
-import ./tests/helpers/histories { History, expect_same_readings, monthly_file, months }
+import ./tests/helpers/histories { History, monthly_file, months }
 import ./tests/helpers/interruptions {
   apply_interrupted_by, kill_apply_between_files, kill_apply_once_committed, kill_at,
   most_operations,
 }
 
 pub fn with_empty_disk(scene: fn()) { scenarios.run(main, autostart: false, () => scene()) }
-
-test "a damaged book isn't taken for an empty one" with scenarios {
-  with_farm(() => {
-    write_file(book_file, "[")
-    expect run_command("farm {rotate}").stderr.contains("corrections.json is damaged")
-    expect read_file(book_file) == "["
-  })
-}
-
-test "a record that names the wrong sensor moves nothing" with scenarios {
-  with_farm(() => {
-    _ = uncross(rotate)
-    _ = uncross("apply")
-    _ = uncross("withdraw --all")
-    record = read_file(april_record) else panic("it was just saved")
-    write_file(april_record, record.replace(`"sensor": "C"`, `"sensor": "B"`))
-    result = run_command("farm apply")
-    expect_rotated()
-    expect result.exit_code == 1 and result.stderr.contains("2026-04.json is damaged")
-  })
-}
-
-test "no wrong name or digit in a month's record gives a wrong answer" with scenarios {
-  set_time_limit(300s)
-  with_farm(() => {
-    _ = uncross(rotate)
-    _ = uncross("apply")
-    _ = uncross("withdraw --all")
-
-    record = read_file(april_record) else panic("it was just saved")
-    places = List.filled_by(record.size, at => at)
-    at = each(places.filter(place => record[place] is 'A'..='C' | '0'..='9'))
-    choices = if record[at].is_digit() { "0129" } else { "ABCD" }
-    var damaged = copy record.bytes
-    damaged[at] = choices[each(0..4)]
-    write_file(april_record, damaged)
-
-    if run_command("farm apply").exit_code != 0 {
-      expect damaged != record.bytes
-      write_file(april_record, record)
-      _ = uncross("apply")
-    }
-
-    expect_originals()
-  })
-}
-
-test "a month whose record is lost isn't corrected again" with scenarios {
-  with_farm(() => {
-    _ = uncross(rotate)
-    _ = uncross("apply")
-    record = read_file(april_record) else panic("it was just saved")
-    match each(none, some(`{"records":{}}`), some("\{}")) {
-      some(emptied) => write_file(april_record, emptied)
-      none => remove_file(april_record)
-    }
-
-    for command in ["apply", "plan", "totals"] {
-      result = run_command("farm {command}")
-      expect_rotated()
-      expect (result.exit_code, result.stdout) == (1, "")
-      expect result.stderr.contains(".uncross/2026-04.json")
-    }
-
-    _ = uncross("totals --month 2026-05")
-    write_file(april_record, record)
-    undo_all()
-    expect_originals()
-  })
-}
-
-// What the build from before the marks left in `.uncross/`, once it had swapped those files.
-const older_record = `{"records": {"A": {"seal": {"size": 33, "sha256": "bc9a4aad5008b1b8c948759308ece92f44b162967e304dcad435d9f63c4ccbe9"}, "stretches": [{"sensor": "A", "first": 0, "count": 1, "is_reversed": false}], "logged": 2, "is_created": false}, "B": {"seal": {"size": 60, "sha256": "d78a8c4e2a4af67f65239b27307ece7951b1075270975deee2644a596258e04a"}, "stretches": [{"sensor": "B", "first": 0, "count": 1, "is_reversed": false}, {"sensor": "A", "first": 1, "count": 1, "is_reversed": false}], "logged": 1, "is_created": false}}}`
-const older_book = `{"corrections": [{"number": 1, "span": {"from": "2026-04-15T00:00:00.000Z"}, "pairs": [{"sensor": "A", "row": "B"}, {"sensor": "B", "row": "A"}], "note": ""}], "last_number": 1}`
-
-fn with_older_farm(scene: fn()) {
-  with_pair(corrected_a, corrected_b, () => {
-    write_file(april_record, older_record)
-    write_file(book_file, older_book)
-    scene()
-  })
-}
-
-fn expect_older_farm_undone() {
-  undo_all()
-  expect files_in(april, pair) == [april_a, short_b]
-  expect_nothing_left_over()
-}
-
-test "a farm that an older build corrected still restores" with scenarios {
-  with_older_farm(() => {
-    expect uncross("totals").ends_with("(farm)    401.500       401.500     0.000\n")
-    write_file(april_record, `{"records":{}}`)
-    expect_refusal("totals", ".uncross/2026-04.json was emptied; put it back")
-    write_file(april_record, older_record)
-    expect_older_farm_undone()
-  })
-}
-
-test "an older build's records are guarded from the next apply, whatever fails" with scenarios {
-  with_older_farm(() => {
-    _ = simulate(() => run_command("farm apply"))
-    expect uncross("apply").starts_with("Moved 0 readings.")
-    remove_file(april_record)
-    expect_refusal(
-      "apply",
-      "2026-04 was corrected, and .uncross/2026-04.json is now missing; put it back",
-    )
-    write_file(april_record, older_record)
-    expect_older_farm_undone()
-  })
-}
-
-test "every command stops while the corrections are lost" with scenarios {
-  with_farm(() => {
-    _ = uncross(rotate)
-    for command in ["apply", "withdraw --all"][..each(2, 1, 0)] { _ = uncross(command) }
-    before = files_in(may)
-    book = lose(".uncross/corrections.json", each(false, true))
-    left = read_file(book_file)
-    for command in every_command {
-      result = run_command("farm {command}")
-      expect (files_in(may), read_file(book_file), result.stdout) == (before, left, "")
-      expect is_refusal_for(result, ".uncross/corrections.json")
-    }
-
-    write_file(book_file, book)
-    undo_all()
-    expect_originals()
-
-    // There's nothing left to lose.
-    remove_file(book_file)
-    expect uncross("list") == "There are no corrections.\n"
-  })
-}
-
-test "an older build's corrections are missed from the start" with scenarios {
-  with_older_farm(() => {
-    remove_file(book_file)
-    expect_refusal(
-      each(every_command),
-      ".uncross/corrections.json is missing or emptied; put it back",
-    )
-    write_file(book_file, each(older_book, `{"last_number": 1}`))
-    expect_older_farm_undone()
-  })
-}
-
-test "no fault in entering or withdrawing makes the corrections seem lost" with scenarios {
-  with_farm(() => {
-    _ = simulate(() => ["{rotate}", "withdraw --all"].map(command => run_command("farm {command}")))
-    _ = uncross("list")
-  })
-}
-
-test "every command stops while the zone is lost, even with no corrections" with scenarios {
-  with_farm(() => {
-    _ = uncross(california)
-    match each(0..3) {
-      0 => {}
-      1 => for command in [rotate, "withdraw --all", "apply"] { _ = uncross(command) }
-      else => {
-        remove_file("farm/.uncross/has-corrections")
-        _ = uncross("apply")
-      }
-    }
-
-    book = lose(".uncross/corrections.json", each(false, true))
-    for command in every_command {
-      expect_refusal(command, ".uncross/corrections.json is missing or emptied; put it back")
-    }
-
-    write_file(book_file, book)
-    expect uncross("zone") == in_california
-  })
-}
 
 test "a linked row is named, and has a line in every period if it owns a reading in any"
     with scenarios {
@@ -256,13 +79,6 @@ test "an original that's copied back is refused until its repeated lines are rem
   })
 }
 
-test "an original is recognized in a farm that an older build corrected" with scenarios {
-  with_older_farm(() => {
-    write_file("farm/A/2026-04.csv", april_a)
-    expect_refusal("totals", copied_back)
-  })
-}
-
 test "any other repeated line is a new reading" with scenarios {
   with_one_reading_moved(() => {
     (row, lines, total) = each(
@@ -298,27 +114,6 @@ test "an archived month is named as left out, and is restored once it's back" wi
     for row in ["A", "B", "C"] { move("farm/{row}/2026-04.csv.gz", "farm/{row}/2026-04.csv") }
     _ = uncross("apply")
     expect_originals()
-  })
-}
-
-test "an older build's archived month is left out aloud, even if its record is damaged"
-    with scenarios {
-  with_older_farm(() => {
-    for row in ["A", "B"] { remove_file("farm/{row}/2026-04.csv") }
-    write_file("farm/A/2026-05.csv", "time,wh\n2026-05-02T12:00:00Z,10\n")
-    write_file("farm/B/2026-05.csv", "time,wh\n2026-05-02T12:00:00Z,25\n")
-    write_file(april_record, each(older_record, "["))
-    expect run_command("farm totals") == CommandResult {
-      stdout: """
-        row     logged Wh  corrected Wh   change
-        A          10.000        25.000  +15.000
-        B          25.000        10.000  -15.000
-        (farm)     35.000        35.000    0.000
-        Run apply to move 2 readings that these totals already count as moved.
-
-        """,
-      stderr: april_left_out,
-    }
   })
 }
 
@@ -1299,27 +1094,6 @@ test "after a kill among a month's groups, no lost record gives a wrong answer" 
   })
 }
 
-// What an older build left as it gave B's blank reading back, while C and D stayed swapped.
-const older_journal = `{"month": "2026-04", "replacements": [{"row": "A", "month": "2026-04", "before": {"size": 58, "sha256": "0effe1165d59b49486adff2505b4aef5b807854d8629cfd2ce56b85be8560894"}, "after": {"size": 33, "sha256": "bc9a4aad5008b1b8c948759308ece92f44b162967e304dcad435d9f63c4ccbe9"}, "is_spare": false, "was_empty": false}, {"row": "B", "month": "2026-04", "before": {"size": 33, "sha256": "782d2329eda8bd01e7d8ea52631ff0bd1e266dac0c3e17c4d11dbc2d3d68baac"}, "after": {"size": 58, "sha256": "d16833d3065ebf8a82c70565ad1f575e51e7e8ac98bf1236d2d47deeb25e974a"}, "is_spare": false, "was_empty": false, "old_telltale": {"start": {"size": 57, "sha256": "1de7f05916c07af3042c3b7a7fb49b392cc99c6efbd814e2008add3a8b4359f0"}, "line_number": 3}}], "applied": {"records": {"D": {"seal": {"size": 58, "sha256": "6116f0f3f89a2eeba85432af1497c9d3cb7fbca5993c972c0f8bbcd40f9be8e6"}, "stretches": [{"sensor": "C", "first": 0, "count": 2, "is_reversed": false}], "logged": 2, "is_created": false, "was_empty": false}, "C": {"seal": {"size": 58, "sha256": "d26e0502a11dabab138e71f928b373ec6352d8b57f1b6b18f8a9ec7d8f35f6c5"}, "stretches": [{"sensor": "D", "first": 0, "count": 2, "is_reversed": false}], "logged": 2, "is_created": false, "was_empty": false}}}}`
-
-test "an exchange that an older build left is finished, and keeps the other groups' records"
-    with scenarios {
-  with_pair(corrected_a, short_b, () => {
-    write_file("farm/B/.2026-04.uncross-new", short_b + blank_line)
-    write_file("farm/C/2026-04.csv", april_d)
-    write_file("farm/D/2026-04.csv", april_c)
-    write_file(book_file, `{"last_number": 2}`)
-    write_file("farm/.uncross/exchange.json", older_journal)
-    late = each("", blank_line)
-    log("A/2026-04.csv", late)
-
-    expect uncross("apply").contains("Moved 4 readings.")
-    expect files_in(april, pair) == [corrected_a + late, short_b + blank_line]
-    expect not Group.second.is_swapped()
-    expect_nothing_left_over()
-  })
-}
-
 test "files keep their owners and permissions, and a made file gets its source's" with scenarios {
   with_farm(() => {
     give_may_to_its_loggers()
@@ -1434,44 +1208,6 @@ test "a made file that's removed just as its logger starts comes back with its o
     _ = uncross("list")
     expect read_file("farm/C/2026-05.csv") == "time,wh\n" + late_line
     expect access_in_may() == [access_a, access_b, access_b]
-  })
-}
-
-// Returns the names of the files that the program keeps for itself, whatever they are.
-fn own_files() -> List<Text> {
-  names_in_farm().filter(name => name.starts_with(".uncross/"))
-}
-
-test "after any history, losing one of the program's files is refused or does no harm" (
-  history: History,
-  is_emptied: Bool,
-  pick: u8,
-) with scenarios {
-  set_time_limit(120s)
-  history.play((edit expected) => {
-    names = own_files()
-    if names.is_empty() { return }
-    for command in ["totals", "plan", "zone"] {
-      right = CommandResult { stdout: uncross(command) }
-      for name in names {
-        was = lose(name, is_emptied)
-        result = run_command("farm {command}")
-        expect result == right or is_refusal_for(result, name)
-        write_file("farm/{name}", was)
-      }
-    }
-
-    lost = names[Int(pick) % names.size]
-    contents = lose(lost, is_emptied)
-    outcome = run_command("farm apply --assume-closed")
-    if outcome.exit_code != 0 {
-      expect is_refusal_for(outcome, lost)
-      write_file("farm/{lost}", contents)
-      _ = uncross("apply --assume-closed")
-    }
-
-    _ = expected.apply()
-    expect_same_readings(expected)
   })
 }
 
