@@ -7,115 +7,26 @@ import server/scenarios {
   CommandResult, check_all_or_nothing, kill, main_host, power_loss, read_file, remove_file,
   run_command, write_file,
 }
-import ./model { Row }
 import ./tests/helpers/commands {
-  april_left_out, copied_back, every_command, expect_refusal, is_refusal_for, link_left_out, rotate,
-  rows_of, swap_april, uncross, undo_all,
+  every_command, expect_refusal, is_refusal_for, rotate, rows_of, swap_april, uncross, undo_all,
 }
 import ./tests/helpers/farm_disk {
   Harm, access_of, add_and_close, april, april_record, expect_nothing_left_over, files_in,
-  hold_open, log, make_link, may, move, names_in_farm, on_disk, pair, set_access,
+  hold_open, log, may, move, names_in_farm, on_disk, pair, set_access,
 }
 import ./tests/helpers/farms {
   Change, access_a, access_b, access_c, access_in_may, april_a, april_b, april_c, april_d,
   blank_line, corrected_a, expect_originals, expect_rotated, give_may_to_its_loggers, late_line,
-  may_a, may_b, night, rotated_moves, rotated_totals, short_b, two_of_a, with_blank_going_back,
-  with_blank_moving, with_empty_file, with_farm, with_one_reading_moved, with_pair,
+  may_a, may_b, night, short_b, two_of_a, with_blank_going_back, with_blank_moving, with_empty_file,
+  with_farm, with_pair,
 }
-import ./tests/helpers/histories { History, monthly_file, months }
 import ./tests/helpers/interruptions {
   apply_interrupted_by, kill_apply_between_files, kill_apply_once_committed, kill_at,
   most_operations,
 }
+import ./tests/helpers/ticks { Day, Tick, Ticks, lines_of }
 
 pub fn with_empty_disk(scene: fn()) { scenarios.run(main, autostart: false, () => scene()) }
-
-test "a linked row is named, and has a line in every period if it owns a reading in any"
-    with scenarios {
-  with_farm(() => {
-    _ = uncross("correct --from 2026-05-01 A=B B=A")
-    move("farm/A", "elsewhere")
-    make_link("A", "../elsewhere")
-    result = run_command("farm report --from 2026-04-01 --until 2026-06-01 --by month")
-    expect result.exit_code == 0 and result.stderr.starts_with(link_left_out("A"))
-    expect rows_of(result.stdout) == [
-      "B,2,402.000,402.000,0.000",
-      "C,2,603.000,603.000,0.000",
-      "A,0,0.000,0.000,0.000",
-      "(farm),4,1005.000,1005.000,0.000",
-      "B,0,220.000,0.000,-220.000",
-      "C,0,0.000,0.000,0.000",
-      "A,1,0.000,220.000,220.000",
-      "(farm),1,220.000,220.000,0.000",
-    ]
-    expect run_command("farm totals").stdout.lines()[1..4].map(line => line[..1]) == ["B", "C", "A"]
-  })
-}
-
-test "an original that's copied back is refused until its repeated lines are removed"
-    with scenarios {
-  with_one_reading_moved(() => {
-    new_line = "2026-04-21T12:00:00Z,7\n"
-    write_file("farm/A/2026-04.csv", april_a + each("", new_line))
-    expect_refusal("totals", copied_back)
-    for (command, verb) in [("plan", "Would move"), ("apply", "Moved")] {
-      expect run_command("farm {command}") == CommandResult {
-        exit_code: 1,
-        stdout: "{verb} 0 readings.\n",
-        stderr: "uncross: skipped 2026-04 for A, B: {copied_back}\nuncross: 1 group of files was skipped\n",
-      }
-    }
-
-    write_file("farm/A/2026-04.csv", corrected_a + new_line)
-    expect uncross("apply") == """
-      A/2026-04.csv -> B/2026-04.csv: 1 reading, 2026-04-21T12:00:00Z to 2026-04-21T12:00:00Z
-      Moved 1 reading.
-      row     logged Wh  corrected Wh    change
-      A         208.500       100.000  -108.500
-      B         200.000       308.500  +108.500
-      (farm)    408.500       408.500     0.000
-
-      """
-  })
-}
-
-test "any other repeated line is a new reading" with scenarios {
-  with_one_reading_moved(() => {
-    (row, lines, total) = each(
-      ("A", "2026-04-10T12:00:00Z,100\n", "501.500"),
-      ("A", "2026-04-20T12:00:00Z,101.55\n", "503.050"),
-      ("A", "2026-04-21T12:00:00Z,7\n2026-04-20T12:00:00Z,101.5\n", "510.000"),
-      ("B", "2026-04-20T12:00:00Z,101.5\n", "503.000"),
-    )
-    log("{row}/2026-04.csv", lines)
-    expect uncross("apply").contains("(farm)    {total}")
-  })
-}
-
-test "an archived month is named as left out, and is restored once it's back" with scenarios {
-  with_farm(() => {
-    _ = uncross(rotate)
-    _ = uncross("apply")
-    may_totals = uncross("totals --month 2026-05")
-    for row in ["A", "B", "C"] { move("farm/{row}/2026-04.csv", "farm/{row}/2026-04.csv.gz") }
-    for (command, stdout) in [
-      ("totals", may_totals),
-      ("plan", "Would move 0 readings.\n"),
-      ("apply", "Moved 0 readings.\n" + may_totals),
-    ] {
-      expect run_command("farm {command}") == CommandResult { stdout, stderr: april_left_out }
-    }
-
-    expect run_command("farm totals --month 2026-04").stderr == april_left_out
-    _ = uncross("totals --month 2026-05")
-    _ = uncross("withdraw --all")
-    expect run_command("farm apply").stderr == april_left_out
-
-    for row in ["A", "B", "C"] { move("farm/{row}/2026-04.csv.gz", "farm/{row}/2026-04.csv") }
-    _ = uncross("apply")
-    expect_originals()
-  })
-}
 
 test "connected files change together, whatever fails" with scenarios {
   set_time_limit(300s)
@@ -669,50 +580,6 @@ test "a committed exchange relies on nothing that a power cut can take" with sce
   })
 }
 
-test "an original that's copied back after a kill isn't taken for new lines" with scenarios {
-  with_one_reading_moved(() => {
-    _ = uncross("withdraw --all")
-    kill_apply_once_committed()
-    write_file("farm/A/2026-04.csv", april_a)
-    result = run_command("farm totals")
-    expect read_file("farm/A/2026-04.csv") == april_a
-    expect is_refusal_for(result, copied_back)
-
-    write_file("farm/A/2026-04.csv", corrected_a)
-    _ = uncross("apply")
-    expect files_in(april, pair) == [april_a, short_b]
-  })
-}
-
-test "an original that's copied back at any step of an exchange never counts twice" with scenarios {
-  set_time_limit(600s)
-  with_one_reading_moved(() => {
-    // A takes its reading back, takes one of B's, or gives another away.
-    match each(0..3) {
-      0 => _ = uncross("withdraw --all")
-      1 => log("B/2026-04.csv", "2026-04-21T12:00:00Z,7\n")
-      else => log("A/2026-04.csv", "2026-04-21T12:00:00Z,7\n")
-    }
-
-    is_killed = each(false, true)
-    _ = apply_interrupted_by(() => {
-      if is_killed { kill() }
-
-      // The logger's last line may reach the old version, even once that's been replaced.
-      old_version = "A/.2026-04.uncross-old0"
-      if read_file("farm/{old_version}") is not none {
-        log(old_version, "2026-04-22T12:00:00Z,8\n")
-      }
-
-      write_file("farm/A/2026-04.csv", april_a)
-    }) else return
-
-    result = run_command("farm totals")
-    held = files_in(april, pair).map(file => file else "").join("")
-    expect is_refusal_for(result, "A/") or (result.exit_code == 0 and held.count(",101.5") == 1)
-  })
-}
-
 test "a reading that reached the old version goes before later ones" with scenarios {
   set_time_limit(600s)
   with_farm(() => {
@@ -849,95 +716,6 @@ test "a file that's made with other columns during an exchange is never merged" 
     remove_file("farm/C/2026-05.csv")
     undo_all()
     expect_originals()
-  })
-}
-
-test "a row whose folder has gone holds up its group, and its readings are missed" with scenarios {
-  with_farm(() => {
-    Change.may.enter()
-    is_applied = each(false, true)
-    if is_applied {
-      _ = uncross("apply")
-      _ = uncross("withdraw --all")
-    }
-
-    before = files_in(may, pair)
-    move("farm/C", "away")
-    expect run_command("farm apply").stderr.starts_with("uncross: skipped 2026-05 for A, B, C:")
-    expect files_in(may, pair) == before
-    if is_applied {
-      expect_refusal("totals", "C/2026-05.csv was corrected, and is now missing; put it back")
-    }
-
-    move("away", "farm/C")
-    undo_all()
-    expect_originals()
-  })
-}
-
-test "a row whose folder is a link is named as left out" with scenarios {
-  with_farm(() => {
-    move("farm/C", "elsewhere")
-    _ = uncross(swap_april)
-    _ = uncross("apply")
-    command = each("plan", "apply", "totals", "totals --month 2026-05")
-    stdout = uncross(command)
-    make_link("C", "../elsewhere")
-    expect run_command("farm {command}") == CommandResult { stdout, stderr: link_left_out("C") }
-    _ = uncross("list")
-  })
-}
-
-// These are in order of name.
-table LinkName | text: Str    | shown: Str {
-  hidden       | ".old"       | ""
-  plain        | "D"          | "D"
-  two_lines    | "E\nF"       | `E\x0aF`
-  lost_found   | "lost+found" | "lost+found"
-}
-
-table LinkTarget | path: Str {
-  row            | "A"
-  file           | "A/2026-04.csv"
-  outside        | "../elsewhere"
-  nothing        | "gone"
-}
-
-test "each link at the top is named once unless it's hidden, and nothing else changes" (
-  links: Map<LinkName, LinkTarget>,
-) with scenarios {
-  with_farm(() => {
-    write_file("elsewhere/2026-04.csv", april_c)
-    _ = uncross(rotate)
-    var stderr = ""
-    for name in LinkName.all {
-      make_link(name.text, (links.get(name) else continue).path)
-      if name != :hidden { stderr.add(link_left_out(name.shown)) }
-    }
-
-    for (command, stdout) in [
-      ("plan", rotated_moves + "Would move 5 readings.\n"),
-      ("apply", rotated_moves + "Moved 5 readings.\n" + rotated_totals),
-      ("totals", copy rotated_totals),
-    ] {
-      expect run_command("farm {command}") == CommandResult { stdout, stderr }
-    }
-  })
-}
-
-test "a link isn't followed, and only plain folders are rows" with scenarios {
-  with_farm(() => {
-    for folder in ["lost+found", ".old"] { write_file("farm/{folder}/2026-05.csv", may_a) }
-    make_link("D", "A")
-    _ = uncross(rotate)
-    result = run_command("farm totals")
-    expect (result.exit_code, result.stderr) == (0, link_left_out("D"))
-    expect result.stdout.starts_with(rotated_totals)
-
-    make_link("C/2026-05.csv", "../A/2026-05.csv")
-    expect run_command("farm apply").stderr
-      .starts_with(link_left_out("D") + "uncross: skipped 2026-05 for A, B, C:")
-    expect read_file("farm/A/2026-05.csv") == may_a and read_file("farm/B/2026-05.csv") == may_b
   })
 }
 
@@ -1211,88 +989,6 @@ test "a made file that's removed just as its logger starts comes back with its o
   })
 }
 
-test "after any history, an original that's copied over its corrected file is refused" (
-  history: History,
-) with scenarios {
-  set_time_limit(120s)
-  history.play((edit expected) => {
-    for row in Row.all {
-      for month in months {
-        original = expected.original(row, month) else continue
-        current = monthly_file(row, month) else panic("its logger has made it")
-        if current == original { continue }
-        name = "{row.name}/{month}.csv"
-        write_file("farm/{name}", original)
-        for command in ["totals", "plan"] {
-          expect is_refusal_for(run_command("farm {command}"), name)
-        }
-
-        write_file("farm/{name}", current)
-      }
-    }
-  })
-}
-
-// With just six different lines, rows often have equal ones, and loggers often repeat theirs.
-table Day | date: Str {
-  early   | "2026-04-05"
-  middle  | "2026-04-15"
-  late    | "2026-04-25"
-}
-
-data Tick { day: Day, is_zero: Bool }
-
-type Ticks = List<Tick> where it.size <= 4
-
-// Each line follows its line break.
-fn lines_of(ticks: [Tick], line_break: Str) -> List<Text> {
-  ticks.map(tick => "{line_break}{tick.day.date}T00:00:00Z,{if tick.is_zero { 0 } else { 1 }}")
-}
-
-test "a grown file is refused just when it's its original through the first added reading" (
-  logged: (Ticks, Ticks, Ticks),
-  from: Day,
-  swapped_from: Day?,
-  has_cr: Bool,
-  has_last_break: Bool,
-) with scenarios {
-  set_time_limit(120s)
-  line_break = if has_cr { "\r\n" } else { "\n" }
-  ending = if has_last_break { line_break } else { "" }
-  rows = [("A", logged.0), ("B", logged.1), ("C", logged.2)]
-  with_empty_disk(() => {
-    for (row, ticks) in rows {
-      write_file("farm/{row}/2026-04.csv", "time,wh{lines_of(ticks, line_break).join("")}{ending}")
-    }
-
-    _ = uncross("correct --from {from.date} A=B B=C C=A")
-    if swapped_from is some(day) { _ = uncross("correct --from {day.date} A=C B=B C=A") }
-    _ = uncross(if has_last_break { "apply" } else { "apply --assume-closed" })
-
-    choices = Day.all.flat_map(day => [Tick { day, is_zero: true }, Tick { day, is_zero: false }])
-    for (row, ticks) in rows {
-      name = "{row}/2026-04.csv"
-      corrected = read_file("farm/{name}") else panic("it was written above")
-      count = corrected.count("Z,")
-      original_start = "time,wh" + lines_of(ticks.first_items(count + 1), line_break).join("")
-      for line in lines_of(choices, line_break) {
-        grown = corrected.trim_end() + line
-        write_file("farm/{name}", grown + ending)
-        for command in ["totals", "plan"] {
-          result = run_command("farm {command}")
-          if grown == original_start {
-            expect is_refusal_for(result, "{name}, line {count + 2}:")
-          } else {
-            expect result.exit_code == 0
-          }
-        }
-      }
-
-      write_file("farm/{name}", corrected)
-    }
-  })
-}
-
 // Where a logger pauses in "2026-04-05T00:00:00Z,15\r\n". Its first part may equal another reading.
 table Pause    | at: Int {
   in_time      | 9
@@ -1361,39 +1057,5 @@ test "a line that's written in two parts ends up whole, in its true row" (
     undo_all()
     expect names.map(name => read_file("farm/{name}") else "") == logged
     expect read_file(april_record) is none
-  })
-}
-
-test "after any history, totals never leave a corrected month out in silence" (
-  history: History,
-  is_archived: (Bool, Bool),
-  spared: Row?,
-  is_record_lost: Bool,
-) with scenarios {
-  set_time_limit(120s)
-  history.play((edit expected) => {
-    var away = List<Text>(), missed = List<Text>()
-    for (month, is_gone) in [(months[0], is_archived.0), (months[1], is_archived.1)] {
-      if not is_gone { continue }
-      rows = Row.all.filter(row => row != spared and monthly_file(row, month) is not none)
-      away.extend(rows.map(row => "farm/{row.name}/{month}.csv"))
-      record = "farm/.uncross/{month}.json"
-      if is_record_lost and read_file(record) is not none { away.push(record) }
-      if expected.readings.any(
-        it => it.slot.month == month and it.held_by != it.sensor and rows.has(it.held_by)
-      ) {
-        missed.push(month)
-      }
-    }
-
-    for path in away { move(path, "{path}.gz") }
-    for command in ["totals", "plan"] {
-      result = run_command("farm {command}")
-      for month in missed {
-        expect result.exit_code == 1 or result.stderr.contains("left out {month}")
-      }
-    }
-
-    for path in away { move("{path}.gz", path) }
   })
 }
