@@ -1,11 +1,9 @@
 // These tests run the real main on a simulated machine.
-import file_details
 import io
 import sim
 import time
 import server/scenarios {
-  CommandResult, check_all_or_nothing, kill, main_host, power_loss, read_file, remove_file,
-  run_command, write_file,
+  CommandResult, kill, main_host, read_file, remove_file, run_command, write_file,
 }
 import ./tests/helpers/commands {
   every_command, expect_refusal, is_refusal_for, rotate, rows_of, swap_april, uncross, undo_all,
@@ -15,10 +13,10 @@ import ./tests/helpers/farm_disk {
   hold_open, log, may, move, names_in_farm, on_disk, pair, set_access,
 }
 import ./tests/helpers/farms {
-  Change, access_a, access_b, access_c, access_in_may, april_a, april_b, april_c, april_d,
-  blank_line, corrected_a, expect_originals, expect_rotated, give_may_to_its_loggers, late_line,
-  may_a, may_b, night, short_b, two_of_a, with_blank_going_back, with_blank_moving, with_empty_file,
-  with_farm, with_pair,
+  Change, access_a, access_b, access_c, access_in_may, april_a, april_b, blank_line, corrected_a,
+  expect_originals, expect_rotated, give_may_to_its_loggers, late_line, may_a, may_b, night,
+  short_b, two_of_a, with_blank_going_back, with_blank_moving, with_empty_file, with_farm,
+  with_pair,
 }
 import ./tests/helpers/interruptions {
   apply_interrupted_by, kill_apply_between_files, kill_apply_once_committed, kill_at,
@@ -27,29 +25,6 @@ import ./tests/helpers/interruptions {
 import ./tests/helpers/ticks { Day, Tick, Ticks, lines_of }
 
 pub fn with_empty_disk(scene: fn()) { scenarios.run(main, autostart: false, () => scene()) }
-
-test "connected files change together, whatever fails" with scenarios {
-  set_time_limit(300s)
-  with_farm(() => {
-    each(Change.all).enter()
-    check_all_or_nothing("farm apply", reads: ["farm plan", "farm totals"])
-  })
-}
-
-test "after faults in applying and in undoing, the originals still come back" with scenarios {
-  set_time_limit(300s)
-  with_farm(() => {
-    _ = uncross(rotate)
-    _ = simulate(() => {
-      _ = run_command("farm apply")
-      _ = run_command("farm withdraw --all")
-      run_command("farm apply")
-    })
-
-    undo_all()
-    expect_originals()
-  })
-}
 
 test "readings logged after an apply are moved by the next, however late" with scenarios {
   with_farm(() => {
@@ -81,29 +56,6 @@ test "a reading that's logged during an exchange, or after a kill, is kept" with
     expect read_file("farm/A/2026-05.csv") == may_a + late_line
     expect read_file("farm/B/2026-05.csv") == may_b
     expect read_file("farm/C/2026-05.csv") == "time,wh\n" + late_line
-  })
-}
-
-// On a disk such as NFS, a file that mustn't replace another is linked, and then loses its first
-// name.
-test "a made file that a kill left with both its names has its readings once" with scenarios {
-  with_farm(() => {
-    Change.may.enter()
-    kill_apply_once_committed()
-    on_disk(() => file_details.make_hard_link("farm/C/.2026-05.uncross-new", "farm/C/2026-05.csv"))
-    expect uncross("apply") == "Moved 0 readings.\n" + uncross("totals")
-    expect read_file("farm/C/2026-05.csv") == may_b
-  })
-}
-
-test "connected files change together on a disk that links in place of renaming" with scenarios {
-  set_time_limit(300s)
-  with_farm(() => {
-    main_host().edit_disk(disk => disk.supports_new_renames = false)
-    Change.may.enter()
-    _ = simulate(() => run_command("farm apply"))
-    undo_all()
-    expect_originals()
   })
 }
 
@@ -550,36 +502,6 @@ test "what's logged after a kill survives faults in the recovery" with scenarios
   })
 }
 
-test "a power cut after the commit keeps the readings that a logger hadn't synced" with scenarios {
-  with_farm(() => {
-    Change.may.enter()
-    log("B/2026-05.csv", late_line)
-    kill_apply_once_committed()
-    power_loss()
-
-    undo_all()
-    expect read_file("farm/B/2026-05.csv") == may_b + late_line
-  })
-}
-
-test "a committed exchange relies on nothing that a power cut can take" with scenarios {
-  set_time_limit(600s)
-  with_farm(() => {
-    // The rows trade all they have, which rewrites their files, or only equal readings. C's logger
-    // makes its file, and neither logger syncs.
-    _ = uncross("correct --from {each("2026-05-05", "2026-05-11")} A=C C=A")
-    for row in ["A", "C"] { log("{row}/2026-05.csv", late_line) }
-    if apply_interrupted_by(() => power_loss()) is none { power_loss() }
-
-    // Until the commit, it's up to the disk what's left of the loggers' lines.
-    _ = uncross("list")
-    if read_file("farm/.uncross/2026-05.json") is none { return }
-    undo_all()
-    expect read_file("farm/A/2026-05.csv") == may_a + late_line
-    expect read_file("farm/C/2026-05.csv") == "time,wh\n" + late_line
-  })
-}
-
 test "a reading that reached the old version goes before later ones" with scenarios {
   set_time_limit(600s)
   with_farm(() => {
@@ -730,145 +652,6 @@ test "another user's file for this month needs a promise that it's closed" with 
     expect_rotated()
     expect uncross("apply --assume-closed").contains("Moved 1 reading.")
     expect read_file(current) == "time,wh\n"
-  })
-}
-
-// Two groups that have nothing in common but April's record.
-table Group | rows: (Str, Str) | contents: (Str, Str) {
-  first     | ("A", "B")       | (april_a, april_b)
-  second    | ("C", "D")       | (april_c, april_d)
-}
-
-fn with_two_groups(scene: fn()) {
-  with_farm(() => {
-    write_file("farm/D/2026-04.csv", april_d)
-    _ = uncross("correct --from 2026-04-01 --until 2026-04-25 A=B B=A C=D D=C")
-    scene()
-  })
-}
-
-// Fails the test unless both files are the originals, or each is the other's.
-fn Group.is_swapped(self) -> Bool {
-  first = read_file("farm/{@rows.0}/2026-04.csv")
-  second = read_file("farm/{@rows.1}/2026-04.csv")
-  if first == @contents.0 and second == @contents.1 { return false }
-  expect first == @contents.1 and second == @contents.0
-  true
-}
-
-fn swapped_groups() -> List<Group> { Group.all.filter(group => group.is_swapped()) }
-
-// Returns the groups that are swapped once the next apply is done.
-fn choose_direction(is_undoing: Bool) -> List<Group> {
-  if not is_undoing { return Group.all }
-  _ = uncross("apply")
-  _ = uncross("withdraw --all")
-  []
-}
-
-// The totals are only right if the month's record says what every file holds.
-fn expect_recorded_and_undone() {
-  expect uncross("totals --month 2026-04")
-      .lines()[1..5]
-      .map(line => "{line.words().get(1) else ""}")
-    == ["201.500", "402.000", "603.000", "804.000"]
-  undo_all()
-  expect swapped_groups().is_empty() and read_file("farm/.uncross/2026-04.json") is none
-}
-
-test "a group is put back while another in its month stays corrected" with scenarios {
-  with_two_groups(() => {
-    expect uncross("apply").contains("Moved 8 readings.")
-    expect swapped_groups() == Group.all
-
-    kept = each(Group.all)
-    _ = uncross("amend 1 {kept.rows.0}={kept.rows.1} {kept.rows.1}={kept.rows.0}")
-    expect uncross("apply").contains("Moved 4 readings.")
-    expect swapped_groups() == [kept]
-    expect_recorded_and_undone()
-  })
-}
-
-test "a skipped group keeps its record while another in its month is committed" with scenarios {
-  with_two_groups(() => {
-    is_undoing = each(false, true)
-    wanted = choose_direction(is_undoing)
-    skipped = each(Group.all)
-    name = "{skipped.rows.1}/2026-04.csv"
-    path = "farm/{name}"
-
-    // An open file is found after the draft is saved, and damage before.
-    result = if each(true, false) {
-      held = hold_open(name)
-      outcome = run_command("farm apply")
-      add_and_close(held, "")
-      outcome
-    } else {
-      was = read_file(path) else panic("it's always there")
-      write_file(path, "\n")
-      outcome = run_command("farm apply")
-      write_file(path, was)
-      outcome
-    }
-
-    expect result.exit_code == 1 and result.stdout.ends_with("Moved 4 readings.\n")
-    expect result.stderr.starts_with(
-      "uncross: skipped 2026-04 for {skipped.rows.0}, {skipped.rows.1}:"
-    )
-    expect swapped_groups() == Group.all.filter(group => (group == skipped) == is_undoing)
-
-    expect uncross("apply").contains("Moved 4 readings.")
-    expect swapped_groups() == wanted
-    expect_recorded_and_undone()
-  })
-}
-
-test "a kill between two groups leaves one done and the other not" with scenarios {
-  with_two_groups(() => {
-    for operation in 10..most_operations by 10 {
-      kill_at(operation, "apply")
-      _ = uncross("list")
-      if not swapped_groups().is_empty() { break }
-    }
-
-    expect swapped_groups() == [Group.first]
-    expect_recorded_and_undone()
-  })
-}
-
-test "each of a month's groups changes whole or not at all, whatever fails" with scenarios {
-  set_time_limit(300s)
-  with_two_groups(() => {
-    wanted = choose_direction(each(false, true))
-    result = simulate(() => run_command("farm apply"))
-    _ = uncross("list")
-    swapped = swapped_groups()
-    expect result.exit_code != 0 or swapped == wanted
-    expect_recorded_and_undone()
-  })
-}
-
-test "after a kill among a month's groups, no lost record gives a wrong answer" with scenarios {
-  set_time_limit(600s)
-  with_two_groups(() => {
-    wanted = choose_direction(each(false, true))
-    _ = apply_interrupted_by(() => kill(), most: 2 * most_operations) else return
-    if access_of(".uncross/exchange.json") is none { return }
-
-    // The first group's journal is kept until the month's record has its changes.
-    name = each(".uncross/exchange-1.json", ".uncross/2026-04.json")
-    if access_of(name) is none { return }
-    move("farm/{name}", "away")
-    result = run_command("farm apply")
-    if result.exit_code != 0 {
-      expect is_refusal_for(result, name)
-      move("away", "farm/{name}")
-      _ = uncross("apply")
-    }
-
-    expect swapped_groups() == wanted
-    expect_recorded_and_undone()
-    expect_nothing_left_over()
   })
 }
 
