@@ -2,7 +2,8 @@
 // correction restores the originals.
 import io
 import server/scenarios { check_concurrent, read_file, run_command, write_file }
-import ./helpers/commands { expect_refusal, rotate, uncross, undo_all }
+import /src/main { with_empty_disk }
+import ./helpers/commands { expect_refusal, is_refusal_for, rotate, uncross, undo_all }
 import ./helpers/farm_disk { on_disk }
 import ./helpers/farms {
   Change, expect_originals, expect_rotated, may_b, night, rotated_moves, rotated_totals, with_farm,
@@ -71,6 +72,81 @@ test "an amendment moves only the difference" with scenarios {
       C/2026-05.csv -> B/2026-05.csv: 1 reading, 2026-05-10T12:00:00Z to 2026-05-10T12:00:00Z
       Moved 2 readings.
       """)
+  })
+}
+
+test "overlapping corrections are applied, amended and withdrawn" with scenarios {
+  logged = [
+    (
+      "farm/A/2026-04.csv",
+      "time,wh\n2026-04-10T12:00:00Z,100\n2026-04-20T12:00:00Z,101\n2026-04-28T12:00:00Z,102\n",
+    ),
+    (
+      "farm/B/2026-04.csv",
+      "time,wh\n2026-04-10T12:00:00Z,200\n2026-04-20T12:00:00Z,201\n2026-04-28T12:00:00Z,202\n",
+    ),
+    (
+      "farm/C/2026-04.csv",
+      "time,wh\n2026-04-10T12:00:00Z,300\n2026-04-20T12:00:00Z,301\n2026-04-28T12:00:00Z,302\n",
+    ),
+    ("farm/A/2026-05.csv", "time,wh\n2026-05-10T12:00:00Z,110\n"),
+    ("farm/B/2026-05.csv", "time,wh\n2026-05-10T12:00:00Z,220\n"),
+  ]
+
+  with_empty_disk(() => {
+    for (path, contents) in logged { write_file(path, contents) }
+    expect uncross("correct --from 2026-04-15 A=B B=C C=A")
+      == "Entered correction 1. Run apply to move the readings.\n"
+    expect uncross("correct --from 2026-04-25 --until 2026-05-01 A=C B=B")
+      == "Entered correction 2. Run apply to move the readings.\n"
+    expect uncross("apply") == """
+      A/2026-04.csv -> B/2026-04.csv: 1 reading, 2026-04-20T12:00:00Z to 2026-04-20T12:00:00Z
+      A/2026-04.csv -> C/2026-04.csv: 1 reading, 2026-04-28T12:00:00Z to 2026-04-28T12:00:00Z
+      B/2026-04.csv -> C/2026-04.csv: 1 reading, 2026-04-20T12:00:00Z to 2026-04-20T12:00:00Z
+      C/2026-04.csv -> A/2026-04.csv: 2 readings, 2026-04-20T12:00:00Z to 2026-04-28T12:00:00Z
+      A/2026-05.csv -> B/2026-05.csv: 1 reading, 2026-05-10T12:00:00Z to 2026-05-10T12:00:00Z
+      B/2026-05.csv -> C/2026-05.csv: 1 reading, 2026-05-10T12:00:00Z to 2026-05-10T12:00:00Z
+      Moved 7 readings.
+      row     logged Wh  corrected Wh    change
+      A         413.000       703.000  +290.000
+      B         823.000       613.000  -210.000
+      C         903.000       823.000   -80.000
+      (farm)   2139.000      2139.000     0.000
+
+      """
+
+    refused = run_command("farm withdraw 1")
+    expect is_refusal_for(refused, "would both have row C") and refused.stdout == ""
+    expect uncross("amend 2 --from 2026-04-18")
+      == "Amended correction 2. Run apply to move the readings.\n"
+    expect uncross("totals --month 2026-04") == """
+      row     logged Wh  corrected Wh    change
+      A         303.000       703.000  +400.000
+      B         603.000       603.000     0.000
+      C         903.000       503.000  -400.000
+      (farm)   1809.000      1809.000     0.000
+      Run apply to move 2 readings that these totals already count as moved.
+
+      """
+
+    expect uncross("withdraw --all") == "Withdrew 2 corrections. Run apply to move the readings.\n"
+    expect uncross("apply") == """
+      A/2026-04.csv -> C/2026-04.csv: 2 readings, 2026-04-20T12:00:00Z to 2026-04-28T12:00:00Z
+      B/2026-04.csv -> A/2026-04.csv: 1 reading, 2026-04-20T12:00:00Z to 2026-04-20T12:00:00Z
+      C/2026-04.csv -> B/2026-04.csv: 1 reading, 2026-04-20T12:00:00Z to 2026-04-20T12:00:00Z
+      C/2026-04.csv -> A/2026-04.csv: 1 reading, 2026-04-28T12:00:00Z to 2026-04-28T12:00:00Z
+      B/2026-05.csv -> A/2026-05.csv: 1 reading, 2026-05-10T12:00:00Z to 2026-05-10T12:00:00Z
+      C/2026-05.csv -> B/2026-05.csv: 1 reading, 2026-05-10T12:00:00Z to 2026-05-10T12:00:00Z
+      Moved 7 readings.
+      row     logged Wh  corrected Wh  change
+      A         413.000       413.000   0.000
+      B         823.000       823.000   0.000
+      C         903.000       903.000   0.000
+      (farm)   2139.000      2139.000   0.000
+
+      """
+    for (path, contents) in logged { expect read_file(path) == contents }
+    expect read_file("farm/C/2026-05.csv") is none
   })
 }
 
