@@ -272,7 +272,9 @@ report of 10,000 periods took 3 s and 15 MB.
 
 ## What's proved, and what's only tested
 
-`stet prove` checks the proofs, and `stet test --scripts` runs the tests.
+`stet prove` checks the proofs, and `stet test --scripts` runs the tests. Those in `src/tests/` run
+the whole program on a simulated machine, with a file for each subject. The scripts in `test/` run
+the built program on a real disk, and one of them runs the example above.
 
 ### Proved, for all inputs
 

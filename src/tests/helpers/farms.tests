@@ -2,7 +2,7 @@
 import server/scenarios { read_file, remove_file, write_file }
 import /src/main { with_empty_disk }
 import ./commands { swap_april, uncross }
-import ./farm_disk { Access, access_of, april, may, set_access }
+import ./farm_disk { Access, access_of, set_access }
 
 pub const april_a = "time,wh\n2026-04-10T12:00:00Z,100\n2026-04-20T12:00:00Z,101.5\n"
 pub const april_b = "time,wh\n2026-04-10T12:00:00Z,200\n2026-04-20T12:00:00Z,202\n"
@@ -84,6 +84,8 @@ pub const late_line = "2026-05-11T12:00:00Z,5\n"
 
 // At night the rows log equal readings, which can trade places without a byte changing.
 pub const night = "time,wh\n2026-05-10T02:00:00Z,0.0"
+
+// Each row's logger runs as a user of its own.
 pub const access_a = Access { user: 1001, group: 2001, mode: 0o640 }
 pub const access_b = Access { user: 1002, group: 2002, mode: 0o664 }
 pub const access_c = Access { user: 1003, group: 2003, mode: 0o600 }

@@ -1,6 +1,6 @@
-// Small generated files, whose lines are often equal.
+// Lines for small generated files. With just six different ones, rows often have equal lines, and
+// loggers often repeat theirs.
 
-// With just six different lines, rows often have equal ones, and loggers often repeat theirs.
 pub table Day | date: Str {
   early       | "2026-04-05"
   middle      | "2026-04-15"
